@@ -1,0 +1,39 @@
+// Cases that were worked out by hand.
+import record_highs { Direction, Series, Ties, Unordered }
+
+test "records are counted from the start, which is the first of them" {
+  series = Series.of([3, 1, 4, 1, 5, 9, 2, 6])
+  expect series.count(0) == 4 and series.count(1) == 4 and series.count(5) == 1
+  expect series.count(7, :backward) == 2 and series.count(3, :backward) == 2
+}
+
+test "equal values are records only if ties are counted" {
+  direction = each(Direction.all)
+  expect Series.of([7, 7, 7, 7, 7]).count(2, direction) == 1
+  expect Series.of([7, 7, 7, 7, 7], :counted).count(2, direction) == 3
+}
+
+test "an empty series has no records from either side" {
+  series = Series<Int>.new()
+  expect series.count(0) == 0 and series.count(series.size() - 1, :backward) == 0
+  expect series.get(0) is none
+}
+
+test "a scan can start one step past the end that it's heading for, and no further" {
+  series = Series.of([1, 2])
+  expect series.count(2) == 0 and series.count(-1, :backward) == 0
+  expect not series.can_start(3) and not series.can_start(-1)
+  expect not series.can_start(2, :backward) and not series.can_start(-2, :backward)
+}
+
+test "infinities are ranked, and the two zeros tie" {
+  values: List<F64> = [-F64.infinity(), -0.0, 0.0, F64.infinity()]
+  expect Series.of(values).count(0) == 3 and Series.of(values, :counted).count(0) == 4
+}
+
+test "a NaN is refused, even inside another value" {
+  var series = Series.of([1.0, 2.0], each(Ties.all))
+  expect series.push(F64.nan()) fails Unordered {}
+  expect series.size() == 2 and series.count(0) == 2
+  expect Series.of([(1, 0.5), (2, F64.nan())]) fails Unordered {}
+}

@@ -1,0 +1,18 @@
+// The plain version, which the package is compared with. It calls nothing of the package's.
+import record_highs { Direction, Ties }
+
+// The positions of the records, by a scan that keeps the best value so far.
+pub fn scan<T: Ordered>(values: [T], ties: Ties, start: Int, direction: Direction) -> List<Int> {
+  var records = List<Int>(), best = start, position = start
+  while 0 <= position < values.size {
+    is_tie = values[position] == values[best]
+    if position == start or values[position] > values[best] or (is_tie and ties == :counted) {
+      records.push(position)
+      best = position
+    }
+
+    position += if direction == :forward { 1 } else { -1 }
+  }
+
+  records
+}
