@@ -60,6 +60,15 @@ pub fn Series.push(edit self, take value: T) fails Unordered {
   @repair_above(@size() - 1)
 }
 
+// Corrects the value at a position.
+pub fn Series.set(edit self, position: Int, take value: T) fails Unordered {
+  require 0 <= position < @size()
+
+  if not is_ordered(value) { fail Unordered {} }
+  @values[position] = value
+  @repair_above(position)
+}
+
 // Whether a scan can start here. That's at any item, or one step past the end that the scan is
 // heading for, where it sees nothing. So an empty series can be scanned from either side too.
 pub fn Series.can_start(self, start: Int, direction: Direction = :forward) -> Bool {

@@ -47,3 +47,42 @@ test "long series with many records" {
   values = List.filled_by(size, position => slope * position / 2 + rng.below(6))
   expect_matches(Series.of(values, ties), values)
 }
+
+type Height = Int where 0 <= it <= 4  // With so few, there are many ties.
+type Step = push(Height) | set(u8, Height)
+
+test "after each of any appends and corrections" (steps: List<Step>, ties: Ties) {
+  var series = Series<Int>.new(ties), values = List<Int>()
+  for step in steps {
+    match step {
+      :push(value) => {
+        series.push(value)
+        values.push(value)
+      }
+      :set(pick, value) => if not values.is_empty() {
+        position = Int(pick) % values.size
+        series.set(position, value)
+        values[position] = value
+      }
+    }
+
+    expect_matches(series, values)
+  }
+}
+
+test "a long series that's corrected as it grows" {
+  var series = Series<Int>.new(each(Ties.all)), values = List<Int>(), rng = random.new(2)
+  slope = each(-1, 1)
+  for size in 1..=600 {
+    value = slope * size / 2 + rng.below(6)
+    series.push(value)
+    values.push(value)
+
+    position = rng.below(size)
+    values[position] += rng.below(41) - 20
+    series.set(position, values[position])
+    expect_matches_from(series, values, rng.below(size))
+  }
+
+  expect_matches(series, values)
+}

@@ -37,3 +37,17 @@ test "a NaN is refused, even inside another value" {
   expect series.size() == 2 and series.count(0) == 2
   expect Series.of([(1, 0.5), (2, F64.nan())]) fails Unordered {}
 }
+
+test "a correction can hide records, and reveal them again" {
+  var series = Series.of([1, 2, 3, 4, 5])
+  series.set(1, 9)
+  expect series.count(0) == 2 and series.count(2) == 3 and series.count(4, :backward) == 2
+  series.set(1, 0)
+  expect series.count(0) == 4 and series.count(4, :backward) == 1
+}
+
+test "a correction to a NaN changes nothing" {
+  var series = Series.of([1.0, 2.0, 3.0])
+  expect series.set(1, F64.nan()) fails Unordered {}
+  expect series.get(1) == 2.0 and series.count(0) == 3
+}
