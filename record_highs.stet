@@ -23,24 +23,35 @@ Unordered is Shown {
   fn text(self) -> Text { "a NaN can't be ranked among other values" }
 }
 
+// A number of records, and the sum of their weights. No list is long enough to overflow that sum.
+type Tally { count: Int = 0, weight: i128 = 0 }
+
+fn Tally.plus(self, other: Tally) -> Tally {
+  Tally { count: @count + other.count, weight: @weight + other.weight }
+}
+
 // What's remembered about a block that has halves.
 type Summary {
   // The position of an item that no other in the block exceeds.
   peak: Int = 0,
   // The records in the far half, for a scan that enters the block going this way.
-  forward: Int = 0,
-  backward: Int = 0,
+  forward: Tally = Tally {},
+  backward: Tally = Tally {},
 }
 
 pub type Series<T: Ordered + Owned> {
   pub readonly ties: Ties,
   values: List<T>,
+  weights: List<Int>,
   // A block's summary is at its middle, and means nothing until all of the block's items are there.
   summaries: List<Summary>,
 }
 
-pub fn Series.new(ties: Ties = :ignored) -> Series<T> { Series { ties, values: [], summaries: [] } }
+pub fn Series.new(ties: Ties = :ignored) -> Series<T> {
+  Series { ties, values: [], weights: [], summaries: [] }
+}
 
+// A series of these values, each with a weight of 1.
 pub fn Series.of(take values: List<T>, ties: Ties = :ignored) -> Series<T> fails Unordered {
   var series = Series<T>.new(ties)
   for value in take values { series.push(value) }
@@ -52,20 +63,32 @@ pub fn Series.size(self) -> Size { @values.size }
 // The value at a position, or none if there's no such position.
 pub fn Series.get(self, position: Int) -> read T? { @values.get(position) }
 
+// The weight at a position, or none if there's no such position.
+pub fn Series.get_weight(self, position: Int) -> Int? { @weights.get(position) }
+
 // Appends an item.
-pub fn Series.push(edit self, take value: T) fails Unordered {
+pub fn Series.push(edit self, take value: T, weight: Int = 1) fails Unordered {
   if not is_ordered(value) { fail Unordered {} }
   @values.push(value)
+  @weights.push(weight)
   @summaries.push(Summary {})
   @repair_above(@size() - 1)
 }
 
-// Corrects the value at a position.
+// Corrects the value at a position, and keeps its weight.
 pub fn Series.set(edit self, position: Int, take value: T) fails Unordered {
   require 0 <= position < @size()
 
   if not is_ordered(value) { fail Unordered {} }
   @values[position] = value
+  @repair_above(position)
+}
+
+// Corrects the weight at a position, and keeps its value.
+pub fn Series.set_weight(edit self, position: Int, weight: Int) {
+  require 0 <= position < @size()
+
+  @weights[position] = weight
   @repair_above(position)
 }
 
@@ -82,12 +105,23 @@ pub fn Series.can_start(self, start: Int, direction: Direction = :forward) -> Bo
 pub fn Series.count(self, start: Int, direction: Direction = :forward) -> Int {
   require @can_start(start, direction)
 
-  if not @has(start) { return 0 }
-  var total = 1, bar = start, position = start + direction.step
+  @tally_from(start, direction).count
+}
+
+// The sum of the weights of the records that a scan from `start` finds.
+pub fn Series.total_weight(self, start: Int, direction: Direction = :forward) -> i128 {
+  require @can_start(start, direction)
+
+  @tally_from(start, direction).weight
+}
+
+fn Series.tally_from(self, start: Int, direction: Direction) -> Tally {
+  if not @has(start) { return Tally {} }
+  var total = @tally_of_item(start), bar = start, position = start + direction.step
   while @has(position) {
     block = blocks.widest_from(position, direction, @size())
     if @beats(@peak(block), bar) {
-      total += @tally(block, direction, bar)
+      total = total.plus(@tally(block, direction, bar))
       bar = @peak(block)
     }
 
@@ -113,7 +147,11 @@ fn Series.peak(self, block: Block) -> Int {
   if block.width == 1 { block.start } else { @summaries[block.middle()].peak }
 }
 
-fn Series.far_tally(self, block: Block, direction: Direction) -> Int {
+fn Series.tally_of_item(self, position: Int) -> Tally {
+  Tally { count: 1, weight: @weights[position] }
+}
+
+fn Series.far_tally(self, block: Block, direction: Direction) -> Tally {
   summary = @summaries[block.middle()]
   match direction {
     :forward => summary.forward
@@ -122,20 +160,20 @@ fn Series.far_tally(self, block: Block, direction: Direction) -> Int {
 }
 
 // The records in a block, for a scan that enters it with the item at `bar` as its best so far.
-fn Series.tally(self, whole: Block, direction: Direction, bar: Int) -> Int {
-  var total = 0, block = whole
+fn Series.tally(self, whole: Block, direction: Direction, bar: Int) -> Tally {
+  var total = Tally {}, block = whole
   while block.width > 1 {
     (near, far) = block.halves(direction)
     if @beats(@peak(near), bar) {
       // The scan leaves the near half with that half's peak as its best, whatever the bar was.
-      total += @far_tally(block, direction)
+      total = total.plus(@far_tally(block, direction))
       block = near
     } else {
       block = far
     }
   }
 
-  if @beats(block.start, bar) { total + 1 } else { total }
+  if @beats(block.start, bar) { total.plus(@tally_of_item(block.start)) } else { total }
 }
 
 // Summarizes each complete block that holds this position, from the narrowest up.

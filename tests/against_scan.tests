@@ -3,19 +3,34 @@ import random
 import record_highs { Direction, Series, Ties }
 import ./model
 
-fn expect_matches_from<T: Ordered + Owned>(series: Series<T>, values: [T], start: Int) {
+fn expect_matches_from<T: Ordered + Owned>(
+  series: Series<T>,
+  values: [T],
+  weights: [Int],
+  start: Int,
+) {
   for direction in Direction.all {
     records = model.scan(values, series.ties, start, direction)
     expect series.count(start, direction) == records.size
+    expect series.total_weight(start, direction) == model.total_weight(weights, records)
   }
 }
 
-fn expect_matches<T: Ordered + Owned>(series: Series<T>, values: [T]) {
+fn expect_matches<T: Ordered + Owned>(series: Series<T>, values: [T], weights: [Int]) {
   expect series.size() == values.size
   for position, value in values {
-    expect series.get(position) == value
-    expect_matches_from(series, values, position)
+    expect series.get(position) == value and series.get_weight(position) == weights[position]
+    expect_matches_from(series, values, weights, position)
   }
+}
+
+// The weights differ, so that a total of the wrong records is noticed.
+fn expect_matches_when_built<T: Ordered + Owned + Copy>(values: [T], ties: Ties) {
+  weights = List.filled_by(values.size, position => position * position - 7)
+  var series = Series<T>.new(ties)
+  for position, value in values { series.push(value, weights[position]) }
+  expect series.ties == ties
+  expect_matches(series, values, weights)
 }
 
 test "every series of up to seven values out of three" {
@@ -23,20 +38,16 @@ test "every series of up to seven values out of three" {
   for size in 0..=7 {
     for digits in 0..Int(3).pow(size) {
       values = List.filled_by(size, place => digits / Int(3).pow(place) % 3)
-      expect_matches(Series.of(values, ties), values)
+      expect_matches_when_built(values, ties)
     }
   }
 }
 
-test "any Ints" (values: List<Int>, ties: Ties) { expect_matches(Series.of(values, ties), values) }
+test "any Ints" (values: List<Int>, ties: Ties) { expect_matches_when_built(values, ties) }
 
-test "any texts" (values: List<Text>, ties: Ties) {
-  expect_matches(Series.of(values, ties), values)
-}
+test "any texts" (values: List<Text>, ties: Ties) { expect_matches_when_built(values, ties) }
 
-test "any tuples" (values: List<(Bool, u8)>, ties: Ties) {
-  expect_matches(Series.of(values, ties), values)
-}
+test "any tuples" (values: List<(Bool, u8)>, ties: Ties) { expect_matches_when_built(values, ties) }
 
 // Random values set few records, so these drift up or down, with noise that makes dips and ties.
 test "long series with many records" {
@@ -45,44 +56,56 @@ test "long series with many records" {
   size = each(255, 256, 257, 1000)
   var rng = random.new(1)
   values = List.filled_by(size, position => slope * position / 2 + rng.below(6))
-  expect_matches(Series.of(values, ties), values)
+  expect_matches_when_built(values, ties)
 }
 
 type Height = Int where 0 <= it <= 4  // With so few, there are many ties.
-type Step = push(Height) | set(u8, Height)
+type Step = push(Height, Int) | set(u8, Height) | set_weight(u8, Int)
 
 test "after each of any appends and corrections" (steps: List<Step>, ties: Ties) {
-  var series = Series<Int>.new(ties), values = List<Int>()
+  var series = Series<Int>.new(ties), values = List<Int>(), weights = List<Int>()
   for step in steps {
     match step {
-      :push(value) => {
-        series.push(value)
+      :push(value, weight) => {
+        series.push(value, weight)
         values.push(value)
+        weights.push(weight)
       }
       :set(pick, value) => if not values.is_empty() {
         position = Int(pick) % values.size
         series.set(position, value)
         values[position] = value
       }
+      :set_weight(pick, weight) => if not values.is_empty() {
+        position = Int(pick) % values.size
+        series.set_weight(position, weight)
+        weights[position] = weight
+      }
     }
 
-    expect_matches(series, values)
+    expect_matches(series, values, weights)
   }
 }
 
 test "a long series that's corrected as it grows" {
-  var series = Series<Int>.new(each(Ties.all)), values = List<Int>(), rng = random.new(2)
+  var series = Series<Int>.new(each(Ties.all)), values = List<Int>(), weights = List<Int>()
+  var rng = random.new(2)
   slope = each(-1, 1)
   for size in 1..=600 {
     value = slope * size / 2 + rng.below(6)
     series.push(value)
     values.push(value)
+    weights.push(1)
 
     position = rng.below(size)
     values[position] += rng.below(41) - 20
     series.set(position, values[position])
-    expect_matches_from(series, values, rng.below(size))
+
+    other = rng.below(size)
+    weights[other] = rng.below(1000) - 500
+    series.set_weight(other, weights[other])
+    expect_matches_from(series, values, weights, rng.below(size))
   }
 
-  expect_matches(series, values)
+  expect_matches(series, values, weights)
 }

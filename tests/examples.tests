@@ -51,3 +51,22 @@ test "a correction to a NaN changes nothing" {
   expect series.set(1, F64.nan()) fails Unordered {}
   expect series.get(1) == 2.0 and series.count(0) == 3
 }
+
+test "only the records' weights are totaled" {
+  var series = Series<Text>.new()
+  for (name, weight) in [("fir", 100), ("ash", 20), ("oak", -3)] { series.push(name, weight) }
+  expect series.total_weight(0) == 97 and series.total_weight(1) == 17
+  expect series.total_weight(2, :backward) == -3 and series.total_weight(3) == 0
+
+  series.set_weight(2, 4)
+  series.set(1, "larch")
+  expect series.total_weight(0) == 124
+  expect series.get_weight(1) == 20 and series.get_weight(3) is none
+}
+
+test "a total is exact beyond the range of an Int" {
+  weight = each(Int.min_value(), Int.max_value())
+  var series = Series<Int>.new()
+  for value in 0..100 { series.push(value, weight) }
+  expect series.total_weight(0) == i128(weight) * 100
+}

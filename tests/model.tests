@@ -16,3 +16,9 @@ pub fn scan<T: Ordered>(values: [T], ties: Ties, start: Int, direction: Directio
 
   records
 }
+
+pub fn total_weight(weights: [Int], records: [Int]) -> i128 {
+  var total: i128 = 0
+  for position in records { total += weights[position] }
+  total
+}
