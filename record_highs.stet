@@ -115,6 +115,27 @@ pub fn Series.total_weight(self, start: Int, direction: Direction = :forward) ->
   @tally_from(start, direction).weight
 }
 
+// The position of a scan's record number `n`, counting from 0, or none if there's no such record.
+pub fn Series.nth(self, start: Int, n: Int, direction: Direction = :forward) -> Int? {
+  require @can_start(start, direction)
+
+  if not @has(start) or n < 0 { return none }
+  if n == 0 { return start }
+  var found = 1, bar = start, position = start + direction.step
+  while @has(position) {
+    block = blocks.widest_from(position, direction, @size())
+    if @beats(@peak(block), bar) {
+      found += @tally(block, direction, bar).count
+      if n < found { return @nth_from_last(block, direction, bar, found - 1 - n) }
+      bar = @peak(block)
+    }
+
+    position += direction.step * block.width
+  }
+
+  none
+}
+
 fn Series.tally_from(self, start: Int, direction: Direction) -> Tally {
   if not @has(start) { return Tally {} }
   var total = @tally_of_item(start), bar = start, position = start + direction.step
@@ -174,6 +195,27 @@ fn Series.tally(self, whole: Block, direction: Direction, bar: Int) -> Tally {
   }
 
   if @beats(block.start, bar) { total.plus(@tally_of_item(block.start)) } else { total }
+}
+
+// The position of one of the records that `tally` counts. They're numbered from the last, because
+// it's the far half's count that is known without going further down.
+fn Series.nth_from_last(self, whole: Block, direction: Direction, first_bar: Int, n: Int) -> Int {
+  var block = whole, bar = first_bar, to_skip = n
+  while block.width > 1 {
+    (near, far) = block.halves(direction)
+    far_count = @far_tally(block, direction).count
+    if not @beats(@peak(near), bar) {
+      block = far
+    } else if to_skip < far_count {
+      block = far
+      bar = @peak(near)
+    } else {
+      block = near
+      to_skip -= far_count
+    }
+  }
+
+  block.start
 }
 
 // Summarizes each complete block that holds this position, from the narrowest up.

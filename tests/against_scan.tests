@@ -3,6 +3,12 @@ import random
 import record_highs { Direction, Series, Ties }
 import ./model
 
+// Each of a few records, or a sample of many, and one past each end.
+fn ranks_to_try(count: Int) -> List<Int> {
+  if count <= 16 { return List.filled_by(count + 2, n => n - 1) }
+  [-1, 0, 1, count / 3, count / 2, count - 2, count - 1, count]
+}
+
 fn expect_matches_from<T: Ordered + Owned>(
   series: Series<T>,
   values: [T],
@@ -13,6 +19,7 @@ fn expect_matches_from<T: Ordered + Owned>(
     records = model.scan(values, series.ties, start, direction)
     expect series.count(start, direction) == records.size
     expect series.total_weight(start, direction) == model.total_weight(weights, records)
+    for n in ranks_to_try(records.size) { expect series.nth(start, n, direction) == records.get(n) }
   }
 }
 

@@ -70,3 +70,11 @@ test "a total is exact beyond the range of an Int" {
   for value in 0..100 { series.push(value, weight) }
   expect series.total_weight(0) == i128(weight) * 100
 }
+
+test "records are numbered from 0, in the order that the scan meets them" {
+  series = Series.of([3, 1, 4, 1, 5, 9, 2, 6])
+  expect series.nth(0, 0) == 0 and series.nth(0, 1) == 2 and series.nth(0, 3) == 5
+  expect series.nth(7, 0, :backward) == 7 and series.nth(7, 1, :backward) == 5
+  expect series.nth(0, each(4, -1, Int.max_value(), Int.min_value())) is none
+  expect series.nth(8, 0) is none
+}
