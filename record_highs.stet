@@ -136,6 +136,45 @@ pub fn Series.nth(self, start: Int, n: Int, direction: Direction = :forward) -> 
   none
 }
 
+// The position of the first item beyond `start` that beats it, or none if nothing does.
+pub fn Series.next_record(self, start: Int, direction: Direction = :forward) -> Int? {
+  require 0 <= start < @size()
+
+  var position = start + direction.step
+  while @has(position) {
+    block = blocks.widest_from(position, direction, @size())
+    if @beats(@peak(block), start) { return @first_record(block, direction, start) }
+    position += direction.step * block.width
+  }
+
+  none
+}
+
+// For how many positions an item stays the best, counting its own. That's the distance to the item
+// that beats it, or if none does, to one step past the end.
+pub fn Series.reign(self, start: Int, direction: Direction = :forward) -> Int {
+  require 0 <= start < @size()
+
+  past_end = if direction == :forward { @size() } else { -1 }
+  end = @next_record(start, direction) else past_end
+  (end - start).abs()
+}
+
+// The positions of all the records that a scan from `start` finds, in the order that it meets them.
+// It jumps from each to the next, so it doesn't visit the items between them.
+pub fn Series.records(self, start: Int, direction: Direction = :forward) -> List<Int> {
+  require @can_start(start, direction)
+
+  if not @has(start) { return [] }
+  var positions: List<Int> = [start], latest = start
+  while @next_record(latest, direction) is some(next) {
+    positions.push(next)
+    latest = next
+  }
+
+  positions
+}
+
 fn Series.tally_from(self, start: Int, direction: Direction) -> Tally {
   if not @has(start) { return Tally {} }
   var total = @tally_of_item(start), bar = start, position = start + direction.step
@@ -213,6 +252,17 @@ fn Series.nth_from_last(self, whole: Block, direction: Direction, first_bar: Int
       block = near
       to_skip -= far_count
     }
+  }
+
+  block.start
+}
+
+// The position of the first item that beats `bar`, in a block whose peak does.
+fn Series.first_record(self, whole: Block, direction: Direction, bar: Int) -> Int {
+  var block = whole
+  while block.width > 1 {
+    (near, far) = block.halves(direction)
+    block = if @beats(@peak(near), bar) { near } else { far }
   }
 
   block.start

@@ -20,6 +20,9 @@ fn expect_matches_from<T: Ordered + Owned>(
     expect series.count(start, direction) == records.size
     expect series.total_weight(start, direction) == model.total_weight(weights, records)
     for n in ranks_to_try(records.size) { expect series.nth(start, n, direction) == records.get(n) }
+    expect series.next_record(start, direction) == records.get(1)
+    expect series.reign(start, direction) == model.reign(values, series.ties, start, direction)
+    if records.size <= 16 or start % 16 == 0 { expect series.records(start, direction) == records }
   }
 }
 

@@ -78,3 +78,22 @@ test "records are numbered from 0, in the order that the scan meets them" {
   expect series.nth(0, each(4, -1, Int.max_value(), Int.min_value())) is none
   expect series.nth(8, 0) is none
 }
+
+test "an item reigns until something beats it, or the series ends" {
+  series = Series.of([3, 1, 4, 1, 5, 9, 2, 6])
+  expect series.reign(0) == 2 and series.next_record(0) == 2
+  expect series.reign(5) == 3 and series.next_record(5) is none
+  expect series.reign(7, :backward) == 2 and series.next_record(7, :backward) == 5
+  expect series.reign(5, :backward) == 6 and series.next_record(5, :backward) is none
+}
+
+test "an equal value ends a reign only if ties are counted" {
+  expect Series.of([5, 1, 5, 1]).reign(0) == 4
+  expect Series.of([5, 1, 5, 1], :counted).reign(0) == 2
+}
+
+test "the records are listed in the order that the scan meets them" {
+  series = Series.of([3, 1, 4, 1, 5, 9, 2, 6])
+  expect series.records(0) == [0, 2, 4, 5] and series.records(7, :backward) == [7, 5]
+  expect series.records(8).is_empty() and series.records(-1, :backward).is_empty()
+}

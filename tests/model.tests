@@ -22,3 +22,15 @@ pub fn total_weight(weights: [Int], records: [Int]) -> i128 {
   for position in records { total += weights[position] }
   total
 }
+
+// The number of positions from `start` on, up to the first whose value beats the one at `start`.
+pub fn reign<T: Ordered>(values: [T], ties: Ties, start: Int, direction: Direction) -> Int {
+  step = if direction == :forward { 1 } else { -1 }
+  var length = 1
+  while values.get(start + step * length) is some(value) {
+    if value > values[start] or (value == values[start] and ties == :counted) { break }
+    length += 1
+  }
+
+  length
+}
