@@ -1,0 +1,58 @@
+// Runs a million items through each call. If any of them scanned, this would take many minutes.
+import record_highs { Direction, Series, Ties }
+
+const size = 1_000_003
+
+data Mismatch { call: Text, start: Int }
+
+fn check(call: Str, start: Int, holds: Bool) {
+  if not holds { fail Mismatch { call, start } }
+}
+
+// In a staircase, the answers can be worked out without a scan. Its steps are two items wide, and
+// it rises in the given direction. Each item's weight is as large as a weight can be.
+fn check_staircase(direction: Direction, ties: Ties) {
+  first = if direction == :forward { 0 } else { size - 1 }
+  var series = Series<Int>.new(ties)
+
+  // Every tenth item goes in wrong, and is then corrected.
+  for position in 0..size {
+    climbed = (position - first).abs()
+    series.push(if climbed % 10 == 0 { 0 } else { climbed / 2 }, Int.max_value())
+  }
+
+  for climbed in 0..size by 10 { series.set(first + direction.step * climbed, climbed / 2) }
+
+  stride = if ties == :counted { 1 } else { 2 }
+  for climbed in 0..size by 2 {
+    start = first + direction.step * climbed
+    count = (size - climbed).ceil_div(stride)
+    weight = i128(Int.max_value()) * count
+    halfway = start + direction.step * stride * (count / 2)
+    check("count", start, series.count(start, direction) == count)
+    check("total_weight", start, series.total_weight(start, direction) == weight)
+    check("nth", start, series.nth(start, count / 2, direction) == halfway)
+    check("reign", start, series.reign(start, direction) == min(stride, size - climbed))
+  }
+
+  check("records", first, series.records(first, direction).size == size.ceil_div(stride))
+
+  // A wall at the foot of the stairs hides them all, and is the next record for a scan going down.
+  downhill: Direction = if direction == :forward { :backward } else { :forward }
+  series.set(first, size)
+  for climbed in 2..size by 2 {
+    start = first + direction.step * climbed
+    check("reign", first, series.reign(first, direction) == size)
+    if ties == :ignored {
+      check("next_record", start, series.next_record(start, downhill) == first)
+    }
+  }
+
+  check("count", first, series.count(first, direction) == 1)
+}
+
+fn main() {
+  for direction in Direction.all {
+    for ties in Ties.all { check_staircase(direction, ties) }
+  }
+}
