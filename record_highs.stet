@@ -124,12 +124,9 @@ pub fn Series.nth(self, start: Int, n: Int, direction: Direction = :forward) -> 
   var found = 1, bar = start, position = start + direction.step
   while @has(position) {
     block = blocks.widest_from(position, direction, @size())
-    if @beats(@peak(block), bar) {
-      found += @tally(block, direction, bar).count
-      if n < found { return @nth_from_last(block, direction, bar, found - 1 - n) }
-      bar = @peak(block)
-    }
-
+    found += @tally(block, direction, bar).count
+    if n < found { return @nth_from_last(block, direction, bar, found - 1 - n) }
+    bar = @best_after(block, bar)
     position += direction.step * block.width
   }
 
@@ -180,11 +177,8 @@ fn Series.tally_from(self, start: Int, direction: Direction) -> Tally {
   var total = @tally_of_item(start), bar = start, position = start + direction.step
   while @has(position) {
     block = blocks.widest_from(position, direction, @size())
-    if @beats(@peak(block), bar) {
-      total = total.plus(@tally(block, direction, bar))
-      bar = @peak(block)
-    }
-
+    total = total.plus(@tally(block, direction, bar))
+    bar = @best_after(block, bar)
     position += direction.step * block.width
   }
 
@@ -207,6 +201,12 @@ fn Series.peak(self, block: Block) -> Int {
   if block.width == 1 { block.start } else { @summaries[block.middle()].peak }
 }
 
+// The best so far, once a scan that had the item at `bar` as its best has been through the block.
+fn Series.best_after(self, block: Block, bar: Int) -> Int {
+  peak = @peak(block)
+  if @beats(peak, bar) { peak } else { bar }
+}
+
 fn Series.tally_of_item(self, position: Int) -> Tally {
   Tally { count: 1, weight: @weights[position] }
 }
@@ -221,6 +221,9 @@ fn Series.far_tally(self, block: Block, direction: Direction) -> Tally {
 
 // The records in a block, for a scan that enters it with the item at `bar` as its best so far.
 fn Series.tally(self, whole: Block, direction: Direction, bar: Int) -> Tally {
+  if not @beats(@peak(whole), bar) { return Tally {} }
+
+  // From here on, the block's peak beats the bar, so the path ends at the block's first record.
   var total = Tally {}, block = whole
   while block.width > 1 {
     (near, far) = block.halves(direction)
@@ -233,7 +236,7 @@ fn Series.tally(self, whole: Block, direction: Direction, bar: Int) -> Tally {
     }
   }
 
-  if @beats(block.start, bar) { total.plus(@tally_of_item(block.start)) } else { total }
+  total.plus(@tally_of_item(block.start))
 }
 
 // The position of one of the records that `tally` counts. They're numbered from the last, because
@@ -281,7 +284,7 @@ fn Series.summarize(self, block: Block) -> Summary {
   left_peak = @peak(block.left())
   right_peak = @peak(block.right())
   Summary {
-    peak: if @beats(right_peak, left_peak) { right_peak } else { left_peak },
+    peak: @best_after(block.right(), left_peak),
     forward: @tally(block.right(), :forward, left_peak),
     backward: @tally(block.left(), :backward, right_peak),
   }
