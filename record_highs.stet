@@ -1,14 +1,12 @@
 // An updatable sequence that counts and indexes its records: the items that beat everything before
 // them, as seen from any starting position in either direction.
 //
-// It's a segment tree over the blocks of blocks.stet. Each block remembers its highest item, and
-// the records that one half adds after a scan has been through the other. That's enough to work out
-// a block's records over any bar by going down one path (see `tally`). A change repairs one block
-// of each width in that way, and a query goes through at most two of each.
+// A query cuts the positions ahead of it into a few blocks, and asks tree.stet about each.
 
 pub module
 
-import ./blocks { Block }
+import ./blocks
+import ./tree { Tally, Tree }
 
 // A scan goes :forward to the last item, or :backward to the first.
 pub type Direction = blocks.Direction
@@ -23,33 +21,9 @@ Unordered is Shown {
   fn text(self) -> Text { "a NaN can't be ranked among other values" }
 }
 
-// A number of records, and the sum of their weights. No list is long enough to overflow that sum.
-type Tally { count: Int = 0, weight: i128 = 0 }
+pub type Series<T: Ordered + Owned> { tree: Tree<T> }
 
-fn Tally.plus(self, other: Tally) -> Tally {
-  Tally { count: @count + other.count, weight: @weight + other.weight }
-}
-
-// What's remembered about a block that has halves.
-type Summary {
-  // The position of an item that no other in the block exceeds.
-  peak: Int = 0,
-  // The records in the far half, for a scan that enters the block going this way.
-  forward: Tally = Tally {},
-  backward: Tally = Tally {},
-}
-
-pub type Series<T: Ordered + Owned> {
-  pub readonly ties: Ties,
-  values: List<T>,
-  weights: List<Int>,
-  // A block's summary is at its middle, and means nothing until all of the block's items are there.
-  summaries: List<Summary>,
-}
-
-pub fn Series.new(ties: Ties = :ignored) -> Series<T> {
-  Series { ties, values: [], weights: [], summaries: [] }
-}
+pub fn Series.new(ties: Ties = :ignored) -> Series<T> { Series { tree: Tree<T>.new(ties) } }
 
 // A series of these values, each with a weight of 1.
 pub fn Series.of(take values: List<T>, ties: Ties = :ignored) -> Series<T> fails Unordered {
@@ -58,21 +32,20 @@ pub fn Series.of(take values: List<T>, ties: Ties = :ignored) -> Series<T> fails
   series
 }
 
-pub fn Series.size(self) -> Size { @values.size }
+pub fn Series.ties(self) -> Ties { @tree.ties }
+
+pub fn Series.size(self) -> Size { @tree.size() }
 
 // The value at a position, or none if there's no such position.
-pub fn Series.get(self, position: Int) -> read T? { @values.get(position) }
+pub fn Series.get(self, position: Int) -> read T? { @tree.values.get(position) }
 
 // The weight at a position, or none if there's no such position.
-pub fn Series.get_weight(self, position: Int) -> Int? { @weights.get(position) }
+pub fn Series.get_weight(self, position: Int) -> Int? { @tree.weights.get(position) }
 
 // Appends an item.
 pub fn Series.push(edit self, take value: T, weight: Int = 1) fails Unordered {
   if not is_ordered(value) { fail Unordered {} }
-  @values.push(value)
-  @weights.push(weight)
-  @summaries.push(Summary {})
-  @repair_above(@size() - 1)
+  @tree.push(value, weight)
 }
 
 // Corrects the value at a position, and keeps its weight.
@@ -80,16 +53,14 @@ pub fn Series.set(edit self, position: Int, take value: T) fails Unordered {
   require 0 <= position < @size()
 
   if not is_ordered(value) { fail Unordered {} }
-  @values[position] = value
-  @repair_above(position)
+  @tree.set(position, value)
 }
 
 // Corrects the weight at a position, and keeps its value.
 pub fn Series.set_weight(edit self, position: Int, weight: Int) {
   require 0 <= position < @size()
 
-  @weights[position] = weight
-  @repair_above(position)
+  @tree.set_weight(position, weight)
 }
 
 // Whether a scan can start here. That's at any item, or one step past the end that the scan is
@@ -124,9 +95,12 @@ pub fn Series.nth(self, start: Int, n: Int, direction: Direction = :forward) -> 
   var found = 1, bar = start, position = start + direction.step
   while @has(position) {
     block = blocks.widest_from(position, direction, @size())
-    found += @tally(block, direction, bar).count
-    if n < found { return @nth_from_last(block, direction, bar, found - 1 - n) }
-    bar = @best_after(block, bar)
+    found += @tree.tally(block, direction, bar).count
+    if n < found {
+      return @tree.nth_from_last(block, direction, bar, found - 1 - n)
+    }
+
+    bar = @tree.best_after(block, bar)
     position += direction.step * block.width
   }
 
@@ -140,7 +114,7 @@ pub fn Series.next_record(self, start: Int, direction: Direction = :forward) -> 
   var position = start + direction.step
   while @has(position) {
     block = blocks.widest_from(position, direction, @size())
-    if @beats(@peak(block), start) { return @first_record(block, direction, start) }
+    if @tree.beats(@tree.peak(block), start) { return @tree.first_record(block, direction, start) }
     position += direction.step * block.width
   }
 
@@ -174,11 +148,11 @@ pub fn Series.records(self, start: Int, direction: Direction = :forward) -> List
 
 fn Series.tally_from(self, start: Int, direction: Direction) -> Tally {
   if not @has(start) { return Tally {} }
-  var total = @tally_of_item(start), bar = start, position = start + direction.step
+  var total = @tree.tally_of_item(start), bar = start, position = start + direction.step
   while @has(position) {
     block = blocks.widest_from(position, direction, @size())
-    total = total.plus(@tally(block, direction, bar))
-    bar = @best_after(block, bar)
+    total = total.plus(@tree.tally(block, direction, bar))
+    bar = @tree.best_after(block, bar)
     position += direction.step * block.width
   }
 
@@ -188,104 +162,3 @@ fn Series.tally_from(self, start: Int, direction: Direction) -> Tally {
 fn is_ordered<T: Ordered>(value: T) -> Bool { value == value }
 
 fn Series.has(self, position: Int) -> Bool { 0 <= position < @size() }
-
-// Whether the item at `position` is a record when the best so far is the item at `bar`.
-fn Series.beats(self, position: Int, bar: Int) -> Bool {
-  match @ties {
-    :ignored => @values[position] > @values[bar]
-    :counted => @values[position] >= @values[bar]
-  }
-}
-
-fn Series.peak(self, block: Block) -> Int {
-  if block.width == 1 { block.start } else { @summaries[block.middle()].peak }
-}
-
-// The best so far, once a scan that had the item at `bar` as its best has been through the block.
-fn Series.best_after(self, block: Block, bar: Int) -> Int {
-  peak = @peak(block)
-  if @beats(peak, bar) { peak } else { bar }
-}
-
-fn Series.tally_of_item(self, position: Int) -> Tally {
-  Tally { count: 1, weight: @weights[position] }
-}
-
-fn Series.far_tally(self, block: Block, direction: Direction) -> Tally {
-  summary = @summaries[block.middle()]
-  match direction {
-    :forward => summary.forward
-    :backward => summary.backward
-  }
-}
-
-// The records in a block, for a scan that enters it with the item at `bar` as its best so far.
-fn Series.tally(self, whole: Block, direction: Direction, bar: Int) -> Tally {
-  if not @beats(@peak(whole), bar) { return Tally {} }
-
-  // From here on, the block's peak beats the bar, so the path ends at the block's first record.
-  var total = Tally {}, block = whole
-  while block.width > 1 {
-    (near, far) = block.halves(direction)
-    if @beats(@peak(near), bar) {
-      // The scan leaves the near half with that half's peak as its best, whatever the bar was.
-      total = total.plus(@far_tally(block, direction))
-      block = near
-    } else {
-      block = far
-    }
-  }
-
-  total.plus(@tally_of_item(block.start))
-}
-
-// The position of one of the records that `tally` counts. They're numbered from the last, because
-// it's the far half's count that is known without going further down.
-fn Series.nth_from_last(self, whole: Block, direction: Direction, first_bar: Int, n: Int) -> Int {
-  var block = whole, bar = first_bar, to_skip = n
-  while block.width > 1 {
-    (near, far) = block.halves(direction)
-    far_count = @far_tally(block, direction).count
-    if not @beats(@peak(near), bar) {
-      block = far
-    } else if to_skip < far_count {
-      block = far
-      bar = @peak(near)
-    } else {
-      block = near
-      to_skip -= far_count
-    }
-  }
-
-  block.start
-}
-
-// The position of the first item that beats `bar`, in a block whose peak does.
-fn Series.first_record(self, whole: Block, direction: Direction, bar: Int) -> Int {
-  var block = whole
-  while block.width > 1 {
-    (near, far) = block.halves(direction)
-    block = if @beats(@peak(near), bar) { near } else { far }
-  }
-
-  block.start
-}
-
-// Summarizes each complete block that holds this position, from the narrowest up.
-fn Series.repair_above(edit self, position: Int) {
-  var block = Block { start: position, width: 1 }.parent()
-  while block.end() <= @size() {
-    @summaries[block.middle()] = @summarize(block)
-    block = block.parent()
-  }
-}
-
-fn Series.summarize(self, block: Block) -> Summary {
-  left_peak = @peak(block.left())
-  right_peak = @peak(block.right())
-  Summary {
-    peak: @best_after(block.right(), left_peak),
-    forward: @tally(block.right(), :forward, left_peak),
-    backward: @tally(block.left(), :backward, right_peak),
-  }
-}

@@ -16,12 +16,12 @@ fn expect_matches_from<T: Ordered + Owned>(
   start: Int,
 ) {
   for direction in Direction.all {
-    records = model.scan(values, series.ties, start, direction)
+    records = model.scan(values, series.ties(), start, direction)
     expect series.count(start, direction) == records.size
     expect series.total_weight(start, direction) == model.total_weight(weights, records)
     for n in ranks_to_try(records.size) { expect series.nth(start, n, direction) == records.get(n) }
     expect series.next_record(start, direction) == records.get(1)
-    expect series.reign(start, direction) == model.reign(values, series.ties, start, direction)
+    expect series.reign(start, direction) == model.reign(values, series.ties(), start, direction)
     if records.size <= 16 or start % 16 == 0 { expect series.records(start, direction) == records }
   }
 }
@@ -39,7 +39,7 @@ fn expect_matches_when_built<T: Ordered + Owned + Copy>(values: [T], ties: Ties)
   weights = List.filled_by(values.size, position => position * position - 7)
   var series = Series<T>.new(ties)
   for position, value in values { series.push(value, weights[position]) }
-  expect series.ties == ties
+  expect series.ties() == ties
   expect_matches(series, values, weights)
 }
 
