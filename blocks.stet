@@ -8,7 +8,24 @@ pub table Direction | step: Int {
   backward          | -1
 }
 
-pub data Block { start: Int, width: Int }
+// A Size is at most 2^56, and a repair stops at the first block that's wider than the sequence.
+type Extent = Int where 0 <= it <= 1 << 57
+
+pub type Block { pub readonly start: Extent, pub readonly width: Extent }
+  claim @width >= 1 and is_aligned(@start, @width)
+
+spec fn is_aligned(start: Extent, width: Extent) -> Bool {
+  opaque
+
+  width & (width - 1) == 0 and start & (width - 1) == 0
+}
+
+// The block that holds just this position.
+pub fn single(position: Size) -> Block {
+  claim result.start == position and result.width == 1
+
+  Block { start: position, width: 1 }
+}
 
 pub fn Block.end(self) -> Int { @start + @width }
 
@@ -16,12 +33,24 @@ pub fn Block.end(self) -> Int { @start + @width }
 // where such a block's summary is kept.
 pub fn Block.middle(self) -> Int { @start + @width / 2 - 1 }
 
-pub fn Block.left(self) -> Block { Block { start: @start, width: @width / 2 } }
+pub fn Block.left(self) -> Block {
+  require @width > 1
+  claim result.start == @start and result.width * 2 == @width
 
-pub fn Block.right(self) -> Block { Block { start: @start + @width / 2, width: @width / 2 } }
+  Block { start: @start, width: @width / 2 }
+}
+
+pub fn Block.right(self) -> Block {
+  require @width > 1
+  claim result.end() == @end() and result.width * 2 == @width
+
+  Block { start: @start + @width / 2, width: @width / 2 }
+}
 
 // The two halves, in the order that a scan meets them.
 pub fn Block.halves(self, direction: Direction) -> (Block, Block) {
+  require @width > 1
+
   match direction {
     :forward => (@left(), @right())
     :backward => (@right(), @left())
@@ -29,12 +58,18 @@ pub fn Block.halves(self, direction: Direction) -> (Block, Block) {
 }
 
 // The block that this one is half of.
-pub fn Block.parent(self) -> Block { Block { start: @start & ~@width, width: @width * 2 } }
+pub fn Block.parent(self) -> Block {
+  require @width <= 1 << 56
+  claim result.width == @width * 2 and result.covers(self)
+
+  Block { start: @start & ~@width, width: @width * 2 }
+}
 
 // The widest block that a scan would enter at this position, and that lies within the sequence.
 // Taking one after another reaches either end in at most two blocks of each width.
 pub fn widest_from(position: Int, direction: Direction, size: Size) -> Block {
   require 0 <= position < size
+  claim result.entry(direction) == position and result.end() <= size
 
   match direction {
     :forward => {
@@ -49,3 +84,43 @@ pub fn widest_from(position: Int, direction: Direction, size: Size) -> Block {
 }
 
 fn lowest_bit(n: Int) -> Int { n & -n }
+
+// The rest is for proofs, and is never compiled.
+
+// The first of the block's positions that a scan meets.
+pub spec fn Block.entry(self, direction: Direction) -> Int {
+  if direction == :forward { @start } else { @end() - 1 }
+}
+
+pub spec fn Block.has(self, position: Int) -> Bool { @start <= position < @end() }
+
+pub spec fn Block.covers(self, other: Block) -> Bool {
+  @start <= other.start and other.end() <= @end()
+}
+
+// Two blocks that overlap are the same, or one is within a half of the other.
+pub proof fn overlapping_blocks_nest(inner: Block, outer: Block, position: Int) {
+  require inner.has(position), outer.has(position), inner.width <= outer.width
+  claim outer.covers(inner)
+  claim inner == outer or inner.width * 2 <= outer.width
+
+  aligned_ranges_nest(inner.start, inner.width, outer.start, outer.width)
+}
+
+proof fn aligned_ranges_nest(
+  start: Extent,
+  width: Extent,
+  outer_start: Extent,
+  outer_width: Extent,
+) {
+  require is_aligned(start, width), is_aligned(outer_start, outer_width), 1 <= width <= outer_width
+  require start < outer_start + outer_width, outer_start < start + width
+  claim outer_start <= start by bits
+  claim start + width <= outer_start + outer_width by bits
+  claim width == outer_width or width * 2 <= outer_width by bits
+}
+
+pub proof fn middles_differ(a: Block, b: Block) {
+  require a.width > 1, b.width > 1, a != b
+  claim a.middle() != b.middle()
+}

@@ -138,7 +138,7 @@ pub fn Tree.first_record(self, whole: Block, direction: Direction, bar: Int) -> 
 
 // Summarizes each complete block that holds this position, from the narrowest up.
 fn Tree.repair_above(edit self, position: Int) {
-  var block = Block { start: position, width: 1 }.parent()
+  var block = blocks.single(position).parent()
   while block.end() <= @size() {
     @summaries[block.middle()] = @summarize(block)
     block = block.parent()
