@@ -5,7 +5,10 @@
 
 pub module
 
+part proofs/walk
+
 import ./blocks
+import ./scan
 import ./tree { Tally, Tree }
 
 // A scan goes :forward to the last item, or :backward to the first.
@@ -22,6 +25,7 @@ Unordered is Shown {
 }
 
 pub type Series<T: Ordered + Owned> { tree: Tree<T> }
+  claim @tree.is_valid()
 
 pub fn Series.new(ties: Ties = :ignored) -> Series<T> { Series { tree: Tree<T>.new(ties) } }
 
@@ -75,6 +79,7 @@ pub fn Series.can_start(self, start: Int, direction: Direction = :forward) -> Bo
 // The number of records that a scan from `start` finds. The item at `start` is the first.
 pub fn Series.count(self, start: Int, direction: Direction = :forward) -> Int {
   require @can_start(start, direction)
+  claim result == @scanned(start, direction).size
 
   @tally_from(start, direction).count
 }
@@ -82,6 +87,7 @@ pub fn Series.count(self, start: Int, direction: Direction = :forward) -> Int {
 // The sum of the weights of the records that a scan from `start` finds.
 pub fn Series.total_weight(self, start: Int, direction: Direction = :forward) -> i128 {
   require @can_start(start, direction)
+  claim result == scan.total_weight(@weights(), @scanned(start, direction))
 
   @tally_from(start, direction).weight
 }
@@ -89,12 +95,18 @@ pub fn Series.total_weight(self, start: Int, direction: Direction = :forward) ->
 // The position of a scan's record number `n`, counting from 0, or none if there's no such record.
 pub fn Series.nth(self, start: Int, n: Int, direction: Direction = :forward) -> Int? {
   require @can_start(start, direction)
+  claim result == @scanned(start, direction).get(n)
 
   if not @has(start) or n < 0 { return none }
+  spec all = @scanned(start, direction)
   if n == 0 { return start }
   var found = 1, bar = start, position = start + direction.step
   while @has(position) {
+    invariant @has(bar) and @can_start(position, direction) and 1 <= found <= min(n, all.size)
+    invariant all[found..] == @records_ahead(position, direction, bar)
+
     block = blocks.widest_from(position, direction, @size())
+    proof walk_through(self, block, direction, bar)
     found += @tree.tally(block, direction, bar).count
     if n < found {
       return @tree.nth_from_last(block, direction, bar, found - 1 - n)
@@ -110,10 +122,15 @@ pub fn Series.nth(self, start: Int, n: Int, direction: Direction = :forward) -> 
 // The position of the first item beyond `start` that beats it, or none if nothing does.
 pub fn Series.next_record(self, start: Int, direction: Direction = :forward) -> Int? {
   require 0 <= start < @size()
+  claim result == @scanned(start, direction).get(1)
 
   var position = start + direction.step
   while @has(position) {
+    invariant @can_start(position, direction)
+    invariant @scanned(start, direction) == [start] + @records_ahead(position, direction, start)
+
     block = blocks.widest_from(position, direction, @size())
+    proof walk_through(self, block, direction, start)
     if @tree.beats(@tree.peak(block), start) { return @tree.first_record(block, direction, start) }
     position += direction.step * block.width
   }
@@ -147,10 +164,21 @@ pub fn Series.records(self, start: Int, direction: Direction = :forward) -> List
 }
 
 fn Series.tally_from(self, start: Int, direction: Direction) -> Tally {
+  claim @tree.is_tally_of(result, @scanned(start, direction))
+
   if not @has(start) { return Tally {} }
+  spec all = @scanned(start, direction)
   var total = @tree.tally_of_item(start), bar = start, position = start + direction.step
   while @has(position) {
+    spec rest = @records_ahead(position, direction, bar)
+
+    invariant @has(bar) and @can_start(position, direction)
+    invariant total.count + rest.size == all.size
+    invariant total.weight + scan.total_weight(@weights(), rest)
+      == scan.total_weight(@weights(), all)
+
     block = blocks.widest_from(position, direction, @size())
+    proof walk_through(self, block, direction, bar)
     total = total.plus(@tree.tally(block, direction, bar))
     bar = @tree.best_after(block, bar)
     position += direction.step * block.width
@@ -162,3 +190,14 @@ fn Series.tally_from(self, start: Int, direction: Direction) -> Tally {
 fn is_ordered<T: Ordered>(value: T) -> Bool { value == value }
 
 fn Series.has(self, position: Int) -> Bool { 0 <= position < @size() }
+
+// The claims above are written in terms of these definitions, which are never compiled.
+
+pub spec fn Series.values(self) -> [T] { @tree.values }
+
+pub spec fn Series.weights(self) -> [Int] { @tree.weights }
+
+// The positions of the records that a scan from `start` finds.
+pub spec fn Series.scanned(self, start: Int, direction: Direction) -> [Int] {
+  scan.records(@values(), @ties(), direction, start)
+}

@@ -6,6 +6,9 @@
 //
 // A bar is the best item so far. It's passed as a position, so that no value is ever copied.
 
+part proofs/tree
+
+import ./scan
 import ./blocks { Block, Direction }
 import ./record_highs { Ties }
 
@@ -33,24 +36,43 @@ pub type Tree<T: Ordered + Owned> {
   summaries: List<Summary>,
 }
 
-pub fn Tree.new(ties: Ties) -> Tree<T> { Tree { ties, values: [], weights: [], summaries: [] } }
+pub fn Tree.new(ties: Ties) -> Tree<T> {
+  claim result.is_valid() and result.ties == ties and result.size() == 0
+
+  Tree { ties, values: [], weights: [], summaries: [] }
+}
 
 pub fn Tree.size(self) -> Size { @values.size }
 
 pub fn Tree.push(edit self, take value: T, weight: Int) {
+  proved require @is_valid() and value == value
+  claim @is_valid() and @ties == old @ties
+  claim identical(@values, old @values + [old value]) and @weights == old @weights + [weight]
+
   @values.push(value)
   @weights.push(weight)
   @summaries.push(Summary {})
+  proof change_is_local(old self, self, @size() - 1)
   @repair_above(@size() - 1)
 }
 
 pub fn Tree.set(edit self, position: Int, take value: T) {
+  proved require @is_valid() and value == value and 0 <= position < @size()
+  claim @is_valid() and @ties == old @ties and @weights == old @weights
+  claim identical(@values, (old @values).with_item_at(position, old value))
+
   @values[position] = value
+  proof change_is_local(old self, self, position)
   @repair_above(position)
 }
 
 pub fn Tree.set_weight(edit self, position: Int, weight: Int) {
+  proved require @is_valid() and 0 <= position < @size()
+  claim @is_valid() and @ties == old @ties and identical(@values, old @values)
+  claim @weights == (old @weights).with_item_at(position, weight)
+
   @weights[position] = weight
+  proof change_is_local(old self, self, position)
   @repair_above(position)
 }
 
@@ -86,11 +108,23 @@ fn Tree.far_tally(self, block: Block, direction: Direction) -> Tally {
 
 // The records in a block, for a scan that enters it with the item at `bar` as its best so far.
 pub fn Tree.tally(self, whole: Block, direction: Direction, bar: Int) -> Tally {
+  proved require @is_valid_within(whole) and 0 <= bar < @size()
+  claim @is_tally_of(result, @records_in(whole, direction, bar))
+
+  proof pass_through(self, whole, direction, bar, 0)
   if not @beats(@peak(whole), bar) { return Tally {} }
 
   // From here on, the block's peak beats the bar, so the path ends at the block's first record.
   var total = Tally {}, block = whole
+  spec all = @records_in(whole, direction, bar)
   while block.width > 1 {
+    spec rest = @records_in(block, direction, bar)
+
+    invariant @is_valid_within(block) and rest.size > 0
+    invariant total.count + rest.size == all.size
+    invariant total.weight + scan.total_weight(@weights, rest) == scan.total_weight(@weights, all)
+
+    proof descend(self, block, direction, bar)
     (near, far) = block.halves(direction)
     if @beats(@peak(near), bar) {
       // The scan leaves the near half with that half's peak as its best, whatever the bar was.
@@ -107,8 +141,19 @@ pub fn Tree.tally(self, whole: Block, direction: Direction, bar: Int) -> Tally {
 // The position of one of the records that `tally` counts. They're numbered from the last, because
 // it's the far half's count that is known without going further down.
 pub fn Tree.nth_from_last(self, whole: Block, direction: Direction, first_bar: Int, n: Int) -> Int {
+  spec all = @records_in(whole, direction, first_bar)
+
+  proved require @is_valid_within(whole) and 0 <= first_bar < @size() and 0 <= n < all.size
+  claim result == all[all.size - 1 - n]
+
   var block = whole, bar = first_bar, to_skip = n
   while block.width > 1 {
+    spec rest = @records_in(block, direction, bar)
+
+    invariant @is_valid_within(block) and 0 <= bar < @size() and 0 <= to_skip < rest.size
+    invariant rest[rest.size - 1 - to_skip] == all[all.size - 1 - n]
+
+    proof descend(self, block, direction, bar)
     (near, far) = block.halves(direction)
     far_count = @far_tally(block, direction).count
     if not @beats(@peak(near), bar) {
@@ -127,8 +172,18 @@ pub fn Tree.nth_from_last(self, whole: Block, direction: Direction, first_bar: I
 
 // The position of the first item that beats `bar`, in a block whose peak does.
 pub fn Tree.first_record(self, whole: Block, direction: Direction, bar: Int) -> Int {
+  spec all = @records_in(whole, direction, bar)
+
+  proved require @is_valid_within(whole) and 0 <= bar < @size() and all.size > 0
+  claim result == all[0]
+
   var block = whole
   while block.width > 1 {
+    spec rest = @records_in(block, direction, bar)
+
+    invariant @is_valid_within(block) and rest.size > 0 and rest[0] == all[0]
+
+    proof descend(self, block, direction, bar)
     (near, far) = block.halves(direction)
     block = if @beats(@peak(near), bar) { near } else { far }
   }
@@ -138,14 +193,31 @@ pub fn Tree.first_record(self, whole: Block, direction: Direction, bar: Int) -> 
 
 // Summarizes each complete block that holds this position, from the narrowest up.
 fn Tree.repair_above(edit self, position: Int) {
+  proved require @is_valid_except(position, 2) and 0 <= position < @size()
+  claim @is_valid() and identical(self, Tree { ..old self, summaries: @summaries })
+
   var block = blocks.single(position).parent()
   while block.end() <= @size() {
+    invariant block.has(position) and block.width > 1 and @is_valid_except(position, block.width)
+
+    spec before = self
+    proof halves_are_valid(self, block, position)
     @summaries[block.middle()] = @summarize(block)
+    proof repair_makes_progress(before, self, block, position)
     block = block.parent()
   }
+
+  proof repair_is_done(self, block, position)
 }
 
 fn Tree.summarize(self, block: Block) -> Summary {
+  proved require block.width > 1
+    and @is_valid_within(block.left())
+    and @is_valid_within(block.right())
+  claim @is_summary_of(result, block)
+
+  proof peak_is_right(self, block.left())
+  proof peak_is_right(self, block.right())
   left_peak = @peak(block.left())
   right_peak = @peak(block.right())
   Summary {
@@ -153,4 +225,45 @@ fn Tree.summarize(self, block: Block) -> Summary {
     forward: @tally(block.right(), :forward, left_peak),
     backward: @tally(block.left(), :backward, right_peak),
   }
+}
+
+// The claims above are written in terms of these definitions, which are never compiled.
+
+// Whether every complete block's summary is right.
+pub spec fn Tree.is_valid(self) -> Bool {
+  @is_well_formed() and every block: Block {
+    if block.width > 1 and block.end() <= @values.size { @is_summarized(block) }
+  }
+}
+
+// Whether a block is complete, and every summary within it is right.
+pub spec fn Tree.is_valid_within(self, whole: Block) -> Bool {
+  @is_well_formed() and whole.end() <= @values.size and every block: Block {
+    if block.width > 1 and whole.covers(block) { @is_summarized(block) }
+  }
+}
+
+spec fn Tree.is_well_formed(self) -> Bool {
+  @weights.size == @values.size
+    and @summaries.size == @values.size
+    and every value in @values { value == value }
+}
+
+pub spec fn Tree.is_tally_of(self, tally: Tally, records: [Int]) -> Bool {
+  tally.count == records.size and tally.weight == scan.total_weight(@weights, records)
+}
+
+pub spec fn Tree.records_in(self, block: Block, direction: Direction, bar: Int) -> [Int] {
+  @records_over(bar, direction, block.entry(direction), block.width)
+}
+
+pub spec fn Tree.records_over(
+  self,
+  bar: Int,
+  direction: Direction,
+  position: Int,
+  length: Int,
+) -> [Int] {
+  best = @values.get(bar) else return []
+  scan.records_over(best, @values, @ties, direction, position, length)
 }

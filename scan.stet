@@ -1,0 +1,69 @@
+// Defines the right answers, by a scan that keeps the best value so far. The package's claims are
+// written in these terms. Nothing here is compiled, and it calls none of the package's code.
+
+part proofs/scan
+
+import ./record_highs { Direction, Ties }
+
+pub spec fn beats<T: Ordered>(value: T, best: T, ties: Ties) -> Bool {
+  value > best or (value == best and ties == :counted)
+}
+
+pub spec fn advance(position: Int, distance: Int, direction: Direction) -> Int {
+  if direction == :forward { position + distance } else { position - distance }
+}
+
+// The number of items that a scan meets from this position on.
+pub spec fn items_ahead(position: Int, size: Int, direction: Direction) -> Int {
+  if direction == :forward { size - position } else { position + 1 }
+}
+
+// The positions of the records that a scan from `start` finds.
+pub spec fn records<T: Ordered>(
+  values: [T],
+  ties: Ties,
+  direction: Direction,
+  start: Int,
+) -> [Int] {
+  first = values.get(start) else return []
+  next = advance(start, 1, direction)
+  length = items_ahead(next, values.size, direction)
+  [start] + records_over(first, values, ties, direction, next, length)
+}
+
+// The positions of the records among `length` items, for a scan that comes to the first of them
+// with `best` as its best so far.
+pub spec fn records_over<T: Ordered>(
+  best: T,
+  values: [T],
+  ties: Ties,
+  direction: Direction,
+  position: Int,
+  length: Int,
+) -> [Int] {
+  decreases length
+  claim result.size <= max(length, 0)
+  claim every record in result { is_among(record, position, length, direction) }
+
+  if length <= 0 { return [] }
+  value = values.get(position) else return []
+  next = advance(position, 1, direction)
+  if beats(value, best, ties) {
+    [position] + records_over(value, values, ties, direction, next, length - 1)
+  } else {
+    records_over(best, values, ties, direction, next, length - 1)
+  }
+}
+
+pub spec fn total_weight(weights: [Int], positions: [Int]) -> Int {
+  positions.sum(position => weights.get(position) else 0)
+}
+
+// Whether `other` is one of the `length` positions that a scan meets from `position` on.
+pub spec fn is_among(other: Int, position: Int, length: Int, direction: Direction) -> Bool {
+  if direction == :forward {
+    position <= other < position + length
+  } else {
+    position - length < other <= position
+  }
+}
