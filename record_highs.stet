@@ -27,12 +27,29 @@ Unordered is Shown {
 pub type Series<T: Ordered + Owned> { tree: Tree<T> }
   claim @tree.is_valid()
 
-pub fn Series.new(ties: Ties = :ignored) -> Series<T> { Series { tree: Tree<T>.new(ties) } }
+pub fn Series.new(ties: Ties = :ignored) -> Series<T> {
+  claim result.size() == 0 and result.ties() == ties
+
+  Series { tree: Tree<T>.new(ties) }
+}
 
 // A series of these values, each with a weight of 1.
 pub fn Series.of(take values: List<T>, ties: Ties = :ignored) -> Series<T> fails Unordered {
+  claim fails == (old values).any(value => value != value)
+  claim if succeeds {
+    result.ties() == ties
+      and identical(result.values(), old values)
+      and result.weights().all(weight => weight == 1)
+  }
+
   var series = Series<T>.new(ties)
-  for value in take values { series.push(value) }
+  for position, value in take values {
+    invariant series.ties() == ties and identical(series.values(), (old values)[..position])
+    invariant series.weights().all(weight => weight == 1)
+
+    series.push(value)
+  }
+
   series
 }
 
@@ -41,13 +58,29 @@ pub fn Series.ties(self) -> Ties { @tree.ties }
 pub fn Series.size(self) -> Size { @tree.size() }
 
 // The value at a position, or none if there's no such position.
-pub fn Series.get(self, position: Int) -> read T? { @tree.values.get(position) }
+pub fn Series.get(self, position: Int) -> read T? {
+  claim identical(result, @values().get(position))
+
+  @tree.values.get(position)
+}
 
 // The weight at a position, or none if there's no such position.
-pub fn Series.get_weight(self, position: Int) -> Int? { @tree.weights.get(position) }
+pub fn Series.get_weight(self, position: Int) -> Int? {
+  claim result == @weights().get(position)
+
+  @tree.weights.get(position)
+}
 
 // Appends an item.
 pub fn Series.push(edit self, take value: T, weight: Int = 1) fails Unordered {
+  claim fails == (old value != old value)
+  claim if fails { identical(self, old self) }
+  claim if succeeds {
+    identical(@values(), old @values() + [old value]) and @weights() == old @weights() + [weight]
+  }
+
+  claim @ties() == old @ties()
+
   if not is_ordered(value) { fail Unordered {} }
   @tree.push(value, weight)
 }
@@ -55,6 +88,13 @@ pub fn Series.push(edit self, take value: T, weight: Int = 1) fails Unordered {
 // Corrects the value at a position, and keeps its weight.
 pub fn Series.set(edit self, position: Int, take value: T) fails Unordered {
   require 0 <= position < @size()
+  claim fails == (old value != old value)
+  claim if fails { identical(self, old self) }
+  claim if succeeds {
+    identical(@values(), (old @values()).with_item_at(position, old value))
+  }
+
+  claim @weights() == old @weights() and @ties() == old @ties()
 
   if not is_ordered(value) { fail Unordered {} }
   @tree.set(position, value)
@@ -63,6 +103,8 @@ pub fn Series.set(edit self, position: Int, take value: T) fails Unordered {
 // Corrects the weight at a position, and keeps its value.
 pub fn Series.set_weight(edit self, position: Int, weight: Int) {
   require 0 <= position < @size()
+  claim @weights() == (old @weights()).with_item_at(position, weight)
+  claim identical(@values(), old @values()) and @ties() == old @ties()
 
   @tree.set_weight(position, weight)
 }
@@ -141,8 +183,19 @@ pub fn Series.next_record(self, start: Int, direction: Direction = :forward) -> 
 // For how many positions an item stays the best, counting its own. That's the distance to the item
 // that beats it, or if none does, to one step past the end.
 pub fn Series.reign(self, start: Int, direction: Direction = :forward) -> Int {
-  require 0 <= start < @size()
+  spec successor = scan.advance(start, result, direction)
 
+  require 0 <= start < @size()
+  claim 1 <= result <= scan.items_ahead(start, @size(), direction)
+  claim every position, value in @values() {
+    if scan.is_between(position, start, successor) {
+      not scan.beats(value, @values()[start], @ties())
+    }
+  }
+
+  claim if @values().get(successor) is some(value) { scan.beats(value, @values()[start], @ties()) }
+
+  proof scan.second_record(@values(), @ties(), direction, start)
   past_end = if direction == :forward { @size() } else { -1 }
   end = @next_record(start, direction) else past_end
   (end - start).abs()
@@ -152,10 +205,16 @@ pub fn Series.reign(self, start: Int, direction: Direction = :forward) -> Int {
 // It jumps from each to the next, so it doesn't visit the items between them.
 pub fn Series.records(self, start: Int, direction: Direction = :forward) -> List<Int> {
   require @can_start(start, direction)
+  claim result == @scanned(start, direction)
 
   if not @has(start) { return [] }
   var positions: List<Int> = [start], latest = start
   while @next_record(latest, direction) is some(next) {
+    invariant @has(latest)
+      and positions + @scanned(latest, direction)[1..] == @scanned(start, direction)
+    decreases scan.items_ahead(latest, @size(), direction)
+
+    proof scan.second_record(@values(), @ties(), direction, latest)
     positions.push(next)
     latest = next
   }

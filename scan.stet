@@ -67,3 +67,27 @@ pub spec fn is_among(other: Int, position: Int, length: Int, direction: Directio
     position - length < other <= position
   }
 }
+
+pub spec fn is_between(position: Int, a: Int, b: Int) -> Bool { min(a, b) < position < max(a, b) }
+
+// The scan finds exactly the items that beat everything before them. This checks the definition
+// above against the meaning of a record, which says nothing of a best so far.
+pub proof fn records_beat_all_before<T: Ordered>(
+  values: [T],
+  ties: Ties,
+  direction: Direction,
+  start: Int,
+  position: Int,
+) {
+  require every value in values { value == value }
+  require 0 <= start < values.size, 0 <= position < values.size
+  claim records(values, ties, direction, start).has(position)
+    == (is_among(position, start, values.size, direction) and every earlier, value in values {
+      if is_among(earlier, start, (position - start).abs(), direction) {
+        beats(values[position], value, ties)
+      }
+    })
+
+  next = advance(start, 1, direction)
+  is_record_over(values[start], values, ties, direction, next, position)
+}

@@ -178,3 +178,82 @@ proof fn split_at_best<T: Ordered>(
     split_at_best(new_best, top, values, ties, direction, next, length - 1, rest, peak)
   }
 }
+
+// A scan's second record is the first item that beats its start. From there on, it finds what a
+// scan that started there would.
+pub proof fn second_record<T: Ordered>(values: [T], ties: Ties, direction: Direction, start: Int) {
+  spec all = records(values, ties, direction, start)
+  spec length = items_ahead(start, values.size, direction)
+  spec end = all.get(1) else advance(start, length, direction)
+
+  require 0 <= start < values.size
+
+  claim every position, value in values {
+    if is_between(position, start, end) { not beats(value, values[start], ties) }
+  }
+
+  claim if all.size > 1 {
+    end != start
+      and is_among(end, start, length, direction)
+      and beats(values[end], values[start], ties)
+      and all[1..] == records(values, ties, direction, end)
+  }
+
+  first_over(values[start], values, ties, direction, advance(start, 1, direction), length - 1)
+}
+
+proof fn first_over<T: Ordered>(
+  best: T,
+  values: [T],
+  ties: Ties,
+  direction: Direction,
+  position: Int,
+  length: Int,
+) {
+  spec all = records_over(best, values, ties, direction, position, length)
+  spec skipped = if all.is_empty() { length } else { (all[0] - position).abs() }
+
+  require 0 <= length <= values.size, length == items_ahead(position, values.size, direction)
+  decreases length
+
+  claim every at, value in values {
+    if is_among(at, position, skipped, direction) { not beats(value, best, ties) }
+  }
+
+  claim if all.size > 0 {
+    beats(values[all[0]], best, ties) and all == records(values, ties, direction, all[0])
+  }
+
+  if length > 0 {
+    first_over(best, values, ties, direction, advance(position, 1, direction), length - 1)
+  }
+}
+
+proof fn is_record_over<T: Ordered>(
+  best: T,
+  values: [T],
+  ties: Ties,
+  direction: Direction,
+  position: Int,
+  candidate: Int,
+) {
+  spec length = items_ahead(position, values.size, direction)
+
+  require best == best, every value in values { value == value }
+  require 0 <= length <= values.size, 0 <= candidate < values.size
+  decreases length
+
+  claim records_over(best, values, ties, direction, position, length).has(candidate)
+    == (is_among(candidate, position, length, direction)
+      and beats(values[candidate], best, ties)
+      and every earlier, value in values {
+        if is_among(earlier, position, (candidate - position).abs(), direction) {
+          beats(values[candidate], value, ties)
+        }
+      })
+
+  if length > 0 {
+    new_best = if beats(values[position], best, ties) { values[position] } else { best }
+    is_record_over(new_best, values, ties, direction, advance(position, 1, direction), candidate)
+  }
+}
