@@ -3,6 +3,8 @@
 // A block's width is a power of two, and its start is a multiple of its width. So the blocks never
 // move as the sequence grows, and an append has nothing to rebuild.
 
+part proofs/blocks
+
 pub table Direction | step: Int {
   forward           | 1
   backward          | -1
@@ -36,6 +38,7 @@ pub fn Block.middle(self) -> Int { @start + @width / 2 - 1 }
 pub fn Block.left(self) -> Block {
   require @width > 1
   claim result.start == @start and result.width * 2 == @width
+  claim result.levels() == @levels() - 1
 
   Block { start: @start, width: @width / 2 }
 }
@@ -43,6 +46,7 @@ pub fn Block.left(self) -> Block {
 pub fn Block.right(self) -> Block {
   require @width > 1
   claim result.end() == @end() and result.width * 2 == @width
+  claim result.levels() == @levels() - 1
 
   Block { start: @start + @width / 2, width: @width / 2 }
 }
@@ -61,6 +65,7 @@ pub fn Block.halves(self, direction: Direction) -> (Block, Block) {
 pub fn Block.parent(self) -> Block {
   require @width <= 1 << 56
   claim result.width == @width * 2 and result.covers(self)
+  claim result.levels() == @levels() + 1
 
   Block { start: @start & ~@width, width: @width * 2 }
 }
@@ -70,20 +75,33 @@ pub fn Block.parent(self) -> Block {
 pub fn widest_from(position: Int, direction: Direction, size: Size) -> Block {
   require 0 <= position < size
   claim result.entry(direction) == position and result.end() <= size
+  claim result.levels() <= size.bit_width()
+  claim if position > 0 or direction == :backward {
+    max_blocks_ahead(position + direction.step * result.width, direction, size)
+      < max_blocks_ahead(position, direction, size)
+  }
 
   match direction {
     :forward => {
       room = 1 << ((size - position).bit_width() - 1)
-      Block { start: position, width: lowest_bit(position | room) }
+      width = lowest_bit(position | room)
+      proof if position > 0 { forward_step_counts(position, size, room, width) }
+      Block { start: position, width }
     }
     :backward => {
       width = lowest_bit(position + 1)
+      proof backward_step_counts(position, size, width)
       Block { start: position + 1 - width, width }
     }
   }
 }
 
-fn lowest_bit(n: Int) -> Int { n & -n }
+fn lowest_bit(n: Int) -> Int {
+  require n > 0
+  claim 1 <= result <= n
+
+  n & -n
+}
 
 // The rest is for proofs, and is never compiled.
 
@@ -98,29 +116,5 @@ pub spec fn Block.covers(self, other: Block) -> Bool {
   @start <= other.start and other.end() <= @end()
 }
 
-// Two blocks that overlap are the same, or one is within a half of the other.
-pub proof fn overlapping_blocks_nest(inner: Block, outer: Block, position: Int) {
-  require inner.has(position), outer.has(position), inner.width <= outer.width
-  claim outer.covers(inner)
-  claim inner == outer or inner.width * 2 <= outer.width
-
-  aligned_ranges_nest(inner.start, inner.width, outer.start, outer.width)
-}
-
-proof fn aligned_ranges_nest(
-  start: Extent,
-  width: Extent,
-  outer_start: Extent,
-  outer_width: Extent,
-) {
-  require is_aligned(start, width), is_aligned(outer_start, outer_width), 1 <= width <= outer_width
-  require start < outer_start + outer_width, outer_start < start + width
-  claim outer_start <= start by bits
-  claim start + width <= outer_start + outer_width by bits
-  claim width == outer_width or width * 2 <= outer_width by bits
-}
-
-pub proof fn middles_differ(a: Block, b: Block) {
-  require a.width > 1, b.width > 1, a != b
-  claim a.middle() != b.middle()
-}
+// The number of times that a block can be halved, plus one.
+pub spec fn Block.levels(self) -> Int { @width.bit_width() }

@@ -80,6 +80,7 @@ pub fn Series.push(edit self, take value: T, weight: Int = 1) fails Unordered {
   }
 
   claim @ties() == old @ties()
+  claim Tree.beats.calls.size <= @levels() * @levels()
 
   if not is_ordered(value) { fail Unordered {} }
   @tree.push(value, weight)
@@ -95,6 +96,7 @@ pub fn Series.set(edit self, position: Int, take value: T) fails Unordered {
   }
 
   claim @weights() == old @weights() and @ties() == old @ties()
+  claim Tree.beats.calls.size <= @levels() * @levels()
 
   if not is_ordered(value) { fail Unordered {} }
   @tree.set(position, value)
@@ -105,6 +107,7 @@ pub fn Series.set_weight(edit self, position: Int, weight: Int) {
   require 0 <= position < @size()
   claim @weights() == (old @weights()).with_item_at(position, weight)
   claim identical(@values(), old @values()) and @ties() == old @ties()
+  claim Tree.beats.calls.size <= @levels() * @levels()
 
   @tree.set_weight(position, weight)
 }
@@ -122,6 +125,7 @@ pub fn Series.can_start(self, start: Int, direction: Direction = :forward) -> Bo
 pub fn Series.count(self, start: Int, direction: Direction = :forward) -> Int {
   require @can_start(start, direction)
   claim result == @scanned(start, direction).size
+  claim Tree.beats.calls.size <= 2 * @levels() * (@levels() + 1)
 
   @tally_from(start, direction).count
 }
@@ -130,6 +134,7 @@ pub fn Series.count(self, start: Int, direction: Direction = :forward) -> Int {
 pub fn Series.total_weight(self, start: Int, direction: Direction = :forward) -> i128 {
   require @can_start(start, direction)
   claim result == scan.total_weight(@weights(), @scanned(start, direction))
+  claim Tree.beats.calls.size <= 2 * @levels() * (@levels() + 1)
 
   @tally_from(start, direction).weight
 }
@@ -138,13 +143,15 @@ pub fn Series.total_weight(self, start: Int, direction: Direction = :forward) ->
 pub fn Series.nth(self, start: Int, n: Int, direction: Direction = :forward) -> Int? {
   require @can_start(start, direction)
   claim result == @scanned(start, direction).get(n)
+  claim Tree.beats.calls.size <= 2 * @levels() * (@levels() + 2)
 
   if not @has(start) or n < 0 { return none }
   spec all = @scanned(start, direction)
   if n == 0 { return start }
   var found = 1, bar = start, position = start + direction.step
   while @has(position) {
-    invariant @has(bar) and @can_start(position, direction) and 1 <= found <= min(n, all.size)
+    invariant @has(bar) and @is_under_way(position, direction) and 1 <= found <= min(n, all.size)
+    invariant Tree.beats.calls.size <= @blocks_done(position, direction) * (@levels() + 1)
     invariant all[found..] == @records_ahead(position, direction, bar)
 
     block = blocks.widest_from(position, direction, @size())
@@ -165,10 +172,12 @@ pub fn Series.nth(self, start: Int, n: Int, direction: Direction = :forward) -> 
 pub fn Series.next_record(self, start: Int, direction: Direction = :forward) -> Int? {
   require 0 <= start < @size()
   claim result == @scanned(start, direction).get(1)
+  claim Tree.beats.calls.size <= 3 * @levels()
 
   var position = start + direction.step
   while @has(position) {
-    invariant @can_start(position, direction)
+    invariant @is_under_way(position, direction)
+    invariant Tree.beats.calls.size <= @blocks_done(position, direction)
     invariant @scanned(start, direction) == [start] + @records_ahead(position, direction, start)
 
     block = blocks.widest_from(position, direction, @size())
@@ -194,6 +203,7 @@ pub fn Series.reign(self, start: Int, direction: Direction = :forward) -> Int {
   }
 
   claim if @values().get(successor) is some(value) { scan.beats(value, @values()[start], @ties()) }
+  claim Tree.beats.calls.size <= 3 * @levels()
 
   proof scan.second_record(@values(), @ties(), direction, start)
   past_end = if direction == :forward { @size() } else { -1 }
@@ -206,12 +216,14 @@ pub fn Series.reign(self, start: Int, direction: Direction = :forward) -> Int {
 pub fn Series.records(self, start: Int, direction: Direction = :forward) -> List<Int> {
   require @can_start(start, direction)
   claim result == @scanned(start, direction)
+  claim Tree.beats.calls.size <= 3 * @levels() * result.size
 
   if not @has(start) { return [] }
   var positions: List<Int> = [start], latest = start
   while @next_record(latest, direction) is some(next) {
     invariant @has(latest)
       and positions + @scanned(latest, direction)[1..] == @scanned(start, direction)
+    invariant Tree.beats.calls.size <= 3 * @levels() * (positions.size - 1)
     decreases scan.items_ahead(latest, @size(), direction)
 
     proof scan.second_record(@values(), @ties(), direction, latest)
@@ -224,6 +236,7 @@ pub fn Series.records(self, start: Int, direction: Direction = :forward) -> List
 
 fn Series.tally_from(self, start: Int, direction: Direction) -> Tally {
   claim @tree.is_tally_of(result, @scanned(start, direction))
+  claim Tree.beats.calls.size <= 2 * @levels() * (@levels() + 1)
 
   if not @has(start) { return Tally {} }
   spec all = @scanned(start, direction)
@@ -231,7 +244,8 @@ fn Series.tally_from(self, start: Int, direction: Direction) -> Tally {
   while @has(position) {
     spec rest = @records_ahead(position, direction, bar)
 
-    invariant @has(bar) and @can_start(position, direction)
+    invariant @has(bar) and @is_under_way(position, direction)
+    invariant Tree.beats.calls.size <= @blocks_done(position, direction) * (@levels() + 1)
     invariant total.count + rest.size == all.size
     invariant total.weight + scan.total_weight(@weights(), rest)
       == scan.total_weight(@weights(), all)
@@ -255,6 +269,11 @@ fn Series.has(self, position: Int) -> Bool { 0 <= position < @size() }
 pub spec fn Series.values(self) -> [T] { @tree.values }
 
 pub spec fn Series.weights(self) -> [Int] { @tree.weights }
+
+// The number of bits in the length, which is one more than its logarithm, rounded down. The claims
+// limit a call's comparisons in terms of it. Every pass of every loop makes at least one, so that
+// limits the steps too, and doesn't depend on how long it takes to compare two values.
+pub spec fn Series.levels(self) -> Int { @size().bit_width() }
 
 // The positions of the records that a scan from `start` finds.
 pub spec fn Series.scanned(self, start: Int, direction: Direction) -> [Int] {

@@ -110,6 +110,7 @@ fn Tree.far_tally(self, block: Block, direction: Direction) -> Tally {
 pub fn Tree.tally(self, whole: Block, direction: Direction, bar: Int) -> Tally {
   proved require @is_valid_within(whole) and 0 <= bar < @size()
   claim @is_tally_of(result, @records_in(whole, direction, bar))
+  claim Tree.beats.calls.size <= whole.levels()
 
   proof pass_through(self, whole, direction, bar, 0)
   if not @beats(@peak(whole), bar) { return Tally {} }
@@ -121,6 +122,7 @@ pub fn Tree.tally(self, whole: Block, direction: Direction, bar: Int) -> Tally {
     spec rest = @records_in(block, direction, bar)
 
     invariant @is_valid_within(block) and rest.size > 0
+    invariant Tree.beats.calls.size + block.levels() <= whole.levels() + 1
     invariant total.count + rest.size == all.size
     invariant total.weight + scan.total_weight(@weights, rest) == scan.total_weight(@weights, all)
 
@@ -145,12 +147,14 @@ pub fn Tree.nth_from_last(self, whole: Block, direction: Direction, first_bar: I
 
   proved require @is_valid_within(whole) and 0 <= first_bar < @size() and 0 <= n < all.size
   claim result == all[all.size - 1 - n]
+  claim Tree.beats.calls.size <= whole.levels()
 
   var block = whole, bar = first_bar, to_skip = n
   while block.width > 1 {
     spec rest = @records_in(block, direction, bar)
 
     invariant @is_valid_within(block) and 0 <= bar < @size() and 0 <= to_skip < rest.size
+    invariant Tree.beats.calls.size + block.levels() <= whole.levels()
     invariant rest[rest.size - 1 - to_skip] == all[all.size - 1 - n]
 
     proof descend(self, block, direction, bar)
@@ -176,12 +180,14 @@ pub fn Tree.first_record(self, whole: Block, direction: Direction, bar: Int) -> 
 
   proved require @is_valid_within(whole) and 0 <= bar < @size() and all.size > 0
   claim result == all[0]
+  claim Tree.beats.calls.size <= whole.levels()
 
   var block = whole
   while block.width > 1 {
     spec rest = @records_in(block, direction, bar)
 
     invariant @is_valid_within(block) and rest.size > 0 and rest[0] == all[0]
+    invariant Tree.beats.calls.size + block.levels() <= whole.levels()
 
     proof descend(self, block, direction, bar)
     (near, far) = block.halves(direction)
@@ -195,10 +201,13 @@ pub fn Tree.first_record(self, whole: Block, direction: Direction, bar: Int) -> 
 fn Tree.repair_above(edit self, position: Int) {
   proved require @is_valid_except(position, 2) and 0 <= position < @size()
   claim @is_valid() and identical(self, Tree { ..old self, summaries: @summaries })
+  claim Tree.beats.calls.size <= @levels() * @levels()
 
   var block = blocks.single(position).parent()
   while block.end() <= @size() {
     invariant block.has(position) and block.width > 1 and @is_valid_except(position, block.width)
+    invariant block.levels() <= @levels() + 1
+    invariant Tree.beats.calls.size <= (block.levels() - 1) * (block.levels() - 1)
 
     spec before = self
     proof halves_are_valid(self, block, position)
@@ -215,6 +224,7 @@ fn Tree.summarize(self, block: Block) -> Summary {
     and @is_valid_within(block.left())
     and @is_valid_within(block.right())
   claim @is_summary_of(result, block)
+  claim Tree.beats.calls.size <= 2 * block.levels() - 1
 
   proof peak_is_right(self, block.left())
   proof peak_is_right(self, block.right())
@@ -228,6 +238,9 @@ fn Tree.summarize(self, block: Block) -> Summary {
 }
 
 // The claims above are written in terms of these definitions, which are never compiled.
+
+// The number of bits in the length, which is one more than its logarithm, rounded down.
+pub spec fn Tree.levels(self) -> Int { @size().bit_width() }
 
 // Whether every complete block's summary is right.
 pub spec fn Tree.is_valid(self) -> Bool {

@@ -6,6 +6,16 @@ spec fn Series.records_ahead(self, position: Int, direction: Direction, bar: Int
   @tree.records_over(bar, direction, position, scan.items_ahead(position, @size(), direction))
 }
 
+// Whether a walk that has passed its first item can be at this position.
+spec fn Series.is_under_way(self, position: Int, direction: Direction) -> Bool {
+  if direction == :forward { 0 < position <= @size() } else { -1 <= position < @size() }
+}
+
+// A limit on the blocks that a walk can have taken to get to this position.
+spec fn Series.blocks_done(self, position: Int, direction: Direction) -> Int {
+  2 * @levels() - blocks.max_blocks_ahead(position, direction, @size())
+}
+
 // One step of a query's walk.
 proof fn walk_through<T: Ordered + Owned>(
   series: Series<T>,
