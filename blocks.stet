@@ -14,7 +14,7 @@ pub table Direction | step: Int {
 type Extent = Int where 0 <= it <= 1 << 57
 
 pub type Block { pub readonly start: Extent, pub readonly width: Extent }
-  claim @width >= 1 and is_aligned(@start, @width)
+  claim @width >= 1 and @start + @width <= 1 << 57 and is_aligned(@start, @width)
 
 spec fn is_aligned(start: Extent, width: Extent) -> Bool {
   opaque

@@ -81,6 +81,7 @@ pub fn Series.push(edit self, take value: T, weight: Int = 1) fails Unordered {
 
   claim @ties() == old @ties()
   claim Tree.beats.calls.size <= @levels() * @levels()
+  claim never panics
 
   if not is_ordered(value) { fail Unordered {} }
   @tree.push(value, weight)
@@ -97,6 +98,7 @@ pub fn Series.set(edit self, position: Int, take value: T) fails Unordered {
 
   claim @weights() == old @weights() and @ties() == old @ties()
   claim Tree.beats.calls.size <= @levels() * @levels()
+  claim never panics
 
   if not is_ordered(value) { fail Unordered {} }
   @tree.set(position, value)
@@ -108,6 +110,7 @@ pub fn Series.set_weight(edit self, position: Int, weight: Int) {
   claim @weights() == (old @weights()).with_item_at(position, weight)
   claim identical(@values(), old @values()) and @ties() == old @ties()
   claim Tree.beats.calls.size <= @levels() * @levels()
+  claim never panics
 
   @tree.set_weight(position, weight)
 }
@@ -126,6 +129,7 @@ pub fn Series.count(self, start: Int, direction: Direction = :forward) -> Int {
   require @can_start(start, direction)
   claim result == @scanned(start, direction).size
   claim Tree.beats.calls.size <= 2 * @levels() * (@levels() + 1)
+  claim never panics
 
   @tally_from(start, direction).count
 }
@@ -135,6 +139,7 @@ pub fn Series.total_weight(self, start: Int, direction: Direction = :forward) ->
   require @can_start(start, direction)
   claim result == scan.total_weight(@weights(), @scanned(start, direction))
   claim Tree.beats.calls.size <= 2 * @levels() * (@levels() + 1)
+  claim never panics
 
   @tally_from(start, direction).weight
 }
@@ -144,6 +149,7 @@ pub fn Series.nth(self, start: Int, n: Int, direction: Direction = :forward) -> 
   require @can_start(start, direction)
   claim result == @scanned(start, direction).get(n)
   claim Tree.beats.calls.size <= 2 * @levels() * (@levels() + 2)
+  claim never panics
 
   if not @has(start) or n < 0 { return none }
   spec all = @scanned(start, direction)
@@ -173,6 +179,7 @@ pub fn Series.next_record(self, start: Int, direction: Direction = :forward) -> 
   require 0 <= start < @size()
   claim result == @scanned(start, direction).get(1)
   claim Tree.beats.calls.size <= 3 * @levels()
+  claim never panics
 
   var position = start + direction.step
   while @has(position) {
@@ -204,6 +211,7 @@ pub fn Series.reign(self, start: Int, direction: Direction = :forward) -> Int {
 
   claim if @values().get(successor) is some(value) { scan.beats(value, @values()[start], @ties()) }
   claim Tree.beats.calls.size <= 3 * @levels()
+  claim never panics
 
   proof scan.second_record(@values(), @ties(), direction, start)
   past_end = if direction == :forward { @size() } else { -1 }
@@ -217,6 +225,7 @@ pub fn Series.records(self, start: Int, direction: Direction = :forward) -> List
   require @can_start(start, direction)
   claim result == @scanned(start, direction)
   claim Tree.beats.calls.size <= 3 * @levels() * result.size
+  claim never panics
 
   if not @has(start) { return [] }
   var positions: List<Int> = [start], latest = start
@@ -237,6 +246,7 @@ pub fn Series.records(self, start: Int, direction: Direction = :forward) -> List
 fn Series.tally_from(self, start: Int, direction: Direction) -> Tally {
   claim @tree.is_tally_of(result, @scanned(start, direction))
   claim Tree.beats.calls.size <= 2 * @levels() * (@levels() + 1)
+  claim never panics
 
   if not @has(start) { return Tally {} }
   spec all = @scanned(start, direction)
@@ -246,7 +256,7 @@ fn Series.tally_from(self, start: Int, direction: Direction) -> Tally {
 
     invariant @has(bar) and @is_under_way(position, direction)
     invariant Tree.beats.calls.size <= @blocks_done(position, direction) * (@levels() + 1)
-    invariant total.count + rest.size == all.size
+    invariant total.count + rest.size == all.size and total.is_bounded()
     invariant total.weight + scan.total_weight(@weights(), rest)
       == scan.total_weight(@weights(), all)
 

@@ -123,7 +123,7 @@ pub fn Tree.tally(self, whole: Block, direction: Direction, bar: Int) -> Tally {
 
     invariant @is_valid_within(block) and rest.size > 0
     invariant Tree.beats.calls.size + block.levels() <= whole.levels() + 1
-    invariant total.count + rest.size == all.size
+    invariant total.count + rest.size == all.size and total.is_bounded()
     invariant total.weight + scan.total_weight(@weights, rest) == scan.total_weight(@weights, all)
 
     proof descend(self, block, direction, bar)
@@ -262,8 +262,15 @@ spec fn Tree.is_well_formed(self) -> Bool {
     and every value in @values { value == value }
 }
 
+// Whether the weight is one that so many Ints could add up to. That's why a sum never overflows.
+pub spec fn Tally.is_bounded(self) -> Bool {
+  Int.min_value() * @count <= @weight <= Int.max_value() * @count
+}
+
 pub spec fn Tree.is_tally_of(self, tally: Tally, records: [Int]) -> Bool {
-  tally.count == records.size and tally.weight == scan.total_weight(@weights, records)
+  tally.is_bounded()
+    and tally.count == records.size
+    and tally.weight == scan.total_weight(@weights, records)
 }
 
 pub spec fn Tree.records_in(self, block: Block, direction: Direction, bar: Int) -> [Int] {
