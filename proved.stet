@@ -17,6 +17,8 @@ fn call_everything<T: Ordered + Owned + Copy>(
   _ = (series.get(0), series.get_weight(0))
   _ = (series.count(0, direction), series.total_weight(0, direction), series.nth(0, 1, direction))
   _ = (series.reign(0, direction), series.records(0, direction))
+
+  // This has the lemma proved for each type too.
   proof scan.records_beat_all_before(series.values(), ties, direction, 0, 0)
 }
 

@@ -205,12 +205,12 @@ fn Tree.repair_above(edit self, position: Int) {
 
   var block = blocks.single(position).parent()
   while block.end() <= @size() {
+    // Only this block and those above it can still be out of date.
     invariant block.has(position) and block.width > 1 and @is_valid_except(position, block.width)
     invariant block.levels() <= @levels() + 1
     invariant Tree.beats.calls.size <= (block.levels() - 1) * (block.levels() - 1)
 
     spec before = self
-    proof halves_are_valid(self, block, position)
     @summaries[block.middle()] = @summarize(block)
     proof repair_makes_progress(before, self, block, position)
     block = block.parent()
@@ -226,6 +226,7 @@ fn Tree.summarize(self, block: Block) -> Summary {
   claim @is_summary_of(result, block)
   claim Tree.beats.calls.size <= 2 * block.levels() - 1
 
+  // Each half's stored peak really is its highest item.
   proof peak_is_right(self, block.left())
   proof peak_is_right(self, block.right())
   left_peak = @peak(block.left())

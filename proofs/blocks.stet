@@ -55,15 +55,10 @@ proof fn forward_step_counts(position: Size, size: Size, room: Size, width: Size
   if lowest_bit(position) <= rest {
     prove width == lowest_bit(position) by bits
     prove lowest_bit(position + width) >= width * 2 by bits
-    doubling_adds_a_bit(width, lowest_bit(position + width))
   } else {
     prove width == room by bits
     prove lowest_bit(position + width) == width by bits
-    prove (rest - width).bit_width() < rest.bit_width() by bits
   }
-
-  unfold max_blocks_ahead(position, :forward, size)
-  unfold max_blocks_ahead(position + width, :forward, size)
 }
 
 proof fn backward_step_counts(position: Size, size: Size, width: Size) {
@@ -74,8 +69,6 @@ proof fn backward_step_counts(position: Size, size: Size, width: Size) {
   edge = position + 1 - width
   prove edge == 0 or lowest_bit(edge) >= width * 2 by bits
   if edge > 0 { doubling_adds_a_bit(width, lowest_bit(edge)) }
-  unfold max_blocks_ahead(position, :backward, size)
-  unfold max_blocks_ahead(position - width, :backward, size)
 }
 
 proof fn doubling_adds_a_bit(low: Extent, high: Extent) {

@@ -69,29 +69,8 @@ pub proof fn peak_decides<T: Ordered>(
   claim records_over(best, values, ties, direction, position, length).is_empty()
     == not beats(values[peak], best, ties)
 
-  if beats(values[peak], best, ties) {
-    has_record(best, values, ties, direction, position, length, peak)
-  } else {
+  if not beats(values[peak], best, ties) {
     skip_losers(best, values, ties, direction, position, length, 0)
-  }
-}
-
-proof fn has_record<T: Ordered>(
-  best: T,
-  values: [T],
-  ties: Ties,
-  direction: Direction,
-  position: Int,
-  length: Int,
-  winner: Int,
-) {
-  require 0 <= position < values.size, 0 <= winner < values.size
-  require is_among(winner, position, length, direction), beats(values[winner], best, ties)
-  decreases length
-  claim records_over(best, values, ties, direction, position, length).size > 0
-
-  if position != winner {
-    has_record(best, values, ties, direction, advance(position, 1, direction), length - 1, winner)
   }
 }
 

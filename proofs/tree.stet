@@ -62,8 +62,6 @@ spec fn Tree.peak_beats(self, block: Block, bar: Int) -> Bool {
 proof fn peak_is_right<T: Ordered + Owned>(tree: Tree<T>, block: Block) {
   require tree.is_valid_within(block)
   claim tree.is_peak_of(tree.peak(block), block)
-
-  if block.width > 1 { prove tree.is_summarized(block) }
 }
 
 // A scan goes through a block, and then carries on with the best that it has by then.
@@ -89,7 +87,6 @@ pub proof fn pass_through<T: Ordered + Owned>(
       rest,
     )
 
-  peak_is_right(tree, block)
   peak = tree.peak(block)
   scan.peak_decides(tree.values[bar], tree.values, tree.ties, direction, entry, block.width, peak)
   scan.split(tree.values[bar], tree.values, tree.ties, direction, entry, block.width, rest, peak)
@@ -112,7 +109,6 @@ proof fn descend<T: Ordered + Owned>(tree: Tree<T>, block: Block, direction: Dir
     tree.records_in(block, direction, bar) == tree.records_in(far, direction, bar)
   }
 
-  prove tree.is_summarized(block)
   pass_through(tree, near, direction, bar, far.width)
 }
 
@@ -132,8 +128,6 @@ proof fn summary_is_kept<T: Ordered + Owned>(
   require before.peak(block.right()) == after.peak(block.right())
   claim after.is_summarized(block)
 
-  unfold before.is_summarized(block)
-  unfold after.is_summarized(block)
   tally_is_kept(before, after, block.right(), :forward, before.peak(block.left()), position)
   tally_is_kept(before, after, block.left(), :backward, before.peak(block.right()), position)
 }
@@ -199,9 +193,6 @@ proof fn repair_makes_progress<T: Ordered + Owned>(
 
   claim after.is_valid_except(position, block.width * 2)
 
-  prove after.peak(block.left()) == before.peak(block.left())
-  prove after.peak(block.right()) == before.peak(block.right())
-  prove after.is_summarized(block) by { unfold after.is_summarized(block) }
   prove every other: Block {
     if other.width > 1
         and other.end() <= after.values.size
@@ -214,24 +205,16 @@ proof fn repair_makes_progress<T: Ordered + Owned>(
         blocks.overlapping_blocks_nest(block, other, position)
       }
 
-      prove before.is_summarized(other)
       blocks.middles_differ(block, other)
       if other.width > 2 {
-        prove other.left().width > 1 and other.right().width > 1
         blocks.middles_differ(block, other.left())
         blocks.middles_differ(block, other.right())
       }
 
+      // The write missed this block's summary and those of its halves, and changed no item.
       summary_is_kept(before, after, other, -1)
     }
   }
-}
-
-proof fn halves_are_valid<T: Ordered + Owned>(tree: Tree<T>, block: Block, position: Int) {
-  require tree.is_valid_except(position, block.width),
-    block.width > 1,
-    block.end() <= tree.values.size
-  claim tree.is_valid_within(block.left()) and tree.is_valid_within(block.right())
 }
 
 // Once a block isn't complete, nor is any wider one that holds the position.
