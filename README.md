@@ -1,3 +1,75 @@
 # record_highs
-An updatable sequence that counts and indexes the items that beat everything before them, as seen
-from any starting position in either direction.
+An updatable sequence that counts and indexes its *records*: the items that beat everything before
+them, as seen from any starting position in either direction. It answers "how many new highs came
+after this day?" and "which bars can be seen from this side?" without scanning, while you append and
+correct values of any ordered type.
+
+Add it to a Stet project with `stet add DIR local/record_highs`, where DIR is this folder.
+
+```stet
+import local/record_highs { Series }
+
+test "the records of a short series" {
+  var series = Series.of([3, 1, 4, 1, 5, 9, 2, 6])
+  expect series.records(0) == [0, 2, 4, 5]  // The positions of 3, 4, 5 and 9.
+  expect series.count(0) == 4               // The start is the first record, so 3 came after it.
+  expect series.nth(0, 2) == 4
+  expect series.count(7, :backward) == 2    // From the right, only 6 and 9 can be seen.
+  expect series.reign(2) == 2               // The 4 is the best at positions 2 and 3.
+
+  series.set(1, 7)
+  series.push(10, weight: 100)
+  expect series.records(0) == [0, 1, 5, 8]
+  expect series.total_weight(0) == 103      // A weight is 1 unless you give one.
+}
+```
+
+demo/main.stet is a whole program, which follows a price and draws a skyline.
+
+## Calls
+Positions count from 0. Each query takes a last argument of `:forward` (the default) or `:backward`.
+A value that only equals the best so far is a record if `ties` is `:counted`, and not if it's
+`:ignored` (the default).
+
+| Call | What it does | Steps |
+|-|-|-|
+| `Series<T>.new(ties)` | Makes an empty series. | 1 |
+| `Series.of(values, ties)` | Makes a series whose weights are all 1. | n |
+| `push(value, weight)` | Appends an item. | 1 on average, and log² n at most |
+| `set(position, value)` | Corrects a value, and keeps its weight. | log² n |
+| `set_weight(position, weight)` | Corrects a weight. | log² n |
+| `size()`, `ties()`, `get(position)`, `get_weight(position)` | Read the series back. The last two return none if there's no such position. | 1 |
+| `count(start)` | Counts the records, of which the item at `start` is the first. | log² n |
+| `total_weight(start)` | Adds up their weights. Weights are Ints, and the total is an exact i128. | log² n |
+| `nth(start, k)` | Returns the position of record k, counting from 0, or none. | log² n |
+| `records(start)` | Lists the positions of all of them. | log n for each |
+| `next_record(start)` | Returns the position of the first item that beats this one, or none. | log n |
+| `reign(start)` | Says for how many positions this item stays the best, counting its own. | log n |
+
+- `of`, `push` and `set` fail with `Unordered` if a value is or holds a NaN, and change nothing.
+- A position that doesn't exist is the caller's mistake, and panics. But `count`, `total_weight`,
+  `nth` and `records` can also start one step past the end that they're heading for, and find nothing
+  there. So `count(0)` and `count(size() - 1, :backward)` work on an empty series.
+  `can_start(start, direction)` says whether those four accept a start.
+
+An item takes 64 bytes besides its value. With a million Ints, bench/main.stet measured about 0.1 µs
+for an append, 6 µs for a correction, 2 to 5 µs for a count and 0.3 µs for a reign.
+
+## What's proved
+These hold for series of Int, F64 and Text, after any appends and corrections, in both directions and
+under both tie policies.
+- `count`, `total_weight`, `nth`, `records` and `next_record` give exactly what a scan that keeps the
+  best value so far would (scan.stet), and that scan finds exactly the items that beat everything
+  before them.
+- Nothing within an item's reign beats it, and the reign ends at an item that does, or at the end.
+- An append or a correction changes only the item that it names. A value is refused exactly when it's
+  a NaN, and then nothing changes.
+- Given a position that it accepts, no append, correction or query panics, so no total overflows.
+- If the length has b bits, an append or a correction compares items at most b² times, a count or a
+  total 2b(b + 1), `nth` 2b(b + 2), and a reign, a next record or each listed record 3b.
+
+## What's only tested
+- Other types of value. Tuples are compared with a plain scan, as Ints and texts are too.
+- Which positions `can_start` accepts.
+- That a call's time follows its comparisons. test/large.stet runs a million items through the calls.
+  The average cost of an append is only measured, by the benchmark.
