@@ -5,6 +5,9 @@
 // path (see `tally`). A change repairs one block of each width in that way.
 //
 // A bar is the best item so far. It's passed as a position, so that no value is ever copied.
+//
+// The methods are `internal` on purpose. An importer has to prove a `proved require` on a `pub` one
+// again for its own type of value, which can be too hard for a type such as a list of floats.
 
 part proofs/tree
 
@@ -36,15 +39,15 @@ pub type Tree<T: Ordered + Owned> {
   summaries: List<Summary>,
 }
 
-pub fn Tree.new(ties: Ties) -> Tree<T> {
+internal fn Tree.new(ties: Ties) -> Tree<T> {
   claim result.is_valid() and result.ties == ties and result.size() == 0
 
   Tree { ties, values: [], weights: [], summaries: [] }
 }
 
-pub fn Tree.size(self) -> Size { @values.size }
+internal fn Tree.size(self) -> Size { @values.size }
 
-pub fn Tree.push(edit self, take value: T, weight: Int) {
+internal fn Tree.push(edit self, take value: T, weight: Int) {
   proved require @is_valid() and value == value
   claim @is_valid() and @ties == old @ties
   claim identical(@values, old @values + [old value]) and @weights == old @weights + [weight]
@@ -56,7 +59,7 @@ pub fn Tree.push(edit self, take value: T, weight: Int) {
   @repair_above(@size() - 1)
 }
 
-pub fn Tree.set(edit self, position: Int, take value: T) {
+internal fn Tree.set(edit self, position: Int, take value: T) {
   proved require @is_valid() and value == value and 0 <= position < @size()
   claim @is_valid() and @ties == old @ties and @weights == old @weights
   claim identical(@values, (old @values).with_item_at(position, old value))
@@ -66,7 +69,7 @@ pub fn Tree.set(edit self, position: Int, take value: T) {
   @repair_above(position)
 }
 
-pub fn Tree.set_weight(edit self, position: Int, weight: Int) {
+internal fn Tree.set_weight(edit self, position: Int, weight: Int) {
   proved require @is_valid() and 0 <= position < @size()
   claim @is_valid() and @ties == old @ties and identical(@values, old @values)
   claim @weights == (old @weights).with_item_at(position, weight)
@@ -77,24 +80,24 @@ pub fn Tree.set_weight(edit self, position: Int, weight: Int) {
 }
 
 // Whether the item at `position` is a record when the best so far is the item at `bar`.
-pub fn Tree.beats(self, position: Int, bar: Int) -> Bool {
+internal fn Tree.beats(self, position: Int, bar: Int) -> Bool {
   match @ties {
     :ignored => @values[position] > @values[bar]
     :counted => @values[position] >= @values[bar]
   }
 }
 
-pub fn Tree.peak(self, block: Block) -> Int {
+internal fn Tree.peak(self, block: Block) -> Int {
   if block.width == 1 { block.start } else { @summaries[block.middle()].peak }
 }
 
 // The best so far, once a scan that had the item at `bar` as its best has been through the block.
-pub fn Tree.best_after(self, block: Block, bar: Int) -> Int {
+internal fn Tree.best_after(self, block: Block, bar: Int) -> Int {
   peak = @peak(block)
   if @beats(peak, bar) { peak } else { bar }
 }
 
-pub fn Tree.tally_of_item(self, position: Int) -> Tally {
+internal fn Tree.tally_of_item(self, position: Int) -> Tally {
   Tally { count: 1, weight: @weights[position] }
 }
 
@@ -107,7 +110,7 @@ fn Tree.far_tally(self, block: Block, direction: Direction) -> Tally {
 }
 
 // The records in a block, for a scan that enters it with the item at `bar` as its best so far.
-pub fn Tree.tally(self, whole: Block, direction: Direction, bar: Int) -> Tally {
+internal fn Tree.tally(self, whole: Block, direction: Direction, bar: Int) -> Tally {
   proved require @is_valid_within(whole) and 0 <= bar < @size()
   claim @is_tally_of(result, @records_in(whole, direction, bar))
   claim Tree.beats.calls.size <= whole.levels()
@@ -142,7 +145,13 @@ pub fn Tree.tally(self, whole: Block, direction: Direction, bar: Int) -> Tally {
 
 // The position of one of the records that `tally` counts. They're numbered from the last, because
 // it's the far half's count that is known without going further down.
-pub fn Tree.nth_from_last(self, whole: Block, direction: Direction, first_bar: Int, n: Int) -> Int {
+internal fn Tree.nth_from_last(
+  self,
+  whole: Block,
+  direction: Direction,
+  first_bar: Int,
+  n: Int,
+) -> Int {
   spec all = @records_in(whole, direction, first_bar)
 
   proved require @is_valid_within(whole) and 0 <= first_bar < @size() and 0 <= n < all.size
@@ -175,7 +184,7 @@ pub fn Tree.nth_from_last(self, whole: Block, direction: Direction, first_bar: I
 }
 
 // The position of the first item that beats `bar`, in a block whose peak does.
-pub fn Tree.first_record(self, whole: Block, direction: Direction, bar: Int) -> Int {
+internal fn Tree.first_record(self, whole: Block, direction: Direction, bar: Int) -> Int {
   spec all = @records_in(whole, direction, bar)
 
   proved require @is_valid_within(whole) and 0 <= bar < @size() and all.size > 0
