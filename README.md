@@ -46,6 +46,7 @@ A value that only equals the best so far is a record if `ties` is `:counted`, an
 | `next_record(start)` | Returns the position of the first item that beats this one, or none. | log n |
 | `reign(start)` | Says for how many positions this item stays the best, counting its own. | log n |
 
+- The series owns its values, so use Text and not Str.
 - `of`, `push` and `set` fail with `Unordered` if a value is or holds a NaN, and change nothing.
 - A position that doesn't exist is the caller's mistake, and panics. But `count`, `total_weight`,
   `nth` and `records` can also start one step past the end that they're heading for, and find nothing
@@ -64,7 +65,8 @@ under both tie policies.
 - Nothing within an item's reign beats it, and the reign ends at an item that does, or at the end.
 - An append or a correction changes only the item that it names. A value is refused exactly when it's
   a NaN, and then nothing changes.
-- Given a position that it accepts, no append, correction or query panics, so no total overflows.
+- Given a position that it accepts, every append, correction and query ends without a panic, so no
+  total overflows.
 - If the length has b bits, an append or a correction compares items at most b² times, a count or a
   total 2b(b + 1), `nth` 2b(b + 2), and a reign, a next record or each listed record 3b.
 

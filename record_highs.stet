@@ -82,6 +82,7 @@ pub fn Series.push(edit self, take value: T, weight: Int = 1) fails Unordered {
   claim @ties() == old @ties()
   claim Tree.beats.calls.size <= @levels() * @levels()
   claim never panics
+  claim terminates
 
   if not is_ordered(value) { fail Unordered {} }
   @tree.push(value, weight)
@@ -99,6 +100,7 @@ pub fn Series.set(edit self, position: Int, take value: T) fails Unordered {
   claim @weights() == old @weights() and @ties() == old @ties()
   claim Tree.beats.calls.size <= @levels() * @levels()
   claim never panics
+  claim terminates
 
   if not is_ordered(value) { fail Unordered {} }
   @tree.set(position, value)
@@ -111,6 +113,7 @@ pub fn Series.set_weight(edit self, position: Int, weight: Int) {
   claim identical(@values(), old @values()) and @ties() == old @ties()
   claim Tree.beats.calls.size <= @levels() * @levels()
   claim never panics
+  claim terminates
 
   @tree.set_weight(position, weight)
 }
@@ -130,6 +133,7 @@ pub fn Series.count(self, start: Int, direction: Direction = :forward) -> Int {
   claim result == @scanned(start, direction).size
   claim Tree.beats.calls.size <= 2 * @levels() * (@levels() + 1)
   claim never panics
+  claim terminates
 
   @tally_from(start, direction).count
 }
@@ -140,6 +144,7 @@ pub fn Series.total_weight(self, start: Int, direction: Direction = :forward) ->
   claim result == scan.total_weight(@weights(), @scanned(start, direction))
   claim Tree.beats.calls.size <= 2 * @levels() * (@levels() + 1)
   claim never panics
+  claim terminates
 
   @tally_from(start, direction).weight
 }
@@ -150,6 +155,7 @@ pub fn Series.nth(self, start: Int, n: Int, direction: Direction = :forward) -> 
   claim result == @scanned(start, direction).get(n)
   claim Tree.beats.calls.size <= 2 * @levels() * (@levels() + 2)
   claim never panics
+  claim terminates
 
   if not @has(start) or n < 0 { return none }
   spec all = @scanned(start, direction)
@@ -159,6 +165,7 @@ pub fn Series.nth(self, start: Int, n: Int, direction: Direction = :forward) -> 
     invariant @has(bar) and @is_under_way(position, direction) and 1 <= found <= min(n, all.size)
     invariant Tree.beats.calls.size <= @blocks_done(position, direction) * (@levels() + 1)
     invariant all[found..] == @records_ahead(position, direction, bar)
+    decreases scan.items_ahead(position, @size(), direction)
 
     block = blocks.widest_from(position, direction, @size())
     proof walk_through(self, block, direction, bar)
@@ -180,12 +187,14 @@ pub fn Series.next_record(self, start: Int, direction: Direction = :forward) -> 
   claim result == @scanned(start, direction).get(1)
   claim Tree.beats.calls.size <= 3 * @levels()
   claim never panics
+  claim terminates
 
   var position = start + direction.step
   while @has(position) {
     invariant @is_under_way(position, direction)
     invariant Tree.beats.calls.size <= @blocks_done(position, direction)
     invariant @scanned(start, direction) == [start] + @records_ahead(position, direction, start)
+    decreases scan.items_ahead(position, @size(), direction)
 
     block = blocks.widest_from(position, direction, @size())
     proof walk_through(self, block, direction, start)
@@ -212,6 +221,7 @@ pub fn Series.reign(self, start: Int, direction: Direction = :forward) -> Int {
   claim if @values().get(successor) is some(value) { scan.beats(value, @values()[start], @ties()) }
   claim Tree.beats.calls.size <= 3 * @levels()
   claim never panics
+  claim terminates
 
   proof scan.second_record(@values(), @ties(), direction, start)
   past_end = if direction == :forward { @size() } else { -1 }
@@ -226,6 +236,7 @@ pub fn Series.records(self, start: Int, direction: Direction = :forward) -> List
   claim result == @scanned(start, direction)
   claim Tree.beats.calls.size <= 3 * @levels() * result.size
   claim never panics
+  claim terminates
 
   if not @has(start) { return [] }
   var positions: List<Int> = [start], latest = start
@@ -247,6 +258,7 @@ fn Series.tally_from(self, start: Int, direction: Direction) -> Tally {
   claim @tree.is_tally_of(result, @scanned(start, direction))
   claim Tree.beats.calls.size <= 2 * @levels() * (@levels() + 1)
   claim never panics
+  claim terminates
 
   if not @has(start) { return Tally {} }
   spec all = @scanned(start, direction)
@@ -259,6 +271,7 @@ fn Series.tally_from(self, start: Int, direction: Direction) -> Tally {
     invariant total.count + rest.size == all.size and total.is_bounded()
     invariant total.weight + scan.total_weight(@weights(), rest)
       == scan.total_weight(@weights(), all)
+    decreases scan.items_ahead(position, @size(), direction)
 
     block = blocks.widest_from(position, direction, @size())
     proof walk_through(self, block, direction, bar)

@@ -218,6 +218,7 @@ fn Tree.repair_above(edit self, position: Int) {
     invariant block.has(position) and block.width > 1 and @is_valid_except(position, block.width)
     invariant block.levels() <= @levels() + 1
     invariant Tree.beats.calls.size <= (block.levels() - 1) * (block.levels() - 1)
+    decreases @size() - block.width
 
     spec before = self
     @summaries[block.middle()] = @summarize(block)
