@@ -58,5 +58,7 @@ fn main() {
     for shape in Shape.all { measure("Ints", shape, size, n => n) }
   }
 
-  for shape in Shape.all { measure("texts", shape, 100_000, n => "item {n.zero_pad(8)}") }
+  for shape in Shape.all {
+    measure("texts", shape, 100_000, n => "item {n.zero_pad(8)}")
+  }
 }

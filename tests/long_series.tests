@@ -1,0 +1,130 @@
+// Compares long series of many shapes with a scan, as they're corrected and as they grow.
+import random
+import record_highs { Direction, Series, Ties }
+import ./model
+
+// The slopes are gentle, so that they have ties.
+type Shape = noise | flat | walk | rising | falling | hill | valley | sawtooth
+
+// A series, and the plain lists that it should agree with.
+type Trial {
+  series: Series<Int>,
+  values: List<Int> = [],
+  weights: List<Int> = [],
+  shape: Shape,
+  planned_size: Size,
+  rng: random.Rng,
+}
+
+fn Trial.new(shape: Shape, ties: Ties, size: Size, seed: u32) -> Trial {
+  series = Series<Int>.new(ties)
+  var trial = Trial { series, shape, planned_size: size, rng: random.new(seed) }
+  for _ in 0..size { trial.push() }
+  trial
+}
+
+fn Trial.next_value(edit self) -> Int {
+  position = @values.size
+  from_middle = (position - @planned_size / 2).abs()
+  match @shape {
+    :noise => @rng.below(200)
+    :flat => 7
+    :walk => (@values.last() else 0) + @rng.below(5) - 2
+    :rising => position / 2 + @rng.below(3)
+    :falling => -position / 2 + @rng.below(3)
+    :hill => -from_middle / 3
+    :valley => from_middle / 3
+    :sawtooth => position % 50 + position / 700
+  }
+}
+
+// Most weights are small, but some are at the limits of 32 bits or of 64.
+fn Trial.next_weight(edit self) -> Int {
+  if @rng.below(100) > 0 { return @rng.below(1000) - 300 }
+  limits = [Int.min_value(), -(1 << 31) - 1, -(1 << 31), (1 << 31) - 1, 1 << 31, Int.max_value()]
+  limits[@rng.below(limits.size)]
+}
+
+fn Trial.push(edit self) {
+  value = @next_value()
+  weight = @next_weight()
+  @series.push(value, weight)
+  @values.push(value)
+  @weights.push(weight)
+}
+
+fn Trial.set(edit self, position: Int, value: Int) {
+  @series.set(position, value)
+  @values[position] = value
+}
+
+// Random positions are seldom records from far away, so half of these are picked from a scan.
+fn Trial.pick_position(edit self) -> Int {
+  start = @rng.below(@values.size)
+  if @rng.below(2) == 0 { return start }
+  direction = Direction.all[@rng.below(2)]
+  count = @series.count(start, direction)
+  n = if @rng.below(2) == 0 { count - 1 } else { @rng.below(count) }
+  @series.nth(start, n, direction) else panic("that record exists")
+}
+
+// Makes a random change, and returns the position that it changed.
+fn Trial.change(edit self) -> Int {
+  position = @pick_position()
+  match @rng.below(6) {
+    0 | 1 => @set(position, @values[position] + @rng.below(9) - 4)
+    2 => @set(position, @values[@pick_position()] + @rng.below(3) - 1)
+    3 => @set(position, @values[position] + @rng.below(2001) - 1000)
+    4 => {
+      @weights[position] = @next_weight()
+      @series.set_weight(position, @weights[position])
+    }
+    else => {
+      for _ in 0..=@rng.below(20) { @push() }
+      return @values.size - 1
+    }
+  }
+
+  position
+}
+
+fn Trial.expect_matches_from(edit self, start: Int) {
+  expect @series.get(start) == @values[start] and @series.get_weight(start) == @weights[start]
+  for direction in Direction.all {
+    records = model.scan(@values, @series.ties(), start, direction)
+    expect @series.count(start, direction) == records.size
+    expect @series.total_weight(start, direction) == model.total_weight(@weights, records)
+    expect @series.records(start, direction) == records
+    expect @series.next_record(start, direction) == records.get(1)
+    expect @series.reign(start, direction) == model.reign(@values, @series.ties(), start, direction)
+    for n in [@rng.below(records.size), records.size - 1, records.size] {
+      expect @series.nth(start, n, direction) == records.get(n)
+    }
+  }
+}
+
+fn Trial.run(edit self, changes: Int) {
+  for _ in 0..changes {
+    position = @change()
+    nearby = (position + @rng.below(200) - 100).clamp(0, @values.size - 1)
+    @expect_matches_from(nearby)
+    @expect_matches_from(@rng.below(@values.size))
+  }
+
+  @expect_matches_from(0)
+  @expect_matches_from(@values.size - 1)
+}
+
+type Length = Int where 1 <= it <= 2500
+
+test "any shape and length" (shape: Shape, ties: Ties, size: Length, seed: u32) {
+  set_time_limit(120s)
+  var trial = Trial.new(shape, ties, size, seed)
+  trial.run(20)
+}
+
+test "every shape, as it grows past a power of two" {
+  set_time_limit(120s)
+  var trial = Trial.new(each(Shape.all), each(Ties.all), each(20, 1000, 2000), 1)
+  trial.run(60)
+}
