@@ -1,0 +1,85 @@
+// Sets of places within a group of 32 neighbors. A place is called a lane, and a set is a bit mask.
+//
+// The functions are inline so that they're compiled for the processor that their caller chose.
+
+import masks
+import ./record_highs { Direction }
+
+pub const width = 32
+
+pub type Lane = Int where 0 <= it < width
+pub type Mask = u32
+
+pub inline fn group_of(index: Size) -> Size { index / width }
+
+pub inline fn lane_of(index: Size) -> Lane { index % width }
+
+pub inline fn only(lane: Lane) -> Mask { Mask(1) << lane }
+
+pub inline fn has(mask: Mask, lane: Lane) -> Bool { mask & only(lane) != 0 }
+
+// The lanes that a scan meets after this one.
+pub inline fn after(lane: Lane, direction: Direction) -> Mask {
+  match direction {
+    :forward => ~Mask(1) <<% lane
+    :backward => only(lane) - 1
+  }
+}
+
+// The lanes that a scan meets before this one.
+pub inline fn before(lane: Lane, direction: Direction) -> Mask { after(lane, opposite(direction)) }
+
+pub inline fn opposite(direction: Direction) -> Direction {
+  if direction == :forward { :backward } else { :forward }
+}
+
+// The lane at which a scan enters a full group.
+pub inline fn entry(direction: Direction) -> Lane {
+  if direction == :forward { 0 } else { width - 1 }
+}
+
+// The lane of the set that a scan meets first.
+pub inline fn first(mask: Mask, direction: Direction) -> Lane {
+  require mask != 0
+
+  if direction == :forward { mask.trailing_zeros() } else { mask.bit_width() - 1 }
+}
+
+pub inline fn last(mask: Mask, direction: Direction) -> Lane {
+  require mask != 0
+
+  first(mask, opposite(direction))
+}
+
+// The lane of the set that a scan meets after `n` others.
+pub inline fn nth(mask: Mask, n: Int, direction: Direction) -> Lane {
+  require 0 <= n < mask.count_ones()
+
+  // This is a binary search, with no branch to mispredict.
+  below = if direction == :forward { n } else { mask.count_ones() - 1 - n }
+  var lane: Lane = 0
+  for level in reverse 0..width.bit_width() - 1 {
+    step = 1 << level
+    lane += step * Int((mask & (only(lane + step) - 1)).count_ones() <= below)
+  }
+
+  lane
+}
+
+pub inline fn where_lane(holds: fn(Lane) -> Bool) -> Mask { masks.bitmask_x32(lane => holds(lane)) }
+
+// Which of the 32 items from `start` on pass the test. There may be fewer, at the end of the list.
+pub inline fn where_item<T>(items: [T], start: Size, passes: fn(T) -> Bool) -> Mask {
+  require start <= items.size
+
+  if items.size < width {
+    var mask: Mask = 0
+    for lane, item in items[start..] { mask |= Mask(Int(passes(item))) << lane }
+    return mask
+  }
+
+  // At the end, the window slides back, so that it's always tested as whole vectors.
+  window_start = min(start, items.size - width)
+  window = items[window_start..window_start + width]
+  Mask(u64(where_lane(lane => passes(window[lane]))) >> (start - window_start))
+}
