@@ -51,6 +51,16 @@ pub inline fn last(mask: Mask, direction: Direction) -> Lane {
   first(mask, opposite(direction))
 }
 
+// How many lanes of a full group a scan goes through to pass every one in the set.
+pub inline fn steps_past(mask: Mask, direction: Direction) -> u8 {
+  u8(if direction == :forward { mask.bit_width() } else { width - mask.trailing_zeros() })
+}
+
+// How many lanes of a full group a scan goes through before this one.
+pub inline fn steps_to(lane: Lane, direction: Direction) -> u8 {
+  u8(if direction == :forward { lane } else { width - 1 - lane })
+}
+
 // The lane of the set that a scan meets after `n` others.
 pub inline fn nth(mask: Mask, n: Int, direction: Direction) -> Lane {
   require 0 <= n < mask.count_ones()

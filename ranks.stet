@@ -1,0 +1,311 @@
+// The values, arranged as a tournament, and all that can be said about them by comparing them.
+//
+// Level 0 has an *entry* for each item. A level's entries are cut into groups of 32, and each
+// group's *peak*, the first of its highest values, is an entry of the next level. The top level has
+// just one. Items aren't grouped until there are 32 of them, and those that are waiting are the
+// *tail*. On the other levels, the last group may have fewer.
+//
+// A value can't be copied, so a peak is moved up, and its group's last value fills the gap. That
+// keeps each group's values side by side, where a few vector instructions can compare them all.
+
+import ./lanes { Lane, Mask, width }
+import ./record_highs { Direction, Ties }
+
+// The lanes of a group's peak, of the last value that equals it, and of its last entry.
+type Group { peak: u8 = 0, last_peak: u8 = 0, last: u8 = 0 }
+
+// For each direction, and each lane of a group, the number of steps that it takes to get past the
+// entries before that lane which it doesn't beat. So it's a record from that many steps in, or
+// more.
+type Horizons = [[u8; width]; 2]
+
+const no_entry: u8 = 255
+
+type Level<T: Owned> {
+  // Each group's values apart from its peak, and then those that aren't in a group.
+  values: List<T> = [],
+  groups: List<Group> = [],
+  horizons: List<Horizons> = [],
+}
+
+pub type Ranks<T: Ordered + Owned> {
+  pub readonly ties: Ties,
+  pub readonly size: Size,
+  levels: List<Level<T>>,
+  // The records of a forward scan from the start of the tail.
+  tail_records: Mask,
+}
+
+internal fn Ranks.new(ties: Ties) -> Ranks<T> {
+  Ranks { ties, size: 0, levels: [Level {}], tail_records: 0 }
+}
+
+// The level that has just one entry, or 0 if there's only a tail.
+internal inline fn Ranks.top(self) -> Int { @levels.size - 1 }
+
+internal inline fn Ranks.tail_start(self) -> Size { @size.round_down(width) }
+
+internal inline fn Ranks.beats(self, value: T, bar: T) -> Bool {
+  if @ties == :counted { value >= bar } else { value > bar }
+}
+
+// Where a group keeps the value in this lane, which isn't its peak's.
+inline fn Group.slot(self, lane: Lane) -> Int {
+  if lane == @last { @peak } else { lane }
+}
+
+// The level that an entry's value has been moved up to, and its index among that level's values.
+inline fn Ranks.locate(self, first_level: Int, first_entry: Size) -> (Int, Int) {
+  var level = first_level, entry = first_entry
+  loop {
+    number = lanes.group_of(entry)
+    group = @levels[level].groups.get(number) else return (level, entry - number)
+    lane = lanes.lane_of(entry)
+    if lane != group.peak { return (level, number * (width - 1) + group.slot(lane)) }
+    (level, entry) = (level + 1, number)
+  }
+}
+
+internal inline fn Ranks.value(self, level: Int, entry: Size) -> read T {
+  (home, index) = @locate(level, entry)
+  @levels[home].values[index]
+}
+
+// The entries of a group that pass a test, given whether its peak does.
+inline fn Level.entries_where(
+  self,
+  number: Size,
+  peak_passes: Bool,
+  passes: fn(T) -> Bool,
+) -> Mask {
+  group = @groups[number]
+  peak = lanes.only(group.peak)
+  last = lanes.only(group.last)
+  stored = lanes.where_item(@values, number * (width - 1), passes) & (last - 1)
+  moved_last = if stored & peak != 0 { last } else { 0 }
+  (stored & ~peak) | moved_last | (if peak_passes { peak } else { 0 })
+}
+
+// The entries of a group that beat a bar, which the group's peak is known to beat.
+internal inline fn Ranks.beaters(self, level: Int, number: Size, bar: T) -> Mask {
+  @beaters_given(level, number, bar, true)
+}
+
+inline fn Ranks.beaters_given(self, level: Int, number: Size, bar: T, peak_beats: Bool) -> Mask {
+  match @ties {
+    :ignored => @levels[level].entries_where(number, peak_beats, value => value > bar)
+    :counted => @levels[level].entries_where(number, peak_beats, value => value >= bar)
+  }
+}
+
+// The entries of a group that a value doesn't beat.
+internal inline fn Ranks.unbeaten(self, level: Int, number: Size, value: T) -> Mask {
+  peak_stands = not @beats(value, @value(level + 1, number))
+  match @ties {
+    :ignored => @levels[level].entries_where(number, peak_stands, other => other >= value)
+    :counted => @levels[level].entries_where(number, peak_stands, other => other > value)
+  }
+}
+
+// The records among a group's entries, for a scan that starts at this one.
+internal inline fn Ranks.records_from(self, level: Int, entry: Size, direction: Direction) -> Mask {
+  lane = lanes.lane_of(entry)
+  steps = lanes.steps_to(lane, direction)
+  horizons = @levels[level].horizons[lanes.group_of(entry)][Int(direction)]
+  lanes.where_lane(other => horizons[other] <= steps) & ~lanes.before(lane, direction)
+}
+
+// The records among a group's entries, for a scan that goes through all of them.
+internal inline fn Ranks.records_of(self, level: Int, number: Size, direction: Direction) -> Mask {
+  @records_from(level, number * width + lanes.entry(direction), direction)
+}
+
+// The records in the tail, for a scan that starts at one of its items.
+internal fn Ranks.tail_records_from(self, start: Lane, direction: Direction) -> Mask {
+  tail = @levels[0].values.last_items(lanes.lane_of(@size))
+  var records = lanes.only(start), best = start, lane = start + direction.step
+  while 0 <= lane < tail.size {
+    if @beats(tail[lane], tail[best]) {
+      records |= lanes.only(lane)
+      best = lane
+    }
+
+    lane += direction.step
+  }
+
+  records
+}
+
+// The records in the tail, for a forward scan that comes to it with this bar.
+internal inline fn Ranks.tail_records_over(self, bar: T) -> Mask {
+  values = @levels[0].values[..]
+  start = values.size - lanes.lane_of(@size)
+  @tail_records & match @ties {
+    :ignored => lanes.where_item(values, start, value => value > bar)
+    :counted => lanes.where_item(values, start, value => value >= bar)
+  }
+}
+
+// Adds an item to the tail. If that fills it, `close_tail` has to be called next.
+internal inline fn Ranks.push(edit self, take value: T) {
+  lane = lanes.lane_of(@size)
+  values = @levels[0].values[..]
+  is_record = @tail_records == 0
+    or @beats(value, values[values.size - lane + lanes.last(@tail_records, :forward)])
+  @tail_records |= Mask(Int(is_record)) << lane
+  @levels[0].values.push(value)
+  @size += 1
+}
+
+// Makes a full tail into a group. Returns the highest level that has a new or changed entry.
+internal inline fn Ranks.close_tail(edit self) -> Int {
+  start = @levels[0].values.size - width
+  horizons = @horizons_of(@levels[0].values[start..])
+  group = Group { last: width - 1 }.with_peaks(horizons)
+  @levels[0].horizons.push(horizons)
+  @levels[0].groups.push(group)
+  @tail_records = 0
+  @add_entry(@levels[0].values.swap_remove(start + group.peak))
+}
+
+inline fn Ranks.horizons_of(self, values: [T]) -> Horizons {
+  require values.size == width
+
+  var horizons: Horizons = [[0; width]; 2]
+  for lane in 0..width {
+    unbeaten = match @ties {
+      :ignored => lanes.where_lane(other => values[other] >= values[lane])
+      :counted => lanes.where_lane(other => values[other] > values[lane])
+    }
+
+    horizons[0][lane] = horizon(unbeaten, lane, :forward)
+    horizons[1][lane] = horizon(unbeaten, lane, :backward)
+  }
+
+  horizons
+}
+
+inline fn horizon(unbeaten: Mask, lane: Lane, direction: Direction) -> u8 {
+  lanes.steps_past(unbeaten & lanes.before(lane, direction), direction)
+}
+
+// One direction's last record is the first of the highest values, and the other's is the last.
+inline fn Group.with_peaks(self, horizons: Horizons) -> Group {
+  forward = lanes.last(lanes.where_lane(lane => horizons[0][lane] == 0), :forward)
+  backward = lanes.last(lanes.where_lane(lane => horizons[1][lane] == 0), :backward)
+  Group { ..self, peak: u8(min(forward, backward)), last_peak: u8(max(forward, backward)) }
+}
+
+// Appends an entry to level 1. Returns the highest level that has a new or changed entry.
+inline fn Ranks.add_entry(edit self, take value: T) -> Int {
+  // Where the last group is full, the value starts a group of its own, and is that group's peak.
+  var level = 1
+  while level < @top() and @levels[level].groups.last()?.last == u8(width - 1) {
+    @levels[level].start_group()
+    level += 1
+  }
+
+  if level > @top() {
+    @levels.push(Level { values: [value] })
+    return level
+  }
+
+  if level == @top() {
+    highest = @levels[level].values.remove(0)
+    @levels[level].start_group()
+    @levels.push(Level { values: [highest] })
+  }
+
+  entry = @levels[level].extend_last_group(value)
+  @settle(level, entry)
+}
+
+fn Level.start_group(edit self) {
+  var horizons: Horizons = [[no_entry; width]; 2]
+  horizons[0][0] = 0
+  horizons[1][0] = 0
+  @horizons.push(horizons)
+  @groups.push(Group {})
+}
+
+// Returns the new entry.
+inline fn Level.extend_last_group(edit self, take value: T) -> Size {
+  number = @groups.size - 1
+  @groups[number].last += 1
+  @values.push(value)
+  @values.swap(number * (width - 1) + @groups[number].peak, @values.size - 1)
+  number * width + @groups[number].last
+}
+
+// Catches up with an entry's new value, in its group and in each one above whose peak it changes.
+// Returns the highest level that has a changed entry.
+inline fn Ranks.settle(edit self, first_level: Int, first_entry: Size) -> Int {
+  var level = first_level, entry = first_entry
+  while level < @top() {
+    number = lanes.group_of(entry)
+    lane = lanes.lane_of(entry)
+    @update_horizons(level, entry)
+    before = @levels[level].groups[number]
+    after = before.with_peaks(@levels[level].horizons[number])
+    if after.peak != before.peak { @exchange_peak(level, number, after.peak) }
+    @levels[level].groups[number] = after
+    if lane != before.peak and lane != after.peak { break }
+    (level, entry) = (level + 1, number)
+  }
+
+  level
+}
+
+inline fn Ranks.update_horizons(edit self, level: Int, entry: Size) {
+  number = lanes.group_of(entry)
+  value = @value(level, entry)
+  beaters = @beaters_given(level, number, value, @beats(@value(level + 1, number), value))
+  unbeaten = @unbeaten(level, number, value)
+  @update_horizons_toward(level, entry, beaters, unbeaten, :forward)
+  @update_horizons_toward(level, entry, beaters, unbeaten, :backward)
+}
+
+inline fn Ranks.update_horizons_toward(
+  edit self,
+  level: Int,
+  entry: Size,
+  beaters: Mask,
+  unbeaten: Mask,
+  direction: Direction,
+) {
+  number = lanes.group_of(entry)
+  lane = lanes.lane_of(entry)
+  steps = lanes.steps_to(lane, direction) + 1
+  blocked = lanes.after(lane, direction) & ~beaters
+  edit horizons = @levels[level].horizons[number][Int(direction)]
+  var freed = lanes.where_lane(other => horizons[other] == steps) & beaters
+  for other in 0..width {
+    horizons[other] = max(horizons[other], if lanes.has(blocked, other) { steps } else { 0 })
+  }
+
+  horizons[lane] = horizon(unbeaten, lane, direction)
+
+  // The entries that this one no longer blocks can now be seen from further back.
+  while freed != 0 {
+    other = lanes.first(freed, :forward)
+    freed &= freed - 1
+    still_unbeaten = @unbeaten(level, number, @value(level, number * width + other))
+    @levels[level].horizons[number][Int(direction)][other] =
+      horizon(still_unbeaten, other, direction)
+  }
+}
+
+// Moves the value in this lane up in place of its group's peak, which comes back down.
+inline fn Ranks.exchange_peak(edit self, level: Int, number: Size, lane: Lane) {
+  group = @levels[level].groups[number]
+  start = number * (width - 1)
+  (home, index) = @locate(level + 1, number)
+  @levels.edit_two(level, home, (edit lower, edit upper) => {
+    swap(edit lower.values[start + group.slot(lane)], edit upper.values[index])
+  })
+
+  // The last value has to end up in the new gap.
+  if lane != group.last and group.peak != group.last {
+    @levels[level].values.swap(start + lane, start + group.peak)
+  }
+}
