@@ -146,6 +146,56 @@ internal inline fn Ranks.tail_records_over(self, bar: T) -> Mask {
   }
 }
 
+// Whether a scan from this entry meets one of its group's highest values.
+internal inline fn Ranks.meets_peak(self, level: Int, entry: Size, direction: Direction) -> Bool {
+  group = @levels[level].groups[lanes.group_of(entry)]
+  lane = lanes.lane_of(entry)
+  if direction == :forward { lane <= group.last_peak } else { lane >= group.peak }
+}
+
+// The position of the first item beyond `start` that beats it.
+internal inline fn Ranks.next_record(self, start: Size, direction: Direction) -> Int? {
+  lane = lanes.lane_of(start)
+  in_tail = start >= @tail_start()
+  nearby = lanes.after(lane, direction)
+    & if in_tail { @tail_records_from(lane, direction) } else { @records_from(0, start, direction) }
+  if nearby != 0 { return start - lane + lanes.first(nearby, direction) }
+
+  bar = @value(0, start)
+  if in_tail {
+    if direction == :forward or @top() == 0 or not @beats(@value(@top(), 0), bar) { return none }
+    return @first_beater(@top(), 0, bar, direction)
+  }
+
+  // While the bar is as high as the entry that it's in, the horizons say what beats it.
+  var entry = lanes.group_of(start), is_peak = @meets_peak(0, start, direction)
+  for level in 1..@top() {
+    number = lanes.group_of(entry)
+    ahead = lanes.after(lanes.lane_of(entry), direction)
+      & if is_peak { @records_from(level, entry, direction) } else { @beaters(level, number, bar) }
+    if ahead != 0 {
+      return @first_beater(level, number * width + lanes.first(ahead, direction), bar, direction)
+    }
+
+    is_peak = is_peak and @meets_peak(level, entry, direction)
+    entry = number
+  }
+
+  if direction == :backward { return none }
+  in_reach = @tail_records_over(bar)
+  if in_reach == 0 { none } else { @tail_start() + lanes.first(in_reach, :forward) }
+}
+
+// The position of the first item that beats a bar, within an entry that does.
+inline fn Ranks.first_beater(self, level: Int, whole: Size, bar: T, direction: Direction) -> Size {
+  var entry = whole
+  for below in reverse 0..level {
+    entry = entry * width + lanes.first(@beaters(below, entry, bar), direction)
+  }
+
+  entry
+}
+
 // Adds an item to the tail. If that fills it, `close_tail` has to be called next.
 internal inline fn Ranks.push(edit self, take value: T) {
   lane = lanes.lane_of(@size)
@@ -155,6 +205,15 @@ internal inline fn Ranks.push(edit self, take value: T) {
   @tail_records |= Mask(Int(is_record)) << lane
   @levels[0].values.push(value)
   @size += 1
+}
+
+// Returns the value that's replaced, and the highest level that has a changed entry.
+internal inline fn Ranks.set(edit self, position: Size, take value: T) -> (T, Int) {
+  (home, index) = @locate(0, position)
+  replaced = replace(edit @levels[home].values[index], value)
+  if position < @tail_start() { return (replaced, @settle(0, position)) }
+  @tail_records = @tail_records_from(0, :forward)
+  (replaced, 0)
 }
 
 // Makes a full tail into a group. Returns the highest level that has a new or changed entry.

@@ -72,3 +72,39 @@ test "each level holds the peaks of the one below, as items are appended" {
     expect_holds(ranks, items)
   }
 }
+
+fn plain_next_record(items: [Int], start: Int, ties: Ties, direction: Direction) -> Int? {
+  var position = start + direction.step
+  while items.get(position) is some(value) {
+    if value > items[start] or (value == items[start] and ties == :counted) { return position }
+    position += direction.step
+  }
+
+  none
+}
+
+test "corrections move peaks up and down, and the next record is found across levels" {
+  var ranks = Ranks<Int>.new(each(Ties.all)), items = List<Int>(), rng = random.new(1)
+  spread = each(5, 300)
+  for _ in 0..each(20, 40, 1100) {
+    items.push(rng.below(spread))
+    ranks.append(items[items.size - 1])
+  }
+
+  for _ in 0..60 {
+    // Half of the corrections are to the highest item from some position on.
+    start = rng.below(items.size)
+    highest = start + (items[start..].find_max_by(value => value) else 0)
+    position = if rng.below(2) == 0 { start } else { highest }
+    value = rng.below(spread + 4)
+    expect ranks.set(position, value).0 == items[position]
+    items[position] = value
+    expect_holds(ranks, items)
+    for direction in Direction.all {
+      for at in [start, position, highest] {
+        expect ranks.next_record(at, direction)
+          == plain_next_record(items, at, ranks.ties, direction)
+      }
+    }
+  }
+}
