@@ -61,6 +61,14 @@ pub inline fn steps_to(lane: Lane, direction: Direction) -> u8 {
   u8(if direction == :forward { lane } else { width - 1 - lane })
 }
 
+// The lanes of a set that a scan meets after all of the `others`.
+pub inline fn past_all(mask: Mask, others: Mask, direction: Direction) -> Mask {
+  match direction {
+    :forward => mask & Mask.wrap(u64.max_value() <<% others.bit_width())
+    :backward => mask & (others -% 1) & ~others
+  }
+}
+
 // The lane of the set that a scan meets after `n` others.
 pub inline fn nth(mask: Mask, n: Int, direction: Direction) -> Lane {
   require 0 <= n < mask.count_ones()

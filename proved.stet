@@ -1,6 +1,5 @@
-// This file is only here for its proofs, and the package's users can't import it. A generic
-// function is proved for the types that the package calls it with, so this calls each one with
-// several.
+// This file is only here for its proofs, and the package's users can't import it. Generic code is
+// proved for the types that the package calls it with, so this calls it with several.
 import ./record_highs { Direction, Series, Ties }
 import ./scan
 
@@ -10,6 +9,11 @@ fn call_everything<T: Ordered + Owned + Copy>(
   ties: Ties,
   direction: Direction,
 ) {
+  // This has the lemma proved for each type too.
+  proof if values.size > 0 and every item in values { item == item } {
+    scan.records_beat_all_before(values, ties, direction, 0, 0)
+  }
+
   var series = Series.of(values, ties)
   series.push(value)
   series.set(0, value)
@@ -17,9 +21,6 @@ fn call_everything<T: Ordered + Owned + Copy>(
   _ = (series.get(0), series.get_weight(0))
   _ = (series.count(0, direction), series.total_weight(0, direction), series.nth(0, 1, direction))
   _ = (series.reign(0, direction), series.records(0, direction))
-
-  // This has the lemma proved for each type too.
-  proof scan.records_beat_all_before(series.values(), ties, direction, 0, 0)
 }
 
 pub fn with_ints(values: List<Int>, value: Int, ties: Ties, direction: Direction) {

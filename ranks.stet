@@ -8,8 +8,11 @@
 // A value can't be copied, so a peak is moved up, and its group's last value fills the gap. That
 // keeps each group's values side by side, where a few vector instructions can compare them all.
 
+part proofs/ranks
+
 import ./lanes { Lane, Mask, width }
 import ./record_highs { Direction, Ties }
+import ./scan
 
 // The lanes of a group's peak, of the last value that equals it, and of its last entry.
 type Group { peak: u8 = 0, last_peak: u8 = 0, last: u8 = 0 }
@@ -146,6 +149,85 @@ internal inline fn Ranks.tail_records_over(self, bar: T) -> Mask {
   }
 }
 
+// The records among the items of a group or of the tail, for a scan that starts at this one.
+internal inline fn Ranks.items_from(self, start: Size, direction: Direction) -> Mask {
+  if start < @tail_start() { return @records_from(0, start, direction) }
+  @tail_records_from(lanes.lane_of(start), direction)
+}
+
+// The highest value outside the tail.
+internal inline fn Ranks.highest(self) -> read T { @levels[@top()].values[0] }
+
+// The entries of its group that a scan meets before this one.
+internal inline fn Ranks.entries_before(
+  self,
+  level: Int,
+  entry: Size,
+  direction: Direction,
+) -> Mask {
+  lanes.before(lanes.lane_of(entry), direction)
+    & ~lanes.after(@levels[level].groups[lanes.group_of(entry)].last, :forward)
+}
+
+// The entries just before this one that a value beats, back to the first that it doesn't.
+internal inline fn Ranks.run_beaten_by(
+  self,
+  value: T,
+  level: Int,
+  entry: Size,
+  direction: Direction,
+) -> Mask {
+  before = @entries_before(level, entry, direction)
+  lanes.past_all(before, before & @unbeaten(level, lanes.group_of(entry), value), direction)
+}
+
+// The best value that a scan from this entry meets in its group, or none if that's as high as the
+// group's peak.
+internal inline fn Ranks.best_below_peak(
+  self,
+  level: Int,
+  entry: Size,
+  direction: Direction,
+) -> read T? {
+  if @meets_peak(level, entry, direction) { return none }
+  number = lanes.group_of(entry)
+  lane = lanes.last(@records_from(level, entry, direction), direction)
+  @levels[level].values[number * (width - 1) + @levels[level].groups[number].slot(lane)]
+}
+
+// The first entry after this one in its group that beats a bar, which the group's peak does.
+internal inline fn Ranks.next_beater(
+  self,
+  level: Int,
+  entry: Size,
+  bar: T,
+  direction: Direction,
+) -> Size? {
+  number = lanes.group_of(entry)
+  ahead = @beaters(level, number, bar) & lanes.after(lanes.lane_of(entry), direction)
+  if ahead == 0 { none } else { number * width + lanes.first(ahead, direction) }
+}
+
+// Goes down from an entry that beats a bar to the first group of items within it that does. Returns
+// that group and its records. `visit` is given the level and the entry at each step below the
+// first.
+internal inline fn Ranks.descend(
+  self,
+  level: Int,
+  whole: Size,
+  bar: T,
+  direction: Direction,
+  visit: fn(Int, Size),
+) -> (Size, Mask) {
+  var entry = whole
+  for below in reverse 1..level {
+    entry = entry * width + lanes.first(@beaters(below, entry, bar), direction)
+    visit(below, entry)
+  }
+
+  (entry, @records_of(0, entry, direction) & @beaters(0, entry, bar))
+}
+
 // Whether a scan from this entry meets one of its group's highest values.
 internal inline fn Ranks.meets_peak(self, level: Int, entry: Size, direction: Direction) -> Bool {
   group = @levels[level].groups[lanes.group_of(entry)]
@@ -156,14 +238,12 @@ internal inline fn Ranks.meets_peak(self, level: Int, entry: Size, direction: Di
 // The position of the first item beyond `start` that beats it.
 internal inline fn Ranks.next_record(self, start: Size, direction: Direction) -> Int? {
   lane = lanes.lane_of(start)
-  in_tail = start >= @tail_start()
-  nearby = lanes.after(lane, direction)
-    & if in_tail { @tail_records_from(lane, direction) } else { @records_from(0, start, direction) }
+  nearby = @items_from(start, direction) & ~lanes.only(lane)
   if nearby != 0 { return start - lane + lanes.first(nearby, direction) }
 
   bar = @value(0, start)
-  if in_tail {
-    if direction == :forward or @top() == 0 or not @beats(@value(@top(), 0), bar) { return none }
+  if start >= @tail_start() {
+    if direction == :forward or @top() == 0 or not @beats(@highest(), bar) { return none }
     return @first_beater(@top(), 0, bar, direction)
   }
 

@@ -70,3 +70,5 @@ fn wide_total(row: [Int; width], items: Mask) -> i128 {
 
   total
 }
+
+pub spec fn Weights.has_rows_for(self, size: Size) -> Bool { @rows.size == size.ceil_div(width) }
