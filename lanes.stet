@@ -86,18 +86,22 @@ pub inline fn nth(mask: Mask, n: Int, direction: Direction) -> Lane {
 
 pub inline fn where_lane(holds: fn(Lane) -> Bool) -> Mask { masks.bitmask_x32(lane => holds(lane)) }
 
+// The same, in a form that takes fewer instructions when what's tested is 64 bits wide.
+pub inline fn where_wide_lane(holds: fn(Lane) -> Bool) -> Mask {
+  Mask(masks.bitmask_x16(lane => holds(lane)))
+    | (Mask(masks.bitmask_x16(lane => holds(lane + 16))) << 16)
+}
+
 // Which of the 32 items from `start` on pass the test. There may be fewer, at the end of the list.
 pub inline fn where_item<T>(items: [T], start: Size, passes: fn(T) -> Bool) -> Mask {
   require start <= items.size
 
-  if items.size < width {
-    var mask: Mask = 0
-    for lane, item in items[start..] { mask |= Mask(Int(passes(item))) << lane }
-    return mask
+  if start + width <= items.size {
+    window = items[start..start + width]
+    return where_wide_lane(lane => passes(window[lane]))
   }
 
-  // At the end, the window slides back, so that it's always tested as whole vectors.
-  window_start = min(start, items.size - width)
-  window = items[window_start..window_start + width]
-  Mask(u64(where_lane(lane => passes(window[lane]))) >> (start - window_start))
+  var mask: Mask = 0
+  for item in reverse items[start..] { mask = (mask <<% 1) | Mask(Int(passes(item))) }
+  mask
 }

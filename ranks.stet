@@ -15,7 +15,8 @@ import ./record_highs { Direction, Ties }
 import ./scan
 
 // The lanes of a group's peak, of the last value that equals it, and of its last entry.
-type Group { peak: u8 = 0, last_peak: u8 = 0, last: u8 = 0 }
+type Group { peak: StoredLane = 0, last_peak: StoredLane = 0, last: StoredLane = 0 }
+type StoredLane = u8 where it < width
 
 // For each direction, and each lane of a group, the number of steps that it takes to get past the
 // entries before that lane which it doesn't beat. So it's a record from that many steps in, or
@@ -46,10 +47,19 @@ internal fn Ranks.new(ties: Ties) -> Ranks<T> {
 // The level that has just one entry, or 0 if there's only a tail.
 internal inline fn Ranks.top(self) -> Int { @levels.size - 1 }
 
-internal inline fn Ranks.tail_start(self) -> Size { @size.round_down(width) }
+internal inline fn Ranks.tail_start(self) -> Size { @size - lanes.lane_of(@size) }
 
 internal inline fn Ranks.beats(self, value: T, bar: T) -> Bool {
   if @ties == :counted { value >= bar } else { value > bar }
+}
+
+// Starts to load a group, so that the waits for memory overlap. A cache line holds eight numbers.
+internal inline fn Ranks.prefetch(self, level: Int, number: Size) {
+  for slot in 0..=width by 8 {
+    @levels[level].values.prefetch(number * (width - 1) + min(slot, width - 2))
+  }
+
+  @levels[level].horizons.prefetch(number)
 }
 
 // Where a group keeps the value in this lane, which isn't its peak's.
@@ -90,7 +100,7 @@ inline fn Level.entries_where(
 }
 
 // The entries of a group that beat a bar, which the group's peak is known to beat.
-internal inline fn Ranks.beaters(self, level: Int, number: Size, bar: T) -> Mask {
+inline fn Ranks.beaters(self, level: Int, number: Size, bar: T) -> Mask {
   @beaters_given(level, number, bar, true)
 }
 
@@ -208,24 +218,28 @@ internal inline fn Ranks.next_beater(
   if ahead == 0 { none } else { number * width + lanes.first(ahead, direction) }
 }
 
-// Goes down from an entry that beats a bar to the first group of items within it that does. Returns
-// that group and its records. `visit` is given the level and the entry at each step below the
-// first.
+// Goes down from an entry that beats a bar to the first group of items within it that does, and
+// returns that group. `visit` is given each level above 1 on the way, and the entry there.
 internal inline fn Ranks.descend(
   self,
-  level: Int,
-  whole: Size,
+  first_level: Int,
+  first_entry: Size,
   bar: T,
   direction: Direction,
   visit: fn(Int, Size),
-) -> (Size, Mask) {
-  var entry = whole
-  for below in reverse 1..level {
-    entry = entry * width + lanes.first(@beaters(below, entry, bar), direction)
-    visit(below, entry)
+) -> Size {
+  var entry = first_entry
+  for level in reverse 1..first_level {
+    visit(level + 1, entry)
+    entry = entry * width + lanes.first(@beaters(level, entry, bar), direction)
   }
 
-  (entry, @records_of(0, entry, direction) & @beaters(0, entry, bar))
+  entry
+}
+
+// The records in a group of items, for a scan that comes to it with a bar that its peak beats.
+internal inline fn Ranks.items_over(self, number: Size, bar: T, direction: Direction) -> Mask {
+  @records_of(0, number, direction) & @beaters(0, number, bar)
 }
 
 // Whether a scan from this entry meets one of its group's highest values.
@@ -268,12 +282,8 @@ internal inline fn Ranks.next_record(self, start: Size, direction: Direction) ->
 
 // The position of the first item that beats a bar, within an entry that does.
 inline fn Ranks.first_beater(self, level: Int, whole: Size, bar: T, direction: Direction) -> Size {
-  var entry = whole
-  for below in reverse 0..level {
-    entry = entry * width + lanes.first(@beaters(below, entry, bar), direction)
-  }
-
-  entry
+  number = @descend(level, whole, bar, direction, (_, _) => {})
+  number * width + lanes.first(@beaters(0, number, bar), direction)
 }
 
 // Adds an item to the tail. If that fills it, `close_tail` has to be called next.
@@ -313,8 +323,8 @@ inline fn Ranks.horizons_of(self, values: [T]) -> Horizons {
   var horizons: Horizons = [[0; width]; 2]
   for lane in 0..width {
     unbeaten = match @ties {
-      :ignored => lanes.where_lane(other => values[other] >= values[lane])
-      :counted => lanes.where_lane(other => values[other] > values[lane])
+      :ignored => lanes.where_wide_lane(other => values[other] >= values[lane])
+      :counted => lanes.where_wide_lane(other => values[other] > values[lane])
     }
 
     horizons[0][lane] = horizon(unbeaten, lane, :forward)

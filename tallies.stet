@@ -6,6 +6,7 @@
 
 part proofs/tallies
 
+import cpu/simd512
 import ./lanes { Mask, width }
 import ./ranks { Ranks }
 import ./record_highs { Direction, Ties }
@@ -50,6 +51,14 @@ internal inline fn Tallies.weight_after(
   direction: Direction,
 ) -> i128 {
   @column(level, direction).weights[entry]
+}
+
+internal inline fn Tallies.prefetch_count(self, entry: Size, direction: Direction) {
+  @column(1, direction).counts.prefetch(entry)
+}
+
+internal inline fn Tallies.prefetch_weight(self, entry: Size, direction: Direction) {
+  @column(1, direction).weights.prefetch(entry)
 }
 
 inline fn Tallies.after(self, level: Int, entry: Size, direction: Direction) -> Tally {
@@ -192,20 +201,20 @@ simd fn Tallies.recount<T: Ordered + Owned>(
   run: Mask,
   direction: Direction,
 ) -> Tally {
+  simd512.enable()
   group = lanes.group_of(entry)
   ahead = ranks.records_from(level, entry, direction) & ~lanes.only(lanes.lane_of(entry))
   var tally = Tally {}
   if ahead != 0 {
     next = group * width + lanes.first(ahead, direction)
-    tally = @after(level, next, direction)
-    (last_group, items) = ranks.descend(
-      level,
-      next,
-      ranks.value(level, entry),
-      direction,
-      (below, passed) => { tally = tally.plus(@after(below, passed, direction)) },
-    )
-    tally = tally.plus(of_items(weights, last_group, items))
+    bar = ranks.value(level, entry)
+    first_group = ranks.descend(level, next, bar, direction, (above, passed) => {
+      tally = tally.plus(@after(above, passed, direction))
+    })
+
+    tally = tally.plus(@after(1, first_group, direction))
+    tally =
+      tally.plus(of_items(weights, first_group, ranks.items_over(first_group, bar, direction)))
   }
 
   difference = tally.minus(@after(level, entry, direction))

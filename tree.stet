@@ -7,6 +7,7 @@
 //
 // Each call is a `simd fn`, so that the helpers which are inlined into it get vector instructions.
 
+import cpu/simd512
 import ./lanes { Mask, width }
 import ./ranks { Ranks }
 import ./record_highs { Direction, Ties }
@@ -46,17 +47,21 @@ inline fn Tree.push_value(edit self, take value: T) {
 }
 
 simd fn Tree.close_tail(edit self) {
+  simd512.enable()
   changed_level = @ranks.close_tail()
   @tallies.add_group(@ranks, @weights, changed_level)
 }
 
 internal simd fn Tree.set(edit self, position: Size, take value: T) {
+  simd512.enable()
   if position >= @ranks.tail_start() {
     _ = @ranks.set(position, value)
     return
   }
 
   group = lanes.group_of(position)
+  @prefetch(position)
+  @weights.prefetch(group)
   old_records = [@ranks.records_of(0, group, :forward), @ranks.records_of(0, group, :backward)]
   (old_value, changed_level) = @ranks.set(position, value)
   new_value = @ranks.value(0, position)
@@ -78,6 +83,8 @@ internal simd fn Tree.set(edit self, position: Size, take value: T) {
 }
 
 internal simd fn Tree.set_weight(edit self, position: Size, weight: Int) {
+  simd512.enable()
+  @prefetch(position)
   difference = Tally { weight: i128(weight) - @weights.get(position) }
   @weights.set(position, weight)
   if position >= @ranks.tail_start() { return }
@@ -93,22 +100,52 @@ internal simd fn Tree.set_weight(edit self, position: Size, weight: Int) {
 }
 
 internal simd fn Tree.count(self, start: Size, direction: Direction) -> Int {
+  simd512.enable()
+  @prefetch(start)
+  match direction {
+    :forward => @count_toward(start, :forward)
+    :backward => @count_toward(start, :backward)
+  }
+}
+
+inline fn Tree.count_toward(self, start: Size, direction: Direction) -> Int {
   @sum(
     start,
     direction,
     (_, items) => items.count_ones(),
-    (level, entry) => { @tallies.count_after(level, entry, direction) },
+    (level, entry) => @tallies.count_after(level, entry, direction),
+    group => @tallies.prefetch_count(group, direction),
   )
 }
 
 internal simd fn Tree.total_weight(self, start: Size, direction: Direction) -> i128 {
+  simd512.enable()
+  @prefetch(start)
+  @weights.prefetch(lanes.group_of(start))
+  match direction {
+    :forward => @weight_toward(start, :forward)
+    :backward => @weight_toward(start, :backward)
+  }
+}
+
+inline fn Tree.weight_toward(self, start: Size, direction: Direction) -> i128 {
   @sum(
     start,
     direction,
     (group, items) => @weights.total(group, items),
-    (level, entry) => { @tallies.weight_after(level, entry, direction) },
+    (level, entry) => @tallies.weight_after(level, entry, direction),
+    group => {
+      @tallies.prefetch_weight(group, direction)
+      @weights.prefetch(group)
+    },
   )
 }
+
+// A Size has at most 57 bits, and each level takes five of them.
+const max_levels = 12
+
+// A scan comes to a group of items with this bar, which the group's peak beats.
+type Arrival<T> { group: Size, bar: read T }
 
 // Adds up a measure of a scan's records, given that of some of a group's items, and that of the
 // records after an entry.
@@ -118,6 +155,7 @@ inline fn Tree.sum<T: Ordered + Owned, N: Addable>(
   direction: Direction,
   of_items: fn(Size, Mask) -> N,
   after: fn(Int, Size) -> N,
+  prefetch: fn(Size),
 ) -> N {
   var total: N = 0, start = first
   if start >= @ranks.tail_start() {
@@ -126,26 +164,33 @@ inline fn Tree.sum<T: Ordered + Owned, N: Addable>(
     start = @record_after(lanes.group_of(start), records, direction) else return total
   }
 
+  // In a long series, each group of items is a wait for memory. So the climb only notes the groups
+  // that it leads to and starts to load them, and they're all read afterward.
   var entry = lanes.group_of(start), bar = @ranks.best_below_peak(0, start, direction)
-  total += of_items(entry, @ranks.records_from(0, start, direction))
+  var arrivals = [Arrival { group: 0, bar: @ranks.highest() }; max_levels], arrived = 0
+  leaves_at_peak = bar is none and @ranks.top() > 1
+  if leaves_at_peak { prefetch(entry) }
   for level in 1..@ranks.top() {
-    group = lanes.group_of(entry)
     if bar is some(value) {
-      entry = @ranks.next_beater(level, entry, value, direction) else {
-        entry = group
-        continue
+      if @ranks.next_beater(level, entry, value, direction) is some(beater) {
+        group = @ranks.descend(level, beater, value, direction, (above, passed) => {
+          total += after(above, passed)
+        })
+
+        @ranks.prefetch(0, group)
+        prefetch(group)
+        arrivals[arrived] = Arrival { group, bar: value }
+        arrived += 1
+
+        // The beater would give the same answer, but this needn't wait for it to be found.
+        bar = @ranks.best_below_peak(level, entry + direction.step, direction)
       }
-
-      (last_group, items) = @ranks.descend(level, entry, value, direction, (below, passed) => {
-        total += after(below, passed)
-      })
-
-      total += of_items(last_group, items)
+    } else {
+      if level > 1 { total += after(level, entry) }
+      bar = @ranks.best_below_peak(level, entry, direction)
     }
 
-    total += after(level, entry)
-    bar = @ranks.best_below_peak(level, entry, direction)
-    entry = group
+    entry = lanes.group_of(entry)
   }
 
   if direction == :forward {
@@ -153,10 +198,26 @@ inline fn Tree.sum<T: Ordered + Owned, N: Addable>(
     if items != 0 { total += of_items(lanes.group_of(@ranks.size), items) }
   }
 
+  total += of_items(lanes.group_of(start), @ranks.records_from(0, start, direction))
+  if leaves_at_peak { total += after(1, lanes.group_of(start)) }
+  for arrival in arrivals[..arrived] {
+    total += of_items(arrival.group, @ranks.items_over(arrival.group, arrival.bar, direction))
+    total += after(1, arrival.group)
+  }
+
   total
 }
 
-internal simd fn Tree.nth(self, first: Size, n: Size, direction: Direction) -> Int? {
+internal simd fn Tree.nth(self, start: Size, n: Size, direction: Direction) -> Int? {
+  simd512.enable()
+  @prefetch(start)
+  match direction {
+    :forward => @nth_toward(start, n, :forward)
+    :backward => @nth_toward(start, n, :backward)
+  }
+}
+
+inline fn Tree.nth_toward(self, first: Size, n: Size, direction: Direction) -> Int? {
   var to_skip: Int = n, start = first
   if start >= @ranks.tail_start() {
     records = @ranks.tail_records_from(lanes.lane_of(start), direction)
@@ -173,29 +234,30 @@ internal simd fn Tree.nth(self, first: Size, n: Size, direction: Direction) -> I
   if to_skip < nearby.count_ones() { return entry * width + lanes.nth(nearby, to_skip, direction) }
   to_skip -= nearby.count_ones()
   for level in 1..@ranks.top() {
-    group = lanes.group_of(entry)
-    var count = 0
+    var count = 0, first_record = entry
     if bar is some(value) {
-      entry = @ranks.next_beater(level, entry, value, direction) else {
-        entry = group
+      first_record = @ranks.next_beater(level, entry, value, direction) else {
+        entry = lanes.group_of(entry)
         continue
       }
 
-      (_, items) = @ranks.descend(level, entry, value, direction, (below, passed) => {
-        count += @tallies.count_after(below, passed, direction)
+      group = @ranks.descend(level, first_record, value, direction, (above, passed) => {
+        count += @tallies.count_after(above, passed, direction)
       })
 
-      count += items.count_ones()
+      count += @ranks.items_over(group, value, direction).count_ones()
+      count += @tallies.count_after(1, group, direction)
+    } else {
+      count = @tallies.count_after(level, entry, direction)
     }
 
-    count += @tallies.count_after(level, entry, direction)
     if to_skip < count {
-      return @tallies.nth_from_last(@ranks, level, entry, direction, count - 1 - to_skip)
+      return @tallies.nth_from_last(@ranks, level, first_record, direction, count - 1 - to_skip)
     }
 
     to_skip -= count
-    bar = @ranks.best_below_peak(level, entry, direction)
-    entry = group
+    bar = @ranks.best_below_peak(level, first_record, direction)
+    entry = lanes.group_of(entry)
   }
 
   if direction == :backward { return none }
@@ -208,7 +270,18 @@ internal simd fn Tree.nth(self, first: Size, n: Size, direction: Direction) -> I
 }
 
 internal simd fn Tree.next_record(self, start: Size, direction: Direction) -> Int? {
-  @ranks.next_record(start, direction)
+  simd512.enable()
+  @prefetch(start)
+  match direction {
+    :forward => @ranks.next_record(start, :forward)
+    :backward => @ranks.next_record(start, :backward)
+  }
+}
+
+inline fn Tree.prefetch(self, position: Size) {
+  if @ranks.top() < 3 { return }
+  @ranks.prefetch(0, lanes.group_of(position))
+  @ranks.prefetch(1, lanes.group_of(lanes.group_of(position)))
 }
 
 // The record that follows these, which are a scan's last in their group.
@@ -217,6 +290,7 @@ inline fn Tree.record_after(self, group: Size, records: Mask, direction: Directi
 }
 
 internal simd fn Tree.records(self, first: Size, direction: Direction) -> List<Int> {
+  simd512.enable()
   var positions = List<Int>(), start = first
   positions.reserve_exact(@count(first, direction))
   loop {

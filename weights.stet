@@ -22,6 +22,8 @@ pub inline fn Weights.get(self, position: Size) -> Int {
   }
 }
 
+pub inline fn Weights.prefetch(self, group: Size) { @rows.prefetch(group) }
+
 // Stores the weight of an item that's being appended at this position.
 pub inline fn Weights.push(edit self, position: Size, weight: Int) {
   if lanes.lane_of(position) == 0 { @rows.push(:narrow([0; width])) }
