@@ -96,12 +96,14 @@ pub inline fn where_wide_lane(holds: fn(Lane) -> Bool) -> Mask {
 pub inline fn where_item<T>(items: [T], start: Size, passes: fn(T) -> Bool) -> Mask {
   require start <= items.size
 
-  if start + width <= items.size {
-    window = items[start..start + width]
-    return where_wide_lane(lane => passes(window[lane]))
+  if items.size < width {
+    var mask: Mask = 0
+    for item in reverse items[start..] { mask = (mask <<% 1) | Mask(Int(passes(item))) }
+    return mask
   }
 
-  var mask: Mask = 0
-  for item in reverse items[start..] { mask = (mask <<% 1) | Mask(Int(passes(item))) }
-  mask
+  // At the end, the window slides back, so that it's always tested as whole vectors.
+  window_start = min(start, items.size - width)
+  window = items[window_start..window_start + width]
+  Mask(u64(where_wide_lane(lane => passes(window[lane]))) >> (start - window_start))
 }

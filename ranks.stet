@@ -293,8 +293,25 @@ internal inline fn Ranks.push(edit self, take value: T) {
   is_record = @tail_records == 0
     or @beats(value, values[values.size - lane + lanes.last(@tail_records, :forward)])
   @tail_records |= Mask(Int(is_record)) << lane
+  @push_unranked(value)
+}
+
+// The same, but it leaves the tail's records out of date until `close_tail` or `rank_tail` is
+// called.
+internal inline fn Ranks.push_unranked(edit self, take value: T) {
   @levels[0].values.push(value)
   @size += 1
+}
+
+internal fn Ranks.rank_tail(edit self) {
+  if @size > @tail_start() { @tail_records = @tail_records_from(0, :forward) }
+}
+
+// Makes room for this many items in an empty tournament.
+internal fn Ranks.reserve(edit self, size: Size) {
+  @levels[0].values.reserve_exact(size)
+  @levels[0].groups.reserve_exact(size / width)
+  @levels[0].horizons.reserve_exact(size / width)
 }
 
 // Returns the value that's replaced, and the highest level that has a changed entry.
@@ -302,7 +319,7 @@ internal inline fn Ranks.set(edit self, position: Size, take value: T) -> (T, In
   (home, index) = @locate(0, position)
   replaced = replace(edit @levels[home].values[index], value)
   if position < @tail_start() { return (replaced, @settle(0, position)) }
-  @tail_records = @tail_records_from(0, :forward)
+  @rank_tail()
   (replaced, 0)
 }
 

@@ -32,16 +32,18 @@ internal fn Tree.of(take values: List<T>, ties: Ties) -> Tree<T> {
     tallies: Tallies.new(),
   }
 
-  for value in take values { tree.push_value(value) }
+  tree.ranks.reserve(values.size)
+  for value in take values {
+    tree.ranks.push_unranked(value)
+    if lanes.lane_of(tree.ranks.size) == 0 { tree.close_tail() }
+  }
+
+  tree.ranks.rank_tail()
   tree
 }
 
 internal inline fn Tree.push(edit self, take value: T, weight: Int) {
   @weights.push(@ranks.size, weight)
-  @push_value(value)
-}
-
-inline fn Tree.push_value(edit self, take value: T) {
   @ranks.push(value)
   if lanes.lane_of(@ranks.size) == 0 { @close_tail() }
 }
@@ -278,8 +280,10 @@ internal simd fn Tree.next_record(self, start: Size, direction: Direction) -> In
   }
 }
 
+// Starts to load the two lowest groups that hold a position. With fewer than 32,768 items, they're
+// likely to be in the cache already.
 inline fn Tree.prefetch(self, position: Size) {
-  if @ranks.top() < 3 { return }
+  if @ranks.top() < 4 { return }
   @ranks.prefetch(0, lanes.group_of(position))
   @ranks.prefetch(1, lanes.group_of(lanes.group_of(position)))
 }
