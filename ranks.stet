@@ -451,13 +451,24 @@ inline fn Ranks.update_horizons_toward(
 
   horizons[lane] = horizon(unbeaten, lane, direction)
 
-  // The entries that this one no longer blocks can now be seen from further back.
+  if freed == 0 { return }
+
+  // The entries that this one no longer blocks can now be seen from further back. They rise, and so
+  // do the entries that could block them instead, so one pass over each is enough.
+  back = lanes.opposite(direction)
+  earlier = @entries_before(level, entry, direction)
+  var blockers = if earlier == 0 { 0 } else { @records_from(level, entry + back.step, back) }
   while freed != 0 {
-    other = lanes.first(freed, :forward)
-    freed &= freed - 1
-    still_unbeaten = @unbeaten(level, number, @value(level, number * width + other))
-    @levels[level].horizons[number][Int(direction)][other] =
-      horizon(still_unbeaten, other, direction)
+    other = lanes.first(freed, direction)
+    freed &= ~lanes.only(other)
+    value = @value(level, number * width + other)
+    while blockers != 0 {
+      nearest = lanes.first(blockers, back)
+      if not @beats(value, @value(level, number * width + nearest)) { break }
+      blockers &= ~lanes.only(nearest)
+    }
+
+    @levels[level].horizons[number][Int(direction)][other] = lanes.steps_past(blockers, direction)
   }
 }
 

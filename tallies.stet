@@ -108,7 +108,14 @@ internal inline fn Tallies.add_group<T: Ordered + Owned>(
       column.weights.grow_to(entry + 1, 0)
     }
 
-    _ = @recount(ranks, weights, level, entry, lanes.only(lanes.lane_of(entry)), :backward)
+    _ = @recount(
+      ranks,
+      weights,
+      level,
+      lanes.group_of(entry),
+      lanes.only(lanes.lane_of(entry)),
+      :backward,
+    )
     entry = lanes.group_of(entry)
   }
 
@@ -117,7 +124,10 @@ internal inline fn Tallies.add_group<T: Ordered + Owned>(
   entry = group
   for level in 1..ranks.top() {
     reached = ranks.run_beaten_by(peak, level, entry, :forward)
-    _ = @recount_run(ranks, weights, level, lanes.group_of(entry), reached, :forward)
+    if reached != 0 {
+      _ = @recount(ranks, weights, level, lanes.group_of(entry), reached, :forward)
+    }
+
     if reached != lanes.before(lanes.lane_of(entry), :forward) { break }
     entry = lanes.group_of(entry)
   }
@@ -148,7 +158,7 @@ internal inline fn Tallies.repair<T: Ordered + Owned>(
     group = lanes.group_of(entry)
     if level <= correction.changed_level {
       own = lanes.only(lanes.lane_of(entry))
-      difference = difference.plus(@recount(ranks, weights, level, entry, own, direction))
+      difference = difference.plus(@recount(ranks, weights, level, group, own, direction))
     }
 
     // A scan whose bar is below both of the item's values sees that same difference, and one whose
@@ -157,7 +167,7 @@ internal inline fn Tallies.repair<T: Ordered + Owned>(
     reached = ranks.run_beaten_by(correction.high, level, entry, direction)
     @add(level, group, shifted, direction, difference)
     if reached != shifted {
-      difference = @recount_run(ranks, weights, level, group, reached & ~shifted, direction)
+      difference = @recount(ranks, weights, level, group, reached & ~shifted, direction)
     }
 
     if reached != ranks.entries_before(level, entry, direction) { break }
@@ -165,9 +175,26 @@ internal inline fn Tallies.repair<T: Ordered + Owned>(
   }
 }
 
-// Recounts a run of neighboring entries that lie before a change. Nothing between the run and the
-// change is higher than the run's last entry. Returns the difference for its first entry.
-inline fn Tallies.recount_run<T: Ordered + Owned>(
+// Recounts one entry, or a run of neighbors before a change, where nothing between the run and the
+// change is higher than the run's last entry. The tallies after the run have to be right. Returns
+// the difference for its first entry.
+simd fn Tallies.recount<T: Ordered + Owned>(
+  edit self,
+  ranks: Ranks<T>,
+  weights: Weights,
+  level: Int,
+  group: Size,
+  run: Mask,
+  direction: Direction,
+) -> Tally {
+  simd512.enable()
+  match direction {
+    :forward => @recount_toward(ranks, weights, level, group, run, :forward)
+    :backward => @recount_toward(ranks, weights, level, group, run, :backward)
+  }
+}
+
+inline fn Tallies.recount_toward<T: Ordered + Owned>(
   edit self,
   ranks: Ranks<T>,
   weights: Weights,
@@ -178,48 +205,43 @@ inline fn Tallies.recount_run<T: Ordered + Owned>(
 ) -> Tally {
   var rest = run, difference = Tally {}
   while rest != 0 {
-    // The entries just before this one that don't beat it come to the change with the same bar.
     lane = lanes.last(rest, direction)
     entry = group * width + lane
+    tally = @work_out(ranks, weights, level, entry, direction)
+    difference = tally.minus(@after(level, entry, direction))
+
+    // The entries just before this one that don't beat it come to the change with the same bar.
     higher = ranks.records_from(level, entry, lanes.opposite(direction)) & ~lanes.only(lane)
     alike = lanes.past_all(rest, higher, direction)
-    difference = @recount(ranks, weights, level, entry, alike, direction)
+    @add(level, group, alike, direction, difference)
     rest &= ~alike
   }
 
   difference
 }
 
-// Works out an entry's tally from those after it. Adds the difference to each entry of a run that
-// includes this one, and returns it.
-simd fn Tallies.recount<T: Ordered + Owned>(
-  edit self,
+// What an entry's tally should be, given those after it and below it.
+inline fn Tallies.work_out<T: Ordered + Owned>(
+  self,
   ranks: Ranks<T>,
   weights: Weights,
   level: Int,
   entry: Size,
-  run: Mask,
   direction: Direction,
 ) -> Tally {
-  simd512.enable()
-  group = lanes.group_of(entry)
-  ahead = ranks.records_from(level, entry, direction) & ~lanes.only(lanes.lane_of(entry))
+  lane = lanes.lane_of(entry)
+  ahead = ranks.records_from(level, entry, direction) & ~lanes.only(lane)
+  if ahead == 0 { return Tally {} }
+
   var tally = Tally {}
-  if ahead != 0 {
-    next = group * width + lanes.first(ahead, direction)
-    bar = ranks.value(level, entry)
-    first_group = ranks.descend(level, next, bar, direction, (above, passed) => {
-      tally = tally.plus(@after(above, passed, direction))
-    })
+  bar = ranks.value(level, entry)
+  next = entry - lane + lanes.first(ahead, direction)
+  group = ranks.descend(level, next, bar, direction, (above, passed) => {
+    tally = tally.plus(@after(above, passed, direction))
+  })
 
-    tally = tally.plus(@after(1, first_group, direction))
-    tally =
-      tally.plus(of_items(weights, first_group, ranks.items_over(first_group, bar, direction)))
-  }
-
-  difference = tally.minus(@after(level, entry, direction))
-  @add(level, group, run, direction, difference)
-  difference
+  items = ranks.items_over(group, bar, direction)
+  tally.plus(@after(1, group, direction)).plus(of_items(weights, group, items))
 }
 
 // Adds to the tallies of a run of neighboring entries.

@@ -171,7 +171,14 @@ inline fn Tree.sum<T: Ordered + Owned, N: Addable>(
   var entry = lanes.group_of(start), bar = @ranks.best_below_peak(0, start, direction)
   var arrivals = [Arrival { group: 0, bar: @ranks.highest() }; max_levels], arrived = 0
   leaves_at_peak = bar is none and @ranks.top() > 1
-  if leaves_at_peak { prefetch(entry) }
+  if leaves_at_peak {
+    prefetch(entry)
+  } else if @is_long() and entry > 0 {
+    // The next record is likelier to be in the next group than in any other.
+    @ranks.prefetch(0, entry + direction.step)
+    prefetch(entry + direction.step)
+  }
+
   for level in 1..@ranks.top() {
     if bar is some(value) {
       if @ranks.next_beater(level, entry, value, direction) is some(beater) {
@@ -280,10 +287,12 @@ internal simd fn Tree.next_record(self, start: Size, direction: Direction) -> In
   }
 }
 
-// Starts to load the two lowest groups that hold a position. With fewer than 32,768 items, they're
-// likely to be in the cache already.
+// Whether there are more than 32,768 items or so. Fewer are likely to be in the cache already.
+inline fn Tree.is_long(self) -> Bool { @ranks.top() > 3 }
+
+// Starts to load the two lowest groups that hold a position.
 inline fn Tree.prefetch(self, position: Size) {
-  if @ranks.top() < 4 { return }
+  if not @is_long() { return }
   @ranks.prefetch(0, lanes.group_of(position))
   @ranks.prefetch(1, lanes.group_of(lanes.group_of(position)))
 }
