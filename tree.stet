@@ -26,13 +26,15 @@ internal fn Tree.new(ties: Ties) -> Tree<T> {
 
 // Each weight is 1.
 internal fn Tree.of(take values: List<T>, ties: Ties) -> Tree<T> {
+  // Without some room to spare, the first few appends would double the memory.
+  spare = values.size / 16
   var tree = Tree {
     ranks: Ranks<T>.new(ties),
-    weights: Weights.ones(values.size),
+    weights: Weights.ones(values.size, spare),
     tallies: Tallies.new(),
   }
 
-  tree.ranks.reserve(values.size)
+  tree.ranks.reserve(values.size + spare)
   for value in take values {
     tree.ranks.push_unranked(value)
     if lanes.lane_of(tree.ranks.size) == 0 { tree.close_tail() }

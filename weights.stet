@@ -9,9 +9,12 @@ type Row = narrow([i32; width]) | wide(Box<[Int; width]>)
 
 pub type Weights { rows: List<Row> = [] }
 
-// Room for this many weights, which are all 1.
-pub fn Weights.ones(size: Size) -> Weights {
-  Weights { rows: List.filled(size.ceil_div(width), Row.narrow([1; width])) }
+// This many weights of 1, with room to append `spare` more.
+pub fn Weights.ones(size: Size, spare: Size = 0) -> Weights {
+  var rows = List<Row>()
+  rows.reserve_exact((size + spare).ceil_div(width))
+  rows.grow_to(size.ceil_div(width), :narrow([1; width]))
+  Weights { rows }
 }
 
 pub inline fn Weights.get(self, position: Size) -> Int {
