@@ -53,6 +53,7 @@ internal inline fn Tallies.weight_after(
   @column(level, direction).weights[entry]
 }
 
+// These two start to load the tally of an entry on level 1, where most of the tallies are.
 internal inline fn Tallies.prefetch_count(self, entry: Size, direction: Direction) {
   @column(1, direction).counts.prefetch(entry)
 }
@@ -99,8 +100,8 @@ internal inline fn Tallies.add_group<T: Ordered + Owned>(
   weights: Weights,
   changed_level: Int,
 ) {
-  group = lanes.group_of(ranks.size) - 1
-  var entry = group
+  newest = lanes.group_of(ranks.size) - 1
+  var entry = newest
   for level in 1..min(changed_level + 1, ranks.top()) {
     if level > @levels.size { @levels.push([Column {}, Column {}]) }
     for edit column in @levels[level - 1] {
@@ -108,28 +109,23 @@ internal inline fn Tallies.add_group<T: Ordered + Owned>(
       column.weights.grow_to(entry + 1, 0)
     }
 
-    _ = @recount(
-      ranks,
-      weights,
-      level,
-      lanes.group_of(entry),
-      lanes.only(lanes.lane_of(entry)),
-      :backward,
-    )
-    entry = lanes.group_of(entry)
+    group = lanes.group_of(entry)
+    _ = @recount(ranks, weights, level, group, lanes.only(lanes.lane_of(entry)), :backward)
+    entry = group
   }
 
   // Going forward, the new items matter to the entries that their peak beats.
-  peak = ranks.value(1, group)
-  entry = group
+  peak = ranks.value(1, newest)
+  entry = newest
   for level in 1..ranks.top() {
+    group = lanes.group_of(entry)
     reached = ranks.run_beaten_by(peak, level, entry, :forward)
     if reached != 0 {
-      _ = @recount(ranks, weights, level, lanes.group_of(entry), reached, :forward)
+      _ = @recount(ranks, weights, level, group, reached, :forward)
     }
 
     if reached != lanes.before(lanes.lane_of(entry), :forward) { break }
-    entry = lanes.group_of(entry)
+    entry = group
   }
 }
 

@@ -6,6 +6,7 @@
 // bar.
 //
 // Each call is a `simd fn`, so that the helpers which are inlined into it get vector instructions.
+// A query passes its direction on as a literal, which gives it a copy of the code for each.
 
 import cpu/simd512
 import ./lanes { Mask, width }
@@ -152,7 +153,7 @@ const max_levels = 12
 type Arrival<T> { group: Size, bar: read T }
 
 // Adds up a measure of a scan's records, given that of some of a group's items, and that of the
-// records after an entry.
+// records after an entry. `prefetch` starts to load what those two will need for a group of items.
 inline fn Tree.sum<T: Ordered + Owned, N: Addable>(
   self,
   first: Size,

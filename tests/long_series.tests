@@ -23,6 +23,12 @@ fn Trial.new(shape: Shape, ties: Ties, size: Size, seed: u32) -> Trial {
   trial
 }
 
+// Starts again from a list of the same values, whose weights are all 1.
+fn Trial.remake_from_list(edit self) {
+  @series = Series.of(@values, @series.ties())
+  @weights.fill(1)
+}
+
 fn Trial.next_value(edit self) -> Int {
   position = @values.size
   from_middle = (position - @planned_size / 2).abs()
@@ -123,8 +129,55 @@ test "any shape and length" (shape: Shape, ties: Ties, size: Length, seed: u32) 
   trial.run(20)
 }
 
+test "any shape and length, made from a list" (shape: Shape, ties: Ties, size: Length, seed: u32) {
+  set_time_limit(120s)
+  var trial = Trial.new(shape, ties, size, seed)
+  trial.remake_from_list()
+  trial.expect_matches_from(0)
+  trial.run(5)
+}
+
 test "every shape, as it grows past a power of two" {
   set_time_limit(120s)
   var trial = Trial.new(each(Shape.all), each(Ties.all), each(20, 1000, 2000), 1)
   trial.run(60)
+}
+
+// The series moves its values about, and mustn't ask its callers to let it copy them.
+fn append_and_correct<T: Ordered + Owned>(
+  edit series: Series<T>,
+  position: Int,
+  take first: T,
+  take second: T,
+) {
+  series.push(first)
+  series.set(position, second)
+}
+
+fn expect_keeps<T: Ordered + Owned + Copy>(ties: Ties, choices: [T], is_same: fn(T, T) -> Bool) {
+  var rng = random.new(3)
+  var values = List.filled_by(1000, _ => choices[rng.below(choices.size)])
+  var series = Series.of(values, ties)
+  for _ in 0..100 {
+    (position, first, second) =
+      (rng.below(values.size), rng.below(choices.size), rng.below(choices.size))
+    append_and_correct(edit series, position, choices[first], choices[second])
+    values.push(choices[first])
+    values[position] = choices[second]
+    for direction in Direction.all {
+      records = model.scan(values, ties, position, direction)
+      expect series.records(position, direction) == records
+      expect series.count(position, direction) == records.size
+    }
+  }
+
+  for position, value in values {
+    expect series.get(position) is some(stored) and is_same(stored, value)
+  }
+}
+
+test "floats and texts are ranked across groups, and the two zeros are never mixed up" {
+  ties = each(Ties.all)
+  expect_keeps(ties, [-F64.infinity(), -1.5, -0.0, 0.0], (a, b) => a.bits() == b.bits())
+  expect_keeps(ties, List.filled_by(300, n => "item {n}"), (a, b) => a == b)
 }
