@@ -38,7 +38,7 @@ A value that only equals the best so far is a record if `ties` is `:counted`, an
 | `push(value, weight)` | Appends an item. | 1 on average, and log² n at most |
 | `set(position, value)` | Corrects a value, and keeps its weight. | log² n |
 | `set_weight(position, weight)` | Corrects a weight. | log² n |
-| `size()`, `ties()`, `get(position)`, `get_weight(position)` | Read the series back. The last two return none if there's no such position. | 1 |
+| `size()`, `ties()`, `get(position)`, `get_weight(position)` | Read the series back. The last two return none if there's no such position. | 1, but log n for a `get` of a rare high value |
 | `count(start)` | Counts the records, of which the item at `start` is the first. | log² n |
 | `total_weight(start)` | Adds up their weights. Weights are Ints, and the total is an exact i128. | log² n |
 | `nth(start, k)` | Returns the position of record k, counting from 0, or none. | log² n |
@@ -53,25 +53,47 @@ A value that only equals the best so far is a record if `ties` is `:counted`, an
   there. So `count(0)` and `count(size() - 1, :backward)` work on an empty series.
   `can_start(start, direction)` says whether those four accept a start.
 
-An item takes 64 bytes besides its value. With a million Ints, bench/main.stet measured about 0.1 µs
-for an append, 6 µs for a correction, 2 to 5 µs for a count and 0.3 µs for a reign.
+## Speed and memory
+An item takes about 8 bytes besides its value. A weight that doesn't fit in 32 bits adds 8 more to
+each of the 32 items around it. bench/prices.stet times a mix of calls on prices, and
+bench/main.stet times each call on several shapes. With Ints or floats, they measured about:
+
+| | 10,000 items | 5,000,000 items |
+|-|-|-|
+| An append | 0.01 µs | 0.01 µs |
+| A count or a total | 0.04 µs | 0.2 µs |
+| A reign or a next record | 0.03 µs | 0.1 µs |
+| A small correction | 0.1 µs | 0.4 µs |
+
+A correction that makes or removes the highest value of all takes 1 to 2 µs with a million items.
+Values are compared 32 at a time, which takes a few instructions for numbers, but is 32 separate
+comparisons for other types. With 100,000 texts, an append takes about 0.1 µs, a count up to 0.4 µs,
+a correction 0.7 µs, and one to the highest value 5 µs.
 
 ## What's proved
-These hold for series of Int, F64 and Text, after any appends and corrections, in both directions and
-under both tie policies.
-- `count`, `total_weight`, `nth`, `records` and `next_record` give exactly what a scan that keeps the
-  best value so far would (scan.stet), and that scan finds exactly the items that beat everything
+These hold for series of Int, F64 and Text, under both tie policies. They're about calls that
+return, since it's only tested that none panics.
+- A value is refused exactly when it's a NaN, and a refused append or correction changes nothing.
+- Correcting a weight changes that weight and no other, and no value. Correcting a value changes no
+  weight. Neither of those, nor an append, changes the tie policy.
+- `count`, `total_weight`, `nth`, `next_record` and `reign` can't loop forever.
+- The scan that answers are tested against (scan.stet) finds exactly the items that beat everything
   before them.
-- Nothing within an item's reign beats it, and the reign ends at an item that does, or at the end.
-- An append or a correction changes only the item that it names. A value is refused exactly when it's
-  a NaN, and then nothing changes.
-- Given a position that it accepts, every append, correction and query ends without a panic, so no
-  total overflows.
-- If the length has b bits, an append or a correction compares items at most b² times, a count or a
-  total 2b(b + 1), `nth` 2b(b + 2), and a reign, a next record or each listed record 3b.
 
 ## What's only tested
-- Other types of value. Tuples are compared with a plain scan, as Ints and texts are too.
+The first five are `tested claim`s in record_highs.stet. The tests also compare each answer with a
+plain scan, on series of many shapes as they're corrected, and test/mixed.stet does so from every
+start of a million items.
+- `count`, `total_weight`, `nth`, `records` and `next_record` give exactly what a scan that keeps the
+  best value so far would, in both directions.
+- Nothing within an item's reign beats it, and the reign ends at an item that does, or at the end.
+- `of` and `push` store the items that they're given, and `set` changes only the value that it names.
+- Given a position that it accepts, no append, correction or query panics, so no total overflows.
+- If the length has b bits, and h is b / 5 rounded up, then an append or a correction searches at most
+  32h(h + 1) groups of 32 entries, a count or a total h(h + 3) / 2, `nth` h(h + 5) / 2, and a reign, a
+  next record or each listed record 2h.
+- That appends, corrections and `records` end.
+- Other types of value. Tuples are compared with a plain scan, as Ints, floats and texts are too.
 - Which positions `can_start` accepts.
-- That a call's time follows its comparisons. test/large.stet runs a million items through the calls.
-  The average cost of an append is only measured, by the benchmark.
+- That a call's time follows its searches. test/large.stet runs a million items through the calls.
+  The average cost of an append is only measured, by the benchmarks.

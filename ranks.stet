@@ -138,6 +138,8 @@ internal fn Ranks.tail_records_from(self, start: Lane, direction: Direction) -> 
   tail = @levels[0].values.last_items(lanes.lane_of(@size))
   var records = lanes.only(start), best = start, lane = start + direction.step
   while 0 <= lane < tail.size {
+    decreases scan.items_ahead(lane, tail.size, direction)
+
     if @beats(tail[lane], tail[best]) {
       records |= lanes.only(lane)
       best = lane

@@ -29,14 +29,14 @@ pub type Series<T: Ordered + Owned> { tree: Tree<T> }
   tested claim @tree.is_valid()
 
 pub fn Series.new(ties: Ties = :ignored) -> Series<T> {
-  tested claim result.size() == 0 and result.ties() == ties
+  claim result.size() == 0 and result.ties() == ties
 
   Series { tree: Tree<T>.new(ties) }
 }
 
 // A series of these values, each with a weight of 1.
 pub fn Series.of(take values: List<T>, ties: Ties = :ignored) -> Series<T> fails Unordered {
-  tested claim fails == (old values).any(value => value != value)
+  claim fails == (old values).any(value => value != value)
   tested claim if succeeds {
     result.ties() == ties
       and identical(result.values(), old values)
@@ -53,27 +53,27 @@ pub fn Series.size(self) -> Size { @tree.ranks.size }
 
 // The value at a position, or none if there's no such position.
 pub fn Series.get(self, position: Int) -> read T? {
-  tested claim identical(result, @values().get(position))
+  claim identical(result, @values().get(position))
 
   if @has(position) { @tree.ranks.value(0, position) } else { none }
 }
 
 // The weight at a position, or none if there's no such position.
 pub fn Series.get_weight(self, position: Int) -> Int? {
-  tested claim result == @weights().get(position)
+  claim result == @weights().get(position)
 
   if @has(position) { @tree.weights.get(position) } else { none }
 }
 
 // Appends an item.
 pub fn Series.push(edit self, take value: T, weight: Int = 1) fails Unordered {
-  tested claim fails == (old value != old value)
-  tested claim if fails { identical(self, old self) }
+  claim fails == (old value != old value)
+  claim if fails { identical(self, old self) }
   tested claim if succeeds {
     identical(@values(), old @values() + [old value]) and @weights() == old @weights() + [weight]
   }
 
-  tested claim @ties() == old @ties()
+  claim @ties() == old @ties()
   tested claim lanes.where_item.calls.size <= 32 * @height() * (@height() + 1)
   tested claim never panics
 
@@ -84,13 +84,13 @@ pub fn Series.push(edit self, take value: T, weight: Int = 1) fails Unordered {
 // Corrects the value at a position, and keeps its weight.
 pub fn Series.set(edit self, position: Int, take value: T) fails Unordered {
   require 0 <= position < @size()
-  tested claim fails == (old value != old value)
-  tested claim if fails { identical(self, old self) }
+  claim fails == (old value != old value)
+  claim if fails { identical(self, old self) }
   tested claim if succeeds {
     identical(@values(), (old @values()).with_item_at(position, old value))
   }
 
-  tested claim @weights() == old @weights() and @ties() == old @ties()
+  claim @weights() == old @weights() and @ties() == old @ties()
   tested claim lanes.where_item.calls.size <= 32 * @height() * (@height() + 1)
   tested claim never panics
 
@@ -101,8 +101,8 @@ pub fn Series.set(edit self, position: Int, take value: T) fails Unordered {
 // Corrects the weight at a position, and keeps its value.
 pub fn Series.set_weight(edit self, position: Int, weight: Int) {
   require 0 <= position < @size()
-  tested claim @weights() == (old @weights()).with_item_at(position, weight)
-  tested claim identical(@values(), old @values()) and @ties() == old @ties()
+  claim @weights() == (old @weights()).with_item_at(position, weight)
+  claim identical(@values(), old @values()) and @ties() == old @ties()
   tested claim lanes.where_item.calls.size <= 4 * @height()
   tested claim never panics
 
@@ -124,6 +124,7 @@ pub fn Series.count(self, start: Int, direction: Direction = :forward) -> Int {
   tested claim result == @scanned(start, direction).size
   tested claim lanes.where_item.calls.size <= @height() * (@height() + 3) / 2
   tested claim never panics
+  claim terminates
 
   if @has(start) { @tree.count(start, direction) } else { 0 }
 }
@@ -134,6 +135,7 @@ pub fn Series.total_weight(self, start: Int, direction: Direction = :forward) ->
   tested claim result == scan.total_weight(@weights(), @scanned(start, direction))
   tested claim lanes.where_item.calls.size <= @height() * (@height() + 3) / 2
   tested claim never panics
+  claim terminates
 
   if @has(start) { @tree.total_weight(start, direction) } else { 0 }
 }
@@ -144,6 +146,7 @@ pub fn Series.nth(self, start: Int, n: Int, direction: Direction = :forward) -> 
   tested claim result == @scanned(start, direction).get(n)
   tested claim lanes.where_item.calls.size <= @height() * (@height() + 5) / 2
   tested claim never panics
+  claim terminates
 
   if @has(start) and @has(n) { @tree.nth(start, n, direction) } else { none }
 }
@@ -154,6 +157,7 @@ pub fn Series.next_record(self, start: Int, direction: Direction = :forward) -> 
   tested claim result == @scanned(start, direction).get(1)
   tested claim lanes.where_item.calls.size <= 2 * @height()
   tested claim never panics
+  claim terminates
 
   @tree.next_record(start, direction)
 }
@@ -177,6 +181,7 @@ pub fn Series.reign(self, start: Int, direction: Direction = :forward) -> Int {
 
   tested claim lanes.where_item.calls.size <= 2 * @height()
   tested claim never panics
+  claim terminates
 
   past_end = if direction == :forward { @size() } else { -1 }
   end = @next_record(start, direction) else past_end

@@ -1,4 +1,4 @@
-// What the tree relies on about a scan.
+// Facts about a scan, for proofs of the claims that compare answers with one.
 part of scan
 
 // Whether the item at `peak` is one of a stretch of items, and at least as high as each of them.
