@@ -150,6 +150,7 @@ proof fn split_at_best<T: Ordered>(
       + records_over(top, values, ties, direction, advance(position, length, direction), rest)
 
   if length == 0 {
+    // The two are equal, but may not be identical, as a float's two zeros aren't.
     same_records(best, top, values, values, ties, direction, position, rest)
   } else {
     next = advance(position, 1, direction)
