@@ -70,6 +70,9 @@ Values are compared 32 at a time, which takes a few instructions for numbers, bu
 comparisons for other types. With 100,000 texts, an append takes about 0.1 µs, a count up to 0.4 µs,
 a correction 0.7 µs, and one to the highest value 5 µs.
 
+The first build that uses a new type of value takes about 15 seconds longer, while the compiler
+proves guards for it. Later builds reuse that work.
+
 ## What's proved
 These hold for series of Int, F64 and Text, under both tie policies. They're about calls that
 return, since it's only tested that none panics.

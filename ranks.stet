@@ -10,6 +10,7 @@
 
 part proofs/ranks
 
+import cpu/simd512
 import ./lanes { Lane, Mask, width }
 import ./record_highs { Direction, Ties }
 import ./scan
@@ -49,12 +50,12 @@ internal inline fn Ranks.top(self) -> Int { @levels.size - 1 }
 
 internal inline fn Ranks.tail_start(self) -> Size { @size - lanes.lane_of(@size) }
 
-internal inline fn Ranks.beats(self, value: T, bar: T) -> Bool {
+internal fn Ranks.beats(self, value: T, bar: T) -> Bool {
   if @ties == :counted { value >= bar } else { value > bar }
 }
 
 // Starts to load a group, so that the waits for memory overlap. A cache line holds eight numbers.
-internal inline fn Ranks.prefetch(self, level: Int, number: Size) {
+internal fn Ranks.prefetch(self, level: Int, number: Size) {
   for slot in 0..=width by 8 {
     @levels[level].values.prefetch(number * (width - 1) + min(slot, width - 2))
   }
@@ -63,12 +64,12 @@ internal inline fn Ranks.prefetch(self, level: Int, number: Size) {
 }
 
 // Where a group keeps the value in this lane, which isn't its peak's.
-inline fn Group.slot(self, lane: Lane) -> Int {
+fn Group.slot(self, lane: Lane) -> Int {
   if lane == @last { @peak } else { lane }
 }
 
 // The level that an entry's value has been moved up to, and its index among that level's values.
-inline fn Ranks.locate(self, first_level: Int, first_entry: Size) -> (Int, Int) {
+fn Ranks.locate(self, first_level: Int, first_entry: Size) -> (Int, Int) {
   var level = first_level, entry = first_entry
   loop {
     number = lanes.group_of(entry)
@@ -79,7 +80,7 @@ inline fn Ranks.locate(self, first_level: Int, first_entry: Size) -> (Int, Int) 
   }
 }
 
-internal inline fn Ranks.value(self, level: Int, entry: Size) -> read T {
+internal fn Ranks.value(self, level: Int, entry: Size) -> read T {
   (home, index) = @locate(level, entry)
   @levels[home].values[index]
 }
@@ -168,15 +169,10 @@ internal inline fn Ranks.items_from(self, start: Size, direction: Direction) -> 
 }
 
 // The highest value outside the tail.
-internal inline fn Ranks.highest(self) -> read T { @levels[@top()].values[0] }
+internal fn Ranks.highest(self) -> read T { @levels[@top()].values[0] }
 
 // The entries of its group that a scan meets before this one.
-internal inline fn Ranks.entries_before(
-  self,
-  level: Int,
-  entry: Size,
-  direction: Direction,
-) -> Mask {
+internal fn Ranks.entries_before(self, level: Int, entry: Size, direction: Direction) -> Mask {
   lanes.before(lanes.lane_of(entry), direction)
     & ~lanes.after(@levels[level].groups[lanes.group_of(entry)].last, :forward)
 }
@@ -245,7 +241,7 @@ internal inline fn Ranks.items_over(self, number: Size, bar: T, direction: Direc
 }
 
 // Whether a scan from this entry meets one of its group's highest values.
-internal inline fn Ranks.meets_peak(self, level: Int, entry: Size, direction: Direction) -> Bool {
+internal fn Ranks.meets_peak(self, level: Int, entry: Size, direction: Direction) -> Bool {
   group = @levels[level].groups[lanes.group_of(entry)]
   lane = lanes.lane_of(entry)
   if direction == :forward { lane <= group.last_peak } else { lane >= group.peak }
@@ -397,7 +393,7 @@ fn Level.start_group(edit self) {
 }
 
 // Returns the new entry.
-inline fn Level.extend_last_group(edit self, take value: T) -> Size {
+fn Level.extend_last_group(edit self, take value: T) -> Size {
   number = @groups.size - 1
   @groups[number].last += 1
   @values.push(value)
@@ -407,7 +403,8 @@ inline fn Level.extend_last_group(edit self, take value: T) -> Size {
 
 // Catches up with an entry's new value, in its group and in each one above whose peak it changes.
 // Returns the highest level that has a changed entry.
-inline fn Ranks.settle(edit self, first_level: Int, first_entry: Size) -> Int {
+simd fn Ranks.settle(edit self, first_level: Int, first_entry: Size) -> Int {
+  simd512.enable()
   var level = first_level, entry = first_entry
   while level < @top() {
     number = lanes.group_of(entry)
@@ -475,7 +472,7 @@ inline fn Ranks.update_horizons_toward(
 }
 
 // Moves the value in this lane up in place of its group's peak, which comes back down.
-inline fn Ranks.exchange_peak(edit self, level: Int, number: Size, lane: Lane) {
+fn Ranks.exchange_peak(edit self, level: Int, number: Size, lane: Lane) {
   group = @levels[level].groups[number]
   start = number * (width - 1)
   (home, index) = @locate(level + 1, number)

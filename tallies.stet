@@ -16,11 +16,11 @@ import ./weights { Weights }
 // A number of records, and the sum of their weights. No list is long enough to overflow that sum.
 pub data Tally { count: Int = 0, weight: i128 = 0 }
 
-pub inline fn Tally.plus(self, other: Tally) -> Tally {
+pub fn Tally.plus(self, other: Tally) -> Tally {
   Tally { count: @count + other.count, weight: @weight + other.weight }
 }
 
-pub inline fn Tally.minus(self, other: Tally) -> Tally {
+pub fn Tally.minus(self, other: Tally) -> Tally {
   Tally { count: @count - other.count, weight: @weight - other.weight }
 }
 
@@ -40,29 +40,24 @@ inline fn Tallies.column(self, level: Int, direction: Direction) -> edit Column 
   @levels[level - 1][Int(direction)]
 }
 
-internal inline fn Tallies.count_after(self, level: Int, entry: Size, direction: Direction) -> Int {
+internal fn Tallies.count_after(self, level: Int, entry: Size, direction: Direction) -> Int {
   @column(level, direction).counts[entry]
 }
 
-internal inline fn Tallies.weight_after(
-  self,
-  level: Int,
-  entry: Size,
-  direction: Direction,
-) -> i128 {
+internal fn Tallies.weight_after(self, level: Int, entry: Size, direction: Direction) -> i128 {
   @column(level, direction).weights[entry]
 }
 
 // These two start to load the tally of an entry on level 1, where most of the tallies are.
-internal inline fn Tallies.prefetch_count(self, entry: Size, direction: Direction) {
+internal fn Tallies.prefetch_count(self, entry: Size, direction: Direction) {
   @column(1, direction).counts.prefetch(entry)
 }
 
-internal inline fn Tallies.prefetch_weight(self, entry: Size, direction: Direction) {
+internal fn Tallies.prefetch_weight(self, entry: Size, direction: Direction) {
   @column(1, direction).weights.prefetch(entry)
 }
 
-inline fn Tallies.after(self, level: Int, entry: Size, direction: Direction) -> Tally {
+fn Tallies.after(self, level: Int, entry: Size, direction: Direction) -> Tally {
   Tally {
     count: @count_after(level, entry, direction),
     weight: @weight_after(level, entry, direction),
@@ -140,7 +135,7 @@ pub data Correction<T> {
 }
 
 // Catches up with a correction, which made this much difference to the records of its group.
-internal inline fn Tallies.repair<T: Ordered + Owned>(
+internal simd fn Tallies.repair<T: Ordered + Owned>(
   edit self,
   ranks: Ranks<T>,
   weights: Weights,
@@ -148,6 +143,8 @@ internal inline fn Tallies.repair<T: Ordered + Owned>(
   group_difference: Tally,
   direction: Direction,
 ) {
+  simd512.enable()
+
   // The difference is always to the records of a scan through the entry, with no bar.
   var entry = correction.group, difference = group_difference
   for level in 1..ranks.top() {
