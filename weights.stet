@@ -1,8 +1,6 @@
 // The items' weights, in rows of 32. Most weights fit in 32 bits, so a row is only widened once
 // it's given one that doesn't.
 
-import arrays
-import hint
 import ./lanes { Mask, width }
 
 type Row = narrow([i32; width]) | wide(Box<[Int; width]>)
@@ -43,9 +41,10 @@ pub inline fn Weights.set(edit self, position: Size, weight: Int) {
 }
 
 fn Row.set_wide(edit self, lane: lanes.Lane, weight: Int) {
-  hint.no_inline()
   if self is :narrow(weights) {
-    self = :wide(Box.of(arrays.map(weights, small => Int(small))))
+    var widened = [0; width]
+    for other, small in weights { widened[other] = small }
+    self = :wide(Box.of(widened))
   }
 
   if edit self is :wide(weights) { weights[lane] = weight }
@@ -67,7 +66,6 @@ pub inline fn Weights.total(self, group: Size, items: Mask) -> i128 {
 }
 
 fn wide_total(row: [Int; width], items: Mask) -> i128 {
-  hint.no_inline()
   var total: i128 = 0
   for lane, weight in row {
     if lanes.has(items, lane) { total += weight }
