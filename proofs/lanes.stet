@@ -1,0 +1,58 @@
+// The terms that claims about sets of lanes are written in, and how such a set is counted.
+part of lanes
+
+pub spec fn is_in(mask: Mask, lane: Int) -> Bool { has_bit32(mask, lane) }
+
+// Whether a scan meets one lane, entry or position before another.
+pub inline spec fn precedes(a: Int, b: Int, direction: Direction) -> Bool {
+  if direction == :forward { a < b } else { a > b }
+}
+
+// How many of a set's lanes are below `end`.
+pub spec fn ones_below(mask: Mask, end: Int) -> Int {
+  decreases end
+
+  if end <= 0 { 0 } else { ones_below(mask, end - 1) + Int(is_in(mask, end - 1)) }
+}
+
+proof fn count_below(mask: Mask, lane: Lane) {
+  decreases lane
+  claim (mask & (only(lane) - 1)).count_ones() == ones_below(mask, lane)
+
+  if lane > 0 {
+    count_below(mask, lane - 1)
+    count_one_more(mask, lane - 1)
+  }
+}
+
+proof fn count_one_more(mask: Mask, lane: Lane) {
+  require lane < width - 1
+  claim (mask & (only(lane + 1) - 1)).count_ones()
+      == (mask & (only(lane) - 1)).count_ones() + Int(is_in(mask, lane)) by {
+    cases lane
+  }
+}
+
+pub proof fn count_all(mask: Mask) {
+  claim mask.count_ones() == ones_below(mask, width)
+
+  count_below(mask, width - 1)
+  prove mask.count_ones() == (mask & 0x7fff_ffff).count_ones() + Int(is_in(mask, width - 1))
+}
+
+// The number of a set's lanes that a scan meets before this one.
+pub proof fn count_before(mask: Mask, lane: Lane, direction: Direction) {
+  claim (mask & before(lane, direction)).count_ones()
+    == if direction == :forward {
+      ones_below(mask, lane)
+    } else {
+      ones_below(mask, width) - ones_below(mask, lane + 1)
+    }
+
+  count_below(mask, lane)
+  count_all(mask & before(lane, :backward))
+  prove every end in 0..=width {
+    ones_below(mask & before(lane, :backward), end)
+      == if end > lane { ones_below(mask, end) - ones_below(mask, lane + 1) } else { 0 }
+  }
+}
