@@ -8,10 +8,14 @@
 // A value can't be copied, so a peak is moved up, and its group's last value fills the gap. That
 // keeps each group's values side by side, where a few vector instructions can compare them all.
 
-part proofs/ranks
+part proofs/ranks, proofs/reading
 
 import cpu/simd512
-import ./lanes { Lane, Mask, width }
+import ./lanes { Lane, Mask, is_in, precedes, width }
+import ./proofs/spans { ancestor }
+import ./proofs/stretches {
+  far, has_no_nan, in_order, is_first_beater, is_highest, is_record, is_within, near, none_beats,
+}
 import ./record_highs { Direction, Ties }
 import ./scan
 
@@ -39,10 +43,14 @@ pub type Ranks<T: Ordered + Owned> {
   levels: List<Level<T>>,
   // The records of a forward scan from the start of the tail.
   tail_records: Mask,
+  // For proofs, the values of each level's entries in order.
+  model: ProofOnly<List<List<T>>>,
 }
 
 internal fn Ranks.new(ties: Ties) -> Ranks<T> {
-  Ranks { ties, size: 0, levels: [Level {}], tail_records: 0 }
+  claim result.is_valid() and result.size == 0 and result.ties == ties
+
+  Ranks { ties, size: 0, levels: [Level {}], tail_records: 0, model: proof_only([[]]) }
 }
 
 // The level that has just one entry, or 0 if there's only a tail.
@@ -51,11 +59,17 @@ internal inline fn Ranks.top(self) -> Int { @levels.size - 1 }
 internal inline fn Ranks.tail_start(self) -> Size { @size - lanes.lane_of(@size) }
 
 internal fn Ranks.beats(self, value: T, bar: T) -> Bool {
+  claim result == scan.beats(value, bar, @ties)
+
   if @ties == :counted { value >= bar } else { value > bar }
 }
 
 // Starts to load a group, so that the waits for memory overlap. A cache line holds eight numbers.
 internal fn Ranks.prefetch(self, level: Int, number: Size) {
+  proved require 0 <= level <= @top() and number < 1 << 56
+  claim never panics
+  claim terminates
+
   for slot in 0..=width by 8 {
     @levels[level].values.prefetch(number * (width - 1) + min(slot, width - 2))
   }
@@ -70,8 +84,29 @@ fn Group.slot(self, lane: Lane) -> Int {
 
 // The level that an entry's value has been moved up to, and its index among that level's values.
 fn Ranks.locate(self, first_level: Int, first_entry: Size) -> (Int, Int) {
+  proved require @is_stored() and 0 <= first_level and first_entry < @entries(first_level).size
+  claim @is_home(first_level, first_entry, result.0, result.1)
+  claim identical(@levels[result.0].values[result.1], @entries(first_level)[first_entry])
+  claim never panics
+  claim terminates
+
   var level = first_level, entry = first_entry
   loop {
+    invariant first_level <= level <= @top() and entry == ancestor(first_entry, first_level, level)
+    invariant entry < @entries(level).size
+      and identical(@entries(level)[entry], @entries(first_level)[first_entry])
+    invariant every passed in first_level..level {
+      is_peak(@levels[passed].groups, ancestor(first_entry, first_level, passed))
+    }
+
+    decreases @top() - level
+
+    proof unfold are_laid_out(
+      @levels[level].values,
+      @levels[level].groups,
+      @entries(level),
+      @entries(level + 1),
+    )
     number = lanes.group_of(entry)
     group = @levels[level].groups.get(number) else return (level, entry - number)
     lane = lanes.lane_of(entry)
@@ -81,66 +116,183 @@ fn Ranks.locate(self, first_level: Int, first_entry: Size) -> (Int, Int) {
 }
 
 internal fn Ranks.value(self, level: Int, entry: Size) -> read T {
+  proved require @is_stored() and 0 <= level and entry < @entries(level).size
+  claim identical(result, @entries(level)[entry])
+  claim never panics
+  claim terminates
+
   (home, index) = @locate(level, entry)
   @levels[home].values[index]
 }
 
-// The entries of a group that pass a test, given whether its peak does.
-inline fn Level.entries_where(
+// Which of the 32 values from `start` on beat a bar.
+inline fn where_beats<T: Ordered>(values: [T], start: Size, bar: T, ties: Ties) -> Mask {
+  proved require start <= values.size
+  claim every lane in 0..width {
+    is_in(result, lane)
+      == (start + lane < values.size and scan.beats(values[start + lane], bar, ties))
+  }
+
+  claim never panics
+  claim terminates
+
+  match ties {
+    :ignored => lanes.where_item(values, start, value => value > bar)
+    :counted => lanes.where_item(values, start, value => value >= bar)
+  }
+}
+
+// The entries of a group that beat a bar under a tie policy, given whether the group's peak does.
+inline fn Ranks.beaters_given(
   self,
+  level: Int,
   number: Size,
-  peak_passes: Bool,
-  passes: fn(T) -> Bool,
+  bar: T,
+  ties: Ties,
+  peak_beats: Bool,
 ) -> Mask {
-  group = @groups[number]
+  proved require @is_stored() and @has_group(level, number)
+  proved require peak_beats == scan.beats(@entries(level + 1)[number], bar, ties)
+  claim every lane in 0..width {
+    is_in(result, lane)
+      == (number * width + lane < @entries(level).size
+        and scan.beats(@entries(level)[number * width + lane], bar, ties))
+  }
+
+  claim never panics
+  claim terminates
+
+  proof group_layout(self, level, number)
+  group = @levels[level].groups[number]
   peak = lanes.only(group.peak)
   last = lanes.only(group.last)
-  stored = lanes.where_item(@values, number * (width - 1), passes) & (last - 1)
+  stored = where_beats(@levels[level].values, number * (width - 1), bar, ties) & (last - 1)
+  prove every lane in 0..width { is_in(last - 1, lane) == (lane < group.last) }
+  prove every lane in 0..width {
+    if lane <= group.last and lane != group.peak {
+      is_in(stored, group.slot(lane))
+        == scan.beats(@entries(level)[number * width + lane], bar, ties)
+    }
+  } by {
+    slot_holds(self, level, number, lane)
+  }
+
+  prove (stored & peak != 0) == is_in(stored, group.peak)
   moved_last = if stored & peak != 0 { last } else { 0 }
-  (stored & ~peak) | moved_last | (if peak_passes { peak } else { 0 })
+  (stored & ~peak) | moved_last | (if peak_beats { peak } else { 0 })
 }
 
 // The entries of a group that beat a bar, which the group's peak is known to beat.
 inline fn Ranks.beaters(self, level: Int, number: Size, bar: T) -> Mask {
-  @beaters_given(level, number, bar, true)
-}
-
-inline fn Ranks.beaters_given(self, level: Int, number: Size, bar: T, peak_beats: Bool) -> Mask {
-  match @ties {
-    :ignored => @levels[level].entries_where(number, peak_beats, value => value > bar)
-    :counted => @levels[level].entries_where(number, peak_beats, value => value >= bar)
+  proved require @is_stored() and @has_group(level, number)
+  proved require scan.beats(@entries(level + 1)[number], bar, @ties)
+  claim every lane in 0..width {
+    is_in(result, lane)
+      == (number * width + lane < @entries(level).size
+        and scan.beats(@entries(level)[number * width + lane], bar, @ties))
   }
+
+  claim never panics
+  claim terminates
+
+  @beaters_given(level, number, bar, @ties, true)
 }
 
 // The entries of a group that a value doesn't beat.
 internal inline fn Ranks.unbeaten(self, level: Int, number: Size, value: T) -> Mask {
-  peak_stands = not @beats(value, @value(level + 1, number))
-  match @ties {
-    :ignored => @levels[level].entries_where(number, peak_stands, other => other >= value)
-    :counted => @levels[level].entries_where(number, peak_stands, other => other > value)
+  proved require @is_stored() and @has_group(level, number)
+  proved require value == value
+  claim every lane in 0..width {
+    is_in(result, lane)
+      == (number * width + lane < @entries(level).size
+        and not scan.beats(value, @entries(level)[number * width + lane], @ties))
   }
+
+  claim never panics
+  claim terminates
+
+  proof group_layout(self, level, number)
+  peak_stands = not @beats(value, @value(level + 1, number))
+
+  // An entry stands exactly when it would beat the value under the other policy.
+  other_ties: Ties = if @ties == :counted { :ignored } else { :counted }
+  @beaters_given(level, number, value, other_ties, peak_stands)
 }
 
 // The records among a group's entries, for a scan that starts at this one.
 internal inline fn Ranks.records_from(self, level: Int, entry: Size, direction: Direction) -> Mask {
+  proved require @is_stored() and @has_group(level, entry / width)
+  claim if @is_ranked() {
+    @has_records(result, level, direction, near(entry, direction), entry / width)
+  }
+
+  claim never panics
+
+  proof group_layout(self, level, entry / width)
   lane = lanes.lane_of(entry)
   steps = lanes.steps_to(lane, direction)
   horizons = @levels[level].horizons[lanes.group_of(entry)][Int(direction)]
+  proof if @is_ranked() {
+    group_ranking(self, level, entry / width)
+    horizons_give_records(
+      horizons,
+      @entries(level),
+      @ties,
+      direction,
+      entry / width,
+      lane,
+      unchanged,
+    )
+  }
+
   lanes.where_lane(other => horizons[other] <= steps) & ~lanes.before(lane, direction)
 }
 
 // The records among a group's entries, for a scan that goes through all of them.
 internal inline fn Ranks.records_of(self, level: Int, number: Size, direction: Direction) -> Mask {
+  proved require @is_ranked() and @has_group(level, number)
+  claim @has_records(result, level, direction, near(number, direction) * width, number)
+  claim never panics
+
+  proof level_sizes(self, level)
+  proof group_layout(self, level, number)
   @records_from(level, number * width + lanes.entry(direction), direction)
 }
 
 // The records in the tail, for a scan that starts at one of its items.
 internal fn Ranks.tail_records_from(self, start: Lane, direction: Direction) -> Mask {
+  spec from = near(@grouped() + start, direction)
+
+  proved require @is_stored() and @grouped() + start < @size < @grouped() + width
+  claim @has_records(result, 0, direction, from, @entries(1).size)
+  claim never panics
+  claim terminates
+
+  proof tail_layout(self)
+  proof level_sizes(self, 0)
   tail = @levels[0].values.last_items(lanes.lane_of(@size))
+  prove tail.size == @size - @grouped()
+  prove every lane in 0..tail.size { identical(tail[lane], @entries(0)[@grouped() + lane]) }
   var records = lanes.only(start), best = start, lane = start + direction.step
   while 0 <= lane < tail.size {
+    invariant -1 <= lane <= tail.size and precedes(start, lane, direction) and best < tail.size
+    invariant is_highest(tail[best], @entries(0), from, near(@grouped() + lane, direction))
+    invariant every other in 0..width {
+      is_in(records, other)
+        == (precedes(other, lane, direction)
+          and is_record(@entries(0), @ties, direction, from, @grouped() + other))
+    }
+
     decreases scan.items_ahead(lane, tail.size, direction)
 
+    proof stretches.next_is_record(
+      tail[best],
+      @entries(0),
+      @ties,
+      direction,
+      from,
+      @grouped() + lane,
+    )
     if @beats(tail[lane], tail[best]) {
       records |= lanes.only(lane)
       best = lane
@@ -154,25 +306,53 @@ internal fn Ranks.tail_records_from(self, start: Lane, direction: Direction) -> 
 
 // The records in the tail, for a forward scan that comes to it with this bar.
 internal inline fn Ranks.tail_records_over(self, bar: T) -> Mask {
+  proved require @is_valid()
+  claim @has_records_over(result, bar, :forward, @entries(1).size)
+  claim never panics
+  claim terminates
+
+  proof sizes(self)
+  proof tail_layout(self)
   values = @levels[0].values[..]
   start = values.size - lanes.lane_of(@size)
-  @tail_records & match @ties {
-    :ignored => lanes.where_item(values, start, value => value > bar)
-    :counted => lanes.where_item(values, start, value => value >= bar)
-  }
+  @tail_records & where_beats(values, start, bar, @ties)
 }
 
 // The records among the items of a group or of the tail, for a scan that starts at this one.
 internal inline fn Ranks.items_from(self, start: Size, direction: Direction) -> Mask {
+  proved require @is_valid() and start < @size
+  claim @has_records(result, 0, direction, near(start, direction), start / width)
+  claim never panics
+  claim terminates
+
+  proof sizes(self)
   if start < @tail_start() { return @records_from(0, start, direction) }
   @tail_records_from(lanes.lane_of(start), direction)
 }
 
 // The highest value outside the tail.
-internal fn Ranks.highest(self) -> read T { @levels[@top()].values[0] }
+internal fn Ranks.highest(self) -> read T {
+  proved require @is_valid() and @top() > 0
+  claim @entries(@top()).size == 1 and identical(result, @entries(@top())[0])
+  claim never panics
+
+  proof sizes(self)
+  prove index_of(@levels[@top()].groups, 0) == 0
+  @levels[@top()].values[0]
+}
 
 // The entries of its group that a scan meets before this one.
 internal fn Ranks.entries_before(self, level: Int, entry: Size, direction: Direction) -> Mask {
+  proved require @is_stored() and @has_entry(level, entry)
+  claim every lane in 0..width {
+    is_in(result, lane)
+      == (precedes(lane, entry % width, direction)
+        and entry / width * width + lane < @entries(level).size)
+  }
+
+  claim never panics
+
+  proof group_layout(self, level, entry / width)
   lanes.before(lanes.lane_of(entry), direction)
     & ~lanes.after(@levels[level].groups[lanes.group_of(entry)].last, :forward)
 }
@@ -185,6 +365,11 @@ internal inline fn Ranks.run_beaten_by(
   entry: Size,
   direction: Direction,
 ) -> Mask {
+  proved require @is_stored() and @has_entry(level, entry) and value == value
+  claim @is_run_beaten_by(result, value, level, entry, direction)
+  claim never panics
+  claim terminates
+
   before = @entries_before(level, entry, direction)
   lanes.past_all(before, before & @unbeaten(level, lanes.group_of(entry), value), direction)
 }
@@ -197,9 +382,30 @@ internal inline fn Ranks.best_below_peak(
   entry: Size,
   direction: Direction,
 ) -> read T? {
+  spec peak = @entries(level + 1)[entry / width]
+
+  proved require @is_ranked() and @has_entry(level, entry)
+  claim is_highest(
+    result else peak,
+    @entries(level),
+    near(entry, direction),
+    far(entry / width, direction) * width,
+  )
+  claim if result is some(best) { best < peak }
+  claim never panics
+
   if @meets_peak(level, entry, direction) { return none }
   number = lanes.group_of(entry)
-  lane = lanes.last(@records_from(level, entry, direction), direction)
+  records = @records_from(level, entry, direction)
+  proof {
+    group_layout(self, level, number)
+    peak_is_highest(self, level, number)
+    prove is_in(records, entry % width)
+    last_record(records, @entries(level), @ties, direction, near(entry, direction), number)
+  }
+
+  lane = lanes.last(records, direction)
+  proof slot_holds(self, level, number, lane)
   @levels[level].values[number * (width - 1) + @levels[level].groups[number].slot(lane)]
 }
 
@@ -211,8 +417,28 @@ internal inline fn Ranks.next_beater(
   bar: T,
   direction: Direction,
 ) -> Size? {
+  proved require @is_stored() and @has_entry(level, entry)
+  proved require scan.beats(@entries(level + 1)[entry / width], bar, @ties)
+  claim is_first_beater(
+    result,
+    bar,
+    @entries(level),
+    @ties,
+    direction,
+    far(entry, direction),
+    far(entry / width, direction) * width,
+  )
+  claim never panics
+  claim terminates
+
   number = lanes.group_of(entry)
   ahead = @beaters(level, number, bar) & lanes.after(lanes.lane_of(entry), direction)
+  prove every other in 0..@entries(level).size {
+    if is_within(other, far(entry, direction), far(number, direction) * width) {
+      is_in(ahead, other - number * width) == scan.beats(@entries(level)[other], bar, @ties)
+    }
+  }
+
   if ahead == 0 { none } else { number * width + lanes.first(ahead, direction) }
 }
 
@@ -237,11 +463,29 @@ internal inline fn Ranks.descend(
 
 // The records in a group of items, for a scan that comes to it with a bar that its peak beats.
 internal inline fn Ranks.items_over(self, number: Size, bar: T, direction: Direction) -> Mask {
+  proved require @is_ranked()
+    and @has_group(0, number)
+    and scan.beats(@entries(1)[number], bar, @ties)
+  claim @has_records_over(result, bar, direction, number)
+  claim never panics
+  claim terminates
+
   @records_of(0, number, direction) & @beaters(0, number, bar)
 }
 
 // Whether a scan from this entry meets one of its group's highest values.
 internal fn Ranks.meets_peak(self, level: Int, entry: Size, direction: Direction) -> Bool {
+  proved require @is_ranked() and @has_entry(level, entry)
+  claim result == is_highest(
+    @entries(level + 1)[entry / width],
+    @entries(level),
+    near(entry, direction),
+    far(entry / width, direction) * width,
+  )
+  claim never panics
+
+  proof group_layout(self, level, entry / width)
+  proof group_ranking(self, level, entry / width)
   group = @levels[level].groups[lanes.group_of(entry)]
   lane = lanes.lane_of(entry)
   if direction == :forward { lane <= group.last_peak } else { lane >= group.peak }
@@ -288,9 +532,9 @@ inline fn Ranks.first_beater(self, level: Int, whole: Size, bar: T, direction: D
 internal inline fn Ranks.push(edit self, take value: T) {
   lane = lanes.lane_of(@size)
   values = @levels[0].values[..]
-  is_record = @tail_records == 0
+  is_new_record = @tail_records == 0
     or @beats(value, values[values.size - lane + lanes.last(@tail_records, :forward)])
-  @tail_records |= Mask(Int(is_record)) << lane
+  @tail_records |= Mask(Int(is_new_record)) << lane
   @push_unranked(value)
 }
 
@@ -424,7 +668,7 @@ simd fn Ranks.settle(edit self, first_level: Int, first_entry: Size) -> Int {
 inline fn Ranks.update_horizons(edit self, level: Int, entry: Size) {
   number = lanes.group_of(entry)
   value = @value(level, entry)
-  beaters = @beaters_given(level, number, value, @beats(@value(level + 1, number), value))
+  beaters = @beaters_given(level, number, value, @ties, @beats(@value(level + 1, number), value))
   unbeaten = @unbeaten(level, number, value)
   @update_horizons_toward(level, entry, beaters, unbeaten, :forward)
   @update_horizons_toward(level, entry, beaters, unbeaten, :backward)

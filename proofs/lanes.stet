@@ -56,3 +56,8 @@ pub proof fn count_before(mask: Mask, lane: Lane, direction: Direction) {
       == if end > lane { ones_below(mask, end) - ones_below(mask, lane + 1) } else { 0 }
   }
 }
+
+pub proof fn same_lanes(a: Mask, b: Mask) {
+  require every lane in 0..width { is_in(a, lane) == is_in(b, lane) }
+  claim a == b by bits
+}

@@ -237,3 +237,9 @@ proof fn is_record_over<T: Ordered>(
     is_record_over(new_best, values, ties, direction, advance(position, 1, direction), candidate)
   }
 }
+
+// This is how the code compares values. For texts, the prover has to be told that it's the same.
+pub proof fn beats_in_one_comparison<T: Ordered>(value: T, best: T, ties: Ties) {
+  about beats(value, best, ties)
+  claim beats(value, best, ties) == if ties == :counted { value >= best } else { value > best }
+}
