@@ -8,7 +8,7 @@
 // A value can't be copied, so a peak is moved up, and its group's last value fills the gap. That
 // keeps each group's values side by side, where a few vector instructions can compare them all.
 
-part proofs/ranks, proofs/reading
+part proofs/ranks, proofs/reading, proofs/lifting
 
 import cpu/simd512
 import ./lanes { Lane, Mask, is_in, precedes, width }
@@ -442,6 +442,62 @@ internal inline fn Ranks.next_beater(
   if ahead == 0 { none } else { number * width + lanes.first(ahead, direction) }
 }
 
+// The first entry after this one in its group that beats it.
+internal inline fn Ranks.successor(self, level: Int, entry: Size, direction: Direction) -> Size? {
+  proved require @is_ranked() and @has_entry(level, entry)
+  claim is_first_beater(
+    result,
+    @entries(level)[entry],
+    @entries(level),
+    @ties,
+    direction,
+    far(entry, direction),
+    far(entry / width, direction) * width,
+  )
+  claim never panics
+
+  lane = lanes.lane_of(entry)
+  records = @records_from(level, entry, direction)
+  proof level_sizes(self, level)
+  proof second_in_group(self, records, level, entry, direction)
+  ahead = records & ~lanes.only(lane)
+  if ahead == 0 { none } else { entry - lane + lanes.first(ahead, direction) }
+}
+
+// The first entry of a group that beats a bar, which the group's peak does.
+internal inline fn Ranks.first_within(
+  self,
+  level: Int,
+  number: Size,
+  bar: T,
+  direction: Direction,
+) -> Size {
+  proved require @is_stored() and @has_group(level, number)
+  proved require scan.beats(@entries(level + 1)[number], bar, @ties)
+  claim is_first_beater(
+    result,
+    bar,
+    @entries(level),
+    @ties,
+    direction,
+    near(number, direction) * width,
+    far(number, direction) * width,
+  )
+  claim never panics
+  claim terminates
+
+  beaters = @beaters(level, number, bar)
+  proof group_layout(self, level, number)
+  prove is_in(beaters, @levels[level].groups[number].peak)
+  prove every other in 0..@entries(level).size {
+    if other / width == number {
+      is_in(beaters, other - number * width) == scan.beats(@entries(level)[other], bar, @ties)
+    }
+  }
+
+  number * width + lanes.first(beaters, direction)
+}
+
 // Goes down from an entry that beats a bar to the first group of items within it that does, and
 // returns that group. `visit` is given each level above 1 on the way, and the entry there.
 internal inline fn Ranks.descend(
@@ -493,39 +549,162 @@ internal fn Ranks.meets_peak(self, level: Int, entry: Size, direction: Direction
 
 // The position of the first item beyond `start` that beats it.
 internal inline fn Ranks.next_record(self, start: Size, direction: Direction) -> Int? {
+  spec items = @entries(0)
+  spec from = far(start, direction)
+
+  proved require @is_valid() and start < @size
+  claim start < items.size
+  claim is_first_beater(
+    result,
+    items[start],
+    items,
+    @ties,
+    direction,
+    from,
+    if direction == :forward { @size } else { 0 },
+  )
+  claim never panics
+  claim terminates
+
   lane = lanes.lane_of(start)
-  nearby = @items_from(start, direction) & ~lanes.only(lane)
+  records = @items_from(start, direction)
+  proof sizes(self)
+  proof second_in_group(self, records, 0, start, direction)
+  nearby = records & ~lanes.only(lane)
   if nearby != 0 { return start - lane + lanes.first(nearby, direction) }
 
   bar = @value(0, start)
   if start >= @tail_start() {
-    if direction == :forward or @top() == 0 or not @beats(@highest(), bar) { return none }
-    return @first_beater(@top(), 0, bar, direction)
+    if direction == :forward or @top() == 0 { return none }
+    proof last_cut(self, @top(), 1)
+    if not @beats(@highest(), bar) {
+      proof pass_losers(self, bar, direction, from, @top(), 1, 0)
+      return none
+    }
+
+    return @first_beater(@top(), 0, bar, direction, proof_only(from))
+  }
+
+  @beater_beyond_group(start, bar, direction)
+}
+
+// The position of the first item beyond `start` that beats it, where none in its own group does.
+inline fn Ranks.beater_beyond_group(self, start: Size, bar: T, direction: Direction) -> Int? {
+  spec items = @entries(0)
+  spec from = far(start, direction)
+
+  proved require @is_valid()
+    and start < @grouped()
+    and start < items.size
+    and identical(bar, items[start])
+  proved require none_beats(bar, items, @ties, from, far(start / width, direction) * width)
+  claim is_first_beater(
+    result,
+    bar,
+    items,
+    @ties,
+    direction,
+    from,
+    if direction == :forward { @size } else { 0 },
+  )
+  claim never panics
+  claim terminates
+
+  proof {
+    sizes(self)
+    level_sizes(self, 1)
+    unbeaten_meets_peak(self, 0, start, direction)
+    spans.lowest_cut(@grouped(), far(start / width, direction))
   }
 
   // While the bar is as high as the entry that it's in, the horizons say what beats it.
   var entry = lanes.group_of(start), is_peak = @meets_peak(0, start, direction)
   for level in 1..@top() {
-    number = lanes.group_of(entry)
-    ahead = lanes.after(lanes.lane_of(entry), direction)
-      & if is_peak { @records_from(level, entry, direction) } else { @beaters(level, number, bar) }
-    if ahead != 0 {
-      return @first_beater(level, number * width + lanes.first(ahead, direction), bar, direction)
+    invariant entry < @entries(level).size and bar <= @entries(level)[entry]
+    invariant is_peak == (bar == @entries(level)[entry])
+    invariant in_order(from, @cut(level, far(entry, direction)), direction)
+    invariant none_beats(bar, items, @ties, from, @cut(level, far(entry, direction)))
+
+    proof level_sizes(self, level)
+    proof unbeaten_meets_peak(self, level, entry, direction)
+    next = if is_peak {
+      @successor(level, entry, direction)
+    } else {
+      @next_beater(level, entry, bar, direction)
     }
 
+    spec end = far(entry / width, direction) * width
+    prove is_first_beater(next, bar, @entries(level), @ties, direction, far(entry, direction), end)
+    if next is some(beater) {
+      proof pass_losers(
+        self,
+        bar,
+        direction,
+        from,
+        level,
+        far(entry, direction),
+        near(beater, direction),
+      )
+      return @first_beater(level, beater, bar, direction, proof_only(from))
+    }
+
+    proof pass_losers(self, bar, direction, from, level, far(entry, direction), end)
+    proof spans.group_cuts(@grouped(), level, entry / width)
     is_peak = is_peak and @meets_peak(level, entry, direction)
-    entry = number
+    entry = lanes.group_of(entry)
   }
 
   if direction == :backward { return none }
   in_reach = @tail_records_over(bar)
+  proof last_cut(self, @top(), 1)
+  proof first_in_tail(self, in_reach, bar)
   if in_reach == 0 { none } else { @tail_start() + lanes.first(in_reach, :forward) }
 }
 
 // The position of the first item that beats a bar, within an entry that does.
-inline fn Ranks.first_beater(self, level: Int, whole: Size, bar: T, direction: Direction) -> Size {
-  number = @descend(level, whole, bar, direction, (_, _) => {})
-  number * width + lanes.first(@beaters(0, number, bar), direction)
+inline fn Ranks.first_beater(
+  self,
+  top: Int,
+  whole: Size,
+  bar: T,
+  direction: Direction,
+  from: ProofOnly<Int>,
+) -> Size {
+  proved require @is_valid() and top > 0 and @has_first_beater(top, whole, bar, direction, from)
+  claim is_first_beater(
+    result,
+    bar,
+    @entries(0),
+    @ties,
+    direction,
+    from,
+    if direction == :forward { @size } else { 0 },
+  )
+  claim never panics
+  claim terminates
+
+  proof sizes(self)
+  var entry = whole
+  for level in reverse 0..top {
+    invariant @has_first_beater(level, entry, bar, direction, from)
+      and (level > 0 or entry < @grouped())
+
+    within = @first_within(level, entry, bar, direction)
+    proof spans.group_cuts(@grouped(), level, entry)
+    proof pass_losers(
+      self,
+      bar,
+      direction,
+      from,
+      level,
+      near(entry, direction) * width,
+      near(within, direction),
+    )
+    entry = within
+  }
+
+  proof spans.items_own_cut(@grouped(), near(entry, direction))
+  entry
 }
 
 // Adds an item to the tail. If that fills it, `close_tail` has to be called next.

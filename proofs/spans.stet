@@ -79,3 +79,9 @@ pub proof fn cut_with_fewer(fewer: Int, grouped: Int, level: Int, cut: Int) {
   unfold item_cut(grouped, level, cut)
   if level > 0 { cut_with_fewer(fewer, grouped, level - 1, cut * width) }
 }
+
+pub proof fn items_own_cut(grouped: Int, cut: Int) {
+  claim item_cut(grouped, 0, cut) == min(cut, grouped)
+
+  unfold item_cut(grouped, 0, cut)
+}

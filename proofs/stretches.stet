@@ -171,3 +171,36 @@ pub proof fn bar_stands<T: Ordered>(
   require is_highest(bar, values, a, b), none_beats(bar, values, ties, b, c)
   claim is_highest(bar, values, a, c)
 }
+
+// The first value that beats a bar is a record, so if no record beats it, nothing does.
+pub proof fn only_records_matter<T: Ordered>(
+  bar: T,
+  values: [T],
+  ties: Ties,
+  direction: Direction,
+  start: Int,
+  end: Int,
+) {
+  require has_no_nan(values), in_order(start, end, direction)
+  require every position in 0..values.size {
+    if is_within(position, start, end) and is_record(values, ties, direction, start, position) {
+      not beats(values[position], bar, ties)
+    }
+  }
+
+  decreases (end - start).abs()
+  claim none_beats(bar, values, ties, start, end)
+
+  if end != start {
+    last = if direction == :forward { end - 1 } else { end }
+    only_records_matter(bar, values, ties, direction, start, near(last, direction))
+    prove if 0 <= last < values.size and beats(values[last], bar, ties) {
+      is_record(values, ties, direction, start, last)
+    }
+  }
+}
+
+pub proof fn join_losers<T: Ordered>(bar: T, values: [T], ties: Ties, a: Int, b: Int, c: Int) {
+  require none_beats(bar, values, ties, a, b), none_beats(bar, values, ties, b, c)
+  claim none_beats(bar, values, ties, a, c)
+}
