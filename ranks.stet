@@ -8,7 +8,7 @@
 // A value can't be copied, so a peak is moved up, and its group's last value fills the gap. That
 // keeps each group's values side by side, where a few vector instructions can compare them all.
 
-part proofs/ranks, proofs/reading, proofs/lifting
+part proofs/ranks, proofs/reading, proofs/lifting, proofs/horizons
 
 import cpu/simd512
 import ./lanes { Lane, Mask, is_in, precedes, width }
@@ -202,12 +202,7 @@ inline fn Ranks.beaters(self, level: Int, number: Size, bar: T) -> Mask {
 internal inline fn Ranks.unbeaten(self, level: Int, number: Size, value: T) -> Mask {
   proved require @is_stored() and @has_group(level, number)
   proved require value == value
-  claim every lane in 0..width {
-    is_in(result, lane)
-      == (number * width + lane < @entries(level).size
-        and not scan.beats(value, @entries(level)[number * width + lane], @ties))
-  }
-
+  claim are_unbeaten(result, value, @entries(level), @ties, number)
   claim never panics
   claim terminates
 
@@ -217,6 +212,21 @@ internal inline fn Ranks.unbeaten(self, level: Int, number: Size, value: T) -> M
   // An entry stands exactly when it would beat the value under the other policy.
   other_ties: Ties = if @ties == :counted { :ignored } else { :counted }
   @beaters_given(level, number, value, other_ties, peak_stands)
+}
+
+// The records in a group with these horizons, for a scan that starts in this lane.
+inline fn records_by(horizons: [u8; width], start: Lane, direction: Direction) -> Mask {
+  claim every lane in 0..width {
+    is_in(result, lane)
+      == (horizons[lane] <= lanes.steps_to(start, direction)
+        and not precedes(lane, start, direction))
+  }
+
+  claim never panics
+  claim terminates
+
+  steps = lanes.steps_to(start, direction)
+  lanes.where_lane(lane => horizons[lane] <= steps) & ~lanes.before(start, direction)
 }
 
 // The records among a group's entries, for a scan that starts at this one.
@@ -230,7 +240,6 @@ internal inline fn Ranks.records_from(self, level: Int, entry: Size, direction: 
 
   proof group_layout(self, level, entry / width)
   lane = lanes.lane_of(entry)
-  steps = lanes.steps_to(lane, direction)
   horizons = @levels[level].horizons[lanes.group_of(entry)][Int(direction)]
   proof if @is_ranked() {
     group_ranking(self, level, entry / width)
@@ -245,7 +254,7 @@ internal inline fn Ranks.records_from(self, level: Int, entry: Size, direction: 
     )
   }
 
-  lanes.where_lane(other => horizons[other] <= steps) & ~lanes.before(lane, direction)
+  records_by(horizons, lane, direction)
 }
 
 // The records among a group's entries, for a scan that goes through all of them.
@@ -755,16 +764,36 @@ internal inline fn Ranks.close_tail(edit self) -> Int {
   @add_entry(@levels[0].values.swap_remove(start + group.peak))
 }
 
+// The horizons of a full tail, which has these values.
 inline fn Ranks.horizons_of(self, values: [T]) -> Horizons {
+  spec items = @entries(0)
+  spec number = @entries(1).size
+
   require values.size == width
+  proved require has_no_nan(items) and items.size == number * width + width
+  proved require every lane in 0..width { identical(values[lane], items[number * width + lane]) }
+  claim are_horizons(result[0], items, @ties, :forward, number, unchanged)
+  claim are_horizons(result[1], items, @ties, :backward, number, unchanged)
+  claim never panics
+  claim terminates
 
   var horizons: Horizons = [[0; width]; 2]
   for lane in 0..width {
+    invariant every done in 0..lane {
+      is_horizon(horizons[0][done], items, @ties, :forward, number, done, unchanged)
+    }
+
+    invariant every done in 0..lane {
+      is_horizon(horizons[1][done], items, @ties, :backward, number, done, unchanged)
+    }
+
     unbeaten = match @ties {
       :ignored => lanes.where_wide_lane(other => values[other] >= values[lane])
       :counted => lanes.where_wide_lane(other => values[other] > values[lane])
     }
 
+    proof own_horizon(unbeaten, items, @ties, :forward, number, lane)
+    proof own_horizon(unbeaten, items, @ties, :backward, number, lane)
     horizons[0][lane] = horizon(unbeaten, lane, :forward)
     horizons[1][lane] = horizon(unbeaten, lane, :backward)
   }
@@ -778,8 +807,8 @@ inline fn horizon(unbeaten: Mask, lane: Lane, direction: Direction) -> u8 {
 
 // One direction's last record is the first of the highest values, and the other's is the last.
 inline fn Group.with_peaks(self, horizons: Horizons) -> Group {
-  forward = lanes.last(lanes.where_lane(lane => horizons[0][lane] == 0), :forward)
-  backward = lanes.last(lanes.where_lane(lane => horizons[1][lane] == 0), :backward)
+  forward = lanes.last(records_by(horizons[0], 0, :forward), :forward)
+  backward = lanes.last(records_by(horizons[1], width - 1, :backward), :backward)
   Group { ..self, peak: u8(min(forward, backward)), last_peak: u8(max(forward, backward)) }
 }
 
@@ -832,7 +861,7 @@ simd fn Ranks.settle(edit self, first_level: Int, first_entry: Size) -> Int {
   while level < @top() {
     number = lanes.group_of(entry)
     lane = lanes.lane_of(entry)
-    @update_horizons(level, entry)
+    @levels[level].horizons[number] = @revised_horizons(level, entry)
     before = @levels[level].groups[number]
     after = before.with_peaks(@levels[level].horizons[number])
     if after.peak != before.peak { @exchange_peak(level, number, after.peak) }
@@ -844,54 +873,253 @@ simd fn Ranks.settle(edit self, first_level: Int, first_entry: Size) -> Int {
   level
 }
 
-inline fn Ranks.update_horizons(edit self, level: Int, entry: Size) {
+// What the horizons of an entry's group should be, now that its value has changed.
+inline fn Ranks.revised_horizons(self, level: Int, entry: Size) -> Horizons {
+  proved require @is_stored() and @has_entry(level, entry)
+  proved require level < @levels.size and @is_ranked_on(level, entry)
+  claim are_horizons(result[0], @entries(level), @ties, :forward, entry / width, unchanged)
+  claim are_horizons(result[1], @entries(level), @ties, :backward, entry / width, unchanged)
+  claim never panics
+  claim terminates
+
   number = lanes.group_of(entry)
+  proof group_layout(self, level, number)
   value = @value(level, entry)
   beaters = @beaters_given(level, number, value, @ties, @beats(@value(level + 1, number), value))
   unbeaten = @unbeaten(level, number, value)
-  @update_horizons_toward(level, entry, beaters, unbeaten, :forward)
-  @update_horizons_toward(level, entry, beaters, unbeaten, :backward)
+  [
+    @revised_toward(level, entry, beaters, unbeaten, :forward),
+    @revised_toward(level, entry, beaters, unbeaten, :backward),
+  ]
 }
 
-inline fn Ranks.update_horizons_toward(
-  edit self,
+inline fn Ranks.revised_toward(
+  self,
   level: Int,
   entry: Size,
   beaters: Mask,
   unbeaten: Mask,
   direction: Direction,
-) {
+) -> [u8; width] {
+  spec entries = @entries(level)
+
+  proved require @is_stored() and @has_entry(level, entry)
+  proved require level < @levels.size and @is_ranked_on(level, entry)
+  proved require are_unbeaten(unbeaten, entries[entry], entries, @ties, entry / width)
+  proved require every lane in 0..width {
+    is_in(beaters, lane)
+      == (entry / width * width + lane < entries.size
+        and scan.beats(entries[entry / width * width + lane], entries[entry], @ties))
+  }
+
+  claim are_horizons(result, entries, @ties, direction, entry / width, unchanged)
+  claim never panics
+  claim terminates
+
   number = lanes.group_of(entry)
   lane = lanes.lane_of(entry)
+  proof group_layout(self, level, number)
+  proof group_survives(
+    @levels[level].groups,
+    @levels[level].horizons,
+    entries,
+    entries,
+    @ties,
+    number,
+    entry,
+    entry,
+  )
+  stale = @levels[level].horizons[number][Int(direction)]
   steps = lanes.steps_to(lane, direction) + 1
-  blocked = lanes.after(lane, direction) & ~beaters
-  edit horizons = @levels[level].horizons[number][Int(direction)]
-  var freed = lanes.where_lane(other => horizons[other] == steps) & beaters
-  for other in 0..width {
-    horizons[other] = max(horizons[other], if lanes.has(blocked, other) { steps } else { 0 })
+  later = lanes.after(lane, direction)
+  freed = lanes.where_lane(other => stale[other] == steps) & later & beaters
+  var horizons = raised(stale, later & ~beaters, steps)
+  horizons[lane] = horizon(unbeaten, lane, direction)
+  prove every other in 0..width {
+    if is_in(freed, other) {
+      is_freed(entries, @ties, direction, entry, number * width + other)
+    } else {
+      is_horizon(horizons[other], entries, @ties, direction, number, other, unchanged)
+    }
+  } by {
+    if other == lane {
+      own_horizon(unbeaten, entries, @ties, direction, number, lane)
+    } else {
+      unfold are_horizons(stale, entries, @ties, direction, number, entry)
+      other_horizon(stale[other], entries, @ties, direction, number, other, lane)
+    }
   }
 
-  horizons[lane] = horizon(unbeaten, lane, direction)
+  if freed != 0 {
+    @look_further_back(edit horizons, level, entry, freed, direction)
+  }
 
-  if freed == 0 { return }
+  horizons
+}
 
-  // The entries that this one no longer blocks can now be seen from further back. They rise, and so
-  // do the entries that could block them instead, so one pass over each is enough.
+// The same horizons, but with at least this many steps in the lanes that are blocked.
+inline fn raised(horizons: [u8; width], blocked: Mask, steps: u8) -> [u8; width] {
+  claim every lane in 0..width {
+    result[lane] == if is_in(blocked, lane) { max(horizons[lane], steps) } else { horizons[lane] }
+  }
+
+  claim never panics
+
+  var revised = horizons
+  for lane in 0..width {
+    revised[lane] = max(horizons[lane], if lanes.has(blocked, lane) { steps } else { 0 })
+  }
+
+  revised
+}
+
+// The entries that a changed one no longer blocks can now be seen from further back. They rise, and
+// so do the entries that could block them instead, so one pass over each is enough.
+inline fn Ranks.look_further_back(
+  self,
+  edit horizons: [u8; width],
+  level: Int,
+  entry: Size,
+  freed: Mask,
+  direction: Direction,
+) {
+  spec entries = @entries(level)
+  spec start = entry / width * width
+
+  proved require @is_stored() and @has_entry(level, entry)
+  proved require level < @levels.size and @is_ranked_on(level, entry)
+  proved require every lane in 0..width {
+    if is_in(freed, lane) {
+      is_freed(entries, @ties, direction, entry, start + lane)
+    } else {
+      is_horizon(horizons[lane], entries, @ties, direction, entry / width, lane, unchanged)
+    }
+  }
+
+  claim are_horizons(horizons, entries, @ties, direction, entry / width, unchanged)
+  claim never panics
+  claim terminates
+
+  number = lanes.group_of(entry)
   back = lanes.opposite(direction)
-  earlier = @entries_before(level, entry, direction)
-  var blockers = if earlier == 0 { 0 } else { @records_from(level, entry + back.step, back) }
-  while freed != 0 {
-    other = lanes.first(freed, direction)
-    freed &= ~lanes.only(other)
-    value = @value(level, number * width + other)
-    while blockers != 0 {
-      nearest = lanes.first(blockers, back)
-      if not @beats(value, @value(level, number * width + nearest)) { break }
-      blockers &= ~lanes.only(nearest)
+  proof group_layout(self, level, number)
+  all_blockers = @records_behind(level, entry, back)
+  var rest = freed, blockers = all_blockers
+  while rest != 0 {
+    invariant every lane in 0..width {
+      if is_in(rest, lane) {
+        is_in(freed, lane)
+      } else {
+        is_horizon(horizons[lane], entries, @ties, direction, number, lane, unchanged)
+      }
     }
 
-    @levels[level].horizons[number][Int(direction)][other] = lanes.steps_past(blockers, direction)
+    invariant every lane in 0..width {
+      if is_in(blockers, lane) { is_in(all_blockers, lane) }
+    }
+
+    invariant every lane in 0..width {
+      every passed in 0..width {
+        if is_in(rest, lane) and is_in(all_blockers, passed) and not is_in(blockers, passed) {
+          scan.beats(entries[start + lane], entries[start + passed], @ties)
+        }
+      }
+    }
+
+    decreases rest
+
+    lane = lanes.first(rest, direction)
+    prove every later in 0..width {
+      if is_in(rest, later) and later != lane {
+        scan.beats(entries[start + later], entries[start + lane], @ties)
+      }
+    }
+
+    rest &= ~lanes.only(lane)
+    blockers = @drop_beaten(blockers, level, number, @value(level, number * width + lane), back)
+    proof freed_horizon(blockers, entries, @ties, direction, number, lane, entry % width)
+    horizons[lane] = lanes.steps_past(blockers, direction)
   }
+}
+
+// The records in its group for a scan that starts just after a changed entry.
+inline fn Ranks.records_behind(self, level: Int, entry: Size, direction: Direction) -> Mask {
+  proved require @is_stored() and @has_entry(level, entry)
+  proved require level < @levels.size and @is_ranked_on(level, entry)
+  claim @has_records(result, level, direction, far(entry, direction), entry / width)
+  claim never panics
+  claim terminates
+
+  number = lanes.group_of(entry)
+  start = Lane.of(lanes.lane_of(entry) + direction.step) else return 0
+  proof group_layout(self, level, number)
+  proof group_survives(
+    @levels[level].groups,
+    @levels[level].horizons,
+    @entries(level),
+    @entries(level),
+    @ties,
+    number,
+    entry,
+    entry,
+  )
+  horizons = @levels[level].horizons[number][Int(direction)]
+  proof horizons_give_records(horizons, @entries(level), @ties, direction, number, start, entry)
+  records_by(horizons, start, direction)
+}
+
+// What's left of a set of a group's entries, from the first one that a value doesn't beat.
+inline fn Ranks.drop_beaten(
+  self,
+  set: Mask,
+  level: Int,
+  number: Size,
+  value: T,
+  direction: Direction,
+) -> Mask {
+  spec entries = @entries(level)
+
+  proved require @is_stored() and @has_group(level, number)
+  proved require every lane in 0..width {
+    if is_in(set, lane) { number * width + lane < entries.size }
+  }
+
+  claim every lane in 0..width {
+    if is_in(result, lane) { is_in(set, lane) }
+  }
+
+  claim every lane in 0..width {
+    if is_in(set, lane) and not is_in(result, lane) {
+      scan.beats(value, entries[number * width + lane], @ties)
+    }
+  }
+
+  claim result == 0
+    or not scan.beats(value, entries[number * width + lanes.first(result, direction)], @ties)
+  claim never panics
+  claim terminates
+
+  proof level_sizes(self, level)
+  var rest = set
+  while rest != 0 {
+    invariant every lane in 0..width {
+      if is_in(rest, lane) { is_in(set, lane) }
+    }
+
+    invariant every lane in 0..width {
+      if is_in(set, lane) and not is_in(rest, lane) {
+        scan.beats(value, entries[number * width + lane], @ties)
+      }
+    }
+
+    decreases rest
+
+    nearest = lanes.first(rest, direction)
+    if not @beats(value, @value(level, number * width + nearest)) { break }
+    rest &= ~lanes.only(nearest)
+  }
+
+  rest
 }
 
 // Moves the value in this lane up in place of its group's peak, which comes back down.

@@ -204,3 +204,31 @@ pub proof fn join_losers<T: Ordered>(bar: T, values: [T], ties: Ties, a: Int, b:
   require none_beats(bar, values, ties, a, b), none_beats(bar, values, ties, b, c)
   claim none_beats(bar, values, ties, a, c)
 }
+
+// No value is higher than every record before it, so to beat the records is to beat everything.
+pub proof fn beats_the_records<T: Ordered>(
+  value: T,
+  values: [T],
+  ties: Ties,
+  direction: Direction,
+  start: Int,
+  end: Int,
+) {
+  require has_no_nan(values), in_order(start, end, direction)
+  require every position in 0..values.size {
+    if is_within(position, start, end) and is_record(values, ties, direction, start, position) {
+      beats(value, values[position], ties)
+    }
+  }
+
+  decreases (end - start).abs()
+  claim beats_all(value, values, ties, start, end)
+
+  if end != start {
+    last = if direction == :forward { end - 1 } else { end }
+    beats_the_records(value, values, ties, direction, start, near(last, direction))
+    prove if 0 <= last < values.size and not beats(value, values[last], ties) {
+      is_record(values, ties, direction, start, last)
+    }
+  }
+}
