@@ -8,7 +8,7 @@
 // A value can't be copied, so a peak is moved up, and its group's last value fills the gap. That
 // keeps each group's values side by side, where a few vector instructions can compare them all.
 
-part proofs/ranks, proofs/reading, proofs/lifting, proofs/horizons
+part proofs/ranks, proofs/reading, proofs/lifting, proofs/horizons, proofs/moving
 
 import cpu/simd512
 import ./lanes { Lane, Mask, is_in, precedes, width }
@@ -734,6 +734,12 @@ internal inline fn Ranks.push_unranked(edit self, take value: T) {
 }
 
 internal fn Ranks.rank_tail(edit self) {
+  proved require @is_ranked() and @size < @grouped() + width
+  proved require @size > @grouped() or @tail_records == 0
+  claim @is_valid() and @has_shape_of(old self) and identical(@model, old @model)
+  claim never panics
+  claim terminates
+
   if @size > @tail_start() { @tail_records = @tail_records_from(0, :forward) }
 }
 
@@ -746,11 +752,45 @@ internal fn Ranks.reserve(edit self, size: Size) {
 
 // Returns the value that's replaced, and the highest level that has a changed entry.
 internal inline fn Ranks.set(edit self, position: Size, take value: T) -> (T, Int) {
+  proved require @is_valid() and position < @size and value == value
+  claim @is_valid() and @has_shape_of(old self)
+  claim position < (old self).entries(0).size
+    and identical(result.0, (old self).entries(0)[position])
+  claim identical(@entries(0), (old self).entries(0).with_item_at(position, old value))
+  claim result.1 >= 0 and @has_entries_of(old self, result.1 + 1, @top())
+  claim never panics
+  claim terminates
+
+  spec was = self
+  spec new_value = value
+  proof sizes(self)
   (home, index) = @locate(0, position)
-  replaced = replace(edit @levels[home].values[index], value)
-  if position < @tail_start() { return (replaced, @settle(0, position)) }
+  previous = replace(edit @levels[home].values[index], value)
+  @model = proof_only(was.model_with(0, position, home, new_value))
+  proof overwrite_is_stored(was, self, 0, position, home, index, new_value)
+  prove identical(@entries(0), was.entries(0).with_item_at(position, new_value))
+  if position < @tail_start() {
+    proof overwrite_is_ranked(was, self, 0, position, home, index, new_value, -1)
+    changed_level = @settle(0, position, proof_only(home))
+    proof tail_is_kept(was, self)
+    return (previous, changed_level)
+  }
+
+  prove home == 0 by {
+    prove not is_peak(was.levels[0].groups, ancestor(position, 0, 0))
+  }
+
+  proof level_survives(
+    @levels[0].groups,
+    @levels[0].horizons,
+    was.entries(0),
+    @entries(0),
+    @ties,
+    unchanged,
+    unchanged,
+  )
   @rank_tail()
-  (replaced, 0)
+  (previous, 0)
 }
 
 // Makes a full tail into a group. Returns the highest level that has a new or changed entry.
@@ -807,6 +847,10 @@ inline fn horizon(unbeaten: Mask, lane: Lane, direction: Direction) -> u8 {
 
 // One direction's last record is the first of the highest values, and the other's is the last.
 inline fn Group.with_peaks(self, horizons: Horizons) -> Group {
+  proved require records_by(horizons[0], 0, :forward) != 0
+    and records_by(horizons[1], width - 1, :backward) != 0
+  claim never panics
+
   forward = lanes.last(records_by(horizons[0], 0, :forward), :forward)
   backward = lanes.last(records_by(horizons[1], width - 1, :backward), :backward)
   Group { ..self, peak: u8(min(forward, backward)), last_peak: u8(max(forward, backward)) }
@@ -833,7 +877,7 @@ inline fn Ranks.add_entry(edit self, take value: T) -> Int {
   }
 
   entry = @levels[level].extend_last_group(value)
-  @settle(level, entry)
+  @settle(level, entry, proof_only(level))
 }
 
 fn Level.start_group(edit self) {
@@ -855,22 +899,144 @@ fn Level.extend_last_group(edit self, take value: T) -> Size {
 
 // Catches up with an entry's new value, in its group and in each one above whose peak it changes.
 // Returns the highest level that has a changed entry.
-simd fn Ranks.settle(edit self, first_level: Int, first_entry: Size) -> Int {
+simd fn Ranks.settle(
+  edit self,
+  first_level: Int,
+  first_entry: Size,
+  first_reach: ProofOnly<Int>,
+) -> Int {
+  proved require @is_unsettled(first_level, first_entry, first_reach)
+  proved require first_level > 0 or first_entry < @grouped()
+  claim @is_ranked() and @has_shape_of(old self) and @tail_records == old @tail_records
+  claim first_reach <= result <= @top()
+  claim @has_entries_of(old self, 0, first_level + 1)
+    and @has_entries_of(old self, result + 1, @levels.size)
+  claim never panics
+  claim terminates
+
   simd512.enable()
-  var level = first_level, entry = first_entry
+  var level = first_level, entry = first_entry, reach = first_reach
   while level < @top() {
-    number = lanes.group_of(entry)
-    lane = lanes.lane_of(entry)
-    @levels[level].horizons[number] = @revised_horizons(level, entry)
-    before = @levels[level].groups[number]
-    after = before.with_peaks(@levels[level].horizons[number])
-    if after.peak != before.peak { @exchange_peak(level, number, after.peak) }
-    @levels[level].groups[number] = after
-    if lane != before.peak and lane != after.peak { break }
-    (level, entry) = (level + 1, number)
+    invariant @is_unsettled(level, entry, reach) and (level > 0 or entry < @grouped())
+    invariant first_level <= level and first_reach <= reach
+    invariant @has_shape_of(old self) and @tail_records == old @tail_records
+    invariant @has_entries_of(old self, 0, first_level + 1)
+      and @has_entries_of(old self, reach + 1, @levels.size)
+    decreases @top() - level
+
+    proof level_sizes(self, level)
+    reach = @rerank(level, entry, reach) else return level
+    (level, entry) = (level + 1, lanes.group_of(entry))
   }
 
+  proof level_survives(
+    @levels[level].groups,
+    @levels[level].horizons,
+    @entries(level),
+    @entries(level),
+    @ties,
+    entry,
+    unchanged,
+  )
   level
+}
+
+// Brings a changed entry's group up to date. Returns none if that hasn't changed the level above.
+inline fn Ranks.rerank(
+  edit self,
+  level: Int,
+  entry: Size,
+  reach: ProofOnly<Int>,
+) -> ProofOnly<Int>? {
+  proved require @is_unsettled(level, entry, reach) and @has_entry(level, entry)
+  claim @has_shape_of(old self)
+    and @tail_records == old @tail_records
+    and @has_entries_of(old self, 0, level + 1)
+  claim if result is some(new_reach) {
+    new_reach >= reach
+      and @is_unsettled(level + 1, entry / width, new_reach)
+      and @has_entries_of(old self, new_reach + 1, @levels.size)
+  } else {
+    reach == level and @is_ranked() and @has_entries_of(old self, level + 1, @levels.size)
+  }
+
+  claim never panics
+  claim terminates
+
+  spec was = self
+  number = lanes.group_of(entry)
+  lane = lanes.lane_of(entry)
+  proof group_layout(self, level, number)
+  prove @is_ranked_on(level, entry) by { prove ancestor(entry, level, level) == entry }
+  prove reach == level or is_peak(@levels[level].groups, ancestor(entry, level, level))
+  horizons = @revised_horizons(level, entry)
+  before = @levels[level].groups[number]
+  proof peaks_are_found(before, horizons, @entries(level), @ties, number)
+  after = before.with_peaks(horizons)
+  proof {
+    group_survives(
+      @levels[level].groups,
+      @levels[level].horizons,
+      @entries(level),
+      @entries(level),
+      @ties,
+      number,
+      entry,
+      entry,
+    )
+    peak_stays(before, after, @entries(level), number, entry)
+    ancestors_of_group(entry, level, @levels.size)
+  }
+
+  var new_reach: ProofOnly<Int> = proof_only(max(reach, level + 1))
+  if after.peak != before.peak {
+    (home, index) = @locate(level + 1, number)
+    @exchange_peak(level, number, after.peak, home, index)
+    proof overwrite_is_ranked(
+      was,
+      self,
+      level + 1,
+      number,
+      home,
+      index,
+      @entries(level)[number * width + after.peak],
+      reach,
+    )
+    new_reach = proof_only(max(reach, home))
+  } else if lane == before.peak {
+    proof if reach == level {
+      level_survives(
+        @levels[level + 1].groups,
+        @levels[level + 1].horizons,
+        @entries(level + 1),
+        @entries(level + 1),
+        @ties,
+        unchanged,
+        number,
+      )
+    }
+  }
+
+  proof last_peak_is_ignored(
+    @levels[level].values,
+    @levels[level].groups,
+    @entries(level),
+    @entries(level + 1),
+    number,
+    after,
+  )
+  @levels[level].groups[number] = after
+  @levels[level].horizons[number] = horizons
+  proof level_is_reranked(
+    was.levels[level],
+    @levels[level],
+    @entries(level),
+    @entries(level),
+    @ties,
+    number,
+    entry,
+  )
+  if lane != before.peak and lane != after.peak { none } else { new_reach }
 }
 
 // What the horizons of an entry's group should be, now that its value has changed.
@@ -1122,11 +1288,35 @@ inline fn Ranks.drop_beaten(
   rest
 }
 
-// Moves the value in this lane up in place of its group's peak, which comes back down.
-fn Ranks.exchange_peak(edit self, level: Int, number: Size, lane: Lane) {
+// Moves the value in this lane up in place of its group's peak, which comes back down from its
+// home.
+fn Ranks.exchange_peak(edit self, level: Int, number: Size, lane: Lane, home: Int, index: Int) {
+  spec value = (old self).entries(level)[number * width + lane]
+
+  proved require @is_stored()
+    and @has_group(level, number)
+    and @is_home(level + 1, number, home, index)
+  proved require identical(@levels[home].values[index], @entries(level + 1)[number])
+  proved require number * width + lane < @entries(level).size
+    and not is_peak(@levels[level].groups, number * width + lane)
+  claim @is_stored() and @has_shape_of(old self) and @tail_records == old @tail_records
+  claim @has_entries_of(old self, 0, level + 1)
+    and @has_entries_of(old self, home + 1, @levels.size)
+  claim @overwrites(old self, level + 1, number, home, index, value)
+  claim every below in 0..level { identical(@levels[below], old @levels[below]) }
+  claim @levels[level].horizons == old @levels[level].horizons
+  claim @levels[level].groups == (old @levels[level].groups).with_item_at(number, Group {
+    ..old @levels[level].groups[number],
+    peak: u8(lane),
+  })
+
+  claim never panics
+
+  spec was = self
+  proof group_layout(self, level, number)
+  proof slot_holds(self, level, number, lane)
   group = @levels[level].groups[number]
   start = number * (width - 1)
-  (home, index) = @locate(level + 1, number)
   @levels.edit_two(level, home, (edit lower, edit upper) => {
     swap(edit lower.values[start + group.slot(lane)], edit upper.values[index])
   })
@@ -1135,4 +1325,16 @@ fn Ranks.exchange_peak(edit self, level: Int, number: Size, lane: Lane) {
   if lane != group.last and group.peak != group.last {
     @levels[level].values.swap(start + lane, start + group.peak)
   }
+
+  @levels[level].groups[number].peak = u8(lane)
+  @model = proof_only(was.model_with(level + 1, number, home, value))
+  proof overwrite_is_stored(was, self, level + 1, number, home, index, value)
+  proof peak_is_exchanged(
+    was.levels[level],
+    @levels[level],
+    was.entries(level),
+    was.entries(level + 1),
+    number,
+    lane,
+  )
 }
