@@ -8,7 +8,7 @@
 // A value can't be copied, so a peak is moved up, and its group's last value fills the gap. That
 // keeps each group's values side by side, where a few vector instructions can compare them all.
 
-part proofs/ranks, proofs/reading, proofs/lifting, proofs/horizons, proofs/moving
+part proofs/ranks, proofs/reading, proofs/lifting, proofs/horizons, proofs/moving, proofs/growing
 
 import cpu/simd512
 import ./lanes { Lane, Mask, is_in, precedes, width }
@@ -718,17 +718,47 @@ inline fn Ranks.first_beater(
 
 // Adds an item to the tail. If that fills it, `close_tail` has to be called next.
 internal inline fn Ranks.push(edit self, take value: T) {
+  proved require @is_valid() and value == value
+  claim @is_ranked() and @extends(old self, old value)
+  claim @size == @grouped() + width or @is_valid()
+  claim never panics
+  claim terminates
+
+  spec was = self
+  spec new_value = value
+  proof {
+    sizes(self)
+    tail_layout(self)
+    last_in_tail(self, value)
+  }
+
   lane = lanes.lane_of(@size)
   values = @levels[0].values[..]
   is_new_record = @tail_records == 0
     or @beats(value, values[values.size - lane + lanes.last(@tail_records, :forward)])
   @tail_records |= Mask(Int(is_new_record)) << lane
   @push_unranked(value)
+  proof if @size < @grouped() + width { tail_is_extended(was, self, new_value, is_new_record) }
 }
 
 // The same, but it leaves the tail's records out of date until `close_tail` or `rank_tail` is
 // called.
 internal inline fn Ranks.push_unranked(edit self, take value: T) {
+  proved require @is_ranked() and @size < @grouped() + width and value == value
+  claim @is_ranked() and @extends(old self, old value) and @tail_records == old @tail_records
+  claim never panics
+
+  proof item_is_appended(@levels[0].values, @levels[0].groups, @entries(0), @entries(1), value)
+  proof level_survives(
+    @levels[0].groups,
+    @levels[0].horizons,
+    @entries(0),
+    @entries(0) + [value],
+    @ties,
+    unchanged,
+    unchanged,
+  )
+  @model = proof_only(@model_plus(0, value))
   @levels[0].values.push(value)
   @size += 1
 }
@@ -745,6 +775,11 @@ internal fn Ranks.rank_tail(edit self) {
 
 // Makes room for this many items in an empty tournament.
 internal fn Ranks.reserve(edit self, size: Size) {
+  proved require @is_valid()
+  claim identical(self, old self)
+  claim never panics
+
+  proof sizes(self)
   @levels[0].values.reserve_exact(size)
   @levels[0].groups.reserve_exact(size / width)
   @levels[0].horizons.reserve_exact(size / width)
@@ -795,13 +830,35 @@ internal inline fn Ranks.set(edit self, position: Size, take value: T) -> (T, In
 
 // Makes a full tail into a group. Returns the highest level that has a new or changed entry.
 internal inline fn Ranks.close_tail(edit self) -> Int {
+  proved require @is_ranked() and @size == @grouped() + width
+  claim @is_valid()
+    and @grouped() == @size
+    and @tail_records == 0
+    and @has_grown_from(old self, result)
+  claim never panics
+  claim terminates
+
+  spec was = self
+  spec items = @entries(0)
+  spec number = @entries(1).size
+  proof tail_layout(self)
+  proof level_sizes(self, 0)
   start = @levels[0].values.size - width
   horizons = @horizons_of(@levels[0].values[start..])
+  proof peaks_are_found(Group { last: width - 1 }, horizons, items, @ties, number)
   group = Group { last: width - 1 }.with_peaks(horizons)
   @levels[0].horizons.push(horizons)
   @levels[0].groups.push(group)
   @tail_records = 0
-  @add_entry(@levels[0].values.swap_remove(start + group.peak))
+  peak = @levels[0].values.swap_remove(start + group.peak)
+  @model = proof_only(@model_plus(1, peak))
+  proof {
+    prove identical(peak, items[number * width + group.peak])
+    tail_is_closed(was.levels[0], @levels[0], items, was.entries(1), group)
+    level_is_reranked(was.levels[0], @levels[0], items, items, @ties, number, unchanged)
+  }
+
+  @add_entry(peak, proof_only(was.entries(1)))
 }
 
 // The horizons of a full tail, which has these values.
@@ -856,31 +913,104 @@ inline fn Group.with_peaks(self, horizons: Horizons) -> Group {
   Group { ..self, peak: u8(min(forward, backward)), last_peak: u8(max(forward, backward)) }
 }
 
-// Appends an entry to level 1. Returns the highest level that has a new or changed entry.
-inline fn Ranks.add_entry(edit self, take value: T) -> Int {
+// Appends an entry to level 1, after those that are `present`. Returns the highest level that has a
+// new or changed entry.
+inline fn Ranks.add_entry(edit self, take value: T, present: ProofOnly<List<T>>) -> Int {
+  proved require @awaits(1, present, value)
+  claim @is_ranked()
+    and @grouped() == @size
+    and @tail_records == old @tail_records
+    and @has_grown_from(old self, result)
+  claim never panics
+  claim terminates
+
   // Where the last group is full, the value starts a group of its own, and is that group's peak.
   var level = 1
+  spec var earlier = present[..]
   while level < @top() and @levels[level].groups.last()?.last == u8(width - 1) {
-    @levels[level].start_group()
+    invariant @awaits(level, earlier, value) and @tail_records == old @tail_records
+    invariant @has_grown_from(old self, level) and @levels.size == old @levels.size
+    decreases @top() - level
+
+    spec above = @entries(level + 1)
+    @start_group_with(level, value, proof_only(earlier))
+    spec earlier = above
     level += 1
   }
 
   if level > @top() {
     @levels.push(Level { values: [value] })
+    proof ungrouped(@levels[level], @entries(level), @ties)
     return level
   }
 
-  if level == @top() {
-    highest = @levels[level].values.remove(0)
-    @levels[level].start_group()
-    @levels.push(Level { values: [highest] })
-  }
-
+  if level == @top() { @add_level(proof_only(earlier), value) }
+  spec was = self
+  spec new_value = value
+  proof last_group(@levels[level], earlier, @entries(level + 1))
   entry = @levels[level].extend_last_group(value)
+  proof group_is_extended(
+    was.levels[level],
+    @levels[level],
+    earlier,
+    @entries(level + 1),
+    new_value,
+  )
+  proof new_entry_is_changed(was.levels[level], @levels[level], earlier, @ties, new_value)
   @settle(level, entry, proof_only(level))
 }
 
-fn Level.start_group(edit self) {
+// Gives a level a new group, whose only entry is now awaited on the level above.
+inline fn Ranks.start_group_with(edit self, level: Int, value: T, present: ProofOnly<List<T>>) {
+  proved require @awaits(level, present, value) and level < @top()
+  proved require @levels[level].groups.last()?.last == u8(width - 1)
+  claim @awaits(level + 1, (old self).entries(level + 1), value)
+    and @tail_records == old @tail_records
+  claim @has_grown_from(old self, level + 1) and @levels.size == old @levels.size
+  claim never panics
+
+  spec was = self
+  proof last_group(@levels[level], present, @entries(level + 1))
+  @levels[level].start_group()
+  proof group_is_started(
+    was.levels[level],
+    @levels[level],
+    present,
+    @entries(level + 1),
+    @ties,
+    value,
+  )
+  @model = proof_only(@model_plus(level + 1, value))
+}
+
+// Makes the top level's entry the peak of a group, so that it can be given another.
+inline fn Ranks.add_level(edit self, present: ProofOnly<List<T>>, awaited: T) {
+  proved require @awaits(@top(), present, awaited)
+  claim @awaits(old @top(), present, awaited)
+    and present.size == 1
+    and @tail_records == old @tail_records
+  claim @has_grown_from(old self, old @top())
+    and @top() == old @top() + 1
+    and @entries(@top()).size == 1
+  claim never panics
+
+  level = @top()
+  proof ungrouped(@levels[level], present, @ties)
+  highest = @levels[level].values.remove(0)
+  spec emptied = @levels[level]
+  @levels[level].start_group()
+  proof ungrouped(emptied, [], @ties)
+  proof group_is_started(emptied, @levels[level], [], [], @ties, highest)
+  prove identical(present, [highest])
+  @model = proof_only(@model_plus(level + 1, highest))
+  @levels.push(Level { values: [highest] })
+  proof ungrouped(@levels[level + 1], @entries(level + 1), @ties)
+}
+
+fn Level.start_group<T: Ordered + Owned>(edit self) {
+  claim @starts_group_after(old self)
+  claim never panics
+
   var horizons: Horizons = [[no_entry; width]; 2]
   horizons[0][0] = 0
   horizons[1][0] = 0
@@ -889,7 +1019,15 @@ fn Level.start_group(edit self) {
 }
 
 // Returns the new entry.
-fn Level.extend_last_group(edit self, take value: T) -> Size {
+fn Level.extend_last_group<T: Ordered + Owned>(edit self, take value: T) -> Size {
+  spec last = (old self).groups[old @groups.size - 1]
+
+  proved require @groups.size > 0 and last.peak <= last.last < width - 1
+  proved require @values.size == (@groups.size - 1) * (width - 1) + last.last
+  claim @extends_group_of(old self, old value)
+    and result == (@groups.size - 1) * width + last.last + 1
+  claim never panics
+
   number = @groups.size - 1
   @groups[number].last += 1
   @values.push(value)
