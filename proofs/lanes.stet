@@ -61,3 +61,29 @@ pub proof fn same_lanes(a: Mask, b: Mask) {
   require every lane in 0..width { is_in(a, lane) == is_in(b, lane) }
   claim a == b by bits
 }
+
+proof fn ones_only_grow(mask: Mask, low: Int, high: Int) {
+  require low <= high
+  decreases high - low
+  claim ones_below(mask, low) <= ones_below(mask, high)
+
+  if low < high { ones_only_grow(mask, low, high - 1) }
+}
+
+// `nth` finds the one lane that has that many before it.
+pub proof fn lane_is_nth(mask: Mask, lane: Lane, direction: Direction) {
+  spec n = (mask & before(lane, direction)).count_ones()
+
+  require is_in(mask, lane)
+
+  claim n < mask.count_ones() and nth(mask, n, direction) == lane
+
+  count_all(mask)
+  count_before(mask, lane, direction)
+  ones_only_grow(mask, 0, lane)
+  ones_only_grow(mask, lane + 1, width)
+  found = nth(mask, n, direction)
+  count_before(mask, found, direction)
+  if found < lane { ones_only_grow(mask, found + 1, lane) }
+  if lane < found { ones_only_grow(mask, lane + 1, found) }
+}

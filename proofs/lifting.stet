@@ -3,7 +3,7 @@ part of ranks
 
 // No item is higher than an entry that it's within.
 pub proof fn ancestor_is_higher<T: Ordered + Owned>(ranks: Ranks<T>, position: Int, level: Int) {
-  require ranks.is_valid(), 0 <= position < ranks.grouped(), 0 <= level <= ranks.top()
+  require ranks.is_ranked(), 0 <= position < ranks.grouped(), 0 <= level <= ranks.top()
   decreases level
   claim position < ranks.entries(0).size, ancestor(position, 0, level) < ranks.entries(level).size
   claim ranks.entries(0)[position] <= ranks.entries(level)[ancestor(position, 0, level)]
@@ -32,7 +32,7 @@ pub spec fn Ranks.item_of(self, level: Int, entry: Int) -> Int {
 pub proof fn entry_has_item<T: Ordered + Owned>(ranks: Ranks<T>, level: Int, entry: Int) {
   spec position = ranks.item_of(level, entry)
 
-  require ranks.is_valid(),
+  require ranks.is_ranked(),
     0 <= level,
     0 <= entry < ranks.entries(level).size,
     level > 0 or entry < ranks.grouped()
@@ -59,7 +59,7 @@ pub proof fn entry_has_item<T: Ordered + Owned>(ranks: Ranks<T>, level: Int, ent
 
 // A cut that's past a level's last entry is past all the items that are in groups.
 pub proof fn last_cut<T: Ordered + Owned>(ranks: Ranks<T>, level: Int, cut: Int) {
-  require ranks.is_valid(), 0 <= level <= ranks.top(), cut >= ranks.entries(level).size
+  require ranks.is_ranked(), 0 <= level <= ranks.top(), cut >= ranks.entries(level).size
   claim ranks.cut(level, cut) == ranks.grouped()
 
   position = ranks.cut(level, cut)
@@ -71,7 +71,7 @@ pub proof fn last_cut<T: Ordered + Owned>(ranks: Ranks<T>, level: Int, cut: Int)
 
 // Each item between two cuts is no higher than one of the entries between them.
 proof fn items_between<T: Ordered + Owned>(ranks: Ranks<T>, level: Int, a: Int, b: Int) {
-  require ranks.is_valid(), 0 <= level <= ranks.top()
+  require ranks.is_ranked(), 0 <= level <= ranks.top()
   claim every position in 0..ranks.entries(0).size {
     if is_within(position, ranks.cut(level, a), ranks.cut(level, b)) {
       is_within(ancestor(position, 0, level), a, b)
@@ -86,7 +86,7 @@ proof fn items_between<T: Ordered + Owned>(ranks: Ranks<T>, level: Int, a: Int, 
 }
 
 pub proof fn lift_losers<T: Ordered + Owned>(ranks: Ranks<T>, bar: T, level: Int, a: Int, b: Int) {
-  require ranks.is_valid(),
+  require ranks.is_ranked(),
     0 <= level <= ranks.top(),
     none_beats(bar, ranks.entries(level), ranks.ties, a, b)
   claim none_beats(bar, ranks.entries(0), ranks.ties, ranks.cut(level, a), ranks.cut(level, b))
@@ -101,7 +101,7 @@ pub proof fn lift_beaten<T: Ordered + Owned>(
   a: Int,
   b: Int,
 ) {
-  require ranks.is_valid(),
+  require ranks.is_ranked(),
     0 <= level <= ranks.top(),
     stretches.beats_all(value, ranks.entries(level), ranks.ties, a, b)
   claim stretches.beats_all(
@@ -118,7 +118,7 @@ pub proof fn lift_beaten<T: Ordered + Owned>(
 pub proof fn lift_highest<T: Ordered + Owned>(ranks: Ranks<T>, bar: T, level: Int, a: Int, b: Int) {
   spec entries = ranks.entries(level)
 
-  require ranks.is_valid(), 0 <= level <= ranks.top(), is_highest(bar, entries, a, b)
+  require ranks.is_ranked(), 0 <= level <= ranks.top(), is_highest(bar, entries, a, b)
   require level > 0 or max(a, b) <= ranks.grouped()
 
   claim is_highest(bar, ranks.entries(0), ranks.cut(level, a), ranks.cut(level, b))
@@ -136,7 +136,7 @@ pub proof fn lift_highest<T: Ordered + Owned>(ranks: Ranks<T>, bar: T, level: In
 
 // An entry's value is the highest of its items'.
 pub proof fn entry_is_highest<T: Ordered + Owned>(ranks: Ranks<T>, level: Int, entry: Int) {
-  require ranks.is_valid(), 0 < level <= ranks.top(), 0 <= entry < ranks.entries(level).size
+  require ranks.is_ranked(), 0 < level <= ranks.top(), 0 <= entry < ranks.entries(level).size
   claim is_highest(
     ranks.entries(level)[entry],
     ranks.entries(0),
@@ -177,7 +177,7 @@ pub proof fn pass_losers<T: Ordered + Owned>(
   a: Int,
   b: Int,
 ) {
-  require ranks.is_valid(), 0 <= level <= ranks.top(), in_order(a, b, direction)
+  require ranks.is_ranked(), 0 <= level <= ranks.top(), in_order(a, b, direction)
   require in_order(from, ranks.cut(level, a), direction),
     none_beats(bar, ranks.entries(0), ranks.ties, from, ranks.cut(level, a))
   require none_beats(bar, ranks.entries(level), ranks.ties, a, b)

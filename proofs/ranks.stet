@@ -14,6 +14,8 @@ pub spec fn Ranks.values_of(self, level: Int, first_entry: Int, count: Int) -> [
 pub spec fn Ranks.is_valid(self) -> Bool {
   opaque
 
+  claim if result { @is_ranked() }
+
   @is_ranked()
     and @size < @grouped() + width
     and @has_records(@tail_records, 0, :forward, @grouped(), @entries(1).size)
@@ -36,6 +38,8 @@ pub spec fn Ranks.has_records(
 
 // Whether every group's peaks and horizons are up to date.
 pub spec fn Ranks.is_ranked(self) -> Bool {
+  opaque
+
   @is_stored() and every level in 0..@levels.size { @is_ranked_on(level, unchanged) }
 }
 

@@ -63,12 +63,15 @@ pub spec fn Ranks.is_run_beaten_by(
 }
 
 pub proof fn sizes<T: Ordered + Owned>(ranks: Ranks<T>) {
-  require ranks.is_valid()
-  claim ranks.is_ranked(), ranks.top() >= 0, has_no_nan(ranks.entries(0))
-  claim ranks.entries(0).size == ranks.size, ranks.grouped() == ranks.tail_start()
+  require ranks.is_ranked()
+  claim ranks.is_stored(), ranks.top() >= 0, has_no_nan(ranks.entries(0))
+  claim ranks.entries(0).size == ranks.size, ranks.grouped() <= ranks.size
+  claim if ranks.is_valid() { ranks.grouped() == ranks.tail_start() }
   claim (ranks.top() == 0) == (ranks.grouped() == 0)
   claim ranks.top() == 0 or ranks.entries(ranks.top()).size == 1
 
+  unfold ranks.is_ranked()
+  unfold ranks.is_valid()
   level_sizes(ranks, 0)
   level_sizes(ranks, ranks.top())
 }
