@@ -507,25 +507,6 @@ internal inline fn Ranks.first_within(
   number * width + lanes.first(beaters, direction)
 }
 
-// Goes down from an entry that beats a bar to the first group of items within it that does, and
-// returns that group. `visit` is given each level above 1 on the way, and the entry there.
-internal inline fn Ranks.descend(
-  self,
-  first_level: Int,
-  first_entry: Size,
-  bar: T,
-  direction: Direction,
-  visit: fn(Int, Size),
-) -> Size {
-  var entry = first_entry
-  for level in reverse 1..first_level {
-    visit(level + 1, entry)
-    entry = entry * width + lanes.first(@beaters(level, entry, bar), direction)
-  }
-
-  entry
-}
-
 // The records in a group of items, for a scan that comes to it with a bar that its peak beats.
 internal inline fn Ranks.items_over(self, number: Size, bar: T, direction: Direction) -> Mask {
   proved require @is_ranked()

@@ -148,7 +148,11 @@ pub fn Series.nth(self, start: Int, n: Int, direction: Direction = :forward) -> 
   tested claim never panics
   claim terminates
 
-  if @has(start) and @has(n) { @tree.nth(start, n, direction) } else { none }
+  if @has(start) and @has(n) {
+    @tree.nth(start, n, direction, proof_only(@scanned(start, direction).get(n)))
+  } else {
+    none
+  }
 }
 
 // The position of the first item beyond `start` that beats it, or none if nothing does.

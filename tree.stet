@@ -8,11 +8,16 @@
 // Each call is a `simd fn`, so that the helpers which are inlined into it get vector instructions.
 // A query passes its direction on as a literal, which gives it a copy of the code for each.
 
+part proofs/tree
+
 import cpu/simd512
-import ./lanes { Mask, width }
-import ./ranks { Ranks }
+import ./lanes { Mask, is_in, width }
+import ./proofs/spans
+import ./proofs/stretches { far, in_order, is_first_beater, is_highest, is_within, near }
+import ./proofs/totals { Course, Total }
+import ./ranks as ranking { Ranks }
 import ./record_highs { Direction, Ties }
-import ./tallies { Correction, Tallies, Tally }
+import ./tallies { Correction, Measure, Tallies, Tally, arrives, has_bar, is_small }
 import ./weights { Weights }
 
 pub type Tree<T: Ordered + Owned> {
@@ -80,8 +85,8 @@ internal simd fn Tree.set(edit self, position: Size, take value: T) {
     before = old_records[Int(direction)]
     after = @ranks.records_of(0, group, direction)
     if lanes.has(before | after, lanes.lane_of(position)) {
-      difference =
-        tallies.of_items(@weights, group, after).minus(tallies.of_items(@weights, group, before))
+      difference = tallies.of_items(@weights, group, after, :both)
+        .minus(tallies.of_items(@weights, group, before, :both))
       @tallies.repair(@ranks, @weights, correction, difference, direction)
     }
   }
@@ -105,45 +110,32 @@ internal simd fn Tree.set_weight(edit self, position: Size, weight: Int) {
 }
 
 internal simd fn Tree.count(self, start: Size, direction: Direction) -> Int {
+  proved require @is_valid() and start < @ranks.size
+  claim result == @found_from(start, direction).count
+  claim never panics
+  claim terminates
+
   simd512.enable()
   @prefetch(start)
   match direction {
-    :forward => @count_toward(start, :forward)
-    :backward => @count_toward(start, :backward)
+    :forward => @sum(start, :forward, :count).count
+    :backward => @sum(start, :backward, :count).count
   }
 }
 
-inline fn Tree.count_toward(self, start: Size, direction: Direction) -> Int {
-  @sum(
-    start,
-    direction,
-    (_, items) => items.count_ones(),
-    (level, entry) => @tallies.count_after(level, entry, direction),
-    group => @tallies.prefetch_count(group, direction),
-  )
-}
-
 internal simd fn Tree.total_weight(self, start: Size, direction: Direction) -> i128 {
+  proved require @is_valid() and start < @ranks.size
+  claim result == @found_from(start, direction).weight
+  claim never panics
+  claim terminates
+
   simd512.enable()
   @prefetch(start)
   @weights.prefetch(lanes.group_of(start))
   match direction {
-    :forward => @weight_toward(start, :forward)
-    :backward => @weight_toward(start, :backward)
+    :forward => @sum(start, :forward, :weight).weight
+    :backward => @sum(start, :backward, :weight).weight
   }
-}
-
-inline fn Tree.weight_toward(self, start: Size, direction: Direction) -> i128 {
-  @sum(
-    start,
-    direction,
-    (group, items) => @weights.total(group, items),
-    (level, entry) => @tallies.weight_after(level, entry, direction),
-    group => {
-      @tallies.prefetch_weight(group, direction)
-      @weights.prefetch(group)
-    },
-  )
 }
 
 // A Size has at most 57 bits, and each level takes five of them.
@@ -152,137 +144,527 @@ const max_levels = 12
 // A scan comes to a group of items with this bar, which the group's peak beats.
 type Arrival<T> { group: Size, bar: read T }
 
-// Adds up a measure of a scan's records, given that of some of a group's items, and that of the
-// records after an entry. `prefetch` starts to load what those two will need for a group of items.
-inline fn Tree.sum<T: Ordered + Owned, N: Addable>(
-  self,
-  first: Size,
-  direction: Direction,
-  of_items: fn(Size, Mask) -> N,
-  after: fn(Int, Size) -> N,
-  prefetch: fn(Size),
-) -> N {
-  var total: N = 0, start = first
-  if start >= @ranks.tail_start() {
-    records = @ranks.tail_records_from(lanes.lane_of(start), direction)
-    total = of_items(lanes.group_of(start), records)
-    start = @record_after(lanes.group_of(start), records, direction) else return total
+// Adds up the records that a scan from this item finds.
+inline fn Tree.sum(self, first: Size, direction: Direction, measure: Measure) -> Tally {
+  proved require @is_valid() and first < @ranks.size
+  claim result.measures(@found_from(first, direction), measure)
+  claim never panics
+  claim terminates
+
+  proof ranking.sizes(@ranks)
+  var in_tail = Tally {}, start = first
+  if first >= @ranks.tail_start() {
+    records = @ranks.tail_records_from(lanes.lane_of(first), direction)
+    proof first_group(self, direction, first, records)
+    in_tail = tallies.of_items(@weights, lanes.group_of(first), records, measure)
+    start = @record_after(lanes.group_of(first), records, direction, proof_only(first))
+      else return in_tail
+    proof totals.through_record(
+      @course(direction),
+      near(first, direction),
+      start,
+      @course(direction).end(),
+    )
   }
+
+  in_tail.plus(@climb(start, direction, measure))
+}
+
+// The same, from an item that's in a group.
+inline fn Tree.climb(self, start: Size, direction: Direction, measure: Measure) -> Tally {
+  spec course = @course(direction)
+  spec from = near(start, direction)
+  spec grouped = @ranks.grouped()
+
+  proved require @is_valid() and start < grouped
+  claim result.measures(@found_from(start, direction), measure)
+  claim never panics
+  claim terminates
+
+  proof ranking.sizes(@ranks)
+  proof ranking.height(@ranks)
 
   // In a long series, each group of items is a wait for memory. So the climb only notes the groups
   // that it leads to and starts to load them, and they're all read afterward.
-  var entry = lanes.group_of(start), bar = @ranks.best_below_peak(0, start, direction)
+  var entry = lanes.group_of(start), bar = @first_bar(start, direction), total = Tally {}
   var arrivals = [Arrival { group: 0, bar: @ranks.highest() }; max_levels], arrived = 0
   leaves_at_peak = bar is none and @ranks.top() > 1
   if leaves_at_peak {
-    prefetch(entry)
+    @prefetch_tallies(entry, direction, measure)
   } else if @is_long() and entry > 0 {
     // The next record is likelier to be in the next group than in any other.
     @ranks.prefetch(0, entry + direction.step)
-    prefetch(entry + direction.step)
+    @prefetch_tallies(entry + direction.step, direction, measure)
   }
 
-  for level in 1..@ranks.top() {
-    if bar is some(value) {
-      if @ranks.next_beater(level, entry, value, direction) is some(beater) {
-        group = @ranks.descend(level, beater, value, direction, (above, passed) => {
-          total += after(above, passed)
-        })
+  // What's left to read is the first group, its tally, and the arrivals, which `owed` adds up.
+  spec in_first = course.total(from, @leaving(1, start / width, direction))
+  spec after_first = if leaves_at_peak {
+    tallies.true_tally(course, grouped, 1, start / width)
+  } else {
+    Total {}
+  }
 
+  spec var owed = [Total {}][..]
+  for level in 1..@ranks.top() {
+    invariant @leaves_with(bar, level, entry, direction, from)
+    invariant level > 1
+      or (entry == start / width and leaves_at_peak == (bar is none and @ranks.top() > 1))
+    invariant 0 <= arrived < level and owed.size == arrived + 1 and owed[0] == Total {}
+    invariant every index in 0..=arrived { is_small(owed[index], 2 * index) }
+    invariant every index in 0..arrived {
+      @is_owed(arrivals[index], owed[index + 1].minus(owed[index]), direction, from)
+    }
+
+    invariant total.measures(
+      course.total(from, @leaving(level, entry, direction))
+        .minus(in_first)
+        .minus(owed[arrived])
+        .minus(if level > 1 { after_first } else { Total {} }),
+      measure,
+    )
+
+    proof ranking.level_sizes(@ranks, level)
+    proof spans.group_cuts(grouped, level, entry / width)
+    if bar is some(value) {
+      if @next_beater(level, entry, value, direction, proof_only(from)) is some(beater) {
+        proof tallies.tally_is_right(@tallies, @ranks, course, level, beater)
+        (group, later) = @tallies.descend(
+          @ranks,
+          level,
+          beater,
+          value,
+          direction,
+          measure,
+          proof_only(course),
+          proof_only(from),
+        )
+        total = total.plus(later)
         @ranks.prefetch(0, group)
-        prefetch(group)
+        @prefetch_tallies(group, direction, measure)
         arrivals[arrived] = Arrival { group, bar: value }
+        spec owed = owed + [owed[arrived].plus(@owed_from(group, direction, from))]
         arrived += 1
 
         // The beater would give the same answer, but this needn't wait for it to be found.
-        bar = @ranks.best_below_peak(level, entry + direction.step, direction)
+        bar = @bar_over(
+          value,
+          level,
+          entry + direction.step,
+          direction,
+          proof_only(from),
+          proof_only(beater),
+        )
       }
     } else {
-      if level > 1 { total += after(level, entry) }
-      bar = @ranks.best_below_peak(level, entry, direction)
+      proof tallies.tally_is_right(@tallies, @ranks, course, level, entry)
+      proof tallies.tally_applies(@ranks, course, from, level, entry)
+      if level > 1 {
+        total = total.plus(@tallies.after(level, entry, direction, measure))
+      }
+
+      bar = @bar_after(level, entry, direction, proof_only(from))
     }
 
     entry = lanes.group_of(entry)
   }
 
+  proof leaves_the_top(self, direction, from)
   if direction == :forward {
-    items = @ranks.tail_records_over(bar else @ranks.highest())
-    if items != 0 { total += of_items(lanes.group_of(@ranks.size), items) }
+    items = @tail_records(bar, proof_only(from))
+    if items != 0 {
+      total = total.plus(tallies.of_items(@weights, lanes.group_of(@ranks.size), items, measure))
+    }
   }
 
-  total += of_items(lanes.group_of(start), @ranks.records_from(0, start, direction))
-  if leaves_at_peak { total += after(1, lanes.group_of(start)) }
-  for arrival in arrivals[..arrived] {
-    total += of_items(arrival.group, @ranks.items_over(arrival.group, arrival.bar, direction))
-    total += after(1, arrival.group)
+  nearby = @ranks.records_from(0, start, direction)
+  proof first_group(self, direction, start, nearby)
+  proof spans.lowest_cut(grouped, far(start / width, direction))
+  total = total.plus(tallies.of_items(@weights, lanes.group_of(start), nearby, measure))
+  if leaves_at_peak {
+    proof tallies.tally_is_right(@tallies, @ranks, course, 1, start / width)
+    total = total.plus(@tallies.after(1, lanes.group_of(start), direction, measure))
+  }
+
+  for index, arrival in arrivals[..arrived] {
+    invariant total.measures(
+      @found_from(start, direction).minus(owed[arrived]).plus(owed[index]),
+      measure,
+    )
+
+    prove @is_owed(arrival, owed[index + 1].minus(owed[index]), direction, from)
+    total = total.plus(
+      @tallies.from_group(
+        @ranks,
+        @weights,
+        arrival.group,
+        arrival.bar,
+        direction,
+        measure,
+        proof_only(from),
+      )
+    )
   }
 
   total
 }
 
-internal simd fn Tree.nth(self, start: Size, n: Size, direction: Direction) -> Int? {
+// The bar with which a scan leaves the group of items that it starts in. As in the rest of a climb,
+// none stands for the value of the entry that it's leaving.
+inline fn Tree.first_bar(self, start: Size, direction: Direction) -> read T? {
+  proved require @ranks.is_valid() and start < @ranks.grouped()
+  claim @leaves_with(result, 1, start / width, direction, near(start, direction))
+  claim never panics
+  claim terminates
+
+  proof ranking.sizes(@ranks)
+  best = @ranks.best_below_peak(0, start, direction)
+  proof {
+    ranking.lift_highest(
+      @ranks,
+      best else @ranks.entries(1)[start / width],
+      0,
+      near(start, direction),
+      far(start / width, direction) * width,
+    )
+    spans.items_own_cut(@ranks.grouped(), near(start, direction))
+    spans.items_own_cut(@ranks.grouped(), far(start / width, direction) * width)
+    spans.group_cuts(@ranks.grouped(), 0, start / width)
+  }
+
+  best
+}
+
+// The bar with which a scan leaves a group, if it left this entry with the entry's value.
+inline fn Tree.bar_after(
+  self,
+  level: Int,
+  entry: Size,
+  direction: Direction,
+  start: ProofOnly<Int>,
+) -> read T? {
+  proved require @ranks.is_valid() and level > 0 and @ranks.has_entry(level, entry)
+  proved require @leaves_with(none, level, entry, direction, start)
+  claim @leaves_with(result, level + 1, entry / width, direction, start)
+  claim never panics
+  claim terminates
+
+  best = @ranks.best_below_peak(level, entry, direction)
+  proof bar_rises(
+    self,
+    direction,
+    start,
+    @ranks.entries(level)[entry],
+    level,
+    far(entry, direction),
+    entry,
+    best else @ranks.entries(level + 1)[entry / width],
+  )
+  best
+}
+
+// The same, if it comes to this entry with a bar that an entry from there on beats.
+inline fn Tree.bar_over(
+  self,
+  bar: T,
+  level: Int,
+  entry: Size,
+  direction: Direction,
+  start: ProofOnly<Int>,
+  beater: ProofOnly<Int>,
+) -> read T? {
+  proved require @ranks.is_valid() and level > 0 and @ranks.has_entry(level, entry)
+  proved require has_bar(@course(direction), start, @ranks.cut(level, near(entry, direction)), bar)
+  proved require is_within(beater, near(entry, direction), far(entry / width, direction) * width)
+  proved require beater < @ranks.entries(level).size and bar <= @ranks.entries(level)[beater]
+  claim @leaves_with(result, level + 1, entry / width, direction, start)
+  claim never panics
+  claim terminates
+
+  best = @ranks.best_below_peak(level, entry, direction)
+  proof bar_rises(
+    self,
+    direction,
+    start,
+    bar,
+    level,
+    near(entry, direction),
+    entry,
+    best else @ranks.entries(level + 1)[entry / width],
+  )
+  best
+}
+
+// The entry of its group where a scan has its next record, if it leaves this one with a lower bar.
+inline fn Tree.next_beater(
+  self,
+  level: Int,
+  entry: Size,
+  bar: T,
+  direction: Direction,
+  start: ProofOnly<Int>,
+) -> Size? {
+  spec course = @course(direction)
+  spec passed = course.total(start, @leaving(level, entry, direction))
+
+  proved require @ranks.is_valid() and level > 0 and @ranks.has_entry(level, entry)
+  proved require @leaves_with(bar, level, entry, direction, start)
+  claim if result is some(beater) {
+    beater / width == entry / width
+      and lanes.precedes(entry, beater, direction)
+      and arrives(@ranks, course, start, level, beater, bar)
+      and course.total(start, @ranks.cut(level, near(beater, direction))) == passed
+  } else {
+    @leaves_with(bar, level + 1, entry / width, direction, start)
+      and course.total(start, @leaving(level + 1, entry / width, direction)) == passed
+  }
+
+  claim never panics
+  claim terminates
+
+  proof {
+    ranking.sizes(@ranks)
+    ranking.level_sizes(@ranks, level)
+    ranking.peak_is_highest(@ranks, level, entry / width)
+    spans.group_cuts(@ranks.grouped(), level, entry / width)
+  }
+
+  next = @ranks.next_beater(level, entry, bar, direction)
+  spec stop = if next is some(beater) {
+    near(beater, direction)
+  } else {
+    far(entry / width, direction) * width
+  }
+
+  proof tallies.pass_over(@ranks, course, start, bar, level, far(entry, direction), stop)
+  next
+}
+
+// The records in the tail, for a forward scan that leaves the top entry with this bar.
+inline fn Tree.tail_records(self, bar: read T?, start: ProofOnly<Int>) -> Mask {
+  spec course = @course(:forward)
+  spec group = @ranks.size / width
+
+  proved require @ranks.is_valid()
+    and @ranks.top() > 0
+    and @leaves_with(bar, @ranks.top(), 0, :forward, start)
+  claim course.has_records(result, start, group) and (result == 0 or @ranks.grouped() < @ranks.size)
+  claim course.between(start, @ranks.grouped(), course.end())
+    == if result == 0 {
+      Total {}
+    } else {
+      Total { count: result.count_ones(), weight: @weights.total_below(group, result, width) }
+    }
+
+  claim never panics
+  claim terminates
+
+  proof ranking.sizes(@ranks)
+  proof leaves_the_top(self, :forward, start)
+  best = bar else @ranks.highest()
+  records = @ranks.tail_records_over(best)
+  proof tallies.items_over_bar(@ranks, course, start, best, records, group)
+  prove records == 0 or is_in(records, lanes.first(records, :forward))
+  records
+}
+
+internal simd fn Tree.nth(
+  self,
+  start: Size,
+  n: Size,
+  direction: Direction,
+  target: ProofOnly<Int?>,
+) -> Int? {
+  proved require @is_valid() and start < @ranks.size
+  proved require @is_answer(target, n, start, direction)
+  claim result == target
+  claim never panics
+  claim terminates
+
   simd512.enable()
   @prefetch(start)
   match direction {
-    :forward => @nth_toward(start, n, :forward)
-    :backward => @nth_toward(start, n, :backward)
+    :forward => @nth_toward(start, n, :forward, target)
+    :backward => @nth_toward(start, n, :backward, target)
   }
 }
 
-inline fn Tree.nth_toward(self, first: Size, n: Size, direction: Direction) -> Int? {
+inline fn Tree.nth_toward(
+  self,
+  first: Size,
+  n: Size,
+  direction: Direction,
+  target: ProofOnly<Int?>,
+) -> Int? {
+  spec course = @course(direction)
+
+  proved require @is_valid() and first < @ranks.size and @is_answer(target, n, first, direction)
+  claim result == target
+  claim never panics
+  claim terminates
+
+  proof ranking.sizes(@ranks)
   var to_skip: Int = n, start = first
-  if start >= @ranks.tail_start() {
-    records = @ranks.tail_records_from(lanes.lane_of(start), direction)
+  if first >= @ranks.tail_start() {
+    records = @ranks.tail_records_from(lanes.lane_of(first), direction)
+    proof first_group(self, direction, first, records)
     if to_skip < records.count_ones() {
+      proof nth_in_group(course, near(first, direction), n, target, records, first / width)
       return @ranks.tail_start() + lanes.nth(records, to_skip, direction)
     }
 
     to_skip -= records.count_ones()
-    start = try @record_after(lanes.group_of(start), records, direction)
+    proof if target is some(position) {
+      totals.count_decides(course, near(first, direction), n, position, course.end())
+    }
+
+    start = try @record_after(lanes.group_of(first), records, direction, proof_only(first))
+    proof totals.through_record(course, near(first, direction), start, course.end())
+    proof if target is some(position) {
+      totals.count_decides(course, near(first, direction), n, position, near(start, direction))
+      totals.through_record(course, near(first, direction), start, near(position, direction))
+    }
   }
 
-  var entry = lanes.group_of(start), bar = @ranks.best_below_peak(0, start, direction)
+  @climb_to_nth(start, to_skip, direction, target)
+}
+
+// The same, from an item that's in a group.
+inline fn Tree.climb_to_nth(
+  self,
+  start: Size,
+  n: Int,
+  direction: Direction,
+  target: ProofOnly<Int?>,
+) -> Int? {
+  spec course = @course(direction)
+  spec from = near(start, direction)
+  spec grouped = @ranks.grouped()
+
+  proved require @is_valid()
+    and start < grouped
+    and n >= 0
+    and @is_answer(target, n, start, direction)
+  claim result == target
+  claim never panics
+  claim terminates
+
+  proof ranking.sizes(@ranks)
+  var entry = lanes.group_of(start), bar = @first_bar(start, direction)
   nearby = @ranks.records_from(0, start, direction)
-  if to_skip < nearby.count_ones() { return entry * width + lanes.nth(nearby, to_skip, direction) }
-  to_skip -= nearby.count_ones()
+  proof first_group(self, direction, start, nearby)
+  if n < nearby.count_ones() {
+    proof nth_in_group(course, from, n, target, nearby, entry)
+    return entry * width + lanes.nth(nearby, n, direction)
+  }
+
+  var to_skip = n - nearby.count_ones()
+  proof spans.lowest_cut(grouped, far(entry, direction))
   for level in 1..@ranks.top() {
+    invariant @leaves_with(bar, level, entry, direction, from)
+    invariant 0 <= to_skip == n - course.total(from, @leaving(level, entry, direction)).count
+
+    proof ranking.level_sizes(@ranks, level)
+    proof spans.group_cuts(grouped, level, entry / width)
     var count = 0, first_record = entry
     if bar is some(value) {
-      first_record = @ranks.next_beater(level, entry, value, direction) else {
+      first_record = @next_beater(level, entry, value, direction, proof_only(from)) else {
         entry = lanes.group_of(entry)
         continue
       }
 
-      group = @ranks.descend(level, first_record, value, direction, (above, passed) => {
-        count += @tallies.count_after(above, passed, direction)
-      })
-
-      count += @ranks.items_over(group, value, direction).count_ones()
-      count += @tallies.count_after(1, group, direction)
+      proof tallies.tally_is_right(@tallies, @ranks, course, level, first_record)
+      (group, later) = @tallies.descend(
+        @ranks,
+        level,
+        first_record,
+        value,
+        direction,
+        :count,
+        proof_only(course),
+        proof_only(from),
+      )
+      count = later.count
+        + @tallies.from_group(
+          @ranks,
+          @weights,
+          group,
+          value,
+          direction,
+          :count,
+          proof_only(from),
+        ).count
     } else {
-      count = @tallies.count_after(level, entry, direction)
+      proof tallies.tally_is_right(@tallies, @ranks, course, level, entry)
+      proof tallies.tally_applies(@ranks, course, from, level, entry)
+      count = @tallies.after(level, entry, direction, :count).count
     }
 
     if to_skip < count {
-      return @tallies.nth_from_last(@ranks, level, first_record, direction, count - 1 - to_skip)
+      spec passed = if bar is none { far(entry, direction) } else { near(first_record, direction) }
+      proof nth_in_rest(
+        self,
+        direction,
+        start,
+        n,
+        target,
+        level,
+        first_record,
+        bar else @ranks.entries(level)[entry],
+        passed,
+      )
+      return @tallies.nth_from_last(
+        @ranks,
+        level,
+        first_record,
+        direction,
+        count - 1 - to_skip,
+        proof_only(course),
+        proof_only(target else 0),
+      )
     }
 
     to_skip -= count
-    bar = @ranks.best_below_peak(level, first_record, direction)
+    bar = if bar is some(value) {
+      @bar_over(value, level, first_record, direction, proof_only(from), proof_only(first_record))
+    } else {
+      @bar_after(level, entry, direction, proof_only(from))
+    }
+
     entry = lanes.group_of(entry)
   }
 
-  if direction == :backward { return none }
-  items = @ranks.tail_records_over(bar else @ranks.highest())
-  if to_skip < items.count_ones() {
-    @ranks.tail_start() + lanes.nth(items, to_skip, :forward)
-  } else {
-    none
+  proof leaves_the_top(self, direction, from)
+  proof if target is some(position) {
+    totals.count_decides(course, from, n, position, course.end())
   }
+
+  if direction == :backward { return none }
+  items = @tail_records(bar, proof_only(from))
+  if to_skip >= items.count_ones() { return none }
+  proof nth_in_group(course, from, n, target, items, @ranks.size / width)
+  @ranks.tail_start() + lanes.nth(items, to_skip, :forward)
 }
 
 internal simd fn Tree.next_record(self, start: Size, direction: Direction) -> Int? {
+  spec items = @ranks.entries(0)
+
+  proved require @ranks.is_valid() and start < @ranks.size
+  claim start < items.size
+  claim is_first_beater(
+    result,
+    items[start],
+    items,
+    @ranks.ties,
+    direction,
+    far(start, direction),
+    @course(direction).end(),
+  )
+  claim never panics
+  claim terminates
+
   simd512.enable()
+  proof ranking.sizes(@ranks)
   @prefetch(start)
   match direction {
     :forward => @ranks.next_record(start, :forward)
@@ -300,9 +682,62 @@ inline fn Tree.prefetch(self, position: Size) {
   @ranks.prefetch(1, lanes.group_of(lanes.group_of(position)))
 }
 
-// The record that follows these, which are a scan's last in their group.
-inline fn Tree.record_after(self, group: Size, records: Mask, direction: Direction) -> Int? {
-  @next_record(group * width + lanes.last(records, direction), direction)
+// Starts to load what a climb will read of a group of items, besides their values.
+inline fn Tree.prefetch_tallies(self, group: Size, direction: Direction, measure: Measure) {
+  @tallies.prefetch(group, direction, measure)
+  if measure != :count { @weights.prefetch(group) }
+}
+
+// The record that follows these, which a scan from the item `first` finds in its group.
+inline fn Tree.record_after(
+  self,
+  group: Size,
+  records: Mask,
+  direction: Direction,
+  first: ProofOnly<Int>,
+) -> Int? {
+  spec course = @course(direction)
+  spec start = near(first, direction)
+  spec end = far(group, direction) * width
+
+  proved require @ranks.is_valid() and 0 <= first < @ranks.size and group == first / width
+  proved require @ranks.has_records(records, 0, direction, start, group)
+  claim if result is some(next) {
+    course.has_record(start, next)
+      and in_order(end, near(next, direction), direction)
+      and course.total(start, near(next, direction)) == course.total(start, end)
+  } else {
+    course.total(start, course.end()) == course.total(start, end)
+  }
+
+  claim never panics
+  claim terminates
+
+  proof {
+    ranking.sizes(@ranks)
+    first_group(self, direction, first, records)
+    ranking.last_record(records, course.values, course.ties, direction, start, group)
+  }
+
+  last = group * width + lanes.last(records, direction)
+  next = @next_record(last, direction)
+  proof {
+    stop = if next is some(position) { near(position, direction) } else { course.end() }
+    prove has_bar(course, start, far(last, direction), course.values[last])
+    totals.only_losers(course.values[last], course, start, far(last, direction), end)
+    totals.only_losers(course.values[last], course, start, far(last, direction), stop)
+    stretches.bar_stands(
+      course.values[last],
+      course.values,
+      course.ties,
+      direction,
+      start,
+      far(last, direction),
+      stop,
+    )
+  }
+
+  next
 }
 
 internal simd fn Tree.records(self, first: Size, direction: Direction) -> List<Int> {
@@ -319,20 +754,18 @@ internal simd fn Tree.records(self, first: Size, direction: Direction) -> List<I
       rest &= ~lanes.only(lane)
     }
 
-    start = @record_after(group, records, direction) else return positions
+    start = @record_after(group, records, direction, proof_only(start)) else return positions
   }
 }
 
 // The rest is for claims, and is never compiled.
 
-pub spec fn Tree.values(self) -> [T] { @ranks.values_of(0, 0, @ranks.size) }
+pub spec fn Tree.values(self) -> [T] { @ranks.entries(0) }
 
 pub spec fn Tree.all_weights(self) -> [Int] {
-  List.filled_by(@ranks.size, position => @weights.get(position))
+  List.filled_by(@ranks.size, position => @weights.at(position))
 }
 
 pub spec fn Tree.is_valid(self) -> Bool {
-  @ranks.is_valid()
-    and @weights.has_rows_for(@ranks.size)
-    and @tallies.match_a_scan(@values(), @all_weights(), @ranks.ties, @ranks.top())
+  @ranks.is_valid() and @weights.has_rows_for(@ranks.size) and @tallies.are_valid(@ranks, @weights)
 }

@@ -244,3 +244,96 @@ proof fn first_in_tail<T: Ordered + Owned>(ranks: Ranks<T>, records: Mask, bar: 
 
   stretches.only_records_matter(bar, ranks.entries(0), ranks.ties, :forward, ranks.grouped(), stop)
 }
+
+// A value that beats all the items between two cuts beats the entries there.
+pub proof fn lower_beaten<T: Ordered + Owned>(
+  ranks: Ranks<T>,
+  value: T,
+  level: Int,
+  a: Int,
+  b: Int,
+) {
+  require ranks.is_ranked(),
+    level > 0,
+    stretches.beats_all(
+      value,
+      ranks.entries(0),
+      ranks.ties,
+      ranks.cut(level, a),
+      ranks.cut(level, b),
+    )
+  claim stretches.beats_all(value, ranks.entries(level), ranks.ties, a, b)
+
+  prove every entry in 0..ranks.entries(level).size {
+    if is_within(entry, a, b) { scan.beats(value, ranks.entries(level)[entry], ranks.ties) }
+  } by {
+    entry_has_item(ranks, level, entry)
+    prove is_within(ranks.item_of(level, entry), ranks.cut(level, a), ranks.cut(level, b))
+  }
+}
+
+// An entry is a record if one of its items is.
+pub proof fn ancestor_is_record<T: Ordered + Owned>(
+  ranks: Ranks<T>,
+  direction: Direction,
+  level: Int,
+  from: Int,
+  position: Int,
+) {
+  spec entry = ancestor(position, 0, level)
+
+  require ranks.is_ranked(), 0 < level <= ranks.top(), position < ranks.grouped()
+  require is_record(ranks.entries(0), ranks.ties, direction, ranks.cut(level, from), position)
+
+  claim is_record(ranks.entries(level), ranks.ties, direction, from, entry)
+
+  item_is_within(ranks, level, position)
+  spans.ancestor_decides(ranks.grouped(), level, from, position)
+  lower_beaten(ranks, ranks.entries(0)[position], level, from, near(entry, direction))
+}
+
+pub proof fn item_is_within<T: Ordered + Owned>(ranks: Ranks<T>, level: Int, position: Int) {
+  spec entry = ancestor(position, 0, level)
+
+  require ranks.is_ranked(), 0 <= level <= ranks.top(), 0 <= position < ranks.grouped()
+
+  claim ranks.cut(level, entry) <= position < ranks.cut(level, entry + 1)
+  claim entry < ranks.entries(level).size,
+    position < ranks.entries(0).size,
+    ranks.entries(0)[position] <= ranks.entries(level)[entry]
+  claim level == ranks.top() or ranks.has_entry(level, entry)
+
+  ancestor_is_higher(ranks, position, level)
+  spans.ancestor_decides(ranks.grouped(), level, entry, position)
+  spans.ancestor_decides(ranks.grouped(), level, entry + 1, position)
+}
+
+// Each level takes five of the length's bits.
+pub proof fn height<T: Ordered + Owned>(ranks: Ranks<T>) {
+  require ranks.is_ranked()
+  claim ranks.top() <= ranks.size.bit_width().ceil_div(5) <= 12
+
+  sizes(ranks)
+  if ranks.top() > 0 { bits_left(ranks, ranks.top()) }
+}
+
+proof fn bits_left<T: Ordered + Owned>(ranks: Ranks<T>, level: Int) {
+  require ranks.is_stored(), 0 < level <= ranks.top()
+  decreases level
+  claim 0 < ranks.entries(level).size <= ranks.size
+  claim (ranks.entries(level).size - 1).bit_width() + 5 * level <= ranks.size.bit_width() + 4
+
+  level_sizes(ranks, level - 1)
+  level_sizes(ranks, level)
+  if level > 1 {
+    bits_left(ranks, level - 1)
+    five_bits_fewer(ranks.entries(level - 1).size - 1, ranks.entries(level).size - 1)
+  } else {
+    five_bits_fewer(ranks.size, ranks.entries(level).size - 1)
+  }
+}
+
+proof fn five_bits_fewer(number: Size, smaller: Size) {
+  require number > 0, smaller <= number / width
+  claim smaller.bit_width() <= max(number.bit_width() - 5, 0) by bits
+}

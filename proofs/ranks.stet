@@ -7,10 +7,6 @@ pub spec fn Ranks.entries(self, level: Int) -> [T] { @model.get(level) else [] }
 // The number of items that are in groups.
 pub spec fn Ranks.grouped(self) -> Int { @entries(1).size * width }
 
-pub spec fn Ranks.values_of(self, level: Int, first_entry: Int, count: Int) -> [T] {
-  List.filled_by(max(count, 0), index => @value(level, first_entry + index))
-}
-
 pub spec fn Ranks.is_valid(self) -> Bool {
   opaque
 

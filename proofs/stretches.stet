@@ -232,3 +232,20 @@ pub proof fn beats_the_records<T: Ordered>(
     }
   }
 }
+
+// The highest of the stretches from `a` to `c` and from `b` to `d`, which may overlap.
+pub proof fn overlap_highest<T: Ordered>(
+  first: T,
+  second: T,
+  values: [T],
+  direction: Direction,
+  a: Int,
+  b: Int,
+  c: Int,
+  d: Int,
+) {
+  require in_order(a, c, direction), in_order(b, c, direction), in_order(c, d, direction)
+  require is_highest(first, values, a, c), is_highest(second, values, b, d), first <= second
+  require b == c or is_highest(first, values, b, c)
+  claim is_highest(second, values, a, d)
+}

@@ -376,3 +376,13 @@ pub proof fn count_decides<T: Ordered>(
     count_only_grows(course, start, cut, near(position, course.direction))
   }
 }
+
+pub proof fn end_has_most<T: Ordered>(course: Course<T>, start: Int, cut: Int) {
+  claim course.total(start, cut).count <= course.total(start, course.end()).count
+
+  if in_order(cut, course.end(), course.direction) {
+    count_only_grows(course, start, cut, course.end())
+  } else {
+    no_records(course, start, course.end(), cut)
+  }
+}

@@ -1,0 +1,240 @@
+// The steps of a query's climb, in terms of the scan that it stands in for.
+part of tree
+
+pub inline spec fn Tree.course(self, direction: Direction) -> Course<T> {
+  tallies.course_of(@ranks, @weights, direction)
+}
+
+// All the records that a scan from this item finds.
+inline spec fn Tree.found_from(self, first: Int, direction: Direction) -> Total {
+  @course(direction).total(near(first, direction), @course(direction).end())
+}
+
+// The cut at which a scan leaves an entry.
+inline spec fn Tree.leaving(self, level: Int, entry: Int, direction: Direction) -> Int {
+  tallies.leaving(@ranks.grouped(), level, entry, direction)
+}
+
+// Whether a scan leaves an entry with this bar, which is below the entry's value, or is none if
+// it's as high.
+spec fn Tree.leaves_with(
+  self,
+  bar: T?,
+  level: Int,
+  entry: Int,
+  direction: Direction,
+  start: Int,
+) -> Bool {
+  value = @ranks.entries(level).get(entry) else return false
+  has_bar(@course(direction), start, @leaving(level, entry, direction), bar else value)
+    and if bar is some(best) { best < value }
+}
+
+// The records that a scan finds from a group of items on, up to the end of that group's own group.
+inline spec fn Tree.owed_from(self, group: Int, direction: Direction, start: Int) -> Total {
+  @course(direction).between(
+    start,
+    @ranks.cut(1, near(group, direction)),
+    tallies.leaving_group(@ranks.grouped(), 1, group, direction),
+  )
+}
+
+// Whether a scan has this arrival, and reading it will give this much.
+spec fn Tree.is_owed(
+  self,
+  arrival: Arrival<T>,
+  owed: Total,
+  direction: Direction,
+  start: Int,
+) -> Bool {
+  opaque
+
+  @ranks.top() > 1
+    and arrives(@ranks, @course(direction), start, 1, arrival.group, arrival.bar)
+    and @tallies.is_right(@course(direction), @ranks.grouped(), 1, arrival.group)
+    and owed == @owed_from(arrival.group, direction, start)
+}
+
+// The best that a scan meets in the rest of a group is its bar as it leaves, if it had no better.
+proof fn bar_rises<T: Ordered + Owned>(
+  tree: Tree<T>,
+  direction: Direction,
+  start: Int,
+  bar: T,
+  level: Int,
+  passed: Int,
+  entry: Int,
+  best: T,
+) {
+  spec ranks = tree.ranks
+  spec end = far(entry / width, direction) * width
+
+  require ranks.is_valid(), level > 0, ranks.has_entry(level, entry)
+  require has_bar(tree.course(direction), start, ranks.cut(level, passed), bar), bar <= best
+  require passed == near(entry, direction)
+    or (passed == far(entry, direction) and bar == ranks.entries(level)[entry])
+  require is_highest(best, ranks.entries(level), near(entry, direction), end)
+
+  claim has_bar(
+    tree.course(direction),
+    start,
+    tree.leaving(level + 1, entry / width, direction),
+    best,
+  )
+
+  ranking.sizes(ranks)
+  ranking.level_sizes(ranks, level)
+  ranking.lift_highest(ranks, best, level, near(entry, direction), end)
+  ranking.entry_is_highest(ranks, level, entry)
+  spans.group_cuts(ranks.grouped(), level, entry / width)
+  stretches.overlap_highest(
+    bar,
+    best,
+    ranks.entries(0),
+    direction,
+    start,
+    ranks.cut(level, near(entry, direction)),
+    ranks.cut(level, passed),
+    ranks.cut(level, end),
+  )
+}
+
+// The records in the group of items, or the tail, that a scan starts in.
+proof fn first_group<T: Ordered + Owned>(
+  tree: Tree<T>,
+  direction: Direction,
+  first: Int,
+  records: Mask,
+) {
+  spec course = tree.course(direction)
+  spec start = near(first, direction)
+
+  require tree.ranks.has_records(records, 0, direction, start, first / width),
+    0 <= first < course.values.size
+
+  claim course.has_records(records, start, first / width), is_in(records, first % width)
+  claim course.total(start, near(first / width, direction) * width) == Total {}
+  claim course.total(start, far(first / width, direction) * width) == Total {
+    count: records.count_ones(),
+    weight: tree.weights.total_below(first / width, records, width),
+  }
+
+  totals.whole_group(course, start, records, first / width)
+}
+
+// Once a scan has left the top entry, it has only the tail to go through, if it's going forward.
+proof fn leaves_the_top<T: Ordered + Owned>(tree: Tree<T>, direction: Direction, start: Int) {
+  spec ranks = tree.ranks
+  spec course = tree.course(direction)
+
+  require ranks.is_valid(), ranks.top() > 0
+
+  claim tree.leaving(ranks.top(), 0, direction)
+    == if direction == :forward { ranks.grouped() } else { 0 }
+  claim direction == :backward
+    or course.total(start, ranks.grouped() + width) == course.total(start, course.end())
+
+  ranking.sizes(ranks)
+  ranking.last_cut(ranks, ranks.top(), 1)
+  if direction == :forward {
+    totals.no_records(course, start, course.end(), ranks.grouped() + width)
+  }
+}
+
+// A scan's record number `n`, if it has that many.
+inline spec fn Tree.is_answer(
+  self,
+  target: Int?,
+  n: Int,
+  first: Int,
+  direction: Direction,
+) -> Bool {
+  if target is some(position) {
+    @course(direction).is_nth(near(first, direction), n, position)
+  } else {
+    @found_from(first, direction).count <= n
+  }
+}
+
+// A scan's record number `n` is in a group of items, or the tail, if that takes its count past `n`.
+proof fn nth_in_group<T: Ordered>(
+  course: Course<T>,
+  start: Int,
+  n: Int,
+  target: Int?,
+  records: Mask,
+  group: Int,
+) {
+  spec to_skip = n - course.total(start, near(group, course.direction) * width).count
+
+  require if target is some(position) {
+    course.is_nth(start, n, position)
+  } else {
+    course.total(start, course.end()).count <= n
+  }
+
+  require course.has_records(records, start, group), 0 <= to_skip < records.count_ones()
+
+  claim target == group * width + lanes.nth(records, to_skip, course.direction)
+
+  totals.whole_group(course, start, records, group)
+  totals.end_has_most(course, start, far(group, course.direction) * width)
+  if target is some(position) {
+    totals.count_decides(course, start, n, position, near(group, course.direction) * width)
+    totals.count_decides(course, start, n, position, far(group, course.direction) * width)
+    totals.part_of_group(course, start, records, group, position % width)
+    prove is_in(records, position % width)
+    lanes.lane_is_nth(records, position % width, course.direction)
+  }
+}
+
+// If the rest of an entry's group takes a scan's count past `n`, its record number `n` is there,
+// and is also a record for a scan from that entry.
+proof fn nth_in_rest<T: Ordered + Owned>(
+  tree: Tree<T>,
+  direction: Direction,
+  first: Int,
+  n: Int,
+  target: Int?,
+  level: Int,
+  entry: Int,
+  bar: T,
+  passed: Int,
+) {
+  spec ranks = tree.ranks
+  spec course = tree.course(direction)
+  spec start = near(first, direction)
+  spec end = tallies.leaving_group(ranks.grouped(), level, entry, direction)
+
+  require ranks.is_valid(),
+    level > 0,
+    ranks.has_entry(level, entry),
+    tree.is_answer(target, n, first, direction)
+  require has_bar(course, start, ranks.cut(level, passed), bar)
+  require passed == near(entry, direction)
+    or (passed == far(entry, direction) and bar == ranks.entries(level)[entry])
+  require course.total(start, ranks.cut(level, passed)).count <= n < course.total(start, end).count
+
+  claim target is some(position)
+    and course.has_record(ranks.cut(level, near(entry, direction)), position)
+    and in_order(far(position, direction), end, direction)
+    and tallies.count_beyond(course, position, end) == course.total(start, end).count - 1 - n
+
+  totals.end_has_most(course, start, end)
+  if target is some(position) {
+    totals.count_decides(course, start, n, position, ranks.cut(level, passed))
+    totals.count_decides(course, start, n, position, end)
+    totals.through_record(course, start, position, end)
+    ranking.level_sizes(ranks, level)
+    ranking.entry_is_highest(ranks, level, entry)
+    stretches.records_over_bar(
+      bar,
+      course.values,
+      course.ties,
+      direction,
+      start,
+      ranks.cut(level, passed),
+      position,
+    )
+  }
+}
