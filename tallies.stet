@@ -4,7 +4,7 @@
 // That's enough to tally the records in an entry over any bar by going down one path, and a change
 // to an item is repaired by going up one.
 
-part proofs/tallies
+part proofs/tallies, proofs/recounting
 
 import cpu/simd512
 import ./lanes { Mask, is_in, precedes, width }
@@ -416,6 +416,18 @@ simd fn Tallies.recount<T: Ordered + Owned>(
   run: Mask,
   direction: Direction,
 ) -> Tally {
+  spec course = course_of(ranks, weights, direction)
+  spec first = group * width + lanes.first(run, direction)
+
+  proved require @can_recount(ranks, course, level, group, run)
+  claim @has_recounted(old self, course, ranks.grouped(), level, group, run)
+  claim result.measures(
+    (old self).column_at(level, direction).error(course, ranks.grouped(), level, first),
+    :both,
+  )
+  claim never panics
+  claim terminates
+
   simd512.enable()
   match direction {
     :forward => @recount_toward(ranks, weights, level, group, run, :forward)
@@ -432,21 +444,104 @@ inline fn Tallies.recount_toward<T: Ordered + Owned>(
   run: Mask,
   direction: Direction,
 ) -> Tally {
+  spec course = course_of(ranks, weights, direction)
+  spec first = group * width + lanes.first(run, direction)
+
+  proved require @can_recount(ranks, course, level, group, run)
+  claim @has_recounted(old self, course, ranks.grouped(), level, group, run)
+  claim result.measures(
+    (old self).column_at(level, direction).error(course, ranks.grouped(), level, first),
+    :both,
+  )
+  claim never panics
+  claim terminates
+
+  spec grouped = ranks.grouped()
+  spec stale = @column_at(level, direction)
+  proof ranking.sizes(ranks)
+  proof ranking.level_sizes(ranks, level)
   var rest = run, difference = Tally {}
   while rest != 0 {
+    invariant lanes.is_run(rest) and every lane in 0..width {
+      if is_in(rest, lane) { is_in(run, lane) }
+    }
+
+    invariant rest == 0 or is_in(rest, lanes.first(run, direction))
+    invariant @has_recounted(old self, course, grouped, level, group, run & ~rest)
+    invariant rest != 0 or difference.measures(stale.error(course, grouped, level, first), :both)
+    decreases rest
+
     lane = lanes.last(rest, direction)
     entry = group * width + lane
+    proof lanes.run_is_range(run)
+    prove every later in 0..ranks.entries(level).size {
+      if later / width == group and precedes(entry, later, direction) {
+        @is_right(course, grouped, level, later)
+      }
+    } by {
+      prove not is_in(rest, later - group * width)
+    }
+
     tally = @work_out(ranks, weights, level, entry, direction)
     difference = tally.minus(@after(level, entry, direction, :both))
 
     // The entries just before this one that don't beat it come to the change with the same bar.
-    higher = ranks.records_from(level, entry, lanes.opposite(direction)) & ~lanes.only(lane)
-    alike = lanes.past_all(rest, higher, direction)
+    alike = last_alike(ranks, level, group, rest, direction)
+    prove every other in 0..width {
+      if is_in(alike, other) {
+        difference.measures(stale.error(course, grouped, level, group * width + other), :both)
+      }
+    } by {
+      unfold stale.shares_errors(ranks, course, level, group, run)
+    }
+
     @add(level, group, alike, direction, difference)
     rest &= ~alike
   }
 
   difference
+}
+
+// A run's last entry, and those just before it that don't beat it.
+inline fn last_alike<T: Ordered + Owned>(
+  ranks: Ranks<T>,
+  level: Int,
+  group: Size,
+  run: Mask,
+  direction: Direction,
+) -> Mask {
+  spec last = lanes.last(run, direction)
+
+  proved require ranks.is_ranked()
+    and ranks.has_group(level, group)
+    and run != 0
+    and lanes.is_run(run)
+  proved require every lane in 0..width {
+    if is_in(run, lane) { group * width + lane < ranks.entries(level).size }
+  }
+
+  claim is_in(result, last) and lanes.is_run(result) and lanes.is_run(run & ~result)
+  claim run & ~result == 0 or not is_in(result, lanes.first(run, direction))
+  claim every lane in 0..width {
+    if is_in(result, lane) {
+      is_in(run, lane)
+        and (lane == last
+          or is_alike(ranks, direction, level, group * width + lane, group * width + last))
+    }
+  }
+
+  claim never panics
+  claim terminates
+
+  lane = lanes.last(run, direction)
+  back = lanes.opposite(direction)
+  proof ranking.sizes(ranks)
+  proof ranking.level_sizes(ranks, level)
+  records = ranks.records_from(level, group * width + lane, back)
+  proof ranking.second_in_group(ranks, records, level, group * width + lane, back)
+  higher = records & ~lanes.only(lane)
+  proof lanes.run_is_split(run, higher, direction)
+  lanes.past_all(run, higher, direction)
 }
 
 // What an entry's tally should be, given those after it and below it.
@@ -511,8 +606,37 @@ inline fn Tallies.add(
   direction: Direction,
   more: Tally,
 ) {
+  spec was = (old self).column_at(level, direction)
+  spec added = Total { count: more.count, weight: more.weight }
+
+  proved require 0 < level <= @levels.size and was.has_size(was.counts.size) and lanes.is_run(run)
+  proved require every lane in 0..width {
+    if is_in(run, lane) {
+      group * width + lane < was.counts.size
+        and is_small(was.at(group * width + lane).plus(added), 2)
+    }
+  }
+
+  claim @only_differ_on(old self, level, direction)
+  claim every entry in 0..was.counts.size {
+    @column_at(level, direction).at(entry)
+      == if is_in(run, entry - group * width) { was.at(entry).plus(added) } else { was.at(entry) }
+  }
+
+  claim never panics
+  claim terminates
+
+  proof lanes.run_is_range(run)
+  start = group * width + run.trailing_zeros()
   edit column = @column(level, direction)
-  for entry in group * width + run.trailing_zeros()..group * width + run.bit_width() {
+  for entry in start..group * width + run.bit_width() {
+    invariant column.has_size(was.counts.size)
+    invariant every other in 0..was.counts.size {
+      column.at(other)
+        == if start <= other < entry { was.at(other).plus(added) } else { was.at(other) }
+    }
+
+    prove is_in(run, entry - group * width)
     column.counts[entry] += more.count
     column.weights[entry] += more.weight
   }

@@ -87,3 +87,29 @@ pub proof fn lane_is_nth(mask: Mask, lane: Lane, direction: Direction) {
   if found < lane { ones_only_grow(mask, found + 1, lane) }
   if lane < found { ones_only_grow(mask, lane + 1, found) }
 }
+
+// Whether a set has every lane between its lowest and its highest.
+pub spec fn is_run(mask: Mask) -> Bool {
+  mask == 0 or every lane in first(mask, :forward)..last(mask, :forward) { is_in(mask, lane) }
+}
+
+pub proof fn run_is_range(run: Mask) {
+  require is_run(run)
+  claim every lane in 0..width {
+    is_in(run, lane) == (run.trailing_zeros() <= lane < run.bit_width())
+  }
+
+  if run != 0 {
+    prove run.trailing_zeros() == first(run, :forward)
+      and run.bit_width() == last(run, :forward) + 1
+  }
+}
+
+// Cutting a run in two leaves two runs.
+pub proof fn run_is_split(run: Mask, others: Mask, direction: Direction) {
+  spec late = past_all(run, others, direction)
+
+  require is_run(run)
+
+  claim is_run(late), is_run(run & ~late)
+}
