@@ -4,12 +4,13 @@
 // That's enough to tally the records in an entry over any bar by going down one path, and a change
 // to an item is repaired by going up one.
 
-part proofs/tallies, proofs/recounting
+part proofs/tallies, proofs/recounting, proofs/repairing
 
 import cpu/simd512
 import ./lanes { Mask, is_in, precedes, width }
+import ./proofs/changes { Change }
 import ./proofs/spans { ancestor }
-import ./proofs/stretches { far, in_order, is_highest, is_within, near, none_beats }
+import ./proofs/stretches { beats_all, far, in_order, is_highest, is_within, near, none_beats }
 import ./proofs/totals { Course, Total }
 import ./ranks as ranking { Ranks }
 import ./record_highs { Direction }
@@ -362,7 +363,7 @@ internal inline fn Tallies.add_group<T: Ordered + Owned>(
 
 // A correction to an item that is, or was, a record for a scan through its group.
 pub data Correction<T> {
-  group: Size,
+  position: Size,
   // The lower and the higher of the item's old and new values.
   low: read T,
   high: read T,
@@ -378,30 +379,148 @@ internal simd fn Tallies.repair<T: Ordered + Owned>(
   correction: Correction<T>,
   group_difference: Tally,
   direction: Direction,
+  was: ProofOnly<Course<T>>,
 ) {
+  spec change = correction.change(was, course_of(ranks, weights, direction))
+
+  proved require is_change_to(change, ranks, correction.changed_level)
+    and @are_repaired_below(ranks, change, 1)
+  proved require group_difference.measures(gain_within(change, ranks.grouped(), 1), :both)
+  claim @are_valid_toward(ranks, weights, direction) and @only_differ_toward(old self, direction)
+  claim never panics
+  claim terminates
+
   simd512.enable()
+  proof ranking.sizes(ranks)
 
   // The difference is always to the records of a scan through the entry, with no bar.
-  var entry = correction.group, difference = group_difference
+  var entry = lanes.group_of(correction.position), difference = group_difference
   for level in 1..ranks.top() {
-    group = lanes.group_of(entry)
-    if level <= correction.changed_level {
-      own = lanes.only(lanes.lane_of(entry))
-      difference = difference.plus(@recount(ranks, weights, level, group, own, direction))
-    }
+    invariant entry == ancestor(correction.position, 0, level)
+    invariant @are_repaired_below(ranks, change, level) and @only_differ_toward(old self, direction)
+    invariant difference.measures(gain_within(change, ranks.grouped(), level), :both)
 
-    // A scan whose bar is below both of the item's values sees that same difference, and one whose
-    // bar is above both sees none. Only those in between have to be recounted.
-    shifted = ranks.run_beaten_by(correction.low, level, entry, direction)
-    reached = ranks.run_beaten_by(correction.high, level, entry, direction)
-    @add(level, group, shifted, direction, difference)
-    if reached != shifted {
-      difference = @recount(ranks, weights, level, group, reached & ~shifted, direction)
-    }
-
-    if reached != ranks.entries_before(level, entry, direction) { break }
-    entry = group
+    difference = @repair_own(ranks, weights, correction, level, entry, difference, direction, was)
+    difference = @repair_earlier(
+      ranks, weights, correction, level, entry, difference, direction, was,
+    ) else return
+    entry = lanes.group_of(entry)
   }
+}
+
+// Repairs the tally of the entry that a correction is in. Given the difference to a scan through
+// that entry, it returns the difference to one that goes on to the end of its group.
+inline fn Tallies.repair_own<T: Ordered + Owned>(
+  edit self,
+  ranks: Ranks<T>,
+  weights: Weights,
+  correction: Correction<T>,
+  level: Int,
+  entry: Size,
+  difference: Tally,
+  direction: Direction,
+  was: ProofOnly<Course<T>>,
+) -> Tally {
+  spec change = correction.change(was, course_of(ranks, weights, direction))
+  spec grouped = ranks.grouped()
+
+  proved require is_change_to(change, ranks, correction.changed_level)
+    and @are_repaired_below(ranks, change, level)
+  proved require 0 < level < ranks.top() and entry == ancestor(correction.position, 0, level)
+  proved require difference.measures(gain_within(change, grouped, level), :both)
+  claim @only_differ_on(old self, level, direction) and @are_repaired_around(ranks, change, level)
+  claim @column_at(level, direction).is_repaired_from(change, grouped, level, entry)
+  claim result.measures(gain_from(change, grouped, level, entry), :both)
+  claim never panics
+  claim terminates
+
+  proof {
+    ranking.sizes(ranks)
+    out_of_reach(ranks, change, correction.changed_level, level)
+    prove @column_at(level, direction).matches(was, grouped, level)
+    unfold @column_at(level, direction).matches(was, grouped, level)
+  }
+
+  prove @column_at(level, direction).at(entry) == true_tally(was, grouped, level, entry)
+  if level > correction.changed_level {
+    prove true_tally(change.now, grouped, level, entry) == true_tally(was, grouped, level, entry)
+    return difference
+  }
+
+  own = lanes.only(lanes.lane_of(entry))
+  proof one_can_be_recounted(self, ranks, change.now, level, entry)
+  difference.plus(@recount(ranks, weights, level, lanes.group_of(entry), own, direction))
+}
+
+// Repairs the tallies before a correction's entry in its group, given the difference to a scan from
+// that entry. Returns the difference to a scan through the whole group, or none if the item is
+// hidden from it.
+inline fn Tallies.repair_earlier<T: Ordered + Owned>(
+  edit self,
+  ranks: Ranks<T>,
+  weights: Weights,
+  correction: Correction<T>,
+  level: Int,
+  entry: Size,
+  difference: Tally,
+  direction: Direction,
+  was: ProofOnly<Course<T>>,
+) -> Tally? {
+  spec change = correction.change(was, course_of(ranks, weights, direction))
+  spec grouped = ranks.grouped()
+
+  proved require is_change_to(change, ranks, correction.changed_level)
+    and @are_repaired_around(ranks, change, level)
+  proved require 0 < level < ranks.top() and entry == ancestor(correction.position, 0, level)
+  proved require @column_at(level, direction).is_repaired_from(change, grouped, level, entry)
+  proved require difference.measures(gain_from(change, grouped, level, entry), :both)
+  claim @only_differ_on(old self, level, direction)
+    and @are_repaired_below(ranks, change, level + 1)
+  claim if result is some(whole) {
+    whole.measures(gain_within(change, grouped, level + 1), :both)
+  } else {
+    @match_on(change.now, grouped, level + 1, ranks.top())
+  }
+
+  claim never panics
+  claim terminates
+
+  proof {
+    ranking.sizes(ranks)
+    out_of_reach(ranks, change, correction.changed_level, level)
+    prove correction.low == correction.low and correction.high == correction.high by {
+      unfold is_change_to(change, ranks, correction.changed_level)
+    }
+  }
+
+  // A scan whose bar is below both of the item's values sees that same difference, and one whose
+  // bar is above both sees none. Only those in between have to be recounted.
+  group = lanes.group_of(entry)
+  shifted = ranks.run_beaten_by(correction.low, level, entry, direction)
+  reached = ranks.run_beaten_by(correction.high, level, entry, direction)
+  earlier = ranks.entries_before(level, entry, direction)
+  spec stale = @column_at(level, direction)
+  proof runs_before(
+    stale, ranks, change, correction.changed_level, level, shifted, reached, earlier,
+  )
+  @add(level, group, shifted, direction, difference)
+  var whole = difference
+  if reached != shifted {
+    proof errors_are_shared(
+      @column_at(level, direction),
+      ranks,
+      change,
+      correction.changed_level,
+      level,
+      reached & ~shifted,
+    )
+    whole = @recount(ranks, weights, level, group, reached & ~shifted, direction)
+  }
+
+  prove @column_at(level, direction).matches(change.now, grouped, level)
+  if reached == earlier { return whole }
+  proof hidden_above(self, ranks, change, level + 1)
+  none
 }
 
 // Recounts one entry, or a run of neighbors before a change, where nothing between the run and the

@@ -12,6 +12,7 @@ part proofs/tree
 
 import cpu/simd512
 import ./lanes { Mask, is_in, width }
+import ./proofs/changes
 import ./proofs/spans
 import ./proofs/stretches { far, in_order, is_first_beater, is_highest, is_within, near }
 import ./proofs/totals { Course, Total }
@@ -63,9 +64,19 @@ simd fn Tree.close_tail(edit self) {
 }
 
 internal simd fn Tree.set(edit self, position: Size, take value: T) {
+  proved require @is_valid() and position < @ranks.size and value == value
+  claim @is_valid() and @ranks.has_shape_of(old @ranks) and identical(@weights, old @weights)
+  claim position < (old @values()).size
+    and identical(@values(), (old @values()).with_item_at(position, old value))
+  claim never panics
+  claim terminates
+
   simd512.enable()
+  spec was = self
+  proof ranking.sizes(@ranks)
   if position >= @ranks.tail_start() {
     _ = @ranks.set(position, value)
+    proof tail_is_corrected(was, self, position)
     return
   }
 
@@ -74,37 +85,113 @@ internal simd fn Tree.set(edit self, position: Size, take value: T) {
   @weights.prefetch(group)
   old_records = [@ranks.records_of(0, group, :forward), @ranks.records_of(0, group, :backward)]
   (old_value, changed_level) = @ranks.set(position, value)
+  proof ranking.sizes(@ranks)
+  prove @corrects(was, position) and @ranks.grouped() == was.ranks.grouped()
   new_value = @ranks.value(0, position)
   correction = if old_value < new_value {
-    Correction { group, low: old_value, high: new_value, changed_level }
+    Correction { position, low: old_value, high: new_value, changed_level }
   } else {
-    Correction { group, low: new_value, high: old_value, changed_level }
+    Correction { position, low: new_value, high: old_value, changed_level }
   }
 
-  for direction in Direction.all {
+  for done, direction in Direction.all {
+    invariant if done > 0 {
+      @tallies.are_valid_toward(@ranks, @weights, :forward)
+    } else {
+      @has_tallies_of(was, :forward)
+    }
+
+    invariant if done > 1 {
+      @tallies.are_valid_toward(@ranks, @weights, :backward)
+    } else {
+      @has_tallies_of(was, :backward)
+    }
+
     before = old_records[Int(direction)]
     after = @ranks.records_of(0, group, direction)
+    proof {
+      group_is_corrected(was, self, correction, direction)
+      totals.whole_group(was.course(direction), near(group, direction) * width, before, group)
+      totals.whole_group(@course(direction), near(group, direction) * width, after, group)
+      prove is_in(before | after, position % width)
+        == (is_in(before, position % width) or is_in(after, position % width))
+    }
+
     if lanes.has(before | after, lanes.lane_of(position)) {
       difference = tallies.of_items(@weights, group, after, :both)
         .minus(tallies.of_items(@weights, group, before, :both))
-      @tallies.repair(@ranks, @weights, correction, difference, direction)
+      @tallies.repair(
+        @ranks,
+        @weights,
+        correction,
+        difference,
+        direction,
+        proof_only(was.course(direction)),
+      )
     }
   }
 }
 
 internal simd fn Tree.set_weight(edit self, position: Size, weight: Int) {
+  proved require @is_valid() and position < @ranks.size
+  claim @is_valid() and identical(@ranks, old @ranks)
+  claim every other in 0..@ranks.size {
+    @weights.at(other) == if other == position { weight } else { (old @weights).at(other) }
+  }
+
+  claim never panics
+  claim terminates
+
   simd512.enable()
+  spec was = self
+  proof ranking.sizes(@ranks)
   @prefetch(position)
   difference = Tally { weight: i128(weight) - @weights.get(position) }
   @weights.set(position, weight)
-  if position >= @ranks.tail_start() { return }
+  prove @corrects(was, position)
+  if position >= @ranks.tail_start() {
+    proof tail_is_corrected(was, self, position)
+    return
+  }
 
   group = lanes.group_of(position)
-  for direction in Direction.all {
+  for done, direction in Direction.all {
+    invariant if done > 0 {
+      @tallies.are_valid_toward(@ranks, @weights, :forward)
+    } else {
+      @has_tallies_of(was, :forward)
+    }
+
+    invariant if done > 1 {
+      @tallies.are_valid_toward(@ranks, @weights, :backward)
+    } else {
+      @has_tallies_of(was, :backward)
+    }
+
+    spec same = Correction {
+      position,
+      low: @values()[position],
+      high: @values()[position],
+      changed_level: 0,
+    }
+
+    proof group_is_corrected(was, self, same, direction)
     if lanes.has(@ranks.records_of(0, group, direction), lanes.lane_of(position)) {
       value = @ranks.value(0, position)
-      correction = Correction { group, low: value, high: value, changed_level: 0 }
-      @tallies.repair(@ranks, @weights, correction, difference, direction)
+      correction = Correction { position, low: value, high: value, changed_level: 0 }
+      proof changes.reweighed(
+        correction.change(was.course(direction), @course(direction)),
+        near(group, direction) * width,
+        far(group, direction) * width,
+      )
+      @tallies.repair(
+        @ranks,
+        @weights,
+        correction,
+        difference,
+        direction,
+        proof_only(was.course(direction)),
+      )
     }
   }
 }

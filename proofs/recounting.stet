@@ -1,4 +1,4 @@
-// Why one recount serves for several entries, and which tallies a correction reaches.
+// Why one recount serves for several entries.
 part of tallies
 
 // Whether this has the columns of an earlier version, apart from the contents of one.
@@ -171,4 +171,32 @@ proof fn alike_have_same_bar<T: Ordered + Owned>(
     near(earlier, direction),
     far(entry, direction),
   )
+}
+
+proof fn one_can_be_recounted<T: Ordered + Owned>(
+  tallies: Tallies,
+  ranks: Ranks<T>,
+  course: Course<T>,
+  level: Int,
+  entry: Int,
+) {
+  spec own = lanes.only(entry % width)
+
+  require is_course_of(course, ranks),
+    course.weights.capacity() >= ranks.grouped(),
+    level > 0,
+    ranks.has_entry(level, entry)
+  require tallies.fit(ranks, course.direction), tallies.match_on(course, ranks.grouped(), 1, level)
+  require is_small(tallies.column_at(level, course.direction).at(entry), 2)
+  require every later in 0..ranks.entries(level).size {
+    if is_earlier(entry, later, course.direction) {
+      tallies.is_right(course, ranks.grouped(), level, later)
+    }
+  }
+
+  claim tallies.can_recount(ranks, course, level, entry / width, own),
+    lanes.first(own, course.direction) == entry % width
+
+  prove is_in(own, entry % width)
+  prove lanes.first(own, :forward) == entry % width and lanes.first(own, :backward) == entry % width
 }

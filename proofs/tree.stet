@@ -238,3 +238,98 @@ proof fn nth_in_rest<T: Ordered + Owned>(
     )
   }
 }
+
+// Whether the tallies in one direction are those of an earlier version.
+inline spec fn Tree.has_tallies_of(self, was: Tree<T>, direction: Direction) -> Bool {
+  @tallies.fit(@ranks, direction)
+    and @tallies.match_on(was.course(direction), @ranks.grouped(), 1, @ranks.top())
+}
+
+// Whether this has the items of an earlier version, apart from one.
+spec fn Tree.corrects(self, was: Tree<T>, position: Int) -> Bool {
+  was.is_valid()
+    and @ranks.is_valid()
+    and @ranks.has_shape_of(was.ranks)
+    and @weights.capacity() == was.weights.capacity()
+    and 0 <= position < @ranks.size
+    and @ranks.entries(0).size == @ranks.size
+    and was.ranks.entries(0).size == @ranks.size
+    and every other in 0..@ranks.size {
+      other == position
+        or (identical(@ranks.entries(0)[other], was.ranks.entries(0)[other])
+          and @weights.at(other) == was.weights.at(other))
+    }
+}
+
+proof fn tail_is_corrected<T: Ordered + Owned>(was: Tree<T>, now: Tree<T>, position: Int) {
+  require now.corrects(was, position),
+    position >= now.ranks.grouped(),
+    identical(now.tallies, was.tallies)
+  claim now.is_valid()
+
+  ranking.sizes(now.ranks)
+  ranking.sizes(was.ranks)
+  prove now.ranks.grouped() == was.ranks.grouped()
+  tallies.tail_is_ignored(
+    now.tallies,
+    was.course(:forward),
+    now.course(:forward),
+    now.ranks.grouped(),
+    now.ranks.top(),
+  )
+  tallies.tail_is_ignored(
+    now.tallies,
+    was.course(:backward),
+    now.course(:backward),
+    now.ranks.grouped(),
+    now.ranks.top(),
+  )
+}
+
+// What a repair needs to know about a correction to an item that's in a group.
+proof fn group_is_corrected<T: Ordered + Owned>(
+  was: Tree<T>,
+  now: Tree<T>,
+  correction: Correction<T>,
+  direction: Direction,
+) {
+  spec ranks = now.ranks
+  spec position = correction.position
+  spec change = correction.change(was.course(direction), now.course(direction))
+  spec start = near(position / width, direction) * width
+
+  require now.corrects(was, position),
+    position < ranks.grouped(),
+    now.has_tallies_of(was, direction)
+  require correction.changed_level >= 0,
+    ranks.has_entries_of(was.ranks, correction.changed_level + 1, ranks.top())
+  require correction.low <= was.values()[position] <= correction.high,
+    correction.low <= now.values()[position] <= correction.high
+  require correction.high == was.values()[position] or correction.high == now.values()[position]
+
+  claim change.is_sound(), tallies.is_change_to(change, ranks, correction.changed_level)
+  claim tallies.gain_within(change, ranks.grouped(), 1)
+    == change.gain(start, far(position / width, direction) * width)
+  claim change.now.has_record(start, position)
+    or change.was.has_record(start, position)
+    or now.tallies.are_valid_toward(ranks, now.weights, direction)
+
+  ranking.sizes(ranks)
+  ranking.sizes(was.ranks)
+  prove ranks.grouped() == was.ranks.grouped()
+  prove change.is_sound()
+  prove every level in correction.changed_level + 1..ranks.top() {
+    tallies.keeps_its_value(ranks, change.was, level, spans.ancestor(position, 0, level))
+  } by {
+    ranking.item_is_within(ranks, level, position)
+    ranking.entry_is_highest(was.ranks, level, spans.ancestor(position, 0, level))
+  }
+
+  prove spans.ancestor(position, 0, 1) == position / width
+  spans.lowest_cut(ranks.grouped(), position / width)
+  spans.lowest_cut(ranks.grouped(), position / width + 1)
+  if not (change.now.has_record(start, position) or change.was.has_record(start, position)) {
+    prove change.is_hidden_from(start)
+    tallies.hidden_above(now.tallies, ranks, change, 1)
+  }
+}
