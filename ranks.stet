@@ -42,13 +42,13 @@ pub type Ranks<T: Ordered + Owned> {
   pub readonly size: Size,
   levels: List<Level<T>>,
   // The records of a forward scan from the start of the tail.
-  tail_records: Mask,
+  pub readonly tail_records: Mask,
   // For proofs, the values of each level's entries in order.
   model: ProofOnly<List<List<T>>>,
 }
 
 internal fn Ranks.new(ties: Ties) -> Ranks<T> {
-  claim result.is_valid() and result.size == 0 and result.ties == ties
+  claim result.is_valid() and result.size == 0 and result.ties == ties and result.tail_records == 0
 
   Ranks { ties, size: 0, levels: [Level {}], tail_records: 0, model: proof_only([[]]) }
 }

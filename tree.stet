@@ -28,11 +28,22 @@ pub type Tree<T: Ordered + Owned> {
 }
 
 internal fn Tree.new(ties: Ties) -> Tree<T> {
-  Tree { ranks: Ranks<T>.new(ties), weights: Weights.ones(0), tallies: Tallies.new() }
+  claim result.is_valid() and result.ranks.size == 0 and result.ranks.ties == ties
+
+  ranks = Ranks<T>.new(ties)
+  proof ranking.sizes(ranks)
+  Tree { ranks, weights: Weights.ones(0), tallies: Tallies.new() }
 }
 
 // Each weight is 1.
 internal fn Tree.of(take values: List<T>, ties: Ties) -> Tree<T> {
+  proved require stretches.has_no_nan(values)
+  claim result.is_valid() and result.ranks.ties == ties and identical(result.values(), old values)
+  claim result.ranks.size == values.size
+    and every position in 0..values.size { result.weights.at(position) == 1 }
+  claim never panics
+  claim terminates
+
   // Without some room to spare, the first few appends would double the memory.
   spare = values.size / 16
   var tree = Tree {
@@ -41,26 +52,64 @@ internal fn Tree.of(take values: List<T>, ties: Ties) -> Tree<T> {
     tallies: Tallies.new(),
   }
 
+  spec ones = tree.weights
+  proof ranking.sizes(tree.ranks)
   tree.ranks.reserve(values.size + spare)
-  for value in take values {
+  for position, value in take values {
+    invariant tree.ranks.is_ranked()
+      and tree.tallies.are_valid(tree.ranks, ones)
+      and identical(tree.weights, ones)
+    invariant tree.ranks.size == position < tree.ranks.grouped() + width
+      and tree.ranks.tail_records == 0
+    invariant tree.ranks.ties == ties and identical(tree.values(), (old values)[..position])
+
+    spec was = tree
+    proof ranking.sizes(tree.ranks)
     tree.ranks.push_unranked(value)
+    proof tail_is_extended(was, tree, (old values)[position])
     if lanes.lane_of(tree.ranks.size) == 0 { tree.close_tail() }
   }
 
+  proof ranking.sizes(tree.ranks)
   tree.ranks.rank_tail()
   tree
 }
 
 internal inline fn Tree.push(edit self, take value: T, weight: Int) {
+  proved require @is_valid() and value == value
+  claim @is_valid() and @ranks.ties == old @ranks.ties and @ranks.size == old @ranks.size + 1
+  claim identical(@values(), old @values() + [old value])
+  claim every position in 0..@ranks.size {
+    @weights.at(position)
+      == if position == old @ranks.size { weight } else { (old @weights).at(position) }
+  }
+
+  claim never panics
+  claim terminates
+
+  spec was = self
+  proof ranking.sizes(@ranks)
   @weights.push(@ranks.size, weight)
   @ranks.push(value)
+  proof tail_is_extended(was, self, old value)
   if lanes.lane_of(@ranks.size) == 0 { @close_tail() }
 }
 
 simd fn Tree.close_tail(edit self) {
+  proved require @ranks.is_ranked() and @ranks.size == @ranks.grouped() + width
+  proved require @tallies.are_valid(@ranks, @weights) and @weights.capacity() >= @ranks.size
+  claim @ranks.is_valid()
+    and @tallies.are_valid(@ranks, @weights)
+    and identical(@weights, old @weights)
+  claim @ranks.size == @ranks.grouped() == old @ranks.size and @ranks.tail_records == 0
+  claim @ranks.ties == old @ranks.ties and identical(@values(), old @values())
+  claim never panics
+  claim terminates
+
   simd512.enable()
+  spec was = @ranks
   changed_level = @ranks.close_tail()
-  @tallies.add_group(@ranks, @weights, changed_level)
+  @tallies.add_group(@ranks, @weights, changed_level, proof_only(was))
 }
 
 internal simd fn Tree.set(edit self, position: Size, take value: T) {

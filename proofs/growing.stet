@@ -19,7 +19,7 @@ pub spec fn Ranks.has_grown_from(self, was: Ranks<T>, changed: Int) -> Bool {
     and @top() >= was.top()
     and identical(@entries(0), was.entries(0))
     and (every level in 0..@levels.size { @entries(level).size >= was.entries(level).size })
-    and changed >= 1
+    and 1 <= changed <= @top() + 1
     and @has_entries_of(was, changed + 1, @top())
 }
 

@@ -333,3 +333,32 @@ proof fn group_is_corrected<T: Ordered + Owned>(
     tallies.hidden_above(now.tallies, ranks, change, 1)
   }
 }
+
+// An item in the tail, and its weight, leave the tallies as they should be.
+proof fn tail_is_extended<T: Ordered + Owned>(was: Tree<T>, now: Tree<T>, value: T) {
+  require was.ranks.is_ranked(),
+    was.tallies.are_valid(was.ranks, was.weights),
+    now.ranks.extends(was.ranks, value),
+    identical(now.tallies, was.tallies)
+  require every position in 0..was.ranks.size {
+    now.weights.at(position) == was.weights.at(position)
+  }
+
+  claim now.tallies.are_valid(now.ranks, now.weights)
+
+  ranking.sizes(was.ranks)
+  tallies.tail_is_ignored(
+    now.tallies,
+    was.course(:forward),
+    now.course(:forward),
+    now.ranks.grouped(),
+    now.ranks.top(),
+  )
+  tallies.tail_is_ignored(
+    now.tallies,
+    was.course(:backward),
+    now.course(:backward),
+    now.ranks.grouped(),
+    now.ranks.top(),
+  )
+}
