@@ -44,13 +44,19 @@ pub type Ranks<T: Ordered + Owned> {
   // The records of a forward scan from the start of the tail.
   pub readonly tail_records: Mask,
   // For proofs, the values of each level's entries in order.
-  model: ProofOnly<List<List<T>>>,
+  model: ProofOnly<Model<T>>,
 }
 
 internal fn Ranks.new(ties: Ties) -> Ranks<T> {
   claim result.is_valid() and result.size == 0 and result.ties == ties and result.tail_records == 0
 
-  Ranks { ties, size: 0, levels: [Level {}], tail_records: 0, model: proof_only([[]]) }
+  Ranks {
+    ties,
+    size: 0,
+    levels: [Level {}],
+    tail_records: 0,
+    model: proof_only(Model { levels: [[]] }),
+  }
 }
 
 // The level that has just one entry, or 0 if there's only a tail.
@@ -839,7 +845,8 @@ internal inline fn Ranks.close_tail(edit self) -> Int {
     level_is_reranked(was.levels[0], @levels[0], items, items, @ties, number, unchanged)
   }
 
-  @add_entry(peak, proof_only(was.entries(1)))
+  prove identical(@present(1), was.entries(1))
+  @add_entry(peak)
 }
 
 // The horizons of a full tail, which has these values.
@@ -894,10 +901,9 @@ inline fn Group.with_peaks(self, horizons: Horizons) -> Group {
   Group { ..self, peak: u8(min(forward, backward)), last_peak: u8(max(forward, backward)) }
 }
 
-// Appends an entry to level 1, after those that are `present`. Returns the highest level that has a
-// new or changed entry.
-inline fn Ranks.add_entry(edit self, take value: T, present: ProofOnly<List<T>>) -> Int {
-  proved require @awaits(1, present, value)
+// Appends an entry to level 1. Returns the highest level that has a new or changed entry.
+inline fn Ranks.add_entry(edit self, take value: T) -> Int {
+  proved require @awaits(1, value)
   claim @is_ranked()
     and @grouped() == @size
     and @tail_records == old @tail_records
@@ -907,15 +913,12 @@ inline fn Ranks.add_entry(edit self, take value: T, present: ProofOnly<List<T>>)
 
   // Where the last group is full, the value starts a group of its own, and is that group's peak.
   var level = 1
-  spec var earlier = present[..]
   while level < @top() and @levels[level].groups.last()?.last == u8(width - 1) {
-    invariant @awaits(level, earlier, value) and @tail_records == old @tail_records
+    invariant @awaits(level, value) and @tail_records == old @tail_records
     invariant @has_grown_from(old self, level) and @levels.size == old @levels.size
     decreases @top() - level
 
-    spec above = @entries(level + 1)
-    @start_group_with(level, value, proof_only(earlier))
-    spec earlier = above
+    @start_group_with(level, value)
     level += 1
   }
 
@@ -925,9 +928,10 @@ inline fn Ranks.add_entry(edit self, take value: T, present: ProofOnly<List<T>>)
     return level
   }
 
-  if level == @top() { @add_level(proof_only(earlier), value) }
+  if level == @top() { @add_level(value) }
   spec was = self
   spec new_value = value
+  spec earlier = @present(level)
   proof last_group(@levels[level], earlier, @entries(level + 1))
   entry = @levels[level].extend_last_group(value)
   proof group_is_extended(
@@ -942,15 +946,15 @@ inline fn Ranks.add_entry(edit self, take value: T, present: ProofOnly<List<T>>)
 }
 
 // Gives a level a new group, whose only entry is now awaited on the level above.
-inline fn Ranks.start_group_with(edit self, level: Int, value: T, present: ProofOnly<List<T>>) {
-  proved require @awaits(level, present, value) and level < @top()
+inline fn Ranks.start_group_with(edit self, level: Int, value: T) {
+  proved require @awaits(level, value) and level < @top()
   proved require @levels[level].groups.last()?.last == u8(width - 1)
-  claim @awaits(level + 1, (old self).entries(level + 1), value)
-    and @tail_records == old @tail_records
+  claim @awaits(level + 1, value) and @tail_records == old @tail_records
   claim @has_grown_from(old self, level + 1) and @levels.size == old @levels.size
   claim never panics
 
   spec was = self
+  spec present = @present(level)
   proof last_group(@levels[level], present, @entries(level + 1))
   @levels[level].start_group()
   proof group_is_started(
@@ -962,13 +966,14 @@ inline fn Ranks.start_group_with(edit self, level: Int, value: T, present: Proof
     value,
   )
   @model = proof_only(@model_plus(level + 1, value))
+  prove identical(@present(level + 1), was.entries(level + 1))
 }
 
 // Makes the top level's entry the peak of a group, so that it can be given another.
-inline fn Ranks.add_level(edit self, present: ProofOnly<List<T>>, awaited: T) {
-  proved require @awaits(@top(), present, awaited)
-  claim @awaits(old @top(), present, awaited)
-    and present.size == 1
+inline fn Ranks.add_level(edit self, awaited: T) {
+  proved require @awaits(@top(), awaited)
+  claim @awaits(old @top(), awaited)
+    and @present(old @top()).size == 1
     and @tail_records == old @tail_records
   claim @has_grown_from(old self, old @top())
     and @top() == old @top() + 1
@@ -976,6 +981,7 @@ inline fn Ranks.add_level(edit self, present: ProofOnly<List<T>>, awaited: T) {
   claim never panics
 
   level = @top()
+  spec present = @present(level)
   proof ungrouped(@levels[level], present, @ties)
   highest = @levels[level].values.remove(0)
   spec emptied = @levels[level]

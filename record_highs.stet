@@ -7,7 +7,7 @@ pub module
 
 import ./lanes
 import ./scan
-import ./tree { Tree }
+import ./tree { Tree, matches_scan, sizes_agree }
 
 // A scan goes :forward to the last item, or :backward to the first.
 pub table Direction | step: Int {
@@ -26,7 +26,7 @@ Unordered is Shown {
 }
 
 pub type Series<T: Ordered + Owned> { tree: Tree<T> }
-  tested claim @tree.is_valid()
+  claim @tree.is_valid()
 
 pub fn Series.new(ties: Ties = :ignored) -> Series<T> {
   claim result.size() == 0 and result.ties() == ties
@@ -37,11 +37,14 @@ pub fn Series.new(ties: Ties = :ignored) -> Series<T> {
 // A series of these values, each with a weight of 1.
 pub fn Series.of(take values: List<T>, ties: Ties = :ignored) -> Series<T> fails Unordered {
   claim fails == (old values).any(value => value != value)
-  tested claim if succeeds {
+  claim if succeeds {
     result.ties() == ties
       and identical(result.values(), old values)
       and result.weights().all(weight => weight == 1)
   }
+
+  claim never panics
+  claim terminates
 
   if not values.all(is_ordered) { fail Unordered {} }
   Series { tree: Tree.of(values, ties) }
@@ -54,14 +57,20 @@ pub fn Series.size(self) -> Size { @tree.ranks.size }
 // The value at a position, or none if there's no such position.
 pub fn Series.get(self, position: Int) -> read T? {
   claim identical(result, @values().get(position))
+  claim never panics
+  claim terminates
 
+  proof sizes_agree(@tree)
   if @has(position) { @tree.ranks.value(0, position) } else { none }
 }
 
 // The weight at a position, or none if there's no such position.
 pub fn Series.get_weight(self, position: Int) -> Int? {
   claim result == @weights().get(position)
+  claim never panics
+  claim terminates
 
+  proof sizes_agree(@tree)
   if @has(position) { @tree.weights.get(position) } else { none }
 }
 
@@ -69,13 +78,14 @@ pub fn Series.get_weight(self, position: Int) -> Int? {
 pub fn Series.push(edit self, take value: T, weight: Int = 1) fails Unordered {
   claim fails == (old value != old value)
   claim if fails { identical(self, old self) }
-  tested claim if succeeds {
+  claim if succeeds {
     identical(@values(), old @values() + [old value]) and @weights() == old @weights() + [weight]
   }
 
   claim @ties() == old @ties()
   tested claim lanes.where_item.calls.size <= 32 * @height() * (@height() + 1)
-  tested claim never panics
+  claim never panics
+  claim terminates
 
   if not is_ordered(value) { fail Unordered {} }
   @tree.push(value, weight)
@@ -86,13 +96,14 @@ pub fn Series.set(edit self, position: Int, take value: T) fails Unordered {
   require 0 <= position < @size()
   claim fails == (old value != old value)
   claim if fails { identical(self, old self) }
-  tested claim if succeeds {
+  claim if succeeds {
     identical(@values(), (old @values()).with_item_at(position, old value))
   }
 
   claim @weights() == old @weights() and @ties() == old @ties()
   tested claim lanes.where_item.calls.size <= 32 * @height() * (@height() + 1)
-  tested claim never panics
+  claim never panics
+  claim terminates
 
   if not is_ordered(value) { fail Unordered {} }
   @tree.set(position, value)
@@ -104,7 +115,8 @@ pub fn Series.set_weight(edit self, position: Int, weight: Int) {
   claim @weights() == (old @weights()).with_item_at(position, weight)
   claim identical(@values(), old @values()) and @ties() == old @ties()
   tested claim lanes.where_item.calls.size <= 4 * @height()
-  tested claim never panics
+  claim never panics
+  claim terminates
 
   @tree.set_weight(position, weight)
 }
@@ -112,6 +124,9 @@ pub fn Series.set_weight(edit self, position: Int, weight: Int) {
 // Whether a scan can start here. That's at any item, or one step past the end that the scan is
 // heading for, where it sees nothing. So an empty series can be scanned from either side too.
 pub fn Series.can_start(self, start: Int, direction: Direction = :forward) -> Bool {
+  // Going that way, there are from none to all of the items left.
+  claim result == (0 <= scan.items_ahead(start, @size(), direction) <= @size())
+
   match direction {
     :forward => 0 <= start <= @size()
     :backward => -1 <= start < @size()
@@ -121,33 +136,39 @@ pub fn Series.can_start(self, start: Int, direction: Direction = :forward) -> Bo
 // The number of records that a scan from `start` finds. The item at `start` is the first.
 pub fn Series.count(self, start: Int, direction: Direction = :forward) -> Int {
   require @can_start(start, direction)
-  tested claim result == @scanned(start, direction).size
+  claim result == @scanned(start, direction).size
   tested claim lanes.where_item.calls.size <= @height() * (@height() + 3) / 2
-  tested claim never panics
+  claim never panics
   claim terminates
 
+  proof sizes_agree(@tree)
+  proof if @has(start) { matches_scan(@tree, start, direction) }
   if @has(start) { @tree.count(start, direction) } else { 0 }
 }
 
 // The sum of the weights of the records that a scan from `start` finds.
 pub fn Series.total_weight(self, start: Int, direction: Direction = :forward) -> i128 {
   require @can_start(start, direction)
-  tested claim result == scan.total_weight(@weights(), @scanned(start, direction))
+  claim result == scan.total_weight(@weights(), @scanned(start, direction))
   tested claim lanes.where_item.calls.size <= @height() * (@height() + 3) / 2
-  tested claim never panics
+  claim never panics
   claim terminates
 
+  proof sizes_agree(@tree)
+  proof if @has(start) { matches_scan(@tree, start, direction) }
   if @has(start) { @tree.total_weight(start, direction) } else { 0 }
 }
 
 // The position of a scan's record number `n`, counting from 0, or none if there's no such record.
 pub fn Series.nth(self, start: Int, n: Int, direction: Direction = :forward) -> Int? {
   require @can_start(start, direction)
-  tested claim result == @scanned(start, direction).get(n)
+  claim result == @scanned(start, direction).get(n)
   tested claim lanes.where_item.calls.size <= @height() * (@height() + 5) / 2
-  tested claim never panics
+  claim never panics
   claim terminates
 
+  proof sizes_agree(@tree)
+  proof if @has(start) { matches_scan(@tree, start, direction) }
   if @has(start) and @has(n) {
     @tree.nth(start, n, direction, proof_only(@scanned(start, direction).get(n)))
   } else {
@@ -158,11 +179,13 @@ pub fn Series.nth(self, start: Int, n: Int, direction: Direction = :forward) -> 
 // The position of the first item beyond `start` that beats it, or none if nothing does.
 pub fn Series.next_record(self, start: Int, direction: Direction = :forward) -> Int? {
   require 0 <= start < @size()
-  tested claim result == @scanned(start, direction).get(1)
+  claim result == @scanned(start, direction).get(1)
   tested claim lanes.where_item.calls.size <= 2 * @height()
-  tested claim never panics
+  claim never panics
   claim terminates
 
+  proof sizes_agree(@tree)
+  proof scan.second_record(@values(), @ties(), direction, start)
   @tree.next_record(start, direction)
 }
 
@@ -172,21 +195,21 @@ pub fn Series.reign(self, start: Int, direction: Direction = :forward) -> Int {
   spec successor = scan.advance(start, result, direction)
 
   require 0 <= start < @size()
-  tested claim 1 <= result <= scan.items_ahead(start, @size(), direction)
-  tested claim every position, value in @values() {
+  claim 1 <= result <= scan.items_ahead(start, @size(), direction)
+  claim every position, value in @values() {
     if scan.is_between(position, start, successor) {
       not scan.beats(value, @values()[start], @ties())
     }
   }
 
-  tested claim if @values().get(successor) is some(value) {
-    scan.beats(value, @values()[start], @ties())
-  }
+  claim if @values().get(successor) is some(value) { scan.beats(value, @values()[start], @ties()) }
 
   tested claim lanes.where_item.calls.size <= 2 * @height()
-  tested claim never panics
+  claim never panics
   claim terminates
 
+  proof sizes_agree(@tree)
+  proof scan.second_record(@values(), @ties(), direction, start)
   past_end = if direction == :forward { @size() } else { -1 }
   end = @next_record(start, direction) else past_end
   (end - start).abs()
@@ -196,11 +219,13 @@ pub fn Series.reign(self, start: Int, direction: Direction = :forward) -> Int {
 // It jumps from each to the next, so it doesn't visit the items between them.
 pub fn Series.records(self, start: Int, direction: Direction = :forward) -> List<Int> {
   require @can_start(start, direction)
-  tested claim result == @scanned(start, direction)
+  claim result == @scanned(start, direction)
   tested claim lanes.where_item.calls.size
     <= @height() * (@height() + 3) / 2 + 2 * @height() * result.size
-  tested claim never panics
+  claim never panics
+  claim terminates
 
+  proof sizes_agree(@tree)
   if @has(start) { @tree.records(start, direction) } else { [] }
 }
 

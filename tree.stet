@@ -18,6 +18,7 @@ import ./proofs/stretches { far, in_order, is_first_beater, is_highest, is_withi
 import ./proofs/totals { Course, Total }
 import ./ranks as ranking { Ranks }
 import ./record_highs { Direction, Ties }
+import ./scan
 import ./tallies { Correction, Measure, Tallies, Tally, arrives, has_bar, is_small }
 import ./weights { Weights }
 
@@ -877,21 +878,92 @@ inline fn Tree.record_after(
 }
 
 internal simd fn Tree.records(self, first: Size, direction: Direction) -> List<Int> {
+  spec course = @course(direction)
+  spec from = near(first, direction)
+
+  proved require @is_valid() and first < @ranks.size
+  claim result == course.scanned(first)
+  claim never panics
+  claim terminates
+
   simd512.enable()
+  proof ranking.sizes(@ranks)
+  proof matches_scan(self, first, direction)
   var positions = List<Int>(), start = first
   positions.reserve_exact(@count(first, direction))
   loop {
+    invariant course.has_record(from, start)
+      and @lists_up_to(positions, first, direction, near(start, direction))
+    decreases scan.items_ahead(start, @ranks.size, direction)
+
     group = lanes.group_of(start)
     records = @ranks.items_from(start, direction)
-    var rest = records
-    while rest != 0 {
-      lane = lanes.first(rest, direction)
-      positions.push(group * width + lane)
-      rest &= ~lanes.only(lane)
-    }
-
-    start = @record_after(group, records, direction, proof_only(start)) else return positions
+    @list_group(edit positions, group, records, direction, proof_only(first), proof_only(start))
+    next = @record_after(group, records, direction, proof_only(start))
+    proof totals.through_record(course, from, start, far(group, direction) * width)
+    proof totals.through_record(
+      course,
+      from,
+      start,
+      if next is some(position) { near(position, direction) } else { course.end() },
+    )
+    start = next else return positions
   }
+}
+
+// Adds the records in a group of items, for a scan from `first` that has a record there at `start`.
+inline fn Tree.list_group(
+  self,
+  edit positions: List<Int>,
+  group: Size,
+  records: Mask,
+  direction: Direction,
+  first: ProofOnly<Int>,
+  start: ProofOnly<Int>,
+) {
+  spec course = @course(direction)
+  spec from = near(first, direction)
+  spec end = far(group, direction) * width
+
+  proved require @ranks.is_valid()
+    and 0 <= first < @ranks.size
+    and course.has_record(from, start)
+    and group == start / width
+  proved require @ranks.has_records(records, 0, direction, near(start, direction), group)
+  proved require @lists_up_to(positions, first, direction, near(start, direction))
+  claim @lists_up_to(positions, first, direction, end) and positions.size > old positions.size
+  claim never panics
+  claim terminates
+
+  proof ranking.sizes(@ranks)
+  prove is_in(records, start % width)
+  var rest = records
+  spec var passed = near(start, direction)
+  while rest != 0 {
+    invariant @lists_up_to(positions, first, direction, passed)
+      and in_order(near(start, direction), passed, direction)
+      and in_order(passed, end, direction)
+    invariant @has_records_left(rest, first, direction, group, passed)
+    invariant positions.size >= old positions.size + Int(rest != records)
+    decreases rest
+
+    lane = lanes.first(rest, direction)
+    proof none_before(
+      self,
+      rest,
+      first,
+      direction,
+      group,
+      passed,
+      near(group * width + lane, direction),
+    )
+    proof record_is_listed(self, first, direction, group * width + lane)
+    positions.push(group * width + lane)
+    rest &= ~lanes.only(lane)
+    spec passed = far(group * width + lane, direction)
+  }
+
+  proof none_before(self, rest, first, direction, group, passed, end)
 }
 
 // The rest is for claims, and is never compiled.

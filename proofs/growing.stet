@@ -31,11 +31,17 @@ inline spec fn Ranks.is_sound_on(self, level: Int, entries: [T]) -> Bool {
     and ranks_all(@levels[level].groups, @levels[level].horizons, entries, @ties, unchanged)
 }
 
-// Whether all is in order, except that one level has only the entries `present`, and has yet to be
-// given its last. If that's a level's first, the level doesn't exist yet.
-spec fn Ranks.awaits(self, level: Int, present: [T], value: T) -> Bool {
+// All of a level's entries but the last.
+spec fn Ranks.present(self, level: Int) -> [T] {
+  @entries(level)[..max(@entries(level).size - 1, 0)]
+}
+
+// Whether all is in order, except that one level has yet to be given its last entry, which has this
+// value. If that's its first too, the level doesn't exist yet.
+spec fn Ranks.awaits(self, level: Int, value: T) -> Bool {
+  present = @present(level)
   1 <= level <= @levels.size
-    and @model.size == max(@levels.size, level + 1)
+    and @model.levels.size == max(@levels.size, level + 1)
     and @entries(0).size == @size
     and @grouped() == @size
     and value == value
@@ -55,14 +61,11 @@ spec fn Ranks.awaits(self, level: Int, present: [T], value: T) -> Bool {
 }
 
 // The entries, with one more on a level, which may be new.
-spec fn Ranks.model_plus(self, level: Int, value: T) -> [[T]] {
-  require 0 <= level <= @model.size
+spec fn Ranks.model_plus(self, level: Int, value: T) -> Model<T> {
+  require 0 <= level <= @model.levels.size
 
-  if level == @model.size {
-    @model + [[value]]
-  } else {
-    @model.with_item_at(level, @entries(level) + [value])
-  }
+  if level == @model.levels.size { return Model { levels: @model.levels + [[value]] } }
+  Model { levels: @model.levels.with_item_at(level, @entries(level) + [value]) }
 }
 
 proof fn item_is_appended<T: Ordered>(

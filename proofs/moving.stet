@@ -6,15 +6,15 @@ spec fn replaced<T>(values: [T], position: Int, value: T) -> [T] {
 }
 
 // The entries, once the value that's kept for one of them on the level `home` has been replaced.
-spec fn Ranks.model_with(self, level: Int, entry: Int, home: Int, value: T) -> [[T]] {
+spec fn Ranks.model_with(self, level: Int, entry: Int, home: Int, value: T) -> Model<T> {
   opaque
 
   decreases home - level
 
-  claim result.size == @model.size
-  claim every other in 0..result.size {
+  claim result.levels.size == @model.levels.size
+  claim every other in 0..result.levels.size {
     identical(
-      result[other],
+      result.levels[other],
       if level <= other <= home {
         replaced(@entries(other), ancestor(entry, level, other), value)
       } else {
@@ -25,8 +25,13 @@ spec fn Ranks.model_with(self, level: Int, entry: Int, home: Int, value: T) -> [
 
   if home < level { return @model }
   below = @model_with(level, entry, home - 1, value)
-  if not 0 <= home < below.size { return below }
-  below.with_item_at(home, replaced(@entries(home), ancestor(entry, level, home), value))
+  if not 0 <= home < below.levels.size { return below }
+  Model {
+    levels: below.levels.with_item_at(
+      home,
+      replaced(@entries(home), ancestor(entry, level, home), value),
+    ),
+  }
 }
 
 // Whether another version has the same tie policy, and as many entries on each level.
@@ -34,7 +39,7 @@ pub spec fn Ranks.has_shape_of(self, other: Ranks<T>) -> Bool {
   @ties == other.ties
     and @size == other.size
     and @levels.size == other.levels.size
-    and @model.size == other.model.size
+    and @model.levels.size == other.model.levels.size
     and every level in 0..@levels.size { @entries(level).size == other.entries(level).size }
 }
 
@@ -205,7 +210,8 @@ proof fn overwrite_is_ranked<T: Ordered + Owned>(
   value: T,
   reach: Int,
 ) {
-  require now.overwrites(was, level, entry, home, index, value), was.levels.size == was.model.size
+  require now.overwrites(was, level, entry, home, index, value),
+    was.levels.size == was.model.levels.size
   require every other in level..was.levels.size {
     was.is_ranked_on(other, if other <= reach { ancestor(entry, level, other) } else { unchanged })
   }

@@ -1,8 +1,10 @@
 // What every append and correction leaves true of the tournament.
 part of ranks
 
+spec data Model<T> { levels: List<List<T>> }
+
 // The values of a level's entries, wherever they're kept. Those of level 0 are the items.
-pub spec fn Ranks.entries(self, level: Int) -> [T] { @model.get(level) else [] }
+pub spec fn Ranks.entries(self, level: Int) -> [T] { @model.levels.get(level) else [] }
 
 // The number of items that are in groups.
 pub spec fn Ranks.grouped(self) -> Int { @entries(1).size * width }
@@ -50,7 +52,7 @@ inline spec fn Ranks.is_ranked_on(self, level: Int, changed: Int) -> Bool {
 
 // Whether each entry's value is where `locate` looks for it.
 pub spec fn Ranks.is_stored(self) -> Bool {
-  @levels.size == @model.size
+  @levels.size == @model.levels.size
     and @levels.size > 0
     and @entries(0).size == @size
     and @grouped() <= @size <= @grouped() + width

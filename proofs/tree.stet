@@ -6,7 +6,7 @@ pub inline spec fn Tree.course(self, direction: Direction) -> Course<T> {
 }
 
 // All the records that a scan from this item finds.
-inline spec fn Tree.found_from(self, first: Int, direction: Direction) -> Total {
+pub inline spec fn Tree.found_from(self, first: Int, direction: Direction) -> Total {
   @course(direction).total(near(first, direction), @course(direction).end())
 }
 
@@ -361,4 +361,112 @@ proof fn tail_is_extended<T: Ordered + Owned>(was: Tree<T>, now: Tree<T>, value:
     now.ranks.grouped(),
     now.ranks.top(),
   )
+}
+
+// The totals are those of the records that scan.stet finds.
+pub proof fn matches_scan<T: Ordered + Owned>(tree: Tree<T>, first: Int, direction: Direction) {
+  spec course = tree.course(direction)
+  spec records = course.scanned(first)
+
+  require tree.ranks.is_valid(), 0 <= first < tree.ranks.size
+
+  claim tree.found_from(first, direction)
+    == Total { count: records.size, weight: scan.total_weight(tree.all_weights(), records) }
+  claim every n in 0..records.size { course.is_nth(near(first, direction), n, records[n]) }
+  claim records.size <= tree.ranks.size
+
+  ranking.sizes(tree.ranks)
+  totals.totals_match_scan(course, tree.all_weights(), first)
+}
+
+// Whether a list has the records that a scan from an item finds before a cut.
+spec fn Tree.lists_up_to(
+  self,
+  positions: [Int],
+  first: Int,
+  direction: Direction,
+  cut: Int,
+) -> Bool {
+  course = @course(direction)
+  positions.size == course.total(near(first, direction), cut).count
+    and every n in 0..positions.size { course.scanned(first).get(n) == positions[n] }
+}
+
+// Whether a set has the records that a scan from an item finds in a group, from a cut on.
+spec fn Tree.has_records_left(
+  self,
+  records: Mask,
+  first: Int,
+  direction: Direction,
+  group: Int,
+  cut: Int,
+) -> Bool {
+  every lane in 0..width {
+    is_in(records, lane)
+      == (in_order(cut, near(group * width + lane, direction), direction)
+        and @course(direction).has_record(near(first, direction), group * width + lane))
+  }
+}
+
+// The scan finds nothing before the first of them.
+proof fn none_before<T: Ordered + Owned>(
+  tree: Tree<T>,
+  records: Mask,
+  first: Int,
+  direction: Direction,
+  group: Int,
+  cut: Int,
+  stop: Int,
+) {
+  spec course = tree.course(direction)
+  spec start = near(first, direction)
+
+  require tree.has_records_left(records, first, direction, group, cut),
+    group * width <= cut <= group * width + width
+  require stop
+    == if records == 0 {
+      far(group, direction) * width
+    } else {
+      near(group * width + lanes.first(records, direction), direction)
+    }
+
+  claim course.total(start, stop) == course.total(start, cut)
+
+  prove every position in 0..course.values.size {
+    if is_within(position, cut, stop) { not course.has_record(start, position) }
+  } by {
+    prove not is_in(records, position - group * width)
+  }
+
+  totals.no_records(course, start, cut, stop)
+}
+
+// Each record is in the scan's list, after as many others as come before it.
+proof fn record_is_listed<T: Ordered + Owned>(
+  tree: Tree<T>,
+  first: Int,
+  direction: Direction,
+  position: Int,
+) {
+  spec course = tree.course(direction)
+  spec start = near(first, direction)
+  spec n = course.total(start, near(position, direction)).count
+
+  require tree.ranks.is_valid(), 0 <= first < tree.ranks.size, course.has_record(start, position)
+
+  claim course.scanned(first).get(n) == position,
+    course.total(start, far(position, direction)).count == n + 1
+
+  matches_scan(tree, first, direction)
+  totals.one_item(course, start, position)
+  totals.end_has_most(course, start, far(position, direction))
+  totals.count_decides(course, start, n, course.scanned(first)[n], near(position, direction))
+  totals.count_decides(course, start, n, course.scanned(first)[n], far(position, direction))
+}
+
+pub proof fn sizes_agree<T: Ordered + Owned>(tree: Tree<T>) {
+  require tree.ranks.is_valid()
+  claim tree.ranks.is_stored(), tree.values().size == tree.ranks.size
+
+  ranking.sizes(tree.ranks)
 }
