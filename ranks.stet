@@ -18,6 +18,7 @@ import ./proofs/stretches {
 }
 import ./record_highs { Direction, Ties }
 import ./scan
+import ./steps { Steps }
 
 // The lanes of a group's peak, of the last value that equals it, and of its last entry.
 type Group { peak: StoredLane = 0, last_peak: StoredLane = 0, last: StoredLane = 0 }
@@ -124,6 +125,7 @@ fn Ranks.locate(self, first_level: Int, first_entry: Size) -> (Int, Int) {
 internal fn Ranks.value(self, level: Int, entry: Size) -> read T {
   proved require @is_stored() and 0 <= level and entry < @entries(level).size
   claim identical(result, @entries(level)[entry])
+  claim Steps { lookups: 1 }.suffice()
   claim never panics
   claim terminates
 
@@ -165,6 +167,7 @@ inline fn Ranks.beaters_given(
         and scan.beats(@entries(level)[number * width + lane], bar, ties))
   }
 
+  claim Steps { searches: 1 }.suffice()
   claim never panics
   claim terminates
 
@@ -231,8 +234,8 @@ inline fn records_by(horizons: [u8; width], start: Lane, direction: Direction) -
   claim never panics
   claim terminates
 
-  steps = lanes.steps_to(start, direction)
-  lanes.where_lane(lane => horizons[lane] <= steps) & ~lanes.before(start, direction)
+  distance = lanes.steps_to(start, direction)
+  lanes.where_lane(lane => horizons[lane] <= distance) & ~lanes.before(start, direction)
 }
 
 // The records among a group's entries, for a scan that starts at this one.
@@ -242,6 +245,7 @@ internal inline fn Ranks.records_from(self, level: Int, entry: Size, direction: 
     @has_records(result, level, direction, near(entry, direction), entry / width)
   }
 
+  claim Steps { lookups: 1 }.suffice()
   claim never panics
 
   proof group_layout(self, level, entry / width)
@@ -280,6 +284,7 @@ internal fn Ranks.tail_records_from(self, start: Lane, direction: Direction) -> 
 
   proved require @is_stored() and @grouped() + start < @size < @grouped() + width
   claim @has_records(result, 0, direction, from, @entries(1).size)
+  claim Steps { lookups: width - 1 }.suffice()
   claim never panics
   claim terminates
 
@@ -290,6 +295,7 @@ internal fn Ranks.tail_records_from(self, start: Lane, direction: Direction) -> 
   prove every lane in 0..tail.size { identical(tail[lane], @entries(0)[@grouped() + lane]) }
   var records = lanes.only(start), best = start, lane = start + direction.step
   while 0 <= lane < tail.size {
+    invariant Steps { lookups: (lane - start).abs() - 1 }.suffice()
     invariant -1 <= lane <= tail.size and precedes(start, lane, direction) and best < tail.size
     invariant is_highest(tail[best], @entries(0), from, near(@grouped() + lane, direction))
     invariant every other in 0..width {
@@ -559,6 +565,11 @@ internal inline fn Ranks.next_record(self, start: Size, direction: Direction) ->
     from,
     if direction == :forward { @size } else { 0 },
   )
+  claim Steps {
+    searches: if start < @grouped() { 2 * @top() } else { @top() },
+    lookups: @top() + 33,
+  }.suffice()
+
   claim never panics
   claim terminates
 
@@ -603,6 +614,7 @@ inline fn Ranks.beater_beyond_group(self, start: Size, bar: T, direction: Direct
     from,
     if direction == :forward { @size } else { 0 },
   )
+  claim Steps { searches: 2 * @top(), lookups: @top() }.suffice()
   claim never panics
   claim terminates
 
@@ -616,6 +628,7 @@ inline fn Ranks.beater_beyond_group(self, start: Size, bar: T, direction: Direct
   // While the bar is as high as the entry that it's in, the horizons say what beats it.
   var entry = lanes.group_of(start), is_peak = @meets_peak(0, start, direction)
   for level in 1..@top() {
+    invariant Steps { searches: level - 1, lookups: level - 1 }.suffice()
     invariant entry < @entries(level).size and bar <= @entries(level)[entry]
     invariant is_peak == (bar == @entries(level)[entry])
     invariant in_order(from, @cut(level, far(entry, direction)), direction)
@@ -676,12 +689,14 @@ inline fn Ranks.first_beater(
     from,
     if direction == :forward { @size } else { 0 },
   )
+  claim Steps { searches: top }.suffice()
   claim never panics
   claim terminates
 
   proof sizes(self)
   var entry = whole
   for level in reverse 0..top {
+    invariant Steps { searches: top - level }.suffice()
     invariant @has_first_beater(level, entry, bar, direction, from)
       and (level > 0 or entry < @grouped())
 
@@ -1221,10 +1236,10 @@ inline fn Ranks.revised_toward(
     entry,
   )
   stale = @levels[level].horizons[number][Int(direction)]
-  steps = lanes.steps_to(lane, direction) + 1
+  distance = lanes.steps_to(lane, direction) + 1
   later = lanes.after(lane, direction)
-  freed = lanes.where_lane(other => stale[other] == steps) & later & beaters
-  var horizons = raised(stale, later & ~beaters, steps)
+  freed = lanes.where_lane(other => stale[other] == distance) & later & beaters
+  var horizons = raised(stale, later & ~beaters, distance)
   horizons[lane] = horizon(unbeaten, lane, direction)
   prove every other in 0..width {
     if is_in(freed, other) {
@@ -1249,16 +1264,17 @@ inline fn Ranks.revised_toward(
 }
 
 // The same horizons, but with at least this many steps in the lanes that are blocked.
-inline fn raised(horizons: [u8; width], blocked: Mask, steps: u8) -> [u8; width] {
+inline fn raised(horizons: [u8; width], blocked: Mask, distance: u8) -> [u8; width] {
   claim every lane in 0..width {
-    result[lane] == if is_in(blocked, lane) { max(horizons[lane], steps) } else { horizons[lane] }
+    result[lane]
+      == if is_in(blocked, lane) { max(horizons[lane], distance) } else { horizons[lane] }
   }
 
   claim never panics
 
   var revised = horizons
   for lane in 0..width {
-    revised[lane] = max(horizons[lane], if lanes.has(blocked, lane) { steps } else { 0 })
+    revised[lane] = max(horizons[lane], if lanes.has(blocked, lane) { distance } else { 0 })
   }
 
   revised

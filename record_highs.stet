@@ -7,6 +7,7 @@ pub module
 
 import ./lanes
 import ./scan
+import ./steps { Steps }
 import ./tree { Tree, matches_scan, sizes_agree }
 
 // A scan goes :forward to the last item, or :backward to the first.
@@ -57,6 +58,7 @@ pub fn Series.size(self) -> Size { @tree.ranks.size }
 // The value at a position, or none if there's no such position.
 pub fn Series.get(self, position: Int) -> read T? {
   claim identical(result, @values().get(position))
+  claim Steps { lookups: 1 }.suffice()
   claim never panics
   claim terminates
 
@@ -67,6 +69,7 @@ pub fn Series.get(self, position: Int) -> read T? {
 // The weight at a position, or none if there's no such position.
 pub fn Series.get_weight(self, position: Int) -> Int? {
   claim result == @weights().get(position)
+  claim Steps { lookups: 1 }.suffice()
   claim never panics
   claim terminates
 
@@ -137,7 +140,7 @@ pub fn Series.can_start(self, start: Int, direction: Direction = :forward) -> Bo
 pub fn Series.count(self, start: Int, direction: Direction = :forward) -> Int {
   require @can_start(start, direction)
   claim result == @scanned(start, direction).size
-  tested claim lanes.where_item.calls.size <= @height() * (@height() + 3) / 2
+  claim steps.allow_total(@height())
   claim never panics
   claim terminates
 
@@ -150,7 +153,7 @@ pub fn Series.count(self, start: Int, direction: Direction = :forward) -> Int {
 pub fn Series.total_weight(self, start: Int, direction: Direction = :forward) -> i128 {
   require @can_start(start, direction)
   claim result == scan.total_weight(@weights(), @scanned(start, direction))
-  tested claim lanes.where_item.calls.size <= @height() * (@height() + 3) / 2
+  claim steps.allow_total(@height())
   claim never panics
   claim terminates
 
@@ -163,7 +166,7 @@ pub fn Series.total_weight(self, start: Int, direction: Direction = :forward) ->
 pub fn Series.nth(self, start: Int, n: Int, direction: Direction = :forward) -> Int? {
   require @can_start(start, direction)
   claim result == @scanned(start, direction).get(n)
-  tested claim lanes.where_item.calls.size <= @height() * (@height() + 5) / 2
+  claim steps.allow_nth(@height())
   claim never panics
   claim terminates
 
@@ -180,7 +183,7 @@ pub fn Series.nth(self, start: Int, n: Int, direction: Direction = :forward) -> 
 pub fn Series.next_record(self, start: Int, direction: Direction = :forward) -> Int? {
   require 0 <= start < @size()
   claim result == @scanned(start, direction).get(1)
-  tested claim lanes.where_item.calls.size <= 2 * @height()
+  claim steps.allow_next_record(@height())
   claim never panics
   claim terminates
 
@@ -204,7 +207,7 @@ pub fn Series.reign(self, start: Int, direction: Direction = :forward) -> Int {
 
   claim if @values().get(successor) is some(value) { scan.beats(value, @values()[start], @ties()) }
 
-  tested claim lanes.where_item.calls.size <= 2 * @height()
+  claim steps.allow_next_record(@height())
   claim never panics
   claim terminates
 
@@ -220,8 +223,7 @@ pub fn Series.reign(self, start: Int, direction: Direction = :forward) -> Int {
 pub fn Series.records(self, start: Int, direction: Direction = :forward) -> List<Int> {
   require @can_start(start, direction)
   claim result == @scanned(start, direction)
-  tested claim lanes.where_item.calls.size
-    <= @height() * (@height() + 3) / 2 + 2 * @height() * result.size
+  claim steps.allow_records(@height(), result.size)
   claim never panics
   claim terminates
 

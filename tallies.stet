@@ -15,6 +15,7 @@ import ./proofs/totals { Course, Total }
 import ./ranks as ranking { Ranks }
 import ./record_highs { Direction }
 import ./scan
+import ./steps { Steps }
 import ./weights { Weights }
 
 // A number of records, and the sum of their weights. No list is long enough to overflow that sum.
@@ -119,12 +120,14 @@ internal inline fn Tallies.descend<T: Ordered + Owned>(
     course.between(start, leaving_group(grouped, 1, result.0, direction), end),
     measure,
   )
+  claim Steps { searches: first_level - 1, tally_reads: first_level - 1 }.suffice()
   claim never panics
   claim terminates
 
   proof ranking.sizes(ranks)
   var entry = first_entry, passed = Tally {}
   for level in reverse 1..first_level {
+    invariant Steps { searches: first_level - level, tally_reads: first_level - level }.suffice()
     invariant arrives(ranks, course, start, level, entry, bar)
       and @is_right(course, grouped, level, entry)
     invariant course.total(start, entering(grouped, level, entry, direction)) == entered
@@ -178,6 +181,7 @@ internal inline fn Tallies.from_group<T: Ordered + Owned>(
     ),
     measure,
   )
+  claim Steps { searches: 1, tally_reads: 1, lookups: 2 }.suffice()
   claim never panics
   claim terminates
 
@@ -215,6 +219,7 @@ internal inline fn Tallies.nth_from_last<T: Ordered + Owned>(
   proved require in_order(far(target, direction), end, direction)
     and n == count_beyond(course, target, end)
   claim result == target
+  claim Steps { searches: first_level, lookups: first_level + 1 }.suffice()
   claim never panics
   claim terminates
 
@@ -235,6 +240,7 @@ internal inline fn Tallies.nth_from_last<T: Ordered + Owned>(
   var group = lanes.group_of(first_entry), to_skip = n
   spec var from = near(first_entry, direction)
   for level in reverse 0..first_level {
+    invariant Steps { searches: first_level - level, lookups: first_level - level + 1 }.suffice()
     invariant 0 <= target < grouped and group == ancestor(target, 0, level + 1)
     invariant course.has_record(ranks.cut(level, from), target)
       and (level == first_level or from == near(group, direction) * width)

@@ -19,6 +19,7 @@ import ./proofs/totals { Course, Total }
 import ./ranks as ranking { Ranks }
 import ./record_highs { Direction, Ties }
 import ./scan
+import ./steps { Steps, descents }
 import ./tallies { Correction, Measure, Tallies, Tally, arrives, has_bar, is_small }
 import ./weights { Weights }
 
@@ -249,6 +250,7 @@ internal simd fn Tree.set_weight(edit self, position: Size, weight: Int) {
 internal simd fn Tree.count(self, start: Size, direction: Direction) -> Int {
   proved require @is_valid() and start < @ranks.size
   claim result == @found_from(start, direction).count
+  claim steps.allow_total(@ranks.top())
   claim never panics
   claim terminates
 
@@ -263,6 +265,7 @@ internal simd fn Tree.count(self, start: Size, direction: Direction) -> Int {
 internal simd fn Tree.total_weight(self, start: Size, direction: Direction) -> i128 {
   proved require @is_valid() and start < @ranks.size
   claim result == @found_from(start, direction).weight
+  claim steps.allow_total(@ranks.top())
   claim never panics
   claim terminates
 
@@ -285,6 +288,7 @@ type Arrival<T> { group: Size, bar: read T }
 inline fn Tree.sum(self, first: Size, direction: Direction, measure: Measure) -> Tally {
   proved require @is_valid() and first < @ranks.size
   claim result.measures(@found_from(first, direction), measure)
+  claim steps.allow_total(@ranks.top())
   claim never panics
   claim terminates
 
@@ -315,6 +319,12 @@ inline fn Tree.climb(self, start: Size, direction: Direction, measure: Measure) 
 
   proved require @is_valid() and start < grouped
   claim result.measures(@found_from(start, direction), measure)
+  claim Steps {
+    searches: descents(@ranks.top()) + @ranks.top(),
+    tally_reads: descents(@ranks.top()) + 1,
+    lookups: 3 * @ranks.top() + 1,
+  }.suffice()
+
   claim never panics
   claim terminates
 
@@ -344,6 +354,12 @@ inline fn Tree.climb(self, start: Size, direction: Direction, measure: Measure) 
 
   spec var owed = [Total {}][..]
   for level in 1..@ranks.top() {
+    invariant Steps {
+      searches: descents(level) + level - 1 - arrived,
+      tally_reads: descents(level) - arrived,
+      lookups: 3 * level - 2 - 2 * arrived,
+    }.suffice()
+
     invariant @leaves_with(bar, level, entry, direction, from)
     invariant level > 1
       or (entry == start / width and leaves_at_peak == (bar is none and @ranks.top() > 1))
@@ -424,6 +440,12 @@ inline fn Tree.climb(self, start: Size, direction: Direction, measure: Measure) 
   }
 
   for index, arrival in arrivals[..arrived] {
+    invariant Steps {
+      searches: descents(@ranks.top()) + @ranks.top() - (arrived - index),
+      tally_reads: descents(@ranks.top()) + 1 - (arrived - index),
+      lookups: 3 * @ranks.top() + 1 - 2 * (arrived - index),
+    }.suffice()
+
     invariant total.measures(
       @found_from(start, direction).minus(owed[arrived]).plus(owed[index]),
       measure,
@@ -451,6 +473,7 @@ inline fn Tree.climb(self, start: Size, direction: Direction, measure: Measure) 
 inline fn Tree.first_bar(self, start: Size, direction: Direction) -> read T? {
   proved require @ranks.is_valid() and start < @ranks.grouped()
   claim @leaves_with(result, 1, start / width, direction, near(start, direction))
+  claim Steps { lookups: 1 }.suffice()
   claim never panics
   claim terminates
 
@@ -483,6 +506,7 @@ inline fn Tree.bar_after(
   proved require @ranks.is_valid() and level > 0 and @ranks.has_entry(level, entry)
   proved require @leaves_with(none, level, entry, direction, start)
   claim @leaves_with(result, level + 1, entry / width, direction, start)
+  claim Steps { lookups: 1 }.suffice()
   claim never panics
   claim terminates
 
@@ -515,6 +539,7 @@ inline fn Tree.bar_over(
   proved require is_within(beater, near(entry, direction), far(entry / width, direction) * width)
   proved require beater < @ranks.entries(level).size and bar <= @ranks.entries(level)[beater]
   claim @leaves_with(result, level + 1, entry / width, direction, start)
+  claim Steps { lookups: 1 }.suffice()
   claim never panics
   claim terminates
 
@@ -556,6 +581,7 @@ inline fn Tree.next_beater(
       and course.total(start, @leaving(level + 1, entry / width, direction)) == passed
   }
 
+  claim Steps { searches: 1 }.suffice()
   claim never panics
   claim terminates
 
@@ -593,6 +619,7 @@ inline fn Tree.tail_records(self, bar: read T?, start: ProofOnly<Int>) -> Mask {
       Total { count: result.count_ones(), weight: @weights.total_below(group, result, width) }
     }
 
+  claim Steps { searches: 1 }.suffice()
   claim never panics
   claim terminates
 
@@ -615,6 +642,7 @@ internal simd fn Tree.nth(
   proved require @is_valid() and start < @ranks.size
   proved require @is_answer(target, n, start, direction)
   claim result == target
+  claim steps.allow_nth(@ranks.top())
   claim never panics
   claim terminates
 
@@ -637,6 +665,7 @@ inline fn Tree.nth_toward(
 
   proved require @is_valid() and first < @ranks.size and @is_answer(target, n, first, direction)
   claim result == target
+  claim steps.allow_nth(@ranks.top())
   claim never panics
   claim terminates
 
@@ -683,6 +712,12 @@ inline fn Tree.climb_to_nth(
     and n >= 0
     and @is_answer(target, n, start, direction)
   claim result == target
+  claim Steps {
+    searches: descents(@ranks.top()) + 2 * @ranks.top(),
+    tally_reads: descents(@ranks.top()),
+    lookups: 4 * @ranks.top(),
+  }.suffice()
+
   claim never panics
   claim terminates
 
@@ -698,11 +733,18 @@ inline fn Tree.climb_to_nth(
   var to_skip = n - nearby.count_ones()
   proof spans.lowest_cut(grouped, far(entry, direction))
   for level in 1..@ranks.top() {
+    invariant Steps {
+      searches: descents(level) + level - 1,
+      tally_reads: descents(level),
+      lookups: 3 * level - 1,
+    }.suffice()
+
     invariant @leaves_with(bar, level, entry, direction, from)
     invariant 0 <= to_skip == n - course.total(from, @leaving(level, entry, direction)).count
 
     proof ranking.level_sizes(@ranks, level)
     proof spans.group_cuts(grouped, level, entry / width)
+    proof steps.descents_grow(level + 1, @ranks.top())
     var count = 0, first_record = entry
     if bar is some(value) {
       first_record = @next_beater(level, entry, value, direction, proof_only(from)) else {
@@ -797,6 +839,11 @@ internal simd fn Tree.next_record(self, start: Size, direction: Direction) -> In
     far(start, direction),
     @course(direction).end(),
   )
+  claim Steps {
+    searches: if start < @ranks.grouped() { 2 * @ranks.top() } else { @ranks.top() },
+    lookups: @ranks.top() + 33,
+  }.suffice()
+
   claim never panics
   claim terminates
 
@@ -847,6 +894,11 @@ inline fn Tree.record_after(
     course.total(start, course.end()) == course.total(start, end)
   }
 
+  claim Steps {
+    searches: if first < @ranks.grouped() { 2 * @ranks.top() } else { @ranks.top() },
+    lookups: @ranks.top() + 33,
+  }.suffice()
+
   claim never panics
   claim terminates
 
@@ -883,6 +935,7 @@ internal simd fn Tree.records(self, first: Size, direction: Direction) -> List<I
 
   proved require @is_valid() and first < @ranks.size
   claim result == course.scanned(first)
+  claim steps.allow_records(@ranks.top(), result.size)
   claim never panics
   claim terminates
 
@@ -892,6 +945,7 @@ internal simd fn Tree.records(self, first: Size, direction: Direction) -> List<I
   var positions = List<Int>(), start = first
   positions.reserve_exact(@count(first, direction))
   loop {
+    invariant steps.allow_records(@ranks.top(), positions.size)
     invariant course.has_record(from, start)
       and @lists_up_to(positions, first, direction, near(start, direction))
     decreases scan.items_ahead(start, @ranks.size, direction)

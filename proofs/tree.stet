@@ -467,6 +467,10 @@ proof fn record_is_listed<T: Ordered + Owned>(
 pub proof fn sizes_agree<T: Ordered + Owned>(tree: Tree<T>) {
   require tree.ranks.is_valid()
   claim tree.ranks.is_stored(), tree.values().size == tree.ranks.size
+  claim 0 <= tree.ranks.top() <= tree.ranks.size.bit_width().ceil_div(5)
+  claim descents(tree.ranks.top()) <= descents(tree.ranks.size.bit_width().ceil_div(5))
 
   ranking.sizes(tree.ranks)
+  ranking.height(tree.ranks)
+  steps.descents_grow(tree.ranks.top(), tree.ranks.size.bit_width().ceil_div(5))
 }
