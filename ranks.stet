@@ -212,6 +212,7 @@ internal inline fn Ranks.unbeaten(self, level: Int, number: Size, value: T) -> M
   proved require @is_stored() and @has_group(level, number)
   proved require value == value
   claim are_unbeaten(result, value, @entries(level), @ties, number)
+  claim Steps { searches: 1, lookups: 2 }.suffice()
   claim never panics
   claim terminates
 
@@ -388,6 +389,7 @@ internal inline fn Ranks.run_beaten_by(
 ) -> Mask {
   proved require @is_stored() and @has_entry(level, entry) and value == value
   claim @is_run_beaten_by(result, value, level, entry, direction)
+  claim Steps { searches: 1, lookups: 2 }.suffice()
   claim never panics
   claim terminates
 
@@ -795,6 +797,11 @@ internal inline fn Ranks.set(edit self, position: Size, take value: T) -> (T, In
     and identical(result.0, (old self).entries(0)[position])
   claim identical(@entries(0), (old self).entries(0).with_item_at(position, old value))
   claim result.1 >= 0 and @has_entries_of(old self, result.1 + 1, @top())
+  claim Steps {
+    searches: 2 * @top(),
+    lookups: if position < @grouped() { 165 * @top() + 1 } else { width },
+  }.suffice()
+
   claim never panics
   claim terminates
 
@@ -837,6 +844,7 @@ internal inline fn Ranks.close_tail(edit self) -> Int {
     and @grouped() == @size
     and @tail_records == 0
     and @has_grown_from(old self, result)
+  claim Steps { searches: 2 * (@top() - 1) + width, lookups: 165 * (@top() - 1) + 2 }.suffice()
   claim never panics
   claim terminates
 
@@ -874,6 +882,7 @@ inline fn Ranks.horizons_of(self, values: [T]) -> Horizons {
   proved require every lane in 0..width { identical(values[lane], items[number * width + lane]) }
   claim are_horizons(result[0], items, @ties, :forward, number, unchanged)
   claim are_horizons(result[1], items, @ties, :backward, number, unchanged)
+  claim Steps {}.suffice()
   claim never panics
   claim terminates
 
@@ -909,6 +918,7 @@ inline fn horizon(unbeaten: Mask, lane: Lane, direction: Direction) -> u8 {
 inline fn Group.with_peaks(self, horizons: Horizons) -> Group {
   proved require records_by(horizons[0], 0, :forward) != 0
     and records_by(horizons[1], width - 1, :backward) != 0
+  claim Steps { lookups: 2 }.suffice()
   claim never panics
 
   forward = lanes.last(records_by(horizons[0], 0, :forward), :forward)
@@ -923,6 +933,7 @@ inline fn Ranks.add_entry(edit self, take value: T) -> Int {
     and @grouped() == @size
     and @tail_records == old @tail_records
     and @has_grown_from(old self, result)
+  claim Steps { searches: 2 * (@top() - 1), lookups: 165 * (@top() - 1) }.suffice()
   claim never panics
   claim terminates
 
@@ -1051,12 +1062,22 @@ simd fn Ranks.settle(
   claim first_reach <= result <= @top()
   claim @has_entries_of(old self, 0, first_level + 1)
     and @has_entries_of(old self, result + 1, @levels.size)
+  claim Steps {
+    searches: 2 * (@top() - first_level),
+    lookups: 165 * (@top() - first_level),
+  }.suffice()
+
   claim never panics
   claim terminates
 
   simd512.enable()
   var level = first_level, entry = first_entry, reach = first_reach
   while level < @top() {
+    invariant Steps {
+      searches: 2 * (level - first_level),
+      lookups: 165 * (level - first_level),
+    }.suffice()
+
     invariant @is_unsettled(level, entry, reach) and (level > 0 or entry < @grouped())
     invariant first_level <= level and first_reach <= reach
     invariant @has_shape_of(old self) and @tail_records == old @tail_records
@@ -1100,6 +1121,7 @@ inline fn Ranks.rerank(
     reach == level and @is_ranked() and @has_entries_of(old self, level + 1, @levels.size)
   }
 
+  claim Steps { searches: 2, lookups: 165 }.suffice()
   claim never panics
   claim terminates
 
@@ -1185,6 +1207,7 @@ inline fn Ranks.revised_horizons(self, level: Int, entry: Size) -> Horizons {
   proved require level < @levels.size and @is_ranked_on(level, entry)
   claim are_horizons(result[0], @entries(level), @ties, :forward, entry / width, unchanged)
   claim are_horizons(result[1], @entries(level), @ties, :backward, entry / width, unchanged)
+  claim Steps { searches: 2, lookups: 162 }.suffice()
   claim never panics
   claim terminates
 
@@ -1219,6 +1242,7 @@ inline fn Ranks.revised_toward(
   }
 
   claim are_horizons(result, entries, @ties, direction, entry / width, unchanged)
+  claim Steps { lookups: 94 - lanes.steps_to(entry % width, direction) }.suffice()
   claim never panics
   claim terminates
 
@@ -1304,6 +1328,7 @@ inline fn Ranks.look_further_back(
   }
 
   claim are_horizons(horizons, entries, @ties, direction, entry / width, unchanged)
+  claim Steps { lookups: 94 - lanes.steps_to(entry % width, direction) }.suffice()
   claim never panics
   claim terminates
 
@@ -1311,8 +1336,17 @@ inline fn Ranks.look_further_back(
   back = lanes.opposite(direction)
   proof group_layout(self, level, number)
   all_blockers = @records_behind(level, entry, back)
+  spec depth = lanes.steps_to(entry % width, direction)
+  prove lanes.left_from(freed, direction) < width - depth
+    and lanes.left_from(all_blockers, back) <= depth
   var rest = freed, blockers = all_blockers
   while rest != 0 {
+    invariant Steps {
+      lookups: 1
+        + 3 * (lanes.left_from(freed, direction) - lanes.left_from(rest, direction))
+        + 2 * (lanes.left_from(all_blockers, back) - lanes.left_from(blockers, back)),
+    }.suffice()
+
     invariant every lane in 0..width {
       if is_in(rest, lane) {
         is_in(freed, lane)
@@ -1354,6 +1388,7 @@ inline fn Ranks.records_behind(self, level: Int, entry: Size, direction: Directi
   proved require @is_stored() and @has_entry(level, entry)
   proved require level < @levels.size and @is_ranked_on(level, entry)
   claim @has_records(result, level, direction, far(entry, direction), entry / width)
+  claim Steps { lookups: 1 }.suffice()
   claim never panics
   claim terminates
 
@@ -1403,12 +1438,20 @@ inline fn Ranks.drop_beaten(
 
   claim result == 0
     or not scan.beats(value, entries[number * width + lanes.first(result, direction)], @ties)
+  claim Steps {
+    lookups: 2 * (lanes.left_from(set, direction) - lanes.left_from(result, direction)) + 2,
+  }.suffice()
+
   claim never panics
   claim terminates
 
   proof level_sizes(self, level)
   var rest = set
   while rest != 0 {
+    invariant Steps {
+      lookups: 2 * (lanes.left_from(set, direction) - lanes.left_from(rest, direction)),
+    }.suffice()
+
     invariant every lane in 0..width {
       if is_in(rest, lane) { is_in(set, lane) }
     }
@@ -1451,6 +1494,7 @@ fn Ranks.exchange_peak(edit self, level: Int, number: Size, lane: Lane, home: In
     peak: u8(lane),
   })
 
+  claim Steps {}.suffice()
   claim never panics
 
   spec was = self

@@ -5,7 +5,6 @@
 
 pub module
 
-import ./lanes
 import ./scan
 import ./steps { Steps }
 import ./tree { Tree, matches_scan, sizes_agree }
@@ -42,6 +41,13 @@ pub fn Series.of(take values: List<T>, ties: Ties = :ignored) -> Series<T> fails
     result.ties() == ties
       and identical(result.values(), old values)
       and result.weights().all(weight => weight == 1)
+  }
+
+  claim if succeeds {
+    steps.for_new_group(result.height())
+      .times(result.size() / 32)
+      .plus(Steps { lookups: 32 })
+      .suffice()
   }
 
   claim never panics
@@ -86,12 +92,15 @@ pub fn Series.push(edit self, take value: T, weight: Int = 1) fails Unordered {
   }
 
   claim @ties() == old @ties()
-  tested claim lanes.where_item.calls.size <= 32 * @height() * (@height() + 1)
+  claim Steps { lookups: 2 }.plus(
+    if succeeds and @size() % 32 == 0 { steps.for_new_group(@height()) } else { Steps {} }
+  ).suffice()
   claim never panics
   claim terminates
 
   if not is_ordered(value) { fail Unordered {} }
   @tree.push(value, weight)
+  proof sizes_agree(@tree)
 }
 
 // Corrects the value at a position, and keeps its weight.
@@ -104,12 +113,13 @@ pub fn Series.set(edit self, position: Int, take value: T) fails Unordered {
   }
 
   claim @weights() == old @weights() and @ties() == old @ties()
-  tested claim lanes.where_item.calls.size <= 32 * @height() * (@height() + 1)
+  claim steps.for_correction(@height()).suffice()
   claim never panics
   claim terminates
 
   if not is_ordered(value) { fail Unordered {} }
   @tree.set(position, value)
+  proof sizes_agree(@tree)
 }
 
 // Corrects the weight at a position, and keeps its value.
@@ -117,11 +127,12 @@ pub fn Series.set_weight(edit self, position: Int, weight: Int) {
   require 0 <= position < @size()
   claim @weights() == (old @weights()).with_item_at(position, weight)
   claim identical(@values(), old @values()) and @ties() == old @ties()
-  tested claim lanes.where_item.calls.size <= 4 * @height()
+  claim steps.for_weight_correction(@height()).suffice()
   claim never panics
   claim terminates
 
   @tree.set_weight(position, weight)
+  proof sizes_agree(@tree)
 }
 
 // Whether a scan can start here. That's at any item, or one step past the end that the scan is
@@ -140,7 +151,7 @@ pub fn Series.can_start(self, start: Int, direction: Direction = :forward) -> Bo
 pub fn Series.count(self, start: Int, direction: Direction = :forward) -> Int {
   require @can_start(start, direction)
   claim result == @scanned(start, direction).size
-  claim steps.allow_total(@height())
+  claim steps.for_total(@height()).suffice()
   claim never panics
   claim terminates
 
@@ -153,7 +164,7 @@ pub fn Series.count(self, start: Int, direction: Direction = :forward) -> Int {
 pub fn Series.total_weight(self, start: Int, direction: Direction = :forward) -> i128 {
   require @can_start(start, direction)
   claim result == scan.total_weight(@weights(), @scanned(start, direction))
-  claim steps.allow_total(@height())
+  claim steps.for_total(@height()).suffice()
   claim never panics
   claim terminates
 
@@ -166,7 +177,7 @@ pub fn Series.total_weight(self, start: Int, direction: Direction = :forward) ->
 pub fn Series.nth(self, start: Int, n: Int, direction: Direction = :forward) -> Int? {
   require @can_start(start, direction)
   claim result == @scanned(start, direction).get(n)
-  claim steps.allow_nth(@height())
+  claim steps.for_nth(@height()).suffice()
   claim never panics
   claim terminates
 
@@ -183,7 +194,7 @@ pub fn Series.nth(self, start: Int, n: Int, direction: Direction = :forward) -> 
 pub fn Series.next_record(self, start: Int, direction: Direction = :forward) -> Int? {
   require 0 <= start < @size()
   claim result == @scanned(start, direction).get(1)
-  claim steps.allow_next_record(@height())
+  claim steps.for_next_record(@height()).suffice()
   claim never panics
   claim terminates
 
@@ -207,7 +218,7 @@ pub fn Series.reign(self, start: Int, direction: Direction = :forward) -> Int {
 
   claim if @values().get(successor) is some(value) { scan.beats(value, @values()[start], @ties()) }
 
-  claim steps.allow_next_record(@height())
+  claim steps.for_next_record(@height()).suffice()
   claim never panics
   claim terminates
 
@@ -223,7 +234,7 @@ pub fn Series.reign(self, start: Int, direction: Direction = :forward) -> Int {
 pub fn Series.records(self, start: Int, direction: Direction = :forward) -> List<Int> {
   require @can_start(start, direction)
   claim result == @scanned(start, direction)
-  claim steps.allow_records(@height(), result.size)
+  claim steps.for_records(@height(), result.size).suffice()
   claim never panics
   claim terminates
 

@@ -17,6 +17,26 @@ pub spec fn Steps.suffice(self) -> Bool {
     and lookups_made() <= @lookups
 }
 
+pub inline spec fn Steps.plus(self, other: Steps) -> Steps {
+  Steps {
+    searches: @searches + other.searches,
+    tally_reads: @tally_reads + other.tally_reads,
+    lookups: @lookups + other.lookups,
+  }
+}
+
+pub inline spec fn Steps.times(self, count: Int) -> Steps {
+  Steps {
+    searches: @searches * count,
+    tally_reads: @tally_reads * count,
+    lookups: @lookups * count,
+  }
+}
+
+pub inline spec fn Steps.are_within(self, limit: Steps) -> Bool {
+  @searches <= limit.searches and @tally_reads <= limit.tally_reads and @lookups <= limit.lookups
+}
+
 // A search compares up to 32 neighbors with a bar. A new group takes one for each of its items.
 spec fn searches_made() -> Int {
   lanes.where_item.calls.size + 32 * Ranks.horizons_of.calls.size
@@ -44,29 +64,64 @@ pub spec fn descents(level: Int) -> Int {
   if level <= 1 { 0 } else { descents(level - 1) + level - 1 }
 }
 
-// The limits for each call, in a series with this many levels of groups.
-
-pub spec fn allow_next_record(height: Int) -> Bool {
-  Steps { searches: 2 * height, lookups: height + 33 }.suffice()
+// What it takes to recount this many entries on a level.
+pub inline spec fn recounts(entries: Int, level: Int) -> Steps {
+  Steps { searches: level, tally_reads: level + 1, lookups: 6 }.times(entries)
 }
 
-pub spec fn allow_total(height: Int) -> Bool { allow_records(height, 0) }
+// The same, on each level from 1 up to just below `top`.
+pub inline spec fn recounts_below(entries: Int, top: Int) -> Steps {
+  Steps {
+    searches: descents(top),
+    tally_reads: descents(top) + top - 1,
+    lookups: 6 * (top - 1),
+  }.times(entries)
+}
 
-pub spec fn allow_nth(height: Int) -> Bool {
+// The limits for each call, in a series with this many levels of groups.
+
+// Every 32nd append makes a new group.
+pub spec fn for_new_group(height: Int) -> Steps {
+  Steps {
+    searches: 32 * descents(height) + 3 * height + 29,
+    tally_reads: 32 * (descents(height) + height),
+    lookups: 359 * height,
+  }
+}
+
+pub spec fn for_correction(height: Int) -> Steps {
+  Steps {
+    searches: 33 * descents(height) + 6 * height,
+    tally_reads: 33 * (descents(height) + height),
+    lookups: 373 * height + 32,
+  }
+}
+
+pub spec fn for_weight_correction(height: Int) -> Steps {
+  Steps { searches: 4 * height, lookups: 10 * height + 2 }
+}
+
+pub spec fn for_next_record(height: Int) -> Steps {
+  Steps { searches: 2 * height, lookups: height + 33 }
+}
+
+pub spec fn for_total(height: Int) -> Steps { for_records(height, 0) }
+
+pub spec fn for_nth(height: Int) -> Steps {
   Steps {
     searches: descents(height) + 3 * height,
     tally_reads: descents(height),
     lookups: 5 * height + 64,
-  }.suffice()
+  }
 }
 
 // The records are counted first, so that their list is only allocated once.
-pub spec fn allow_records(height: Int, listed: Int) -> Bool {
+pub spec fn for_records(height: Int, listed: Int) -> Steps {
   Steps {
     searches: descents(height) + 2 * height + 2 * height * listed,
     tally_reads: descents(height) + 1,
     lookups: 4 * height + 66 + (height + 64) * listed,
-  }.suffice()
+  }
 }
 
 pub proof fn descents_grow(low: Int, high: Int) {

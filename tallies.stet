@@ -342,6 +342,9 @@ internal inline fn Tallies.add_group<T: Ordered + Owned>(
   proved require closes_tail(ranks, was, changed_level) and weights.capacity() >= ranks.grouped()
   proved require @are_valid(was, weights)
   claim @are_valid(ranks, weights)
+  claim steps.recounts_below(width, ranks.top())
+    .plus(Steps { searches: ranks.top() - 1, lookups: 2 * ranks.top() - 1 })
+    .suffice()
   claim never panics
   claim terminates
 
@@ -446,12 +449,14 @@ inline fn Tallies.add_group_backward<T: Ordered + Owned>(
   proved require closes_tail(ranks, was, changed_level) and weights.capacity() >= ranks.grouped()
   proved require @await_group_from(ranks, course, 1, changed_level)
   claim @are_valid_toward(ranks, weights, :backward) and @only_differ_toward(old self, :backward)
+  claim steps.recounts_below(1, ranks.top()).suffice()
   claim never panics
   claim terminates
 
   proof ranking.sizes(ranks)
   var entry = lanes.group_of(ranks.size) - 1
   for level in 1..min(changed_level + 1, ranks.top()) {
+    invariant steps.recounts_below(1, level).suffice()
     invariant entry == last_entry(ranks, level)
     invariant @await_group_from(ranks, course, level, changed_level)
       and @only_differ_toward(old self, :backward)
@@ -468,6 +473,7 @@ inline fn Tallies.add_group_backward<T: Ordered + Owned>(
     entry = group
   }
 
+  proof steps.descents_grow(min(changed_level + 1, ranks.top()), ranks.top())
   prove every level in changed_level + 1..ranks.top() {
     @column_at(level, :backward).matches(course, ranks.grouped(), level)
   } by {
@@ -488,6 +494,9 @@ inline fn Tallies.add_group_forward<T: Ordered + Owned>(
   proved require closes_tail(ranks, was, changed_level) and weights.capacity() >= ranks.grouped()
   proved require @await_group_from(ranks, course, 1, changed_level)
   claim @are_valid_toward(ranks, weights, :forward) and @only_differ_toward(old self, :forward)
+  claim steps.recounts_below(width - 1, ranks.top())
+    .plus(Steps { searches: ranks.top() - 1, lookups: 2 * ranks.top() - 1 })
+    .suffice()
   claim never panics
   claim terminates
 
@@ -496,6 +505,9 @@ inline fn Tallies.add_group_forward<T: Ordered + Owned>(
   var entry = lanes.group_of(ranks.size) - 1
   peak = ranks.value(1, entry)
   for level in 1..ranks.top() {
+    invariant steps.recounts_below(width - 1, level)
+      .plus(Steps { searches: level - 1, lookups: 2 * level - 1 })
+      .suffice()
     invariant entry == last_entry(ranks, level)
     invariant @await_group_from(ranks, course, level, changed_level)
       and @only_differ_toward(old self, :forward)
@@ -513,6 +525,8 @@ inline fn Tallies.add_group_forward<T: Ordered + Owned>(
       peak,
       reached,
     )
+    prove lanes.span(reached) < width
+    proof steps.descents_grow(level + 1, ranks.top())
     if reached != 0 {
       _ = @recount(ranks, weights, level, group, reached, :forward)
     }
@@ -553,6 +567,7 @@ internal simd fn Tallies.repair<T: Ordered + Owned>(
     and @are_repaired_below(ranks, change, 1)
   proved require group_difference.measures(gain_within(change, ranks.grouped(), 1), :both)
   claim @are_valid_toward(ranks, weights, direction) and @only_differ_toward(old self, direction)
+  claim correction.repair_steps(direction, ranks.top()).suffice()
   claim never panics
   claim terminates
 
@@ -562,10 +577,12 @@ internal simd fn Tallies.repair<T: Ordered + Owned>(
   // The difference is always to the records of a scan through the entry, with no bar.
   var entry = lanes.group_of(correction.position), difference = group_difference
   for level in 1..ranks.top() {
+    invariant correction.repair_steps(direction, level).suffice()
     invariant entry == ancestor(correction.position, 0, level)
     invariant @are_repaired_below(ranks, change, level) and @only_differ_toward(old self, direction)
     invariant difference.measures(gain_within(change, ranks.grouped(), level), :both)
 
+    proof repair_steps_grow(correction, direction, level + 1, ranks.top())
     difference = @repair_own(ranks, weights, correction, level, entry, difference, direction, was)
     difference = @repair_earlier(
       ranks, weights, correction, level, entry, difference, direction, was,
@@ -597,6 +614,7 @@ inline fn Tallies.repair_own<T: Ordered + Owned>(
   claim @only_differ_on(old self, level, direction) and @are_repaired_around(ranks, change, level)
   claim @column_at(level, direction).is_repaired_from(change, grouped, level, entry)
   claim result.measures(gain_from(change, grouped, level, entry), :both)
+  claim steps.recounts(Int(level <= correction.changed_level), level).suffice()
   claim never panics
   claim terminates
 
@@ -648,6 +666,12 @@ inline fn Tallies.repair_earlier<T: Ordered + Owned>(
     @match_on(change.now, grouped, level + 1, ranks.top())
   }
 
+  claim steps.recounts(
+    if correction.is_to_value() { lanes.steps_to(entry % width, direction) } else { 0 },
+    level,
+  )
+    .plus(Steps { searches: 2, lookups: 5 })
+    .suffice()
   claim never panics
   claim terminates
 
@@ -671,6 +695,8 @@ inline fn Tallies.repair_earlier<T: Ordered + Owned>(
   )
   @add(level, group, shifted, direction, difference)
   var whole = difference
+  prove lanes.span(reached & ~shifted) <= lanes.steps_to(entry % width, direction)
+  proof if not correction.is_to_value() { lanes.same_lanes(reached, shifted) }
   if reached != shifted {
     proof errors_are_shared(
       @column_at(level, direction),
@@ -710,6 +736,7 @@ simd fn Tallies.recount<T: Ordered + Owned>(
     (old self).column_at(level, direction).error(course, ranks.grouped(), level, first),
     :both,
   )
+  claim steps.recounts(lanes.span(run), level).suffice()
   claim never panics
   claim terminates
 
@@ -738,6 +765,7 @@ inline fn Tallies.recount_toward<T: Ordered + Owned>(
     (old self).column_at(level, direction).error(course, ranks.grouped(), level, first),
     :both,
   )
+  claim steps.recounts(lanes.span(run), level).suffice()
   claim never panics
   claim terminates
 
@@ -745,8 +773,11 @@ inline fn Tallies.recount_toward<T: Ordered + Owned>(
   spec stale = @column_at(level, direction)
   proof ranking.sizes(ranks)
   proof ranking.level_sizes(ranks, level)
+  spec var passes = 0
   var rest = run, difference = Tally {}
   while rest != 0 {
+    invariant passes + lanes.span(rest) <= lanes.span(run)
+      and steps.recounts(passes, level).suffice()
     invariant lanes.is_run(rest) and every lane in 0..width {
       if is_in(rest, lane) { is_in(run, lane) }
     }
@@ -781,7 +812,9 @@ inline fn Tallies.recount_toward<T: Ordered + Owned>(
     }
 
     @add(level, group, alike, direction, difference)
+    proof lanes.span_shrinks(rest, alike, direction)
     rest &= ~alike
+    spec passes += 1
   }
 
   difference
@@ -815,6 +848,7 @@ inline fn last_alike<T: Ordered + Owned>(
     }
   }
 
+  claim Steps { lookups: 1 }.suffice()
   claim never panics
   claim terminates
 
@@ -853,6 +887,7 @@ inline fn Tallies.work_out<T: Ordered + Owned>(
   }
 
   claim result.measures(true_tally(course, grouped, level, entry), :both)
+  claim Steps { searches: level, tally_reads: level, lookups: 4 }.suffice()
   claim never panics
   claim terminates
 
@@ -908,6 +943,7 @@ inline fn Tallies.add(
       == if is_in(run, entry - group * width) { was.at(entry).plus(added) } else { was.at(entry) }
   }
 
+  claim Steps {}.suffice()
   claim never panics
   claim terminates
 

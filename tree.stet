@@ -43,6 +43,13 @@ internal fn Tree.of(take values: List<T>, ties: Ties) -> Tree<T> {
   claim result.is_valid() and result.ranks.ties == ties and identical(result.values(), old values)
   claim result.ranks.size == values.size
     and every position in 0..values.size { result.weights.at(position) == 1 }
+  claim if succeeds {
+    steps.for_new_group(values.size.bit_width().ceil_div(5))
+      .times(values.size / width)
+      .plus(Steps { lookups: width })
+      .suffice()
+  }
+
   claim never panics
   claim terminates
 
@@ -54,10 +61,12 @@ internal fn Tree.of(take values: List<T>, ties: Ties) -> Tree<T> {
     tallies: Tallies.new(),
   }
 
+  spec height = values.size.bit_width().ceil_div(5)
   spec ones = tree.weights
   proof ranking.sizes(tree.ranks)
   tree.ranks.reserve(values.size + spare)
   for position, value in take values {
+    invariant steps.for_new_group(height).times(position / width).suffice()
     invariant tree.ranks.is_ranked()
       and tree.tallies.are_valid(tree.ranks, ones)
       and identical(tree.weights, ones)
@@ -69,7 +78,10 @@ internal fn Tree.of(take values: List<T>, ties: Ties) -> Tree<T> {
     proof ranking.sizes(tree.ranks)
     tree.ranks.push_unranked(value)
     proof tail_is_extended(was, tree, (old values)[position])
-    if lanes.lane_of(tree.ranks.size) == 0 { tree.close_tail() }
+    if lanes.lane_of(tree.ranks.size) == 0 {
+      tree.close_tail()
+      proof shorter_is_lower(tree, (old values).size)
+    }
   }
 
   proof ranking.sizes(tree.ranks)
@@ -86,6 +98,9 @@ internal inline fn Tree.push(edit self, take value: T, weight: Int) {
       == if position == old @ranks.size { weight } else { (old @weights).at(position) }
   }
 
+  claim Steps { lookups: 2 }.plus(
+    if @ranks.size % width == 0 { steps.for_new_group(@ranks.top()) } else { Steps {} }
+  ).suffice()
   claim never panics
   claim terminates
 
@@ -105,12 +120,14 @@ simd fn Tree.close_tail(edit self) {
     and identical(@weights, old @weights)
   claim @ranks.size == @ranks.grouped() == old @ranks.size and @ranks.tail_records == 0
   claim @ranks.ties == old @ranks.ties and identical(@values(), old @values())
+  claim steps.for_new_group(@ranks.top()).suffice()
   claim never panics
   claim terminates
 
   simd512.enable()
   spec was = @ranks
   changed_level = @ranks.close_tail()
+  proof ranking.sizes(@ranks)
   @tallies.add_group(@ranks, @weights, changed_level, proof_only(was))
 }
 
@@ -119,6 +136,7 @@ internal simd fn Tree.set(edit self, position: Size, take value: T) {
   claim @is_valid() and @ranks.has_shape_of(old @ranks) and identical(@weights, old @weights)
   claim position < (old @values()).size
     and identical(@values(), (old @values()).with_item_at(position, old value))
+  claim steps.for_correction(@ranks.top()).suffice()
   claim never panics
   claim terminates
 
@@ -145,7 +163,11 @@ internal simd fn Tree.set(edit self, position: Size, take value: T) {
     Correction { position, low: new_value, high: old_value, changed_level }
   }
 
+  proof repairs_in_all(correction, @ranks.top())
   for done, direction in Direction.all {
+    invariant repairs_done(correction, done, @ranks.top())
+      .plus(Steps { searches: 2 * @ranks.top(), lookups: 165 * @ranks.top() + 4 + 3 * done })
+      .suffice()
     invariant if done > 0 {
       @tallies.are_valid_toward(@ranks, @weights, :forward)
     } else {
@@ -190,6 +212,7 @@ internal simd fn Tree.set_weight(edit self, position: Size, weight: Int) {
     @weights.at(other) == if other == position { weight } else { (old @weights).at(other) }
   }
 
+  claim steps.for_weight_correction(@ranks.top()).suffice()
   claim never panics
   claim terminates
 
@@ -206,7 +229,16 @@ internal simd fn Tree.set_weight(edit self, position: Size, weight: Int) {
   }
 
   group = lanes.group_of(position)
+  spec same = Correction {
+    position,
+    low: @values()[position],
+    high: @values()[position],
+    changed_level: 0,
+  }
+
+  proof repairs_in_all(same, @ranks.top())
   for done, direction in Direction.all {
+    invariant repairs_done(same, done, @ranks.top()).plus(Steps { lookups: 2 + 2 * done }).suffice()
     invariant if done > 0 {
       @tallies.are_valid_toward(@ranks, @weights, :forward)
     } else {
@@ -217,13 +249,6 @@ internal simd fn Tree.set_weight(edit self, position: Size, weight: Int) {
       @tallies.are_valid_toward(@ranks, @weights, :backward)
     } else {
       @has_tallies_of(was, :backward)
-    }
-
-    spec same = Correction {
-      position,
-      low: @values()[position],
-      high: @values()[position],
-      changed_level: 0,
     }
 
     proof group_is_corrected(was, self, same, direction)
@@ -250,7 +275,7 @@ internal simd fn Tree.set_weight(edit self, position: Size, weight: Int) {
 internal simd fn Tree.count(self, start: Size, direction: Direction) -> Int {
   proved require @is_valid() and start < @ranks.size
   claim result == @found_from(start, direction).count
-  claim steps.allow_total(@ranks.top())
+  claim steps.for_total(@ranks.top()).suffice()
   claim never panics
   claim terminates
 
@@ -265,7 +290,7 @@ internal simd fn Tree.count(self, start: Size, direction: Direction) -> Int {
 internal simd fn Tree.total_weight(self, start: Size, direction: Direction) -> i128 {
   proved require @is_valid() and start < @ranks.size
   claim result == @found_from(start, direction).weight
-  claim steps.allow_total(@ranks.top())
+  claim steps.for_total(@ranks.top()).suffice()
   claim never panics
   claim terminates
 
@@ -288,7 +313,7 @@ type Arrival<T> { group: Size, bar: read T }
 inline fn Tree.sum(self, first: Size, direction: Direction, measure: Measure) -> Tally {
   proved require @is_valid() and first < @ranks.size
   claim result.measures(@found_from(first, direction), measure)
-  claim steps.allow_total(@ranks.top())
+  claim steps.for_total(@ranks.top()).suffice()
   claim never panics
   claim terminates
 
@@ -642,7 +667,7 @@ internal simd fn Tree.nth(
   proved require @is_valid() and start < @ranks.size
   proved require @is_answer(target, n, start, direction)
   claim result == target
-  claim steps.allow_nth(@ranks.top())
+  claim steps.for_nth(@ranks.top()).suffice()
   claim never panics
   claim terminates
 
@@ -665,7 +690,7 @@ inline fn Tree.nth_toward(
 
   proved require @is_valid() and first < @ranks.size and @is_answer(target, n, first, direction)
   claim result == target
-  claim steps.allow_nth(@ranks.top())
+  claim steps.for_nth(@ranks.top()).suffice()
   claim never panics
   claim terminates
 
@@ -935,7 +960,7 @@ internal simd fn Tree.records(self, first: Size, direction: Direction) -> List<I
 
   proved require @is_valid() and first < @ranks.size
   claim result == course.scanned(first)
-  claim steps.allow_records(@ranks.top(), result.size)
+  claim steps.for_records(@ranks.top(), result.size).suffice()
   claim never panics
   claim terminates
 
@@ -945,7 +970,7 @@ internal simd fn Tree.records(self, first: Size, direction: Direction) -> List<I
   var positions = List<Int>(), start = first
   positions.reserve_exact(@count(first, direction))
   loop {
-    invariant steps.allow_records(@ranks.top(), positions.size)
+    invariant steps.for_records(@ranks.top(), positions.size).suffice()
     invariant course.has_record(from, start)
       and @lists_up_to(positions, first, direction, near(start, direction))
     decreases scan.items_ahead(start, @ranks.size, direction)

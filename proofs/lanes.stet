@@ -113,3 +113,23 @@ pub proof fn run_is_split(run: Mask, others: Mask, direction: Direction) {
 
   claim is_run(late), is_run(run & ~late)
 }
+
+// How many lanes there are from a set's lowest to its highest.
+pub spec fn span(mask: Mask) -> Int {
+  if mask == 0 { 0 } else { last(mask, :forward) - first(mask, :forward) + 1 }
+}
+
+// How many lanes a scan has left when it comes to the first in a set.
+pub spec fn left_from(mask: Mask, direction: Direction) -> Int {
+  if mask == 0 { 0 } else { width - steps_to(first(mask, direction), direction) }
+}
+
+pub proof fn span_shrinks(mask: Mask, taken: Mask, direction: Direction) {
+  require mask != 0, is_in(taken, last(mask, direction))
+  claim 0 <= span(mask & ~taken) < span(mask)
+
+  rest = mask & ~taken
+  if rest != 0 {
+    prove is_in(rest, first(rest, :forward)) and is_in(rest, last(rest, :forward))
+  }
+}

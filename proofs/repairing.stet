@@ -567,3 +567,54 @@ pub proof fn tail_is_ignored<T: Ordered>(
     }
   }
 }
+
+// Only a correction to a value can need a recount.
+pub spec fn Correction.is_to_value<T: Ordered + Owned>(self) -> Bool {
+  @changed_level > 0 or not identical(@low, @high)
+}
+
+// The most steps that a repair takes on the levels below this one. On each, it may recount the
+// changed entry and those before it.
+pub spec fn Correction.repair_steps<T: Ordered + Owned>(
+  self,
+  direction: Direction,
+  level: Int,
+) -> Steps {
+  decreases level
+
+  if level <= 1 { return Steps {} }
+  entries = if @is_to_value() {
+    lanes.steps_to(ancestor(@position, 0, level - 1) % width, direction) + 1
+  } else {
+    0
+  }
+
+  @repair_steps(direction, level - 1)
+    .plus(steps.recounts(entries, level - 1))
+    .plus(Steps { searches: 2, lookups: 5 })
+}
+
+pub proof fn repair_steps_grow<T: Ordered + Owned>(
+  correction: Correction<T>,
+  direction: Direction,
+  low: Int,
+  high: Int,
+) {
+  require low <= high
+  decreases high - low
+  claim correction.repair_steps(direction, low).are_within(correction.repair_steps(direction, high))
+
+  if low < high { repair_steps_grow(correction, direction, low, high - 1) }
+}
+
+// An entry is only before the changed one in one direction, so there are 33 to recount in the two.
+pub proof fn both_repairs<T: Ordered + Owned>(correction: Correction<T>, top: Int) {
+  require top >= 1
+  decreases top
+  claim correction.repair_steps(:forward, top).plus(correction.repair_steps(:backward, top))
+    == steps.recounts_below(if correction.is_to_value() { width + 1 } else { 0 }, top)
+      .plus(Steps { searches: 4 * (top - 1), lookups: 10 * (top - 1) })
+
+  unfold steps.descents(top)
+  if top > 1 { both_repairs(correction, top - 1) }
+}

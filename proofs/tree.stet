@@ -474,3 +474,34 @@ pub proof fn sizes_agree<T: Ordered + Owned>(tree: Tree<T>) {
   ranking.height(tree.ranks)
   steps.descents_grow(tree.ranks.top(), tree.ranks.size.bit_width().ceil_div(5))
 }
+
+// The most steps that a correction's repairs take, in the first `done` directions.
+spec fn repairs_done<T: Ordered + Owned>(correction: Correction<T>, done: Int, top: Int) -> Steps {
+  forward = if done > 0 { correction.repair_steps(:forward, top) } else { Steps {} }
+  forward.plus(if done > 1 { correction.repair_steps(:backward, top) } else { Steps {} })
+}
+
+proof fn repairs_in_all<T: Ordered + Owned>(correction: Correction<T>, top: Int) {
+  require top >= 1
+  claim Steps {}.are_within(correction.repair_steps(:forward, top)),
+    Steps {}.are_within(correction.repair_steps(:backward, top))
+  claim repairs_done(correction, 2, top)
+    == steps.recounts_below(if correction.is_to_value() { width + 1 } else { 0 }, top)
+      .plus(Steps { searches: 4 * (top - 1), lookups: 10 * (top - 1) })
+
+  tallies.repair_steps_grow(correction, :forward, 1, top)
+  tallies.repair_steps_grow(correction, :backward, 1, top)
+  tallies.both_repairs(correction, top)
+}
+
+proof fn shorter_is_lower<T: Ordered + Owned>(tree: Tree<T>, size: Size) {
+  spec height = size.bit_width().ceil_div(5)
+
+  require tree.ranks.is_ranked(), tree.ranks.size <= size
+
+  claim steps.for_new_group(tree.ranks.top()).are_within(steps.for_new_group(height))
+
+  ranking.height(tree.ranks)
+  prove tree.ranks.size.bit_width() <= size.bit_width()
+  steps.descents_grow(tree.ranks.top(), height)
+}
