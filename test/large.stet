@@ -15,13 +15,17 @@ fn check_staircase(direction: Direction, ties: Ties) {
   first = if direction == :forward { 0 } else { size - 1 }
   var series = Series<Int>.new(ties)
 
-  // Every tenth item goes in wrong, and is then corrected.
+  // Every tenth item goes in wrong, and so does every seventh weight. They're then corrected.
   for position in 0..size {
     climbed = (position - first).abs()
-    series.push(if climbed % 10 == 0 { 0 } else { climbed / 2 }, Int.max_value())
+    series.push(
+      if climbed % 10 == 0 { 0 } else { climbed / 2 },
+      if position % 7 == 0 { -1 } else { Int.max_value() },
+    )
   }
 
   for climbed in 0..size by 10 { series.set(first + direction.step * climbed, climbed / 2) }
+  for position in 0..size by 7 { series.set_weight(position, Int.max_value()) }
 
   stride = if ties == :counted { 1 } else { 2 }
   for climbed in 0..size by 2 {

@@ -1,0 +1,119 @@
+// Checks that no call scans, by timing it on a short series and on one that's 1,024 times as long.
+// The claims only count calls of the functions in steps.stet, and this catches any other loop.
+//
+// The long series has five levels where the short one has three, so a call should take about three
+// times as long there. Even one that only looked at each group would take hundreds of times as
+// long.
+import record_highs { Direction, Series, Ties }
+
+const short = 2_000
+const long = short * 1024
+const allowed_ratio = 30
+
+type Call =
+  | push
+  | set
+  | spike
+  | set_weight
+  | get
+  | count
+  | total_weight
+  | nth
+  | next_record
+  | reign
+  | records
+
+type Shape = rising | falling | valley | flat
+
+data TooSlow { call: Call, shape: Shape, ties: Ties, short_time: Duration, long_time: Duration }
+
+fn value_at(shape: Shape, position: Int, size: Int) -> Int {
+  match shape {
+    :rising => position
+    :falling => -position
+    :valley => (position - size / 2).abs()
+    :flat => 0
+  }
+}
+
+// Makes a call, and returns something that depends on its answer.
+fn make_call(
+  edit series: Series<Int>,
+  call: Call,
+  value: Int,
+  position: Int,
+  direction: Direction,
+) -> Int {
+  match call {
+    :push => series.push(value)
+    :set | :spike => {
+      series.set(position, value + if call == :spike { 2 * long } else { 1 })
+      series.set(position, value)
+    }
+    :set_weight => series.set_weight(position, series.size() + Int(direction))
+    :get => return (series.get(position) else 0) + (series.get_weight(position) else 0)
+    :count => return series.count(position, direction)
+    :total_weight => return Int.wrap(series.total_weight(position, direction))
+    :nth => return series.nth(position, series.count(position, direction) / 2, direction) else 0
+    :next_record => return series.next_record(position, direction) else 0
+    :reign => return series.reign(position, direction)
+
+    // A list takes as long as it is, so this only asks for short ones.
+    :records => if series.count(position, direction) <= 2 {
+      return series.records(position, direction).size
+    }
+  }
+
+  series.size()
+}
+
+// The time that some calls take at a few positions, which stay in the cache. It's the best of
+// several tries, so a busy machine makes little difference.
+fn best_time(
+  edit series: Series<Int>,
+  call: Call,
+  shape: Shape,
+  size: Int,
+  edit checksum: Int,
+) -> Duration {
+  var best = 1h
+  for _ in 0..10 {
+    start = Clock.monotonic()
+    for index in 0..256 {
+      position = if call == :push { series.size() } else { (index / 2 % 8 * 2 + 1) * size / 16 }
+      checksum = checksum +% make_call(
+        edit series,
+        call,
+        value_at(shape, position, size),
+        position,
+        Direction.all[index % 2],
+      )
+    }
+
+    best = min(best, Clock.monotonic() - start)
+  }
+
+  best
+}
+
+fn main() {
+  var checksum = 0
+  for shape in Shape.all {
+    for ties in Ties.all {
+      var few = Series.of(List.filled_by(short, position => value_at(shape, position, short)), ties)
+      var many = Series.of(List.filled_by(long, position => value_at(shape, position, long)), ties)
+
+      // Appends go last, since they change the length.
+      for call in reverse Call.all {
+        short_time = best_time(edit few, call, shape, short, edit checksum)
+        long_time = best_time(edit many, call, shape, long, edit checksum)
+        Console.print("{call} on {shape}, ties {ties}: {short_time}, then {long_time}")
+        if long_time > (short_time + 1us) * allowed_ratio {
+          fail TooSlow { call, shape, ties, short_time, long_time }
+        }
+      }
+    }
+  }
+
+  Console.print("checksum {checksum}")
+}
