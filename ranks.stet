@@ -1336,9 +1336,8 @@ inline fn Ranks.look_further_back(
   back = lanes.opposite(direction)
   proof group_layout(self, level, number)
   all_blockers = @records_behind(level, entry, back)
-  spec depth = lanes.steps_to(entry % width, direction)
-  prove lanes.left_from(freed, direction) < width - depth
-    and lanes.left_from(all_blockers, back) <= depth
+  proof lanes.left_after(freed, entry % width, direction)
+  proof lanes.left_after(all_blockers, entry % width, back)
   var rest = freed, blockers = all_blockers
   while rest != 0 {
     invariant Steps {
@@ -1367,7 +1366,7 @@ inline fn Ranks.look_further_back(
       }
     }
 
-    decreases rest
+    decreases lanes.left_from(rest, direction)
 
     lane = lanes.first(rest, direction)
     prove every later in 0..width {
@@ -1376,6 +1375,7 @@ inline fn Ranks.look_further_back(
       }
     }
 
+    proof lanes.fewer_are_left(rest, direction)
     rest &= ~lanes.only(lane)
     blockers = @drop_beaten(blockers, level, number, @value(level, number * width + lane), back)
     proof freed_horizon(blockers, entries, @ties, direction, number, lane, entry % width)
@@ -1462,10 +1462,11 @@ inline fn Ranks.drop_beaten(
       }
     }
 
-    decreases rest
+    decreases lanes.left_from(rest, direction)
 
     nearest = lanes.first(rest, direction)
     if not @beats(value, @value(level, number * width + nearest)) { break }
+    proof lanes.fewer_are_left(rest, direction)
     rest &= ~lanes.only(nearest)
   }
 

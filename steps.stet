@@ -3,6 +3,8 @@
 // A step is a call of one of the functions that reach a series' values, weights or tallies, so a
 // loop that went through the series by any of them would break a limit. There are three kinds.
 
+part proofs/steps
+
 import ./lanes
 import ./ranks { Ranks }
 import ./tallies { Tallies }
@@ -58,14 +60,17 @@ spec fn lookups_made() -> Int {
 pub spec fn descents(level: Int) -> Int {
   opaque
 
-  decreases level
-  claim result >= 0 and if level >= 0 { 2 * result == level * (level - 1) }
+  claim result >= 0 and (level > 1 or result == 0)
 
-  if level <= 1 { 0 } else { descents(level - 1) + level - 1 }
+  if level <= 1 { 0 } else { level * (level - 1) / 2 }
 }
 
 // What it takes to recount this many entries on a level.
-pub inline spec fn recounts(entries: Int, level: Int) -> Steps {
+pub spec fn recounts(entries: Int, level: Int) -> Steps {
+  opaque
+
+  claim entries != 0 or result == Steps {}
+
   Steps { searches: level, tally_reads: level + 1, lookups: 6 }.times(entries)
 }
 
@@ -122,13 +127,4 @@ pub spec fn for_records(height: Int, listed: Int) -> Steps {
     tally_reads: descents(height) + 1,
     lookups: 4 * height + 66 + (height + 64) * listed,
   }
-}
-
-pub proof fn descents_grow(low: Int, high: Int) {
-  require low <= high
-  decreases high - low
-  claim descents(low) <= descents(high)
-
-  unfold descents(high)
-  if low < high { descents_grow(low, high - 1) }
 }

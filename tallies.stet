@@ -464,6 +464,7 @@ inline fn Tallies.add_group_backward<T: Ordered + Owned>(
     proof {
       newest_is_last(ranks, was, changed_level, level)
       backward_reach(@column_at(level, :backward), ranks, was, course, changed_level, level)
+      steps.recounts_on_level(1, level, ranks.top())
       one_can_be_recounted(self, ranks, course, level, entry)
     }
 
@@ -525,8 +526,12 @@ inline fn Tallies.add_group_forward<T: Ordered + Owned>(
       peak,
       reached,
     )
-    prove lanes.span(reached) < width
-    proof steps.descents_grow(level + 1, ranks.top())
+    proof {
+      lanes.span_is_within(reached, entry % width, :forward)
+      steps.recounts_grow(lanes.span(reached), width - 1, level)
+      steps.recounts_on_level(width - 1, level, ranks.top())
+    }
+
     if reached != 0 {
       _ = @recount(ranks, weights, level, group, reached, :forward)
     }
@@ -583,6 +588,9 @@ internal simd fn Tallies.repair<T: Ordered + Owned>(
     invariant difference.measures(gain_within(change, ranks.grouped(), level), :both)
 
     proof repair_steps_grow(correction, direction, level + 1, ranks.top())
+    proof steps.recounts_add_up(lanes.steps_to(entry % width, direction), 1, level)
+    proof steps.recounts_grow(1, width, level)
+    proof steps.recounts_grow(lanes.steps_to(entry % width, direction), width, level)
     difference = @repair_own(ranks, weights, correction, level, entry, difference, direction, was)
     difference = @repair_earlier(
       ranks, weights, correction, level, entry, difference, direction, was,
@@ -695,7 +703,12 @@ inline fn Tallies.repair_earlier<T: Ordered + Owned>(
   )
   @add(level, group, shifted, direction, difference)
   var whole = difference
-  prove lanes.span(reached & ~shifted) <= lanes.steps_to(entry % width, direction)
+  proof lanes.span_is_within(reached & ~shifted, entry % width, direction)
+  proof steps.recounts_grow(
+    lanes.span(reached & ~shifted),
+    lanes.steps_to(entry % width, direction),
+    level,
+  )
   proof if not correction.is_to_value() { lanes.same_lanes(reached, shifted) }
   if reached != shifted {
     proof errors_are_shared(
@@ -774,9 +787,11 @@ inline fn Tallies.recount_toward<T: Ordered + Owned>(
   proof ranking.sizes(ranks)
   proof ranking.level_sizes(ranks, level)
   spec var passes = 0
+  proof unfold steps.recounts(1, level)
   var rest = run, difference = Tally {}
   while rest != 0 {
-    invariant passes + lanes.span(rest) <= lanes.span(run)
+    invariant 0 <= passes
+      and passes + lanes.span(rest) <= lanes.span(run)
       and steps.recounts(passes, level).suffice()
     invariant lanes.is_run(rest) and every lane in 0..width {
       if is_in(rest, lane) { is_in(run, lane) }
@@ -785,7 +800,7 @@ inline fn Tallies.recount_toward<T: Ordered + Owned>(
     invariant rest == 0 or is_in(rest, lanes.first(run, direction))
     invariant @has_recounted(old self, course, grouped, level, group, run & ~rest)
     invariant rest != 0 or difference.measures(stale.error(course, grouped, level, first), :both)
-    decreases rest
+    decreases lanes.span(rest)
 
     lane = lanes.last(rest, direction)
     entry = group * width + lane
@@ -814,7 +829,9 @@ inline fn Tallies.recount_toward<T: Ordered + Owned>(
     @add(level, group, alike, direction, difference)
     proof lanes.span_shrinks(rest, alike, direction)
     rest &= ~alike
+    proof steps.recounts_add_up(passes, 1, level)
     spec passes += 1
+    proof steps.recounts_grow(passes, lanes.span(run), level)
   }
 
   difference

@@ -361,13 +361,7 @@ inline fn Tree.climb(self, start: Size, direction: Direction, measure: Measure) 
   var entry = lanes.group_of(start), bar = @first_bar(start, direction), total = Tally {}
   var arrivals = [Arrival { group: 0, bar: @ranks.highest() }; max_levels], arrived = 0
   leaves_at_peak = bar is none and @ranks.top() > 1
-  if leaves_at_peak {
-    @prefetch_tallies(entry, direction, measure)
-  } else if @is_long() and entry > 0 {
-    // The next record is likelier to be in the next group than in any other.
-    @ranks.prefetch(0, entry + direction.step)
-    @prefetch_tallies(entry + direction.step, direction, measure)
-  }
+  @prefetch_next(entry, leaves_at_peak, direction, measure)
 
   // What's left to read is the first group, its tally, and the arrivals, which `owed` adds up.
   spec in_first = course.total(from, @leaving(1, start / width, direction))
@@ -388,12 +382,10 @@ inline fn Tree.climb(self, start: Size, direction: Direction, measure: Measure) 
     invariant @leaves_with(bar, level, entry, direction, from)
     invariant level > 1
       or (entry == start / width and leaves_at_peak == (bar is none and @ranks.top() > 1))
-    invariant 0 <= arrived < level and owed.size == arrived + 1 and owed[0] == Total {}
-    invariant every index in 0..=arrived { is_small(owed[index], 2 * index) }
-    invariant every index in 0..arrived {
-      @is_owed(arrivals[index], owed[index + 1].minus(owed[index]), direction, from)
-    }
-
+    invariant 0 <= arrived < level
+      and owed.size == arrived + 1
+      and is_small(owed[arrived], 2 * arrived)
+    invariant @are_owed(arrivals[..arrived], owed, direction, from)
     invariant total.measures(
       course.total(from, @leaving(level, entry, direction))
         .minus(in_first)
@@ -402,8 +394,9 @@ inline fn Tree.climb(self, start: Size, direction: Direction, measure: Measure) 
       measure,
     )
 
-    proof ranking.level_sizes(@ranks, level)
+    proof can_climb(self, level, entry)
     proof spans.group_cuts(grouped, level, entry / width)
+    proof steps.next_level(level, @ranks.top())
     if bar is some(value) {
       if @next_beater(level, entry, value, direction, proof_only(from)) is some(beater) {
         proof tallies.tally_is_right(@tallies, @ranks, course, level, beater)
@@ -420,7 +413,9 @@ inline fn Tree.climb(self, start: Size, direction: Direction, measure: Measure) 
         total = total.plus(later)
         @ranks.prefetch(0, group)
         @prefetch_tallies(group, direction, measure)
+        spec earlier = arrivals[..arrived]
         arrivals[arrived] = Arrival { group, bar: value }
+        proof one_more_is_owed(self, earlier, arrivals[..arrived + 1], owed, direction, from)
         spec owed = owed + [owed[arrived].plus(@owed_from(group, direction, from))]
         arrived += 1
 
@@ -448,45 +443,131 @@ inline fn Tree.climb(self, start: Size, direction: Direction, measure: Measure) 
   }
 
   proof leaves_the_top(self, direction, from)
-  if direction == :forward {
-    items = @tail_records(bar, proof_only(from))
-    if items != 0 {
-      total = total.plus(tallies.of_items(@weights, lanes.group_of(@ranks.size), items, measure))
-    }
-  }
+  total = total.plus(@sum_of_tail(bar, direction, measure, proof_only(from)))
+  total = total.plus(@sum_of_first_group(start, leaves_at_peak, direction, measure))
+  total.plus(
+    @sum_of_arrivals(arrivals[..arrived], direction, measure, proof_only(from), proof_only(owed))
+  )
+}
 
-  nearby = @ranks.records_from(0, start, direction)
-  proof first_group(self, direction, start, nearby)
-  proof spans.lowest_cut(grouped, far(start / width, direction))
-  total = total.plus(tallies.of_items(@weights, lanes.group_of(start), nearby, measure))
+// Starts to load what's likely to be read after the group of items that a scan starts in.
+inline fn Tree.prefetch_next(
+  self,
+  group: Size,
+  leaves_at_peak: Bool,
+  direction: Direction,
+  measure: Measure,
+) {
+  proved require @is_valid()
+    and group < @ranks.entries(1).size
+    and (@ranks.top() > 1 or not leaves_at_peak)
+  claim Steps {}.suffice()
+  claim never panics
+  claim terminates
+
+  proof ranking.sizes(@ranks)
   if leaves_at_peak {
-    proof tallies.tally_is_right(@tallies, @ranks, course, 1, start / width)
-    total = total.plus(@tallies.after(1, lanes.group_of(start), direction, measure))
+    @prefetch_tallies(group, direction, measure)
+  } else if @is_long() and group > 0 {
+    // The next record is likelier to be in the next group than in any other.
+    @ranks.prefetch(0, group + direction.step)
+    @prefetch_tallies(group + direction.step, direction, measure)
+  }
+}
+
+// The records that are left for a scan that leaves the top entry with this bar.
+inline fn Tree.sum_of_tail(
+  self,
+  bar: read T?,
+  direction: Direction,
+  measure: Measure,
+  start: ProofOnly<Int>,
+) -> Tally {
+  spec course = @course(direction)
+
+  proved require @is_valid()
+    and @ranks.top() > 0
+    and @leaves_with(bar, @ranks.top(), 0, direction, start)
+  claim result.measures(
+    course.between(start, @leaving(@ranks.top(), 0, direction), course.end()),
+    measure,
+  )
+  claim Steps { searches: 1, lookups: 1 }.suffice()
+  claim never panics
+  claim terminates
+
+  proof leaves_the_top(self, direction, start)
+  if direction == :backward { return Tally {} }
+  items = @tail_records(bar, start)
+  if items == 0 {
+    Tally {}
+  } else {
+    tallies.of_items(@weights, lanes.group_of(@ranks.size), items, measure)
+  }
+}
+
+// The records in the group of items that a scan starts in, and if it meets their peak, that group's
+// tally too.
+inline fn Tree.sum_of_first_group(
+  self,
+  start: Size,
+  with_tally: Bool,
+  direction: Direction,
+  measure: Measure,
+) -> Tally {
+  spec course = @course(direction)
+  spec tally = if with_tally {
+    tallies.true_tally(course, @ranks.grouped(), 1, start / width)
+  } else {
+    Total {}
   }
 
-  for index, arrival in arrivals[..arrived] {
-    invariant Steps {
-      searches: descents(@ranks.top()) + @ranks.top() - (arrived - index),
-      tally_reads: descents(@ranks.top()) + 1 - (arrived - index),
-      lookups: 3 * @ranks.top() + 1 - 2 * (arrived - index),
-    }.suffice()
+  proved require @is_valid() and start < @ranks.grouped() and (@ranks.top() > 1 or not with_tally)
+  claim result.measures(
+    course.total(near(start, direction), @leaving(1, start / width, direction)).plus(tally),
+    measure,
+  )
+  claim Steps { tally_reads: 1, lookups: 2 }.suffice()
+  claim never panics
+  claim terminates
 
-    invariant total.measures(
-      @found_from(start, direction).minus(owed[arrived]).plus(owed[index]),
-      measure,
-    )
+  proof ranking.sizes(@ranks)
+  group = lanes.group_of(start)
+  records = @ranks.records_from(0, start, direction)
+  proof first_group(self, direction, start, records)
+  proof spans.lowest_cut(@ranks.grouped(), far(group, direction))
+  total = tallies.of_items(@weights, group, records, measure)
+  if not with_tally { return total }
+  proof tallies.tally_is_right(@tallies, @ranks, course, 1, group)
+  total.plus(@tallies.after(1, group, direction, measure))
+}
 
-    prove @is_owed(arrival, owed[index + 1].minus(owed[index]), direction, from)
+inline fn Tree.sum_of_arrivals(
+  self,
+  arrivals: [Arrival<T>],
+  direction: Direction,
+  measure: Measure,
+  start: ProofOnly<Int>,
+  owed: ProofOnly<List<Total>>,
+) -> Tally {
+  proved require @is_valid()
+    and arrivals.size <= max_levels
+    and @are_owed(arrivals, owed, direction, start)
+  claim arrivals.size < owed.size and result.measures(owed[arrivals.size], measure)
+  claim Steps { searches: 1, tally_reads: 1, lookups: 2 }.times(arrivals.size).suffice()
+  claim never panics
+  claim terminates
+
+  proof ranking.sizes(@ranks)
+  proof unfold @are_owed(arrivals, owed, direction, start)
+  var total = Tally {}
+  for index, arrival in arrivals {
+    invariant total.measures(owed[index], measure) and is_small(owed[index], 2 * index)
+    invariant Steps { searches: 1, tally_reads: 1, lookups: 2 }.times(index).suffice()
+
+    prove @is_owed(arrival, owed[index + 1].minus(owed[index]), direction, start)
     total = total.plus(
-      @tallies.from_group(
-        @ranks,
-        @weights,
-        arrival.group,
-        arrival.bar,
-        direction,
-        measure,
-        proof_only(from),
-      )
+      @tallies.from_group(@ranks, @weights, arrival.group, arrival.bar, direction, measure, start)
     )
   }
 
@@ -767,9 +848,9 @@ inline fn Tree.climb_to_nth(
     invariant @leaves_with(bar, level, entry, direction, from)
     invariant 0 <= to_skip == n - course.total(from, @leaving(level, entry, direction)).count
 
-    proof ranking.level_sizes(@ranks, level)
+    proof can_climb(self, level, entry)
     proof spans.group_cuts(grouped, level, entry / width)
-    proof steps.descents_grow(level + 1, @ranks.top())
+    proof steps.next_level(level, @ranks.top())
     var count = 0, first_record = entry
     if bar is some(value) {
       first_record = @next_beater(level, entry, value, direction, proof_only(from)) else {
@@ -777,27 +858,7 @@ inline fn Tree.climb_to_nth(
         continue
       }
 
-      proof tallies.tally_is_right(@tallies, @ranks, course, level, first_record)
-      (group, later) = @tallies.descend(
-        @ranks,
-        level,
-        first_record,
-        value,
-        direction,
-        :count,
-        proof_only(course),
-        proof_only(from),
-      )
-      count = later.count
-        + @tallies.from_group(
-          @ranks,
-          @weights,
-          group,
-          value,
-          direction,
-          :count,
-          proof_only(from),
-        ).count
+      count = @count_from(level, first_record, value, direction, proof_only(from))
     } else {
       proof tallies.tally_is_right(@tallies, @ranks, course, level, entry)
       proof tallies.tally_applies(@ranks, course, from, level, entry)
@@ -850,6 +911,38 @@ inline fn Tree.climb_to_nth(
   @ranks.tail_start() + lanes.nth(items, to_skip, :forward)
 }
 
+// How many records a scan finds in the rest of a group, from an entry that beats its bar.
+inline fn Tree.count_from(
+  self,
+  level: Int,
+  entry: Size,
+  bar: T,
+  direction: Direction,
+  start: ProofOnly<Int>,
+) -> Int {
+  spec course = @course(direction)
+
+  proved require @is_valid()
+    and 0 < level < @ranks.top()
+    and arrives(@ranks, course, start, level, entry, bar)
+  claim result
+    == course.between(
+      start,
+      @ranks.cut(level, near(entry, direction)),
+      @leaving(level + 1, entry / width, direction),
+    ).count
+  claim Steps { searches: level, tally_reads: level, lookups: 2 }.suffice()
+  claim never panics
+  claim terminates
+
+  proof ranking.sizes(@ranks)
+  proof tallies.tally_is_right(@tallies, @ranks, course, level, entry)
+  proof spans.group_cuts(@ranks.grouped(), level, entry / width)
+  (group, later) =
+    @tallies.descend(@ranks, level, entry, bar, direction, :count, proof_only(course), start)
+  later.count + @tallies.from_group(@ranks, @weights, group, bar, direction, :count, start).count
+}
+
 internal simd fn Tree.next_record(self, start: Size, direction: Direction) -> Int? {
   spec items = @ranks.entries(0)
 
@@ -893,6 +986,12 @@ inline fn Tree.prefetch(self, position: Size) {
 
 // Starts to load what a climb will read of a group of items, besides their values.
 inline fn Tree.prefetch_tallies(self, group: Size, direction: Direction, measure: Measure) {
+  proved require @is_valid() and @ranks.top() > 1
+  claim Steps {}.suffice()
+  claim never panics
+
+  proof ranking.sizes(@ranks)
+  proof ranking.level_sizes(@ranks, 0)
   @tallies.prefetch(group, direction, measure)
   if measure != :count { @weights.prefetch(group) }
 }

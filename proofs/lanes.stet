@@ -116,11 +116,19 @@ pub proof fn run_is_split(run: Mask, others: Mask, direction: Direction) {
 
 // How many lanes there are from a set's lowest to its highest.
 pub spec fn span(mask: Mask) -> Int {
+  opaque
+
+  claim 0 <= result <= width and (result == 0) == (mask == 0)
+
   if mask == 0 { 0 } else { last(mask, :forward) - first(mask, :forward) + 1 }
 }
 
 // How many lanes a scan has left when it comes to the first in a set.
 pub spec fn left_from(mask: Mask, direction: Direction) -> Int {
+  opaque
+
+  claim 0 <= result <= width and (result == 0) == (mask == 0)
+
   if mask == 0 { 0 } else { width - steps_to(first(mask, direction), direction) }
 }
 
@@ -132,4 +140,34 @@ pub proof fn span_shrinks(mask: Mask, taken: Mask, direction: Direction) {
   if rest != 0 {
     prove is_in(rest, first(rest, :forward)) and is_in(rest, last(rest, :forward))
   }
+}
+
+pub proof fn span_is_within(mask: Mask, bound: Lane, direction: Direction) {
+  require every lane in 0..width {
+    if is_in(mask, lane) { precedes(lane, bound, direction) }
+  }
+
+  claim span(mask) <= steps_to(bound, direction)
+
+  if mask != 0 {
+    prove is_in(mask, first(mask, :forward)) and is_in(mask, last(mask, :forward))
+  }
+}
+
+pub proof fn fewer_are_left(mask: Mask, direction: Direction) {
+  require mask != 0
+  claim left_from(mask & ~only(first(mask, direction)), direction) < left_from(mask, direction)
+
+  rest = mask & ~only(first(mask, direction))
+  if rest != 0 { prove is_in(rest, first(rest, direction)) }
+}
+
+pub proof fn left_after(mask: Mask, bound: Lane, direction: Direction) {
+  require every lane in 0..width {
+    if is_in(mask, lane) { precedes(bound, lane, direction) }
+  }
+
+  claim left_from(mask, direction) < width - steps_to(bound, direction)
+
+  if mask != 0 { prove is_in(mask, first(mask, direction)) }
 }

@@ -52,6 +52,8 @@ inline spec fn Ranks.is_ranked_on(self, level: Int, changed: Int) -> Bool {
 
 // Whether each entry's value is where `locate` looks for it.
 pub spec fn Ranks.is_stored(self) -> Bool {
+  opaque
+
   @levels.size == @model.levels.size
     and @levels.size > 0
     and @entries(0).size == @size

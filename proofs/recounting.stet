@@ -196,6 +196,7 @@ proof fn one_can_be_recounted<T: Ordered + Owned>(
 
   claim tallies.can_recount(ranks, course, level, entry / width, own),
     lanes.first(own, course.direction) == entry % width
+  claim lanes.span(own) == 1
 
   prove is_in(own, entry % width)
   prove lanes.first(own, :forward) == entry % width and lanes.first(own, :backward) == entry % width

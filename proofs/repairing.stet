@@ -604,7 +604,16 @@ pub proof fn repair_steps_grow<T: Ordered + Owned>(
   decreases high - low
   claim correction.repair_steps(direction, low).are_within(correction.repair_steps(direction, high))
 
-  if low < high { repair_steps_grow(correction, direction, low, high - 1) }
+  if low < high {
+    repair_steps_grow(correction, direction, low, high - 1)
+    if high > 1 {
+      steps.recounts_grow(
+        lanes.steps_to(ancestor(correction.position, 0, high - 1) % width, direction) + 1,
+        width,
+        high - 1,
+      )
+    }
+  }
 }
 
 // An entry is only before the changed one in one direction, so there are 33 to recount in the two.
@@ -615,6 +624,10 @@ pub proof fn both_repairs<T: Ordered + Owned>(correction: Correction<T>, top: In
     == steps.recounts_below(if correction.is_to_value() { width + 1 } else { 0 }, top)
       .plus(Steps { searches: 4 * (top - 1), lookups: 10 * (top - 1) })
 
-  unfold steps.descents(top)
-  if top > 1 { both_repairs(correction, top - 1) }
+  if top > 1 {
+    lane = ancestor(correction.position, 0, top - 1) % width
+    both_repairs(correction, top - 1)
+    steps.recounts_add_up(lane + 1, width - lane, top - 1)
+    steps.recounts_on_level(width + 1, top - 1, top)
+  }
 }

@@ -148,6 +148,12 @@ pub spec fn arrives<T: Ordered + Owned>(
   entry: Int,
   bar: T,
 ) -> Bool {
+  opaque
+
+  claim if result {
+    0 <= entry < ranks.entries(level).size and bar <= ranks.entries(level)[entry]
+  }
+
   0 <= entry < ranks.entries(level).size
     and scan.beats(ranks.entries(level)[entry], bar, ranks.ties)
     and has_bar(course, start, entering(ranks.grouped(), level, entry, course.direction), bar)

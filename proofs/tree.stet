@@ -25,6 +25,10 @@ spec fn Tree.leaves_with(
   direction: Direction,
   start: Int,
 ) -> Bool {
+  opaque
+
+  claim if result { 0 <= entry < @ranks.entries(level).size }
+
   value = @ranks.entries(level).get(entry) else return false
   has_bar(@course(direction), start, @leaving(level, entry, direction), bar else value)
     and if bar is some(best) { best < value }
@@ -53,6 +57,56 @@ spec fn Tree.is_owed(
     and arrives(@ranks, @course(direction), start, 1, arrival.group, arrival.bar)
     and @tallies.is_right(@course(direction), @ranks.grouped(), 1, arrival.group)
     and owed == @owed_from(arrival.group, direction, start)
+}
+
+// Whether `owed` has the running totals of what reading these arrivals will give.
+spec fn Tree.are_owed(
+  self,
+  arrivals: [Arrival<T>],
+  owed: [Total],
+  direction: Direction,
+  start: Int,
+) -> Bool {
+  opaque
+
+  owed.size == arrivals.size + 1 and owed[0] == Total {} and every index in 0..arrivals.size {
+    @is_owed(arrivals[index], owed[index + 1].minus(owed[index]), direction, start)
+  }
+}
+
+proof fn one_more_is_owed<T: Ordered + Owned>(
+  tree: Tree<T>,
+  earlier: [Arrival<T>],
+  arrivals: [Arrival<T>],
+  owed: [Total],
+  direction: Direction,
+  start: Int,
+) {
+  spec newest = arrivals[earlier.size]
+
+  require tree.are_owed(earlier, owed, direction, start), owed.size == earlier.size + 1
+  require arrivals.size == earlier.size + 1,
+    every index in 0..earlier.size { identical(arrivals[index], earlier[index]) }
+  require tree.is_owed(newest, tree.owed_from(newest.group, direction, start), direction, start)
+
+  claim tree.are_owed(
+    arrivals,
+    owed + [owed[earlier.size].plus(tree.owed_from(newest.group, direction, start))],
+    direction,
+    start,
+  )
+
+  unfold tree.are_owed(earlier, owed, direction, start)
+}
+
+// Below the top, every entry is in a group, which is an entry of the next level.
+proof fn can_climb<T: Ordered + Owned>(tree: Tree<T>, level: Int, entry: Int) {
+  require tree.ranks.is_stored(),
+    0 < level < tree.ranks.top(),
+    0 <= entry < tree.ranks.entries(level).size
+  claim tree.ranks.has_entry(level, entry)
+
+  ranking.level_sizes(tree.ranks, level)
 }
 
 // The best that a scan meets in the rest of a group is its bar as it leaves, if it had no better.

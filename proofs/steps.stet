@@ -1,0 +1,40 @@
+// The arithmetic of the limits on steps. It's kept here, so that other proofs needn't multiply.
+part of steps
+
+pub proof fn next_level(level: Int, top: Int) {
+  require 0 < level < top
+  claim descents(level + 1) == descents(level) + level <= descents(top)
+
+  unfold descents(level)
+  unfold descents(level + 1)
+  descents_grow(level + 1, top)
+}
+
+pub proof fn descents_grow(low: Int, high: Int) {
+  require low <= high
+  claim descents(low) <= descents(high)
+
+  unfold descents(low)
+  unfold descents(high)
+}
+
+pub proof fn recounts_add_up(a: Int, b: Int, level: Int) {
+  claim recounts(a + b, level) == recounts(a, level).plus(recounts(b, level))
+}
+
+pub proof fn recounts_grow(low: Int, high: Int, level: Int) {
+  require 0 <= low <= high, level >= 0
+  claim Steps {}.are_within(recounts(low, level)),
+    recounts(low, level).are_within(recounts(high, level))
+}
+
+// A level's share of `recounts_below`.
+pub proof fn recounts_on_level(entries: Int, level: Int, top: Int) {
+  require entries >= 0, 0 < level < top
+  claim recounts_below(entries, level + 1)
+    == recounts_below(entries, level).plus(recounts(entries, level))
+  claim recounts_below(entries, level + 1).are_within(recounts_below(entries, top))
+
+  next_level(level, top)
+  unfold recounts(entries, level)
+}
