@@ -558,15 +558,15 @@ internal inline fn Ranks.next_record(self, start: Size, direction: Direction) ->
 
   proved require @is_valid() and start < @size
   claim start < items.size
-  claim is_first_beater(
-    result,
-    items[start],
-    items,
-    @ties,
-    direction,
-    from,
-    if direction == :forward { @size } else { 0 },
-  )
+    and is_first_beater(
+      result,
+      items[start],
+      items,
+      @ties,
+      direction,
+      from,
+      if direction == :forward { @size } else { 0 },
+    )
   claim Steps {
     searches: if start < @grouped() { 2 * @top() } else { @top() },
     lookups: @top() + 33,

@@ -30,6 +30,7 @@ pub type Series<T: Ordered + Owned> { tree: Tree<T> }
 
 pub fn Series.new(ties: Ties = :ignored) -> Series<T> {
   claim result.size() == 0 and result.ties() == ties
+  claim never panics
 
   Series { tree: Tree<T>.new(ties) }
 }
@@ -59,7 +60,12 @@ pub fn Series.of(take values: List<T>, ties: Ties = :ignored) -> Series<T> fails
 
 pub fn Series.ties(self) -> Ties { @tree.ranks.ties }
 
-pub fn Series.size(self) -> Size { @tree.ranks.size }
+pub fn Series.size(self) -> Size {
+  claim result == @values().size and result == @weights().size
+
+  proof sizes_agree(@tree)
+  @tree.ranks.size
+}
 
 // The value at a position, or none if there's no such position.
 pub fn Series.get(self, position: Int) -> read T? {
@@ -255,9 +261,8 @@ pub spec fn Series.weights(self) -> [Int] { @tree.all_weights() }
 // The number of bits in the length, which is one more than its logarithm, rounded down.
 pub spec fn Series.levels(self) -> Int { @size().bit_width() }
 
-// The most levels of groups that a series of this length has. The claims limit a call's searches in
-// terms of it. A search tests the 32 entries of a group, and a call does a fixed amount of other
-// work for each search and each level, so that limits its steps too.
+// The most levels of groups that a series of this length has. The limits in steps.stet are in terms
+// of it.
 pub spec fn Series.height(self) -> Int { @levels().ceil_div(5) }
 
 // The positions of the records that a scan from `start` finds.

@@ -546,7 +546,7 @@ inline fn Tallies.add_group_forward<T: Ordered + Owned>(
   }
 }
 
-// A correction to an item that is, or was, a record for a scan through its group.
+// A correction to an item that's in a group.
 pub data Correction<T> {
   position: Size,
   // The lower and the higher of the item's old and new values.
@@ -556,8 +556,90 @@ pub data Correction<T> {
   changed_level: Int,
 }
 
+// Catches up with a new value, given the records that its group had before.
+internal inline fn Tallies.correct_value<T: Ordered + Owned>(
+  edit self,
+  ranks: Ranks<T>,
+  weights: Weights,
+  correction: Correction<T>,
+  before: Mask,
+  direction: Direction,
+  was: ProofOnly<Course<T>>,
+) {
+  spec now = course_of(ranks, weights, direction)
+  spec start = near(correction.position / width, direction) * width
+
+  proved require @await_repair(ranks, weights, correction, was, direction)
+  proved require was.has_records(before, start, correction.position / width)
+    and identical(was.weights, weights)
+  claim @are_valid_toward(ranks, weights, direction) and @only_differ_toward(old self, direction)
+  claim correction.repair_steps(direction, ranks.top()).plus(Steps { lookups: 3 }).suffice()
+  claim never panics
+  claim terminates
+
+  group = lanes.group_of(correction.position)
+  lane = lanes.lane_of(correction.position)
+  proof ranking.sizes(ranks)
+  proof repair_steps_grow(correction, direction, 1, ranks.top())
+  after = ranks.records_of(0, group, direction)
+  proof {
+    gain_in_group(self, ranks, correction.change(was, now), correction.changed_level)
+    totals.whole_group(was, start, before, group)
+    totals.whole_group(now, start, after, group)
+    prove is_in(before | after, lane) == (is_in(before, lane) or is_in(after, lane))
+  }
+
+  if not lanes.has(before | after, lane) { return }
+  difference = of_items(weights, group, after, :both).minus(of_items(weights, group, before, :both))
+  @repair(ranks, weights, correction, difference, direction, was)
+}
+
+// Catches up with a weight that has changed by this much.
+internal inline fn Tallies.correct_weight<T: Ordered + Owned>(
+  edit self,
+  ranks: Ranks<T>,
+  weights: Weights,
+  position: Size,
+  difference: Tally,
+  direction: Direction,
+  was: ProofOnly<Course<T>>,
+) {
+  spec now = course_of(ranks, weights, direction)
+  spec same = Correction {
+    position,
+    low: now.values[position],
+    high: now.values[position],
+    changed_level: 0,
+  }
+
+  proved require position < now.values.size and @await_repair(ranks, weights, same, was, direction)
+  proved require identical(was.values, now.values)
+    and difference.measures(
+      Total { weight: weights.at(position) - was.weights.at(position) },
+      :both,
+    )
+  claim @are_valid_toward(ranks, weights, direction) and @only_differ_toward(old self, direction)
+  claim same.repair_steps(direction, ranks.top()).plus(Steps { lookups: 2 }).suffice()
+  claim never panics
+  claim terminates
+
+  group = lanes.group_of(position)
+  proof ranking.sizes(ranks)
+  proof repair_steps_grow(same, direction, 1, ranks.top())
+  proof gain_in_group(self, ranks, same.change(was, now), 0)
+  if not lanes.has(ranks.records_of(0, group, direction), lanes.lane_of(position)) { return }
+  value = ranks.value(0, position)
+  correction = Correction { position, low: value, high: value, changed_level: 0 }
+  proof changes.reweighed(
+    same.change(was, now),
+    near(group, direction) * width,
+    far(group, direction) * width,
+  )
+  @repair(ranks, weights, correction, difference, direction, was)
+}
+
 // Catches up with a correction, which made this much difference to the records of its group.
-internal simd fn Tallies.repair<T: Ordered + Owned>(
+simd fn Tallies.repair<T: Ordered + Owned>(
   edit self,
   ranks: Ranks<T>,
   weights: Weights,
@@ -568,8 +650,7 @@ internal simd fn Tallies.repair<T: Ordered + Owned>(
 ) {
   spec change = correction.change(was, course_of(ranks, weights, direction))
 
-  proved require is_change_to(change, ranks, correction.changed_level)
-    and @are_repaired_below(ranks, change, 1)
+  proved require @await_repair(ranks, weights, correction, was, direction)
   proved require group_difference.measures(gain_within(change, ranks.grouped(), 1), :both)
   claim @are_valid_toward(ranks, weights, direction) and @only_differ_toward(old self, direction)
   claim correction.repair_steps(direction, ranks.top()).suffice()
@@ -719,6 +800,18 @@ inline fn Tallies.repair_earlier<T: Ordered + Owned>(
       level,
       reached & ~shifted,
     )
+    spec run = reached & ~shifted
+    prove every later in 0..ranks.entries(level).size {
+      is_in(run, later - group * width) or @is_right(change.now, grouped, level, later)
+    }
+
+    prove every lane in 0..width {
+      if is_in(run, lane) {
+        @column_at(level, direction).at(group * width + lane)
+          == true_tally(was, grouped, level, group * width + lane)
+      }
+    }
+
     whole = @recount(ranks, weights, level, group, reached & ~shifted, direction)
   }
 
@@ -728,9 +821,8 @@ inline fn Tallies.repair_earlier<T: Ordered + Owned>(
   none
 }
 
-// Recounts one entry, or a run of neighbors before a change, where nothing between the run and the
-// change is higher than the run's last entry. The tallies after the run have to be right. Returns
-// the difference for its first entry.
+// Recounts one entry, or a run of neighbors before a change. The tallies below the run and after it
+// have to be right. Returns the difference for its first entry.
 simd fn Tallies.recount<T: Ordered + Owned>(
   edit self,
   ranks: Ranks<T>,

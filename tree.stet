@@ -12,7 +12,6 @@ part proofs/tree
 
 import cpu/simd512
 import ./lanes { Mask, is_in, width }
-import ./proofs/changes
 import ./proofs/spans
 import ./proofs/stretches { far, in_order, is_first_beater, is_highest, is_within, near }
 import ./proofs/totals { Course, Total }
@@ -163,46 +162,23 @@ internal simd fn Tree.set(edit self, position: Size, take value: T) {
     Correction { position, low: new_value, high: old_value, changed_level }
   }
 
-  proof repairs_in_all(correction, @ranks.top())
-  for done, direction in Direction.all {
-    invariant repairs_done(correction, done, @ranks.top())
-      .plus(Steps { searches: 2 * @ranks.top(), lookups: 165 * @ranks.top() + 4 + 3 * done })
-      .suffice()
-    invariant if done > 0 {
-      @tallies.are_valid_toward(@ranks, @weights, :forward)
-    } else {
-      @has_tallies_of(was, :forward)
-    }
-
-    invariant if done > 1 {
-      @tallies.are_valid_toward(@ranks, @weights, :backward)
-    } else {
-      @has_tallies_of(was, :backward)
-    }
-
-    before = old_records[Int(direction)]
-    after = @ranks.records_of(0, group, direction)
-    proof {
-      group_is_corrected(was, self, correction, direction)
-      totals.whole_group(was.course(direction), near(group, direction) * width, before, group)
-      totals.whole_group(@course(direction), near(group, direction) * width, after, group)
-      prove is_in(before | after, position % width)
-        == (is_in(before, position % width) or is_in(after, position % width))
-    }
-
-    if lanes.has(before | after, lanes.lane_of(position)) {
-      difference = tallies.of_items(@weights, group, after, :both)
-        .minus(tallies.of_items(@weights, group, before, :both))
-      @tallies.repair(
-        @ranks,
-        @weights,
-        correction,
-        difference,
-        direction,
-        proof_only(was.course(direction)),
-      )
-    }
-  }
+  proof group_is_corrected(was, self, correction)
+  @tallies.correct_value(
+    @ranks,
+    @weights,
+    correction,
+    old_records[0],
+    :forward,
+    proof_only(was.course(:forward)),
+  )
+  @tallies.correct_value(
+    @ranks,
+    @weights,
+    correction,
+    old_records[1],
+    :backward,
+    proof_only(was.course(:backward)),
+  )
 }
 
 internal simd fn Tree.set_weight(edit self, position: Size, weight: Int) {
@@ -228,48 +204,30 @@ internal simd fn Tree.set_weight(edit self, position: Size, weight: Int) {
     return
   }
 
-  group = lanes.group_of(position)
-  spec same = Correction {
+  spec value = @values()[position]
+  proof group_is_corrected(was, self, Correction {
     position,
-    low: @values()[position],
-    high: @values()[position],
+    low: value,
+    high: value,
     changed_level: 0,
-  }
+  })
 
-  proof repairs_in_all(same, @ranks.top())
-  for done, direction in Direction.all {
-    invariant repairs_done(same, done, @ranks.top()).plus(Steps { lookups: 2 + 2 * done }).suffice()
-    invariant if done > 0 {
-      @tallies.are_valid_toward(@ranks, @weights, :forward)
-    } else {
-      @has_tallies_of(was, :forward)
-    }
-
-    invariant if done > 1 {
-      @tallies.are_valid_toward(@ranks, @weights, :backward)
-    } else {
-      @has_tallies_of(was, :backward)
-    }
-
-    proof group_is_corrected(was, self, same, direction)
-    if lanes.has(@ranks.records_of(0, group, direction), lanes.lane_of(position)) {
-      value = @ranks.value(0, position)
-      correction = Correction { position, low: value, high: value, changed_level: 0 }
-      proof changes.reweighed(
-        correction.change(was.course(direction), @course(direction)),
-        near(group, direction) * width,
-        far(group, direction) * width,
-      )
-      @tallies.repair(
-        @ranks,
-        @weights,
-        correction,
-        difference,
-        direction,
-        proof_only(was.course(direction)),
-      )
-    }
-  }
+  @tallies.correct_weight(
+    @ranks,
+    @weights,
+    position,
+    difference,
+    :forward,
+    proof_only(was.course(:forward)),
+  )
+  @tallies.correct_weight(
+    @ranks,
+    @weights,
+    position,
+    difference,
+    :backward,
+    proof_only(was.course(:backward)),
+  )
 }
 
 internal simd fn Tree.count(self, start: Size, direction: Direction) -> Int {
@@ -948,15 +906,15 @@ internal simd fn Tree.next_record(self, start: Size, direction: Direction) -> In
 
   proved require @ranks.is_valid() and start < @ranks.size
   claim start < items.size
-  claim is_first_beater(
-    result,
-    items[start],
-    items,
-    @ranks.ties,
-    direction,
-    far(start, direction),
-    @course(direction).end(),
-  )
+    and is_first_beater(
+      result,
+      items[start],
+      items,
+      @ranks.ties,
+      direction,
+      far(start, direction),
+      @course(direction).end(),
+    )
   claim Steps {
     searches: if start < @ranks.grouped() { 2 * @ranks.top() } else { @ranks.top() },
     lookups: @ranks.top() + 33,

@@ -30,19 +30,19 @@ pub spec fn is_change_to<T: Ordered + Owned>(
     and change.position < ranks.grouped()
     and ranks.grouped() <= change.now.weights.capacity()
     and every level in max(changed_level, 0) + 1..ranks.top() {
-      keeps_its_value(ranks, change.was, level, ancestor(change.position, 0, level))
+      keeps_its_value(ranks, change.was.values, level, ancestor(change.position, 0, level))
     }
 }
 
-// Whether an entry has the value that it had in an earlier course.
+// Whether an entry has the value that it had with earlier items.
 pub spec fn keeps_its_value<T: Ordered + Owned>(
   ranks: Ranks<T>,
-  was: Course<T>,
+  was: [T],
   level: Int,
   entry: Int,
 ) -> Bool {
   ranks.entries(level).get(entry) is some(value)
-    and is_highest(value, was.values, ranks.cut(level, entry), ranks.cut(level, entry + 1))
+    and is_highest(value, was, ranks.cut(level, entry), ranks.cut(level, entry + 1))
 }
 
 // The difference that a change makes to a scan through its entry on a level.
@@ -77,6 +77,19 @@ pub spec fn Tallies.are_repaired_below<T: Ordered + Owned>(
   @fit(ranks, change.now.direction)
     and @match_on(change.now, ranks.grouped(), 1, level)
     and @match_on(change.was, ranks.grouped(), level, ranks.top())
+}
+
+// Whether the tallies in a direction are those of a course that has since had this correction.
+pub spec fn Tallies.await_repair<T: Ordered + Owned>(
+  self,
+  ranks: Ranks<T>,
+  weights: Weights,
+  correction: Correction<T>,
+  was: Course<T>,
+  direction: Direction,
+) -> Bool {
+  change = correction.change(was, course_of(ranks, weights, direction))
+  is_change_to(change, ranks, correction.changed_level) and @are_repaired_below(ranks, change, 1)
 }
 
 // Whether the tallies below a level have caught up, and those above it are as they were.
@@ -140,7 +153,7 @@ proof fn out_of_reach<T: Ordered + Owned>(
     end = leaving_group(grouped, level, entry, direction)
     if entry == own {
       ranking.entry_is_highest(ranks, level, entry)
-      prove keeps_its_value(ranks, change.was, level, own)
+      prove keeps_its_value(ranks, change.was.values, level, own)
       totals.same_bar(ranks.entries(level)[entry], change.now, start, change.was, start, left, end)
     } else {
       changes.not_met(change, start, left)
@@ -529,6 +542,35 @@ pub proof fn hidden_above<T: Ordered + Owned>(
 
     spans.group_cuts(grouped, level, ancestor(change.position, 0, level + 1))
     hidden_above(tallies, ranks, change, level + 1)
+  }
+}
+
+// A change only matters if the item is, or was, a record for a scan through its group.
+proof fn gain_in_group<T: Ordered + Owned>(
+  tallies: Tallies,
+  ranks: Ranks<T>,
+  change: Change<T>,
+  changed_level: Int,
+) {
+  spec position = change.position
+  spec start = near(position / width, change.now.direction) * width
+
+  require is_change_to(change, ranks, changed_level), tallies.are_repaired_below(ranks, change, 1)
+
+  claim change.is_sound()
+  claim gain_within(change, ranks.grouped(), 1)
+    == change.gain(start, far(position / width, change.now.direction) * width)
+  claim change.now.has_record(start, position)
+    or change.was.has_record(start, position)
+    or tallies.match_on(change.now, ranks.grouped(), 1, ranks.top())
+
+  unfold is_change_to(change, ranks, changed_level)
+  prove ancestor(position, 0, 1) == position / width
+  spans.lowest_cut(ranks.grouped(), position / width)
+  spans.lowest_cut(ranks.grouped(), position / width + 1)
+  if not (change.now.has_record(start, position) or change.was.has_record(start, position)) {
+    prove change.is_hidden_from(start)
+    hidden_above(tallies, ranks, change, 1)
   }
 }
 

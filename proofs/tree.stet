@@ -293,12 +293,6 @@ proof fn nth_in_rest<T: Ordered + Owned>(
   }
 }
 
-// Whether the tallies in one direction are those of an earlier version.
-inline spec fn Tree.has_tallies_of(self, was: Tree<T>, direction: Direction) -> Bool {
-  @tallies.fit(@ranks, direction)
-    and @tallies.match_on(was.course(direction), @ranks.grouped(), 1, @ranks.top())
-}
-
 // Whether this has the items of an earlier version, apart from one.
 spec fn Tree.corrects(self, was: Tree<T>, position: Int) -> Bool {
   was.is_valid()
@@ -345,47 +339,41 @@ proof fn group_is_corrected<T: Ordered + Owned>(
   was: Tree<T>,
   now: Tree<T>,
   correction: Correction<T>,
-  direction: Direction,
 ) {
   spec ranks = now.ranks
   spec position = correction.position
-  spec change = correction.change(was.course(direction), now.course(direction))
-  spec start = near(position / width, direction) * width
 
   require now.corrects(was, position),
     position < ranks.grouped(),
-    now.has_tallies_of(was, direction)
+    identical(now.tallies, was.tallies)
   require correction.changed_level >= 0,
     ranks.has_entries_of(was.ranks, correction.changed_level + 1, ranks.top())
   require correction.low <= was.values()[position] <= correction.high,
     correction.low <= now.values()[position] <= correction.high
   require correction.high == was.values()[position] or correction.high == now.values()[position]
 
-  claim change.is_sound(), tallies.is_change_to(change, ranks, correction.changed_level)
-  claim tallies.gain_within(change, ranks.grouped(), 1)
-    == change.gain(start, far(position / width, direction) * width)
-  claim change.now.has_record(start, position)
-    or change.was.has_record(start, position)
-    or now.tallies.are_valid_toward(ranks, now.weights, direction)
+  claim now.tallies.await_repair(ranks, now.weights, correction, was.course(:forward), :forward)
+  claim now.tallies.await_repair(ranks, now.weights, correction, was.course(:backward), :backward)
+  claim correction.repair_steps(:forward, ranks.top())
+      .plus(correction.repair_steps(:backward, ranks.top()))
+    == steps.recounts_below(if correction.is_to_value() { width + 1 } else { 0 }, ranks.top())
+      .plus(Steps { searches: 4 * (ranks.top() - 1), lookups: 10 * (ranks.top() - 1) })
+  claim Steps {}.are_within(correction.repair_steps(:backward, ranks.top()))
 
   ranking.sizes(ranks)
   ranking.sizes(was.ranks)
   prove ranks.grouped() == was.ranks.grouped()
-  prove change.is_sound()
+  prove correction.change(was.course(:forward), now.course(:forward)).is_sound()
+  prove correction.change(was.course(:backward), now.course(:backward)).is_sound()
   prove every level in correction.changed_level + 1..ranks.top() {
-    tallies.keeps_its_value(ranks, change.was, level, spans.ancestor(position, 0, level))
+    tallies.keeps_its_value(ranks, was.values(), level, spans.ancestor(position, 0, level))
   } by {
     ranking.item_is_within(ranks, level, position)
     ranking.entry_is_highest(was.ranks, level, spans.ancestor(position, 0, level))
   }
 
-  prove spans.ancestor(position, 0, 1) == position / width
-  spans.lowest_cut(ranks.grouped(), position / width)
-  spans.lowest_cut(ranks.grouped(), position / width + 1)
-  if not (change.now.has_record(start, position) or change.was.has_record(start, position)) {
-    prove change.is_hidden_from(start)
-    tallies.hidden_above(now.tallies, ranks, change, 1)
-  }
+  tallies.both_repairs(correction, ranks.top())
+  tallies.repair_steps_grow(correction, :backward, 1, ranks.top())
 }
 
 // An item in the tail, and its weight, leave the tallies as they should be.
@@ -527,25 +515,6 @@ pub proof fn sizes_agree<T: Ordered + Owned>(tree: Tree<T>) {
   ranking.sizes(tree.ranks)
   ranking.height(tree.ranks)
   steps.descents_grow(tree.ranks.top(), tree.ranks.size.bit_width().ceil_div(5))
-}
-
-// The most steps that a correction's repairs take, in the first `done` directions.
-spec fn repairs_done<T: Ordered + Owned>(correction: Correction<T>, done: Int, top: Int) -> Steps {
-  forward = if done > 0 { correction.repair_steps(:forward, top) } else { Steps {} }
-  forward.plus(if done > 1 { correction.repair_steps(:backward, top) } else { Steps {} })
-}
-
-proof fn repairs_in_all<T: Ordered + Owned>(correction: Correction<T>, top: Int) {
-  require top >= 1
-  claim Steps {}.are_within(correction.repair_steps(:forward, top)),
-    Steps {}.are_within(correction.repair_steps(:backward, top))
-  claim repairs_done(correction, 2, top)
-    == steps.recounts_below(if correction.is_to_value() { width + 1 } else { 0 }, top)
-      .plus(Steps { searches: 4 * (top - 1), lookups: 10 * (top - 1) })
-
-  tallies.repair_steps_grow(correction, :forward, 1, top)
-  tallies.repair_steps_grow(correction, :backward, 1, top)
-  tallies.both_repairs(correction, top)
 }
 
 proof fn shorter_is_lower<T: Ordered + Owned>(tree: Tree<T>, size: Size) {
