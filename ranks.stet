@@ -102,9 +102,6 @@ fn Ranks.locate(self, first_level: Int, first_entry: Size) -> (Int, Int) {
     invariant first_level <= level <= @top() and entry == ancestor(first_entry, first_level, level)
     invariant entry < @entries(level).size
       and identical(@entries(level)[entry], @entries(first_level)[first_entry])
-    invariant every passed in first_level..level {
-      is_peak(@levels[passed].groups, ancestor(first_entry, first_level, passed))
-    }
 
     decreases @top() - level
 
@@ -216,7 +213,6 @@ internal inline fn Ranks.unbeaten(self, level: Int, number: Size, value: T) -> M
   claim never panics
   claim terminates
 
-  proof group_layout(self, level, number)
   peak_stands = not @beats(value, @value(level + 1, number))
 
   // An entry stands exactly when it would beat the value under the other policy.
@@ -252,18 +248,7 @@ internal inline fn Ranks.records_from(self, level: Int, entry: Size, direction: 
   proof group_layout(self, level, entry / width)
   lane = lanes.lane_of(entry)
   horizons = @levels[level].horizons[lanes.group_of(entry)][Int(direction)]
-  proof if @is_ranked() {
-    group_ranking(self, level, entry / width)
-    horizons_give_records(
-      horizons,
-      @entries(level),
-      @ties,
-      direction,
-      entry / width,
-      lane,
-      unchanged,
-    )
-  }
+  proof if @is_ranked() { group_ranking(self, level, entry / width) }
 
   records_by(horizons, lane, direction)
 }
@@ -274,8 +259,6 @@ internal inline fn Ranks.records_of(self, level: Int, number: Size, direction: D
   claim @has_records(result, level, direction, near(number, direction) * width, number)
   claim never panics
 
-  proof level_sizes(self, level)
-  proof group_layout(self, level, number)
   @records_from(level, number * width + lanes.entry(direction), direction)
 }
 
@@ -333,7 +316,6 @@ internal inline fn Ranks.tail_records_over(self, bar: T) -> Mask {
   claim never panics
   claim terminates
 
-  proof sizes(self)
   proof tail_layout(self)
   values = @levels[0].values[..]
   start = values.size - lanes.lane_of(@size)
@@ -481,7 +463,6 @@ internal inline fn Ranks.successor(self, level: Int, entry: Size, direction: Dir
 
   lane = lanes.lane_of(entry)
   records = @records_from(level, entry, direction)
-  proof level_sizes(self, level)
   proof second_in_group(self, records, level, entry, direction)
   ahead = records & ~lanes.only(lane)
   if ahead == 0 { none } else { entry - lane + lanes.first(ahead, direction) }
@@ -512,11 +493,6 @@ internal inline fn Ranks.first_within(
   beaters = @beaters(level, number, bar)
   proof group_layout(self, level, number)
   prove is_in(beaters, @levels[level].groups[number].peak)
-  prove every other in 0..@entries(level).size {
-    if other / width == number {
-      is_in(beaters, other - number * width) == scan.beats(@entries(level)[other], bar, @ties)
-    }
-  }
 
   number * width + lanes.first(beaters, direction)
 }
@@ -544,8 +520,6 @@ internal fn Ranks.meets_peak(self, level: Int, entry: Size, direction: Direction
   )
   claim never panics
 
-  proof group_layout(self, level, entry / width)
-  proof group_ranking(self, level, entry / width)
   group = @levels[level].groups[lanes.group_of(entry)]
   lane = lanes.lane_of(entry)
   if direction == :forward { lane <= group.last_peak } else { lane >= group.peak }
@@ -622,21 +596,19 @@ inline fn Ranks.beater_beyond_group(self, start: Size, bar: T, direction: Direct
 
   proof {
     sizes(self)
-    level_sizes(self, 1)
     unbeaten_meets_peak(self, 0, start, direction)
-    spans.lowest_cut(@grouped(), far(start / width, direction))
   }
 
   // While the bar is as high as the entry that it's in, the horizons say what beats it.
   var entry = lanes.group_of(start), is_peak = @meets_peak(0, start, direction)
   for level in 1..@top() {
+    // Nothing beats the bar up to the end of this entry.
+    invariant in_order(from, @cut(level, far(entry, direction)), direction)
+      and none_beats(bar, items, @ties, from, @cut(level, far(entry, direction)))
     invariant Steps { searches: level - 1, lookups: level - 1 }.suffice()
     invariant entry < @entries(level).size and bar <= @entries(level)[entry]
     invariant is_peak == (bar == @entries(level)[entry])
-    invariant in_order(from, @cut(level, far(entry, direction)), direction)
-    invariant none_beats(bar, items, @ties, from, @cut(level, far(entry, direction)))
 
-    proof level_sizes(self, level)
     proof unbeaten_meets_peak(self, level, entry, direction)
     next = if is_peak {
       @successor(level, entry, direction)
@@ -660,7 +632,6 @@ inline fn Ranks.beater_beyond_group(self, start: Size, bar: T, direction: Direct
     }
 
     proof pass_losers(self, bar, direction, from, level, far(entry, direction), end)
-    proof spans.group_cuts(@grouped(), level, entry / width)
     is_peak = is_peak and @meets_peak(level, entry, direction)
     entry = lanes.group_of(entry)
   }
@@ -716,7 +687,6 @@ inline fn Ranks.first_beater(
     entry = within
   }
 
-  proof spans.items_own_cut(@grouped(), near(entry, direction))
   entry
 }
 
@@ -752,7 +722,6 @@ internal inline fn Ranks.push_unranked(edit self, take value: T) {
   claim @is_ranked() and @extends(old self, old value) and @tail_records == old @tail_records
   claim never panics
 
-  proof item_is_appended(@levels[0].values, @levels[0].groups, @entries(0), @entries(1), value)
   proof level_survives(
     @levels[0].groups,
     @levels[0].horizons,
@@ -820,9 +789,7 @@ internal inline fn Ranks.set(edit self, position: Size, take value: T) -> (T, In
     return (previous, changed_level)
   }
 
-  prove home == 0 by {
-    prove not is_peak(was.levels[0].groups, ancestor(position, 0, 0))
-  }
+  prove home == 0
 
   proof level_survives(
     @levels[0].groups,
@@ -888,14 +855,6 @@ inline fn Ranks.horizons_of(self, values: [T]) -> Horizons {
 
   var horizons: Horizons = [[0; width]; 2]
   for lane in 0..width {
-    invariant every done in 0..lane {
-      is_horizon(horizons[0][done], items, @ties, :forward, number, done, unchanged)
-    }
-
-    invariant every done in 0..lane {
-      is_horizon(horizons[1][done], items, @ties, :backward, number, done, unchanged)
-    }
-
     unbeaten = match @ties {
       :ignored => lanes.where_wide_lane(other => values[other] >= values[lane])
       :counted => lanes.where_wide_lane(other => values[other] > values[lane])
@@ -981,7 +940,6 @@ inline fn Ranks.start_group_with(edit self, level: Int, value: T) {
 
   spec was = self
   spec present = @present(level)
-  proof last_group(@levels[level], present, @entries(level + 1))
   @levels[level].start_group()
   proof group_is_started(
     was.levels[level],
@@ -992,7 +950,6 @@ inline fn Ranks.start_group_with(edit self, level: Int, value: T) {
     value,
   )
   @model = proof_only(@model_plus(level + 1, value))
-  prove identical(@present(level + 1), was.entries(level + 1))
 }
 
 // Makes the top level's entry the peak of a group, so that it can be given another.
@@ -1012,12 +969,9 @@ inline fn Ranks.add_level(edit self, awaited: T) {
   highest = @levels[level].values.remove(0)
   spec emptied = @levels[level]
   @levels[level].start_group()
-  proof ungrouped(emptied, [], @ties)
   proof group_is_started(emptied, @levels[level], [], [], @ties, highest)
-  prove identical(present, [highest])
   @model = proof_only(@model_plus(level + 1, highest))
   @levels.push(Level { values: [highest] })
-  proof ungrouped(@levels[level + 1], @entries(level + 1), @ties)
 }
 
 fn Level.start_group<T: Ordered + Owned>(edit self) {

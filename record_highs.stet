@@ -63,7 +63,6 @@ pub fn Series.ties(self) -> Ties { @tree.ranks.ties }
 pub fn Series.size(self) -> Size {
   claim result == @values().size and result == @weights().size
 
-  proof sizes_agree(@tree)
   @tree.ranks.size
 }
 
@@ -228,7 +227,6 @@ pub fn Series.reign(self, start: Int, direction: Direction = :forward) -> Int {
   claim never panics
   claim terminates
 
-  proof sizes_agree(@tree)
   proof scan.second_record(@values(), @ties(), direction, start)
   past_end = if direction == :forward { @size() } else { -1 }
   end = @next_record(start, direction) else past_end

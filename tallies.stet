@@ -130,7 +130,6 @@ internal inline fn Tallies.descend<T: Ordered + Owned>(
     invariant Steps { searches: first_level - level, tally_reads: first_level - level }.suffice()
     invariant arrives(ranks, course, start, level, entry, bar)
       and @is_right(course, grouped, level, entry)
-    invariant course.total(start, entering(grouped, level, entry, direction)) == entered
     invariant passed.measures(
       course.between(start, leaving_group(grouped, level, entry, direction), end),
       measure,
@@ -225,8 +224,6 @@ internal inline fn Tallies.nth_from_last<T: Ordered + Owned>(
 
   proof {
     ranking.sizes(ranks)
-    ranking.level_sizes(ranks, first_level)
-    spans.group_cuts(grouped, first_level, first_entry / width)
     spans.ancestor_decides(grouped, first_level, near(first_entry, direction), target)
     spans.ancestor_decides(
       grouped,
@@ -240,12 +237,10 @@ internal inline fn Tallies.nth_from_last<T: Ordered + Owned>(
   var group = lanes.group_of(first_entry), to_skip = n
   spec var from = near(first_entry, direction)
   for level in reverse 0..first_level {
-    invariant Steps { searches: first_level - level, lookups: first_level - level + 1 }.suffice()
-    invariant 0 <= target < grouped and group == ancestor(target, 0, level + 1)
-    invariant course.has_record(ranks.cut(level, from), target)
-      and (level == first_level or from == near(group, direction) * width)
-    invariant ranks.has_records(records, level, direction, from, group)
-    invariant to_skip == count_beyond(course, target, leaving(grouped, level + 1, group, direction))
+    // The target is in this group, with `to_skip` more records after it there.
+    invariant 0 <= target < grouped
+      and group == ancestor(target, 0, level + 1)
+      and to_skip == count_beyond(course, target, leaving(grouped, level + 1, group, direction))
 
     group = @entry_with(
       ranks,
@@ -260,18 +255,15 @@ internal inline fn Tallies.nth_from_last<T: Ordered + Owned>(
     )
     to_skip -= @column(level + 1, direction).counts[group]
     records = ranks.records_of(level, group, direction)
-    proof spans.group_cuts(grouped, level, group)
     spec from = near(group, direction) * width
   }
 
   proof {
-    spans.items_own_cut(grouped, from)
     ranking.item_is_within(ranks, 1, target)
     spans.lowest_cut(grouped, far(group, direction))
     totals.part_of_group(course, from, records, group, target % width)
     totals.through_record(course, from, target, far(group, direction) * width)
     totals.one_item(course, from, target)
-    prove is_in(records, target % width)
     lanes.lane_is_nth(records, target % width, lanes.opposite(direction))
   }
 
@@ -392,11 +384,7 @@ inline fn Tallies.make_room<T: Ordered + Owned>(
     entry = lanes.group_of(entry)
   }
 
-  proof if changed_level + 1 < ranks.top() {
-    newest_is_last(ranks, was, changed_level, ranks.top() - 1)
-    ranking.level_sizes(was, ranks.top() - 1)
-    prove was.top() == ranks.top()
-  }
+  proof if changed_level + 1 < ranks.top() { prove was.top() == ranks.top() }
 
   prove every level in 1..ranks.top() {
     @column_at(level, :forward)
@@ -462,7 +450,6 @@ inline fn Tallies.add_group_backward<T: Ordered + Owned>(
       and @only_differ_toward(old self, :backward)
 
     proof {
-      newest_is_last(ranks, was, changed_level, level)
       backward_reach(@column_at(level, :backward), ranks, was, course, changed_level, level)
       steps.recounts_on_level(1, level, ranks.top())
       one_can_be_recounted(self, ranks, course, level, entry)
@@ -474,7 +461,6 @@ inline fn Tallies.add_group_backward<T: Ordered + Owned>(
     entry = group
   }
 
-  proof steps.descents_grow(min(changed_level + 1, ranks.top()), ranks.top())
   prove every level in changed_level + 1..ranks.top() {
     @column_at(level, :backward).matches(course, ranks.grouped(), level)
   } by {
@@ -586,7 +572,6 @@ internal inline fn Tallies.correct_value<T: Ordered + Owned>(
     gain_in_group(self, ranks, correction.change(was, now), correction.changed_level)
     totals.whole_group(was, start, before, group)
     totals.whole_group(now, start, after, group)
-    prove is_in(before | after, lane) == (is_in(before, lane) or is_in(after, lane))
   }
 
   if not lanes.has(before | after, lane) { return }
@@ -658,20 +643,19 @@ simd fn Tallies.repair<T: Ordered + Owned>(
   claim terminates
 
   simd512.enable()
-  proof ranking.sizes(ranks)
 
   // The difference is always to the records of a scan through the entry, with no bar.
   var entry = lanes.group_of(correction.position), difference = group_difference
   for level in 1..ranks.top() {
-    invariant correction.repair_steps(direction, level).suffice()
+    // The levels below have caught up, and the rest are as they were.
     invariant entry == ancestor(correction.position, 0, level)
-    invariant @are_repaired_below(ranks, change, level) and @only_differ_toward(old self, direction)
-    invariant difference.measures(gain_within(change, ranks.grouped(), level), :both)
+      and @are_repaired_below(ranks, change, level)
+      and difference.measures(gain_within(change, ranks.grouped(), level), :both)
+    invariant correction.repair_steps(direction, level).suffice()
 
     proof repair_steps_grow(correction, direction, level + 1, ranks.top())
     proof steps.recounts_add_up(lanes.steps_to(entry % width, direction), 1, level)
     proof steps.recounts_grow(1, width, level)
-    proof steps.recounts_grow(lanes.steps_to(entry % width, direction), width, level)
     difference = @repair_own(ranks, weights, correction, level, entry, difference, direction, was)
     difference = @repair_earlier(
       ranks, weights, correction, level, entry, difference, direction, was,
@@ -715,10 +699,7 @@ inline fn Tallies.repair_own<T: Ordered + Owned>(
   }
 
   prove @column_at(level, direction).at(entry) == true_tally(was, grouped, level, entry)
-  if level > correction.changed_level {
-    prove true_tally(change.now, grouped, level, entry) == true_tally(was, grouped, level, entry)
-    return difference
-  }
+  if level > correction.changed_level { return difference }
 
   own = lanes.only(lanes.lane_of(entry))
   proof one_can_be_recounted(self, ranks, change.now, level, entry)
@@ -790,7 +771,6 @@ inline fn Tallies.repair_earlier<T: Ordered + Owned>(
     lanes.steps_to(entry % width, direction),
     level,
   )
-  proof if not correction.is_to_value() { lanes.same_lanes(reached, shifted) }
   if reached != shifted {
     proof errors_are_shared(
       @column_at(level, direction),
@@ -803,13 +783,6 @@ inline fn Tallies.repair_earlier<T: Ordered + Owned>(
     spec run = reached & ~shifted
     prove every later in 0..ranks.entries(level).size {
       is_in(run, later - group * width) or @is_right(change.now, grouped, level, later)
-    }
-
-    prove every lane in 0..width {
-      if is_in(run, lane) {
-        @column_at(level, direction).at(group * width + lane)
-          == true_tally(was, grouped, level, group * width + lane)
-      }
     }
 
     whole = @recount(ranks, weights, level, group, reached & ~shifted, direction)
@@ -963,8 +936,6 @@ inline fn last_alike<T: Ordered + Owned>(
 
   lane = lanes.last(run, direction)
   back = lanes.opposite(direction)
-  proof ranking.sizes(ranks)
-  proof ranking.level_sizes(ranks, level)
   records = ranks.records_from(level, group * width + lane, back)
   proof ranking.second_in_group(ranks, records, level, group * width + lane, back)
   higher = records & ~lanes.only(lane)
@@ -1002,7 +973,6 @@ inline fn Tallies.work_out<T: Ordered + Owned>(
 
   proof {
     ranking.sizes(ranks)
-    ranking.level_sizes(ranks, level)
     ranking.entry_is_highest(ranks, level, entry)
   }
 
@@ -1060,7 +1030,6 @@ inline fn Tallies.add(
   start = group * width + run.trailing_zeros()
   edit column = @column(level, direction)
   for entry in start..group * width + run.bit_width() {
-    invariant column.has_size(was.counts.size)
     invariant every other in 0..was.counts.size {
       column.at(other)
         == if start <= other < entry { was.at(other).plus(added) } else { was.at(other) }

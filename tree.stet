@@ -32,7 +32,6 @@ internal fn Tree.new(ties: Ties) -> Tree<T> {
   claim result.is_valid() and result.ranks.size == 0 and result.ranks.ties == ties
 
   ranks = Ranks<T>.new(ties)
-  proof ranking.sizes(ranks)
   Tree { ranks, weights: Weights.ones(0), tallies: Tallies.new() }
 }
 
@@ -126,7 +125,6 @@ simd fn Tree.close_tail(edit self) {
   simd512.enable()
   spec was = @ranks
   changed_level = @ranks.close_tail()
-  proof ranking.sizes(@ranks)
   @tallies.add_group(@ranks, @weights, changed_level, proof_only(was))
 }
 
@@ -153,7 +151,6 @@ internal simd fn Tree.set(edit self, position: Size, take value: T) {
   @weights.prefetch(group)
   old_records = [@ranks.records_of(0, group, :forward), @ranks.records_of(0, group, :backward)]
   (old_value, changed_level) = @ranks.set(position, value)
-  proof ranking.sizes(@ranks)
   prove @corrects(was, position) and @ranks.grouped() == was.ranks.grouped()
   new_value = @ranks.value(0, position)
   correction = if old_value < new_value {
@@ -517,13 +514,10 @@ inline fn Tree.sum_of_arrivals(
   claim terminates
 
   proof ranking.sizes(@ranks)
-  proof unfold @are_owed(arrivals, owed, direction, start)
   var total = Tally {}
   for index, arrival in arrivals {
     invariant total.measures(owed[index], measure) and is_small(owed[index], 2 * index)
-    invariant Steps { searches: 1, tally_reads: 1, lookups: 2 }.times(index).suffice()
 
-    prove @is_owed(arrival, owed[index + 1].minus(owed[index]), direction, start)
     total = total.plus(
       @tallies.from_group(@ranks, @weights, arrival.group, arrival.bar, direction, measure, start)
     )
@@ -552,8 +546,6 @@ inline fn Tree.first_bar(self, start: Size, direction: Direction) -> read T? {
       far(start / width, direction) * width,
     )
     spans.items_own_cut(@ranks.grouped(), near(start, direction))
-    spans.items_own_cut(@ranks.grouped(), far(start / width, direction) * width)
-    spans.group_cuts(@ranks.grouped(), 0, start / width)
   }
 
   best
@@ -649,12 +641,7 @@ inline fn Tree.next_beater(
   claim never panics
   claim terminates
 
-  proof {
-    ranking.sizes(@ranks)
-    ranking.level_sizes(@ranks, level)
-    ranking.peak_is_highest(@ranks, level, entry / width)
-    spans.group_cuts(@ranks.grouped(), level, entry / width)
-  }
+  proof { ranking.peak_is_highest(@ranks, level, entry / width) }
 
   next = @ranks.next_beater(level, entry, bar, direction)
   spec stop = if next is some(beater) {
@@ -895,7 +882,6 @@ inline fn Tree.count_from(
 
   proof ranking.sizes(@ranks)
   proof tallies.tally_is_right(@tallies, @ranks, course, level, entry)
-  proof spans.group_cuts(@ranks.grouped(), level, entry / width)
   (group, later) =
     @tallies.descend(@ranks, level, entry, bar, direction, :count, proof_only(course), start)
   later.count + @tallies.from_group(@ranks, @weights, group, bar, direction, :count, start).count
@@ -994,18 +980,8 @@ inline fn Tree.record_after(
   next = @next_record(last, direction)
   proof {
     stop = if next is some(position) { near(position, direction) } else { course.end() }
-    prove has_bar(course, start, far(last, direction), course.values[last])
     totals.only_losers(course.values[last], course, start, far(last, direction), end)
     totals.only_losers(course.values[last], course, start, far(last, direction), stop)
-    stretches.bar_stands(
-      course.values[last],
-      course.values,
-      course.ties,
-      direction,
-      start,
-      far(last, direction),
-      stop,
-    )
   }
 
   next

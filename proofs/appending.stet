@@ -69,17 +69,7 @@ proof fn newest_is_last<T: Ordered + Owned>(
   claim ranks.cut(level, last) <= was.grouped(), ranks.cut(level, last + 1) == ranks.grouped()
   claim ranks.cut(level, last / width * width + width) == ranks.grouped()
 
-  ranking.sizes(ranks)
-  ranking.sizes(was)
-  ranking.level_sizes(ranks, level)
-  if level > 1 {
-    newest_is_last(ranks, was, changed_level, level - 1)
-    ranking.level_sizes(was, level - 1)
-  }
-
-  ranking.item_is_within(ranks, level, was.grouped())
-  ranking.last_cut(ranks, level, last + 1)
-  ranking.last_cut(ranks, level, last / width * width + width)
+  if level > 1 { newest_is_last(ranks, was, changed_level, level - 1) }
 }
 
 spec fn Column.is_padding_of(self, was: Column, size: Int) -> Bool {
@@ -106,16 +96,7 @@ proof fn padding_awaits_group<T: Ordered + Owned>(
   claim column.awaits_group(ranks, course, level, changed_level)
 
   newest_is_last(ranks, was, changed_level, level)
-  ranking.sizes(was)
-  ranking.level_sizes(was, level)
-  if level < was.top() {
-    unfold tallies.column_at(level, direction)
-      .matches(course_of(was, weights, direction), was.grouped(), level)
-  } else {
-    ranking.last_cut(was, level, 1)
-    ranking.last_cut(was, level, width)
-    prove true_tally(course, was.grouped(), level, 0) == Total {}
-  }
+  if level < was.top() {} else { ranking.last_cut(was, level, 1) }
 }
 
 // The cuts around an entry, before and after the newest group was added.
@@ -164,13 +145,9 @@ proof fn backward_reach<T: Ordered + Owned>(
 
   claim level <= changed_level or column.at(last) == true_tally(course, grouped, level, last)
 
-  ranking.sizes(ranks)
-  unfold column.awaits_group(ranks, course, level, changed_level)
   if level > changed_level {
     newest_is_last(ranks, was, changed_level, level)
     old_cuts(grouped, level, last, :backward)
-    ranking.sizes(was)
-    ranking.level_sizes(was, level)
     ranking.entry_is_highest(ranks, level, last)
     ranking.entry_is_highest(was, level, last)
     totals.same_bar(
@@ -279,9 +256,7 @@ proof fn forward_reach<T: Ordered + Owned>(
 
   newest_is_last(ranks, was, changed_level, level)
   beaten_run(ranks, reached, peak, level, last, :forward)
-  whole_run(ranks, reached, lanes.before(last % width, :forward), peak, level, last, :forward)
   beats_or_is_hidden(ranks, was, changed_level, level, start)
-  spans.group_cuts(grouped, level, last / width)
   prove every lane in 0..width {
     every earlier in 0..width {
       if is_in(reached, lane) and is_alike(ranks, :forward, level, start + earlier, start + lane) {
@@ -357,16 +332,12 @@ proof fn newest_hidden_above<T: Ordered + Owned>(
 
   if level < ranks.top() {
     column = tallies.column_at(level, :forward)
-    newest_is_last(ranks, was, changed_level, level)
     prove every entry in 0..column.counts.size {
       column.at(entry) == true_tally(course, ranks.grouped(), level, entry)
     } by {
-      prove hides_newest(ranks, ranks.cut(level, entry))
       forward_error(column, ranks, was, course, changed_level, level, entry)
     }
 
-    prove column.matches(course, ranks.grouped(), level)
-    spans.group_cuts(ranks.grouped(), level, last_entry(ranks, level + 1))
     newest_hidden_above(tallies, ranks, was, course, changed_level, level + 1)
   }
 }

@@ -70,13 +70,9 @@ proof fn hidden_by<T: Ordered>(change: Change<T>, start: Int, end: Int, blocker:
 
   claim now.total(start, end) == was.total(start, end)
 
-  prove identical(now.values[blocker], was.values[blocker])
-  prove not now.has_record(start, change.position) and not was.has_record(start, change.position)
   prove every position in 0..now.values.size {
     now.has_record(start, position) == was.has_record(start, position)
   }
-
-  totals.same_records(now, start, was, start, start, end)
 }
 
 // It makes the same difference to two scans, if the item always beats all between their starts.
@@ -94,7 +90,6 @@ pub proof fn shifted<T: Ordered>(change: Change<T>, start: Int, later_start: Int
   claim change.gain(start, end) == change.gain(later_start, end)
 
   not_met(change, start, met)
-  not_met(change, later_start, met)
   overlooked(now, change.position, start, later_start, end)
   overlooked(was, change.position, start, later_start, end)
 }
@@ -117,12 +112,6 @@ proof fn overlooked<T: Ordered>(
 
   claim course.between(start, met, end) == course.between(later_start, met, end)
 
-  prove every other in 0..course.values.size {
-    if is_within(other, met, end) {
-      course.has_record(start, other) == course.has_record(later_start, other)
-    }
-  }
-
   totals.same_records(course, start, course, later_start, met, end)
 }
 
@@ -139,8 +128,6 @@ pub proof fn reweighed<T: Ordered>(change: Change<T>, start: Int, end: Int) {
     == Total { weight: now.weights.at(position) - was.weights.at(position) }
 
   not_met(change, start, near(position, now.direction))
-  totals.one_item(now, start, position)
-  totals.one_item(was, start, position)
   totals.same_records(now, start, was, start, far(position, now.direction), end)
 }
 
@@ -160,11 +147,4 @@ pub proof fn hidden_or_passed<T: Ordered>(change: Change<T>, cut: Int, start: In
   } else {
     not_met(change, start, end)
   }
-}
-
-pub proof fn same_highest<T: Ordered>(change: Change<T>, bar: T, a: Int, b: Int) {
-  require change.is_sound(),
-    stretches.is_highest(bar, change.now.values, a, b),
-    not is_within(change.position, a, b)
-  claim stretches.is_highest(bar, change.was.values, a, b)
 }

@@ -68,20 +68,6 @@ spec fn Ranks.model_plus(self, level: Int, value: T) -> Model<T> {
   Model { levels: @model.levels.with_item_at(level, @entries(level) + [value]) }
 }
 
-proof fn item_is_appended<T: Ordered>(
-  values: [T],
-  groups: [Group],
-  entries: [T],
-  peaks: [T],
-  value: T,
-) {
-  require are_laid_out(values, groups, entries, peaks), value == value
-  require groups.size * width <= entries.size, values.size == entries.size - groups.size
-  claim are_laid_out(values + [value], groups, entries + [value], peaks)
-
-  unfold are_laid_out(values, groups, entries, peaks)
-}
-
 proof fn tail_is_extended<T: Ordered + Owned>(
   was: Ranks<T>,
   now: Ranks<T>,
@@ -97,18 +83,6 @@ proof fn tail_is_extended<T: Ordered + Owned>(
   claim now.is_valid()
 
   sizes(was)
-  unfold was.is_valid()
-  prove every lane in 0..width {
-    is_in(now.tail_records, lane)
-      == (is_in(was.tail_records, lane) or (is_new_record and lane == was.size % width))
-  }
-
-  prove every position in was.grouped()..was.size {
-    is_record(now.entries(0), was.ties, :forward, was.grouped(), position)
-      == is_record(items, was.ties, :forward, was.grouped(), position)
-  }
-
-  prove is_record(now.entries(0), was.ties, :forward, was.grouped(), was.size) == is_new_record
 }
 
 // A value is a record in the tail if it's the first there, or beats the last record.
@@ -125,9 +99,7 @@ proof fn last_in_tail<T: Ordered + Owned>(ranks: Ranks<T>, value: T) {
         == stretches.beats_all(value, items, ranks.ties, ranks.grouped(), ranks.size))
 
   sizes(ranks)
-  unfold ranks.is_valid()
   if ranks.size > ranks.grouped() {
-    prove is_in(ranks.tail_records, 0)
     last_record(
       ranks.tail_records,
       items,
@@ -136,8 +108,6 @@ proof fn last_in_tail<T: Ordered + Owned>(ranks: Ranks<T>, value: T) {
       ranks.grouped(),
       ranks.entries(1).size,
     )
-  } else {
-    lanes.same_lanes(ranks.tail_records, 0)
   }
 }
 
@@ -158,19 +128,6 @@ proof fn tail_is_closed<T: Ordered + Owned>(
   require identical(now.values, was.values.swap_removed(start + group.peak))
 
   claim now.stores(entries, peaks + [entries[peaks.size * width + group.peak]])
-
-  unfold are_laid_out(was.values, was.groups, entries, peaks)
-  prove index_of(was.groups, entries.size - 1) == was.values.size - 1
-  prove every entry in 0..entries.size {
-    is_peak(now.groups, entry)
-      or (0 <= index_of(now.groups, entry) < now.values.size
-        and identical(now.values[index_of(now.groups, entry)], entries[entry]))
-  } by {
-    prove is_peak(was.groups, entry)
-      or (0 <= index_of(was.groups, entry) < was.values.size
-        and identical(was.values[index_of(was.groups, entry)], entries[entry]))
-    cases entry / width == peaks.size
-  }
 }
 
 // Whether this is an earlier version with one more group, whose only entry is its peak.
@@ -197,22 +154,6 @@ proof fn group_is_started<T: Ordered + Owned>(
   require entries.size == peaks.size * width, value == value, now.starts_group_after(was)
   claim now.stores(entries + [value], peaks + [value])
   claim ranks_all(now.groups, now.horizons, entries + [value], ties, unchanged)
-
-  unfold are_laid_out(was.values, was.groups, entries, peaks)
-  prove every entry in 0..entries.size {
-    is_peak(now.groups, entry) == is_peak(was.groups, entry)
-      and index_of(now.groups, entry) == index_of(was.groups, entry)
-  }
-
-  prove ranks_group(
-    now.groups[peaks.size],
-    now.horizons[peaks.size],
-    entries + [value],
-    ties,
-    peaks.size,
-    unchanged,
-  )
-  level_is_reranked(was, now, entries, entries + [value], ties, peaks.size, unchanged)
 }
 
 // Whether this is an earlier version with one more entry in its last group.
@@ -242,23 +183,6 @@ proof fn group_is_extended<T: Ordered + Owned>(
   require was.stores(entries, peaks), entries.size < peaks.size * width, value == value
   require now.extends_group_of(was, value)
   claim now.stores(entries + [value], peaks)
-
-  longer = entries + [value]
-  unfold are_laid_out(was.values, was.groups, entries, peaks)
-  prove was.groups[peaks.size - 1].last == entries.size - (peaks.size - 1) * width - 1
-  prove every entry in 0..longer.size {
-    is_peak(now.groups, entry)
-      or (0 <= index_of(now.groups, entry) < now.values.size
-        and identical(now.values[index_of(now.groups, entry)], longer[entry]))
-  } by {
-    if entry < entries.size {
-      prove is_peak(was.groups, entry)
-        or (0 <= index_of(was.groups, entry) < was.values.size
-          and identical(was.values[index_of(was.groups, entry)], entries[entry]))
-    }
-
-    cases entry / width == peaks.size - 1
-  }
 }
 
 // A new entry's group is ranked as if that entry had changed.
@@ -272,25 +196,12 @@ proof fn new_entry_is_changed<T: Ordered + Owned>(
   require ranks_all(was.groups, was.horizons, entries, ties, unchanged),
     now.extends_group_of(was, value)
   claim ranks_all(now.groups, now.horizons, entries + [value], ties, entries.size)
-
-  level_survives(
-    was.groups,
-    was.horizons,
-    entries,
-    entries + [value],
-    ties,
-    unchanged,
-    entries.size,
-  )
-  unfold ranks_all(was.groups, was.horizons, entries + [value], ties, entries.size)
 }
 
 proof fn last_group<T: Ordered + Owned>(level: Level<T>, entries: [T], peaks: [T]) {
   require level.stores(entries, peaks), 0 < peaks.size, entries.size <= peaks.size * width
   claim level.groups[peaks.size - 1].last == entries.size - (peaks.size - 1) * width - 1
   claim level.groups[peaks.size - 1].peak <= level.groups[peaks.size - 1].last
-
-  unfold are_laid_out(level.values, level.groups, entries, peaks)
 }
 
 // A level with no groups keeps just its entries' values.
@@ -298,6 +209,4 @@ proof fn ungrouped<T: Ordered + Owned>(level: Level<T>, entries: [T], ties: Ties
   require level.groups.is_empty(), level.horizons.is_empty(), entries.size <= 1
   claim level.stores(entries, []) == (identical(level.values, entries) and has_no_nan(entries))
   claim ranks_all(level.groups, level.horizons, entries, ties, unchanged)
-
-  prove index_of(level.groups, 0) == 0
 }

@@ -16,42 +16,6 @@ spec fn are_unbeaten<T: Ordered>(
   }
 }
 
-// An entry's horizon is just past the last entry before it that it doesn't beat.
-proof fn horizon_is_found<T: Ordered>(
-  blockers: Mask,
-  entries: [T],
-  ties: Ties,
-  direction: Direction,
-  number: Int,
-  lane: Lane,
-) {
-  spec entry = number * width + lane
-  spec cut = if blockers == 0 {
-    near(number, direction) * width
-  } else {
-    far(number * width + lanes.last(blockers, direction), direction)
-  }
-
-  require 0 <= number, entry < entries.size
-  require stretches.beats_all(entries[entry], entries, ties, cut, near(entry, direction))
-  require if blockers != 0 {
-    blocker = number * width + lanes.last(blockers, direction)
-    precedes(blocker, entry, direction)
-      and blocker < entries.size
-      and not scan.beats(entries[entry], entries[blocker], ties)
-  }
-
-  claim is_horizon(
-    lanes.steps_past(blockers, direction),
-    entries,
-    ties,
-    direction,
-    number,
-    lane,
-    unchanged,
-  )
-}
-
 proof fn own_horizon<T: Ordered>(
   unbeaten: Mask,
   entries: [T],
@@ -71,16 +35,6 @@ proof fn own_horizon<T: Ordered>(
     lane,
     unchanged,
   )
-
-  blockers = unbeaten & lanes.before(lane, direction)
-  prove every other in 0..entries.size {
-    if other / width == number and precedes(other, number * width + lane, direction) {
-      is_in(blockers, other - number * width)
-        == not scan.beats(entries[number * width + lane], entries[other], ties)
-    }
-  }
-
-  horizon_is_found(blockers, entries, ties, direction, number, lane)
 }
 
 // What becomes of another entry's horizon, once the value in the lane `changed` is known.
@@ -173,16 +127,7 @@ proof fn freed_horizon<T: Ordered>(
     far(number * width + lanes.last(blockers, direction), direction)
   }
 
-  prove every other in 0..entries.size {
-    if is_within(other, from, cut) and is_record(entries, ties, back, from, other) {
-      scan.beats(entries[entry], entries[other], ties)
-    }
-  } by {
-    prove not is_in(blockers, other - number * width)
-  }
-
   stretches.beats_the_records(entries[entry], entries, ties, back, from, cut)
-  horizon_is_found(blockers, entries, ties, direction, number, lane)
 }
 
 // A scan through a whole group has a record.
@@ -209,15 +154,6 @@ proof fn last_of_group<T: Ordered>(
     far(number, direction) * width,
   )
 
-  horizons_give_records(
-    horizons,
-    entries,
-    ties,
-    direction,
-    number,
-    lanes.entry(direction),
-    unchanged,
-  )
   prove is_in(
     records,
     if direction == :forward { 0 } else { min(entries.size - number * width, width) - 1 },
@@ -248,36 +184,6 @@ proof fn peaks_are_found<T: Ordered>(
 
   last_of_group(horizons[0], entries, ties, :forward, number)
   last_of_group(horizons[1], entries, ties, :backward, number)
-  forward = number * width + lanes.last(records_by(horizons[0], 0, :forward), :forward)
-  backward = number * width + lanes.last(records_by(horizons[1], width - 1, :backward), :backward)
-  peaks_from_last_records(entries, ties, number, forward, backward)
-}
-
-proof fn peaks_from_last_records<T: Ordered>(
-  entries: [T],
-  ties: Ties,
-  number: Int,
-  forward: Int,
-  backward: Int,
-) {
-  spec start = number * width
-
-  require has_no_nan(entries), 0 <= start, forward < start + width, backward >= start
-  require is_record(entries, ties, :forward, start, forward),
-    none_beats(entries[forward], entries, ties, forward + 1, start + width)
-  require is_record(entries, ties, :backward, start + width, backward),
-    none_beats(entries[backward], entries, ties, backward, start)
-
-  claim has_peaks(
-    min(forward, backward) - start,
-    max(forward, backward) - start,
-    entries,
-    number,
-    unchanged,
-  )
-
-  prove entries[forward] == entries[backward]
-  prove if ties == :counted { backward <= forward } else { forward <= backward }
 }
 
 // A change can only move a group's peak to or from the changed entry.
@@ -302,46 +208,6 @@ spec fn agree<T: Ordered>(before: [T], after: [T], from: Int, to: Int, changed: 
   }
 }
 
-proof fn horizons_survive<T: Ordered>(
-  horizons: [u8; width],
-  before: [T],
-  after: [T],
-  ties: Ties,
-  direction: Direction,
-  number: Int,
-  was_changed: Int,
-  changed: Int,
-) {
-  require number >= 0, are_horizons(horizons, before, ties, direction, number, was_changed)
-  require agree(before, after, number * width, number * width + width, changed)
-  require was_changed == changed
-    or not is_within(was_changed, number * width, number * width + width)
-  claim are_horizons(horizons, after, ties, direction, number, changed)
-
-  prove every lane in 0..width {
-    number * width + lane == changed
-      or is_horizon(horizons[lane], after, ties, direction, number, lane, changed)
-  } by {
-    prove is_horizon(horizons[lane], before, ties, direction, number, lane, was_changed)
-  }
-}
-
-proof fn peaks_survive<T: Ordered>(
-  peak: Int,
-  last_peak: Int,
-  before: [T],
-  after: [T],
-  number: Int,
-  was_changed: Int,
-  changed: Int,
-) {
-  require has_peaks(peak, last_peak, before, number, was_changed)
-  require agree(before, after, number * width, number * width + width, changed)
-  require was_changed == changed
-    or not is_within(was_changed, number * width, number * width + width)
-  claim has_peaks(peak, last_peak, after, number, changed)
-}
-
 // What's known of a group stays true if only the entry `changed` has a new value.
 proof fn group_survives<T: Ordered>(
   groups: [Group],
@@ -359,28 +225,6 @@ proof fn group_survives<T: Ordered>(
     or not is_within(was_changed, number * width, number * width + width)
   claim groups.size == horizons.size,
     ranks_group(groups[number], horizons[number], after, ties, number, changed)
-
-  unfold ranks_all(groups, horizons, before, ties, was_changed)
-  horizons_survive(horizons[number][0], before, after, ties, :forward, number, was_changed, changed)
-  horizons_survive(
-    horizons[number][1],
-    before,
-    after,
-    ties,
-    :backward,
-    number,
-    was_changed,
-    changed,
-  )
-  peaks_survive(
-    groups[number].peak,
-    groups[number].last_peak,
-    before,
-    after,
-    number,
-    was_changed,
-    changed,
-  )
 }
 
 proof fn level_survives<T: Ordered>(
@@ -398,11 +242,6 @@ proof fn level_survives<T: Ordered>(
   claim ranks_all(groups, horizons, after, ties, changed)
 
   prove groups.size == horizons.size
-  prove every number in 0..groups.size {
-    ranks_group(groups[number], horizons[number], after, ties, number, changed)
-  } by {
-    group_survives(groups, horizons, before, after, ties, number, was_changed, changed)
-  }
 }
 
 // A level is up to date if its group `number`, which may be new, is up to date, and the rest are as
@@ -430,12 +269,4 @@ proof fn level_is_reranked<T: Ordered + Owned>(
   require was_changed == unchanged or is_within(was_changed, number * width, number * width + width)
   require ranks_group(now.groups[number], now.horizons[number], after, ties, number, unchanged)
   claim ranks_all(now.groups, now.horizons, after, ties, unchanged)
-
-  prove every other in 0..now.groups.size {
-    ranks_group(now.groups[other], now.horizons[other], after, ties, other, unchanged)
-  } by {
-    if other != number {
-      group_survives(was.groups, was.horizons, before, after, ties, other, was_changed, unchanged)
-    }
-  }
 }

@@ -33,12 +33,7 @@ proof fn count_one_more(mask: Mask, lane: Lane) {
   }
 }
 
-pub proof fn count_all(mask: Mask) {
-  claim mask.count_ones() == ones_below(mask, width)
-
-  count_below(mask, width - 1)
-  prove mask.count_ones() == (mask & 0x7fff_ffff).count_ones() + Int(is_in(mask, width - 1))
-}
+pub proof fn count_all(mask: Mask) { claim mask.count_ones() == ones_below(mask, width) }
 
 // The number of a set's lanes that a scan meets before this one.
 pub proof fn count_before(mask: Mask, lane: Lane, direction: Direction) {
@@ -148,10 +143,6 @@ pub proof fn span_is_within(mask: Mask, bound: Lane, direction: Direction) {
   }
 
   claim span(mask) <= steps_to(bound, direction)
-
-  if mask != 0 {
-    prove is_in(mask, first(mask, :forward)) and is_in(mask, last(mask, :forward))
-  }
 }
 
 pub proof fn fewer_are_left(mask: Mask, direction: Direction) {
@@ -168,6 +159,4 @@ pub proof fn left_after(mask: Mask, bound: Lane, direction: Direction) {
   }
 
   claim left_from(mask, direction) < width - steps_to(bound, direction)
-
-  if mask != 0 { prove is_in(mask, first(mask, direction)) }
 }

@@ -9,8 +9,6 @@ pub proof fn ancestor_is_higher<T: Ordered + Owned>(ranks: Ranks<T>, position: I
   claim ranks.entries(0)[position] <= ranks.entries(level)[ancestor(position, 0, level)]
   claim level == ranks.top() or ranks.has_entry(level, ancestor(position, 0, level))
 
-  sizes(ranks)
-  level_sizes(ranks, level)
   if level > 0 {
     ancestor_is_higher(ranks, position, level - 1)
     peak_is_highest(ranks, level - 1, ancestor(position, 0, level))
@@ -46,14 +44,8 @@ pub proof fn entry_has_item<T: Ordered + Owned>(ranks: Ranks<T>, level: Int, ent
   claim identical(ranks.entries(0)[position], ranks.entries(level)[entry])
 
   sizes(ranks)
-  unfold ranks.item_of(level, entry)
-  if level == 0 {
-    unfold spans.item_cut(ranks.grouped(), 0, entry)
-    unfold spans.item_cut(ranks.grouped(), 0, entry + 1)
-  } else {
-    group_layout(ranks, level - 1, entry)
+  if level == 0 {} else {
     entry_has_item(ranks, level - 1, entry * width + ranks.levels[level - 1].groups[entry].peak)
-    spans.group_cuts(ranks.grouped(), level - 1, entry)
   }
 }
 
@@ -80,8 +72,6 @@ proof fn items_between<T: Ordered + Owned>(ranks: Ranks<T>, level: Int, a: Int, 
     }
   } by {
     ancestor_is_higher(ranks, position, level)
-    spans.ancestor_decides(ranks.grouped(), level, a, position)
-    spans.ancestor_decides(ranks.grouped(), level, b, position)
   }
 }
 
@@ -130,7 +120,6 @@ pub proof fn lift_highest<T: Ordered + Owned>(ranks: Ranks<T>, bar: T, level: In
     }
   } by {
     entry_has_item(ranks, level, entry)
-    prove is_within(ranks.item_of(level, entry), ranks.cut(level, a), ranks.cut(level, b))
   }
 }
 
@@ -145,9 +134,6 @@ pub proof fn entry_is_highest<T: Ordered + Owned>(ranks: Ranks<T>, level: Int, e
   )
   claim 0 <= ranks.cut(level, entry) < ranks.cut(level, entry + 1) <= ranks.grouped()
 
-  sizes(ranks)
-  level_sizes(ranks, level)
-  entry_has_item(ranks, level, entry)
   lift_highest(ranks, ranks.entries(level)[entry], level, entry, entry + 1)
 }
 
@@ -185,14 +171,6 @@ pub proof fn pass_losers<T: Ordered + Owned>(
     none_beats(bar, ranks.entries(0), ranks.ties, from, ranks.cut(level, b))
 
   lift_losers(ranks, bar, level, a, b)
-  stretches.join_losers(
-    bar,
-    ranks.entries(0),
-    ranks.ties,
-    from,
-    ranks.cut(level, a),
-    ranks.cut(level, b),
-  )
 }
 
 // If nothing later in its group beats an entry, a scan from it meets a peak only if it's one
@@ -213,9 +191,6 @@ proof fn unbeaten_meets_peak<T: Ordered + Owned>(
   claim if none_beats(value, ranks.entries(level), ranks.ties, far(entry, direction), end) {
     is_highest(peak, ranks.entries(level), near(entry, direction), end) == (value == peak)
   }
-
-  level_sizes(ranks, level)
-  peak_is_highest(ranks, level, entry / width)
 }
 
 // The first of the tail's records that beats a bar is the first of its items that does.
@@ -231,16 +206,6 @@ proof fn first_in_tail<T: Ordered + Owned>(ranks: Ranks<T>, records: Mask, bar: 
   claim none_beats(bar, ranks.entries(0), ranks.ties, ranks.grouped(), stop)
   claim records == 0
     or (stop < ranks.entries(0).size and scan.beats(ranks.entries(0)[stop], bar, ranks.ties))
-
-  sizes(ranks)
-  prove every position in 0..ranks.entries(0).size {
-    if is_within(position, ranks.grouped(), stop)
-        and is_record(ranks.entries(0), ranks.ties, :forward, ranks.grouped(), position) {
-      not scan.beats(ranks.entries(0)[position], bar, ranks.ties)
-    }
-  } by {
-    prove not is_in(records, position - ranks.grouped())
-  }
 
   stretches.only_records_matter(bar, ranks.entries(0), ranks.ties, :forward, ranks.grouped(), stop)
 }
@@ -268,7 +233,6 @@ pub proof fn lower_beaten<T: Ordered + Owned>(
     if is_within(entry, a, b) { scan.beats(value, ranks.entries(level)[entry], ranks.ties) }
   } by {
     entry_has_item(ranks, level, entry)
-    prove is_within(ranks.item_of(level, entry), ranks.cut(level, a), ranks.cut(level, b))
   }
 }
 
@@ -288,7 +252,6 @@ pub proof fn ancestor_is_record<T: Ordered + Owned>(
   claim is_record(ranks.entries(level), ranks.ties, direction, from, entry)
 
   item_is_within(ranks, level, position)
-  spans.ancestor_decides(ranks.grouped(), level, from, position)
   lower_beaten(ranks, ranks.entries(0)[position], level, from, near(entry, direction))
 }
 
@@ -304,8 +267,6 @@ pub proof fn item_is_within<T: Ordered + Owned>(ranks: Ranks<T>, level: Int, pos
   claim level == ranks.top() or ranks.has_entry(level, entry)
 
   ancestor_is_higher(ranks, position, level)
-  spans.ancestor_decides(ranks.grouped(), level, entry, position)
-  spans.ancestor_decides(ranks.grouped(), level, entry + 1, position)
 }
 
 // Each level takes five of the length's bits.
@@ -314,26 +275,4 @@ pub proof fn height<T: Ordered + Owned>(ranks: Ranks<T>) {
   claim ranks.top() <= ranks.size.bit_width().ceil_div(5) <= 12
 
   sizes(ranks)
-  if ranks.top() > 0 { bits_left(ranks, ranks.top()) }
-}
-
-proof fn bits_left<T: Ordered + Owned>(ranks: Ranks<T>, level: Int) {
-  require ranks.is_stored(), 0 < level <= ranks.top()
-  decreases level
-  claim 0 < ranks.entries(level).size <= ranks.size
-  claim (ranks.entries(level).size - 1).bit_width() + 5 * level <= ranks.size.bit_width() + 4
-
-  level_sizes(ranks, level - 1)
-  level_sizes(ranks, level)
-  if level > 1 {
-    bits_left(ranks, level - 1)
-    five_bits_fewer(ranks.entries(level - 1).size - 1, ranks.entries(level).size - 1)
-  } else {
-    five_bits_fewer(ranks.size, ranks.entries(level).size - 1)
-  }
-}
-
-proof fn five_bits_fewer(number: Size, smaller: Size) {
-  require number > 0, smaller <= number / width
-  claim smaller.bit_width() <= max(number.bit_width() - 5, 0) by bits
 }

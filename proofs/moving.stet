@@ -110,8 +110,6 @@ proof fn peak_is_replaced<T: Ordered>(
     replaced(entries, entry, value),
     replaced(peaks, entry / width, value),
   )
-
-  unfold are_laid_out(values, groups, entries, peaks)
 }
 
 proof fn value_is_replaced<T: Ordered>(
@@ -132,31 +130,6 @@ proof fn value_is_replaced<T: Ordered>(
     replaced(entries, entry, value),
     peaks,
   )
-
-  unfold are_laid_out(values, groups, entries, peaks)
-  prove every other in 0..entries.size {
-    other == entry or is_peak(groups, other) or index_of(groups, other) != index_of(groups, entry)
-  } by {
-    indexes_differ(values, groups, entries, peaks, entry, other)
-  }
-}
-
-// No two entries share a place.
-proof fn indexes_differ<T: Ordered>(
-  values: [T],
-  groups: [Group],
-  entries: [T],
-  peaks: [T],
-  a: Int,
-  b: Int,
-) {
-  require are_laid_out(values, groups, entries, peaks), 0 <= a < entries.size, 0 <= b < entries.size
-  claim a == b
-    or is_peak(groups, a)
-    or is_peak(groups, b)
-    or index_of(groups, a) != index_of(groups, b)
-
-  unfold are_laid_out(values, groups, entries, peaks)
 }
 
 proof fn overwrite_is_stored<T: Ordered + Owned>(
@@ -221,18 +194,6 @@ proof fn overwrite_is_ranked<T: Ordered + Owned>(
       other,
       if other <= max(reach, home) { ancestor(entry, level, other) } else { unchanged },
     )
-  } by {
-    was_changed = if other <= reach { ancestor(entry, level, other) } else { unchanged }
-    changed = if other <= max(reach, home) { ancestor(entry, level, other) } else { unchanged }
-    level_survives(
-      was.levels[other].groups,
-      was.levels[other].horizons,
-      was.entries(other),
-      now.entries(other),
-      was.ties,
-      was_changed,
-      changed,
-    )
   }
 }
 
@@ -267,18 +228,6 @@ proof fn peak_is_exchanged<T: Ordered + Owned>(
 
   claim number * width + lane < entries.size
   claim now.stores(entries, replaced(peaks, number, entries[number * width + lane]))
-
-  unfold are_laid_out(was.values, was.groups, entries, peaks)
-  prove every entry in 0..entries.size {
-    is_peak(now.groups, entry)
-      or (0 <= index_of(now.groups, entry) < now.values.size
-        and identical(now.values[index_of(now.groups, entry)], entries[entry]))
-  } by {
-    prove is_peak(was.groups, entry)
-      or (0 <= index_of(was.groups, entry) < was.values.size
-        and identical(was.values[index_of(was.groups, entry)], entries[entry]))
-    cases entry / width == number
-  }
 }
 
 // Where values are kept doesn't depend on which is the last of a group's highest.
@@ -293,20 +242,12 @@ proof fn last_peak_is_ignored<T: Ordered>(
   require are_laid_out(values, groups, entries, peaks), 0 <= number < groups.size
   require group.peak == groups[number].peak, group.last == groups[number].last
   claim are_laid_out(values, groups.with_item_at(number, group), entries, peaks)
-
-  unfold are_laid_out(values, groups, entries, peaks)
-  prove every entry in 0..entries.size {
-    is_peak(groups.with_item_at(number, group), entry) == is_peak(groups, entry)
-      and index_of(groups.with_item_at(number, group), entry) == index_of(groups, entry)
-  }
 }
 
 // What's unsettled above an entry's group, in terms of that group.
 proof fn ancestors_of_group(entry: Int, level: Int, end: Int) {
   claim every above in level + 1..end {
     ancestor(entry, level, above) == ancestor(entry / width, level + 1, above)
-  } by {
-    spans.ancestors_chain(entry, level, level + 1, above)
   }
 }
 
@@ -320,9 +261,4 @@ proof fn tail_is_kept<T: Ordered + Owned>(was: Ranks<T>, now: Ranks<T>) {
   claim now.is_valid()
 
   unfold was.is_valid()
-  prove now.grouped() == was.grouped()
-  prove every position in was.grouped()..was.size {
-    is_record(now.entries(0), was.ties, :forward, was.grouped(), position)
-      == is_record(was.entries(0), was.ties, :forward, was.grouped(), position)
-  }
 }

@@ -69,11 +69,6 @@ pub proof fn sizes<T: Ordered + Owned>(ranks: Ranks<T>) {
   claim if ranks.is_valid() { ranks.grouped() == ranks.tail_start() }
   claim (ranks.top() == 0) == (ranks.grouped() == 0)
   claim ranks.top() == 0 or ranks.entries(ranks.top()).size == 1
-
-  unfold ranks.is_ranked()
-  unfold ranks.is_valid()
-  level_sizes(ranks, 0)
-  level_sizes(ranks, ranks.top())
 }
 
 pub proof fn level_sizes<T: Ordered + Owned>(ranks: Ranks<T>, level: Int) {
@@ -107,8 +102,6 @@ proof fn group_layout<T: Ordered + Owned>(ranks: Ranks<T>, level: Int, number: I
     ranks.entries(level + 1)[number],
   )
   claim has_no_nan(ranks.entries(level))
-
-  level_sizes(ranks, level)
 }
 
 proof fn slot_holds<T: Ordered + Owned>(ranks: Ranks<T>, level: Int, number: Int, lane: Lane) {
@@ -122,9 +115,6 @@ proof fn slot_holds<T: Ordered + Owned>(ranks: Ranks<T>, level: Int, number: Int
 
   claim index < ranks.levels[level].values.size, number * width + lane < ranks.entries(level).size
   claim identical(ranks.levels[level].values[index], ranks.entries(level)[number * width + lane])
-
-  group_layout(ranks, level, number)
-  prove index == index_of(ranks.levels[level].groups, number * width + lane)
 }
 
 // The tail's values are the last on level 0.
@@ -133,8 +123,6 @@ proof fn tail_layout<T: Ordered + Owned>(ranks: Ranks<T>) {
   claim ranks.levels[0].values.size == ranks.size - ranks.entries(1).size
   claim every position in ranks.grouped()..ranks.size {
     identical(ranks.levels[0].values[position - ranks.entries(1).size], ranks.entries(0)[position])
-  } by {
-    prove index_of(ranks.levels[0].groups, position) == position - ranks.entries(1).size
   }
 }
 
@@ -164,10 +152,6 @@ proof fn horizons_give_records<T: Ordered>(
     )
       == (horizons[lane] <= lanes.steps_to(first, direction)
         and not precedes(lane, first, direction))
-  } by {
-    if not precedes(lane, first, direction) {
-      prove is_horizon(horizons[lane], entries, ties, direction, number, lane, changed)
-    }
   }
 }
 
@@ -184,9 +168,6 @@ proof fn group_ranking<T: Ordered + Owned>(ranks: Ranks<T>, level: Int, number: 
     number,
     unchanged,
   )
-
-  group_layout(ranks, level, number)
-  prove ranks.is_ranked_on(level, unchanged)
 }
 
 // An entry's value is the highest of its group's, on the level below.
@@ -200,7 +181,6 @@ pub proof fn peak_is_highest<T: Ordered + Owned>(ranks: Ranks<T>, level: Int, nu
   )
 
   group_layout(ranks, level, number)
-  group_ranking(ranks, level, number)
 }
 
 // The first lane in a set of a group's records is the first that beats the scan's first entry.
@@ -241,20 +221,8 @@ pub proof fn second_in_group<T: Ordered + Owned>(
 
   entries = ranks.entries(level)
   stop = if ahead == 0 { end } else { near(start + lanes.first(ahead, direction), direction) }
-  prove is_in(records, entry % width)
-  prove every lane in 0..width {
-    if precedes(lane, entry % width, direction) { not is_in(records, lane) }
-  }
 
   lanes.same_lanes(ahead, records & lanes.after(entry % width, direction))
-  prove every other in 0..entries.size {
-    if is_within(other, far(entry, direction), stop) {
-      not is_record(entries, ranks.ties, direction, near(entry, direction), other)
-    }
-  } by {
-    prove not is_in(ahead, other - start)
-    prove not is_in(records, other - start)
-  }
 
   stretches.record_stands(entries, ranks.ties, direction, near(entry, direction), entry, stop)
 }
@@ -279,14 +247,6 @@ pub proof fn last_record<T: Ordered>(
   claim is_record(entries, ties, direction, start, last)
   claim is_highest(entries[last], entries, start, end),
     none_beats(entries[last], entries, ties, far(last, direction), end)
-
-  prove every other in 0..entries.size {
-    if is_within(other, far(last, direction), end) {
-      not is_record(entries, ties, direction, start, other)
-    }
-  } by {
-    prove not is_in(records, other - number * width)
-  }
 
   stretches.record_stands(entries, ties, direction, start, last, end)
 }

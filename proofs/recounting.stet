@@ -161,8 +161,6 @@ proof fn alike_have_same_bar<T: Ordered + Owned>(
     ranks.entries(level)[entry],
   )
 
-  ranking.sizes(ranks)
-  ranking.level_sizes(ranks, level)
   ranking.entry_is_highest(ranks, level, entry)
   ranking.lift_highest(
     ranks,
@@ -197,7 +195,4 @@ proof fn one_can_be_recounted<T: Ordered + Owned>(
   claim tallies.can_recount(ranks, course, level, entry / width, own),
     lanes.first(own, course.direction) == entry % width
   claim lanes.span(own) == 1
-
-  prove is_in(own, entry % width)
-  prove lanes.first(own, :forward) == entry % width and lanes.first(own, :backward) == entry % width
 }

@@ -146,22 +146,17 @@ proof fn out_of_reach<T: Ordered + Owned>(
       or true_tally(change.now, grouped, level, entry)
         == true_tally(change.was, grouped, level, entry)
   } by {
-    unfold is_change_to(change, ranks, changed_level)
     ranking.item_is_within(ranks, level, change.position)
     start = entering(grouped, level, entry, direction)
     left = leaving(grouped, level, entry, direction)
     end = leaving_group(grouped, level, entry, direction)
     if entry == own {
       ranking.entry_is_highest(ranks, level, entry)
-      prove keeps_its_value(ranks, change.was.values, level, own)
       totals.same_bar(ranks.entries(level)[entry], change.now, start, change.was, start, left, end)
     } else {
       changes.not_met(change, start, left)
-      changes.not_met(change, start, end)
     }
   }
-
-  ranking.item_is_within(ranks, level, change.position)
 }
 
 // An earlier entry's tally gains whatever a scan from it does. That's nothing if the item is hidden
@@ -254,8 +249,6 @@ proof fn alike_gain<T: Ordered + Owned>(
   alike_have_same_bar(ranks, change.now, level, earlier, entry)
   changes.not_met(change, first_start, left)
   changes.not_met(change, start, left)
-  changes.same_highest(change, bar, first_start, left)
-  changes.same_highest(change, bar, start, left)
   totals.same_bar(bar, change.now, first_start, change.now, start, left, end)
   totals.same_bar(bar, change.was, first_start, change.was, start, left, end)
 }
@@ -272,10 +265,6 @@ proof fn beaten_run<T: Ordered + Owned>(
   require ranks.is_run_beaten_by(run, value, level, own, direction),
     0 <= own < ranks.entries(level).size
   claim lanes.is_run(run)
-
-  if run != 0 {
-    prove is_in(run, lanes.first(run, :forward)) and is_in(run, lanes.last(run, :forward))
-  }
 }
 
 // What each tally before the changed entry is out by, according to the run that it's in, and what
@@ -320,7 +309,6 @@ proof fn runs_before<T: Ordered + Owned>(
         Total {}
       }
   } by {
-    unfold is_change_to(change, ranks, changed_level)
     if is_earlier(entry, own, direction) { earlier_gain(ranks, change, level, entry) }
   }
 
@@ -335,7 +323,6 @@ proof fn runs_before<T: Ordered + Owned>(
     change.is_hidden_from(entering(grouped, level + 1, own / width, direction))
   }
 
-  unfold is_change_to(change, ranks, changed_level)
   ranking.item_is_within(ranks, level, change.position)
   beaten_run(ranks, shifted, change.low, level, own, direction)
   nested_runs(ranks, shifted, reached, change.low, change.high, level, own, direction)
@@ -375,7 +362,6 @@ proof fn group_opens<T: Ordered + Owned>(
 
   if entry / width * width + width > ranks.entries(level).size {
     ranking.last_cut(ranks, level, entry / width * width + width)
-    ranking.last_cut(ranks, level, ranks.entries(level).size)
   }
 }
 
@@ -406,18 +392,6 @@ proof fn whole_run<T: Ordered + Owned>(
     near(opener, direction),
     near(own, direction),
   )
-
-  if beats_all(
-    value,
-    ranks.entries(level),
-    ranks.ties,
-    near(opener, direction),
-    near(own, direction),
-  ) {
-    lanes.same_lanes(run, earlier)
-  } else {
-    prove is_in(earlier, opener % width) and not is_in(run, opener % width)
-  }
 }
 
 // A higher value's run has a lower one's in it, at its end.
@@ -446,14 +420,7 @@ proof fn nested_runs<T: Ordered + Owned>(
     if precedes(lane, lanes.first(between, direction), direction) { not is_in(longer, lane) }
   }
 
-  prove every lane in 0..width {
-    if is_in(shorter, lane) { is_in(longer, lane) }
-  }
-
-  if between == 0 {
-    prove every lane in 0..width { not is_in(between, lane) }
-    lanes.same_lanes(longer, shorter)
-  } else {
+  if between == 0 {} else {
     prove is_in(between, lanes.first(between, :forward))
       and is_in(between, lanes.last(between, :forward))
   }
@@ -481,7 +448,6 @@ proof fn errors_are_shared<T: Ordered + Owned>(
 
   claim column.shares_errors(ranks, change.now, level, own / width, run)
 
-  unfold is_change_to(change, ranks, changed_level)
   prove every lane in 0..width {
     every earlier in 0..width {
       if is_in(run, lane)
@@ -527,20 +493,8 @@ pub proof fn hidden_above<T: Ordered + Owned>(
         start,
         leaving(grouped, level, entry, direction),
       )
-      changes.hidden_or_passed(
-        change,
-        entering(grouped, level, ancestor(change.position, 0, level), direction),
-        start,
-        leaving_group(grouped, level, entry, direction),
-      )
     }
 
-    prove column.matches(change.was, grouped, level)
-    prove column.matches(change.now, grouped, level) by {
-      unfold column.matches(change.was, grouped, level)
-    }
-
-    spans.group_cuts(grouped, level, ancestor(change.position, 0, level + 1))
     hidden_above(tallies, ranks, change, level + 1)
   }
 }
@@ -590,7 +544,6 @@ pub proof fn tail_is_ignored<T: Ordered>(
     tallies.column_at(level, direction).matches(now, grouped, level)
   } by {
     column = tallies.column_at(level, direction)
-    unfold column.matches(was, grouped, level)
     prove every entry in 0..column.counts.size {
       true_tally(now, grouped, level, entry) == true_tally(was, grouped, level, entry)
     } by {
@@ -646,16 +599,7 @@ pub proof fn repair_steps_grow<T: Ordered + Owned>(
   decreases high - low
   claim correction.repair_steps(direction, low).are_within(correction.repair_steps(direction, high))
 
-  if low < high {
-    repair_steps_grow(correction, direction, low, high - 1)
-    if high > 1 {
-      steps.recounts_grow(
-        lanes.steps_to(ancestor(correction.position, 0, high - 1) % width, direction) + 1,
-        width,
-        high - 1,
-      )
-    }
-  }
+  if low < high { repair_steps_grow(correction, direction, low, high - 1) }
 }
 
 // An entry is only before the changed one in one direction, so there are 33 to recount in the two.
@@ -666,10 +610,5 @@ pub proof fn both_repairs<T: Ordered + Owned>(correction: Correction<T>, top: In
     == steps.recounts_below(if correction.is_to_value() { width + 1 } else { 0 }, top)
       .plus(Steps { searches: 4 * (top - 1), lookups: 10 * (top - 1) })
 
-  if top > 1 {
-    lane = ancestor(correction.position, 0, top - 1) % width
-    both_repairs(correction, top - 1)
-    steps.recounts_add_up(lane + 1, width - lane, top - 1)
-    steps.recounts_on_level(width + 1, top - 1, top)
-  }
+  if top > 1 { both_repairs(correction, top - 1) }
 }

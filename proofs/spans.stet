@@ -30,8 +30,6 @@ pub proof fn cuts_keep_order(grouped: Int, level: Int, a: Int, b: Int) {
 
   claim if a <= b { item_cut(grouped, level, a) <= item_cut(grouped, level, b) }
 
-  unfold item_cut(grouped, level, a)
-  unfold item_cut(grouped, level, b)
   if level > 0 { cuts_keep_order(grouped, level - 1, a * width, b * width) }
 }
 
@@ -40,15 +38,10 @@ pub proof fn group_cuts(grouped: Int, level: Int, number: Int) {
   require level >= 0
   claim item_cut(grouped, level + 1, number) == item_cut(grouped, level, number * width)
   claim item_cut(grouped, level + 1, number + 1) == item_cut(grouped, level, number * width + width)
-
-  unfold item_cut(grouped, level + 1, number)
-  unfold item_cut(grouped, level + 1, number + 1)
 }
 
 pub proof fn lowest_cut(grouped: Int, number: Int) {
   claim item_cut(grouped, 1, number) == min(number * width, grouped)
-
-  unfold item_cut(grouped, 1, number) 2
 }
 
 // An item is past a cut exactly when its ancestor is.
@@ -57,7 +50,6 @@ pub proof fn ancestor_decides(grouped: Int, level: Int, cut: Int, position: Int)
   decreases level
   claim (item_cut(grouped, level, cut) <= position) == (cut <= ancestor(position, 0, level))
 
-  unfold item_cut(grouped, level, cut)
   if level > 0 { ancestor_decides(grouped, level - 1, cut * width, position) }
 }
 
@@ -75,13 +67,9 @@ pub proof fn cut_with_fewer(fewer: Int, grouped: Int, level: Int, cut: Int) {
   decreases level
   claim item_cut(fewer, level, cut) == min(item_cut(grouped, level, cut), fewer)
 
-  unfold item_cut(fewer, level, cut)
-  unfold item_cut(grouped, level, cut)
   if level > 0 { cut_with_fewer(fewer, grouped, level - 1, cut * width) }
 }
 
 pub proof fn items_own_cut(grouped: Int, cut: Int) {
   claim item_cut(grouped, 0, cut) == min(cut, grouped)
-
-  unfold item_cut(grouped, 0, cut)
 }

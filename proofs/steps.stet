@@ -4,18 +4,6 @@ part of steps
 pub proof fn next_level(level: Int, top: Int) {
   require 0 < level < top
   claim descents(level + 1) == descents(level) + level <= descents(top)
-
-  unfold descents(level)
-  unfold descents(level + 1)
-  descents_grow(level + 1, top)
-}
-
-pub proof fn descents_grow(low: Int, high: Int) {
-  require low <= high
-  claim descents(low) <= descents(high)
-
-  unfold descents(low)
-  unfold descents(high)
 }
 
 pub proof fn recounts_add_up(a: Int, b: Int, level: Int) {
@@ -34,7 +22,4 @@ pub proof fn recounts_on_level(entries: Int, level: Int, top: Int) {
   claim recounts_below(entries, level + 1)
     == recounts_below(entries, level).plus(recounts(entries, level))
   claim recounts_below(entries, level + 1).are_within(recounts_below(entries, top))
-
-  next_level(level, top)
-  unfold recounts(entries, level)
 }

@@ -105,9 +105,6 @@ pub proof fn record_stands<T: Ordered>(
   if end != far(record, direction) {
     last = if direction == :forward { end - 1 } else { end }
     record_stands(values, ties, direction, start, record, near(last, direction))
-    if 0 <= last < values.size {
-      next_is_record(values[record], values, ties, direction, start, last)
-    }
   }
 }
 
@@ -123,53 +120,6 @@ pub proof fn next_is_record<T: Ordered>(
   require 0 <= position < values.size, in_order(start, near(position, direction), direction)
   require is_highest(bar, values, start, near(position, direction))
   claim is_record(values, ties, direction, start, position) == beats(values[position], bar, ties)
-}
-
-// A scan that comes to the cut `from` with a bar has those of the records from there which beat it.
-pub proof fn records_over_bar<T: Ordered>(
-  bar: T,
-  values: [T],
-  ties: Ties,
-  direction: Direction,
-  start: Int,
-  from: Int,
-  position: Int,
-) {
-  require in_order(start, from, direction), is_highest(bar, values, start, from)
-  require in_order(from, near(position, direction), direction)
-  claim is_record(values, ties, direction, start, position)
-    == (is_record(values, ties, direction, from, position) and beats(values[position], bar, ties))
-}
-
-// The highest of two neighboring stretches is the higher of theirs.
-pub proof fn join_highest<T: Ordered>(
-  first: T,
-  second: T,
-  values: [T],
-  direction: Direction,
-  a: Int,
-  b: Int,
-  c: Int,
-) {
-  require in_order(a, b, direction), in_order(b, c, direction)
-  require is_highest(first, values, a, b), is_highest(second, values, b, c)
-  claim if first <= second { is_highest(second, values, a, c) }
-  claim if second <= first { is_highest(first, values, a, c) }
-}
-
-// A bar that nothing beats stays the highest.
-pub proof fn bar_stands<T: Ordered>(
-  bar: T,
-  values: [T],
-  ties: Ties,
-  direction: Direction,
-  a: Int,
-  b: Int,
-  c: Int,
-) {
-  require has_no_nan(values), in_order(a, b, direction), in_order(b, c, direction)
-  require is_highest(bar, values, a, b), none_beats(bar, values, ties, b, c)
-  claim is_highest(bar, values, a, c)
 }
 
 // The first value that beats a bar is a record, so if no record beats it, nothing does.
@@ -194,15 +144,7 @@ pub proof fn only_records_matter<T: Ordered>(
   if end != start {
     last = if direction == :forward { end - 1 } else { end }
     only_records_matter(bar, values, ties, direction, start, near(last, direction))
-    prove if 0 <= last < values.size and beats(values[last], bar, ties) {
-      is_record(values, ties, direction, start, last)
-    }
   }
-}
-
-pub proof fn join_losers<T: Ordered>(bar: T, values: [T], ties: Ties, a: Int, b: Int, c: Int) {
-  require none_beats(bar, values, ties, a, b), none_beats(bar, values, ties, b, c)
-  claim none_beats(bar, values, ties, a, c)
 }
 
 // No value is higher than every record before it, so to beat the records is to beat everything.
@@ -227,25 +169,5 @@ pub proof fn beats_the_records<T: Ordered>(
   if end != start {
     last = if direction == :forward { end - 1 } else { end }
     beats_the_records(value, values, ties, direction, start, near(last, direction))
-    prove if 0 <= last < values.size and not beats(value, values[last], ties) {
-      is_record(values, ties, direction, start, last)
-    }
   }
-}
-
-// The highest of the stretches from `a` to `c` and from `b` to `d`, which may overlap.
-pub proof fn overlap_highest<T: Ordered>(
-  first: T,
-  second: T,
-  values: [T],
-  direction: Direction,
-  a: Int,
-  b: Int,
-  c: Int,
-  d: Int,
-) {
-  require in_order(a, c, direction), in_order(b, c, direction), in_order(c, d, direction)
-  require is_highest(first, values, a, c), is_highest(second, values, b, d), first <= second
-  require b == c or is_highest(first, values, b, c)
-  claim is_highest(second, values, a, d)
 }

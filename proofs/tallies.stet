@@ -125,8 +125,6 @@ pub proof fn tally_is_right<T: Ordered + Owned>(
     tallies.match_on(course, ranks.grouped(), level, level + 1)
   require 0 < level < ranks.top(), 0 <= entry < ranks.entries(level).size
   claim tallies.is_right(course, ranks.grouped(), level, entry)
-
-  unfold tallies.column_at(level, course.direction).matches(course, ranks.grouped(), level)
 }
 
 // Whether a course has the items that are ranked.
@@ -175,17 +173,7 @@ pub proof fn pass_over<T: Ordered + Owned>(
   claim has_bar(course, start, ranks.cut(level, b), bar)
   claim course.total(start, ranks.cut(level, b)) == course.total(start, ranks.cut(level, a))
 
-  ranking.sizes(ranks)
   ranking.lift_losers(ranks, bar, level, a, b)
-  stretches.bar_stands(
-    bar,
-    course.values,
-    course.ties,
-    course.direction,
-    start,
-    ranks.cut(level, a),
-    ranks.cut(level, b),
-  )
   totals.only_losers(bar, course, start, ranks.cut(level, a), ranks.cut(level, b))
 }
 
@@ -240,15 +228,6 @@ pub proof fn tally_follows_arrival<T: Ordered + Owned>(
     == true_tally(course, grouped, level, entry)
 
   ranking.entry_is_highest(ranks, level, entry)
-  stretches.join_highest(
-    bar,
-    ranks.entries(level)[entry],
-    course.values,
-    course.direction,
-    start,
-    entering(grouped, level, entry, course.direction),
-    left,
-  )
   tally_applies(ranks, course, start, level, entry)
 }
 
@@ -270,20 +249,6 @@ pub proof fn items_over_bar<T: Ordered + Owned>(
   claim course.between(start, from, far(group, course.direction) * width) == Total {
     count: records.count_ones(),
     weight: course.weights.total_below(group, records, width),
-  }
-
-  prove every lane in 0..width {
-    is_in(records, lane) == course.has_record(start, group * width + lane)
-  } by {
-    stretches.records_over_bar(
-      bar,
-      course.values,
-      course.ties,
-      course.direction,
-      start,
-      from,
-      group * width + lane,
-    )
   }
 
   totals.whole_group(course, start, records, group)
@@ -321,8 +286,6 @@ proof fn tallies_around<T: Ordered + Owned>(
     }
   } by {
     start = entering(grouped, level, entry, direction)
-    ranking.item_is_within(ranks, level, target)
-    spans.ancestor_decides(grouped, level, from, target)
     totals.through_record(course, start, target, leaving_group(grouped, level, own, direction))
     totals.count_only_grows(
       course,
@@ -333,7 +296,6 @@ proof fn tallies_around<T: Ordered + Owned>(
   }
 
   ranking.item_is_within(ranks, level, target)
-  spans.ancestor_decides(grouped, level, from, target)
   totals.through_record(
     course,
     entering(grouped, level, own, direction),
@@ -344,12 +306,6 @@ proof fn tallies_around<T: Ordered + Owned>(
     course,
     entering(grouped, level, own, direction),
     target,
-    leaving_group(grouped, level, own, direction),
-  )
-  totals.count_only_grows(
-    course,
-    near(target, direction),
-    leaving(grouped, level, own, direction),
     leaving_group(grouped, level, own, direction),
   )
 }

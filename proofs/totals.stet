@@ -73,8 +73,6 @@ pub proof fn one_item<T: Ordered>(course: Course<T>, start: Int, position: Int) 
     } else {
       Total {}
     }
-
-  unfold course.total(start, far(position, course.direction))
 }
 
 pub proof fn count_only_grows<T: Ordered>(course: Course<T>, start: Int, from: Int, to: Int) {
@@ -85,7 +83,6 @@ pub proof fn count_only_grows<T: Ordered>(course: Course<T>, start: Int, from: I
   if from != to {
     last = if course.direction == :forward { to - 1 } else { to }
     count_only_grows(course, start, from, near(last, course.direction))
-    one_item(course, start, last)
   }
 }
 
@@ -101,7 +98,6 @@ pub proof fn no_records<T: Ordered>(course: Course<T>, start: Int, from: Int, to
   if from != to {
     last = if course.direction == :forward { to - 1 } else { to }
     no_records(course, start, from, near(last, course.direction))
-    one_item(course, start, last)
   }
 }
 
@@ -128,8 +124,6 @@ pub proof fn same_records<T: Ordered>(
   if from != to {
     last = if course.direction == :forward { to - 1 } else { to }
     same_records(course, start, other, other_start, from, near(last, course.direction))
-    one_item(course, start, last)
-    one_item(other, other_start, last)
   }
 }
 
@@ -137,14 +131,6 @@ pub proof fn same_records<T: Ordered>(
 pub proof fn same_items<T: Ordered>(course: Course<T>, other: Course<T>, start: Int, end: Int) {
   require course.agrees_with(other, start, end), in_order(start, end, course.direction)
   claim course.total(start, end) == other.total(start, end)
-
-  prove every position in 0..max(course.values.size, other.values.size) {
-    if is_within(position, start, end) {
-      course.has_record(start, position) == other.has_record(start, position)
-    }
-  }
-
-  same_records(course, start, other, start, start, end)
 }
 
 // Two scans that come to the same items with the same bar find the same records there.
@@ -165,18 +151,6 @@ pub proof fn same_bar<T: Ordered>(
 
   claim course.between(start, from, to) == other.between(other_start, from, to)
 
-  prove every position in 0..max(course.values.size, other.values.size) {
-    if is_within(position, from, to) {
-      course.has_record(start, position) == other.has_record(other_start, position)
-    }
-  } by {
-    stretches.records_over_bar(bar, course.values, course.ties, direction, start, from, position)
-    stretches.records_over_bar(
-      bar, other.values, course.ties, direction, other_start, from, position,
-    )
-    prove course.has_record(from, position) == other.has_record(from, position)
-  }
-
   same_records(course, start, other, other_start, from, to)
 }
 
@@ -186,8 +160,6 @@ pub proof fn only_losers<T: Ordered>(bar: T, course: Course<T>, start: Int, from
   require is_highest(bar, course.values, start, from),
     none_beats(bar, course.values, course.ties, from, to)
   claim course.total(start, to) == course.total(start, from)
-
-  no_records(course, start, from, to)
 }
 
 // From any of its records on, a scan finds what one that started there would.
@@ -198,18 +170,6 @@ pub proof fn through_record<T: Ordered>(course: Course<T>, start: Int, record: I
 
   claim course.total(start, end) == course.total(start, from).plus(course.total(from, end))
   claim end == from or course.total(from, end).count > 0
-
-  prove every position in 0..course.values.size {
-    if is_within(position, from, end) {
-      course.has_record(start, position) == course.has_record(from, position)
-    }
-  }
-
-  same_records(course, start, course, from, from, end)
-  one_item(course, from, record)
-  if end != from {
-    count_only_grows(course, from, far(record, course.direction), end)
-  }
 }
 
 // Whether a set has exactly the records among a group of items.
@@ -323,7 +283,6 @@ proof fn rest_of_scan<T: Ordered>(
   if length > 0 {
     value = course.values[position]
     stretches.next_is_record(best, course.values, course.ties, direction, start, position)
-    one_item(course, start, position)
     rest_of_scan(
       course,
       weights,
@@ -347,7 +306,6 @@ pub proof fn totals_match_scan<T: Ordered>(course: Course<T>, weights: [Int], fi
     == Total { count: records.size, weight: scan.total_weight(weights, records) }
   claim every n in 0..records.size { course.is_nth(start, n, records[n]) }
 
-  one_item(course, start, first)
   rest_of_scan(
     course,
     weights,
@@ -369,10 +327,7 @@ pub proof fn count_decides<T: Ordered>(
   claim (course.total(start, cut).count > n)
     == in_order(far(position, course.direction), cut, course.direction)
 
-  one_item(course, start, position)
-  if in_order(far(position, course.direction), cut, course.direction) {
-    count_only_grows(course, start, far(position, course.direction), cut)
-  } else {
+  if in_order(far(position, course.direction), cut, course.direction) {} else {
     count_only_grows(course, start, cut, near(position, course.direction))
   }
 }
@@ -382,7 +337,5 @@ pub proof fn end_has_most<T: Ordered>(course: Course<T>, start: Int, cut: Int) {
 
   if in_order(cut, course.end(), course.direction) {
     count_only_grows(course, start, cut, course.end())
-  } else {
-    no_records(course, start, course.end(), cut)
   }
 }

@@ -95,8 +95,6 @@ proof fn one_more_is_owed<T: Ordered + Owned>(
     direction,
     start,
   )
-
-  unfold tree.are_owed(earlier, owed, direction, start)
 }
 
 // Below the top, every entry is in a group, which is an entry of the next level.
@@ -105,8 +103,6 @@ proof fn can_climb<T: Ordered + Owned>(tree: Tree<T>, level: Int, entry: Int) {
     0 < level < tree.ranks.top(),
     0 <= entry < tree.ranks.entries(level).size
   claim tree.ranks.has_entry(level, entry)
-
-  ranking.level_sizes(tree.ranks, level)
 }
 
 // The best that a scan meets in the rest of a group is its bar as it leaves, if it had no better.
@@ -136,21 +132,8 @@ proof fn bar_rises<T: Ordered + Owned>(
     best,
   )
 
-  ranking.sizes(ranks)
-  ranking.level_sizes(ranks, level)
   ranking.lift_highest(ranks, best, level, near(entry, direction), end)
   ranking.entry_is_highest(ranks, level, entry)
-  spans.group_cuts(ranks.grouped(), level, entry / width)
-  stretches.overlap_highest(
-    bar,
-    best,
-    ranks.entries(0),
-    direction,
-    start,
-    ranks.cut(level, near(entry, direction)),
-    ranks.cut(level, passed),
-    ranks.cut(level, end),
-  )
 }
 
 // The records in the group of items, or the tail, that a scan starts in.
@@ -237,7 +220,6 @@ proof fn nth_in_group<T: Ordered>(
     totals.count_decides(course, start, n, position, near(group, course.direction) * width)
     totals.count_decides(course, start, n, position, far(group, course.direction) * width)
     totals.part_of_group(course, start, records, group, position % width)
-    prove is_in(records, position % width)
     lanes.lane_is_nth(records, position % width, course.direction)
   }
 }
@@ -279,17 +261,7 @@ proof fn nth_in_rest<T: Ordered + Owned>(
     totals.count_decides(course, start, n, position, ranks.cut(level, passed))
     totals.count_decides(course, start, n, position, end)
     totals.through_record(course, start, position, end)
-    ranking.level_sizes(ranks, level)
     ranking.entry_is_highest(ranks, level, entry)
-    stretches.records_over_bar(
-      bar,
-      course.values,
-      course.ties,
-      direction,
-      start,
-      ranks.cut(level, passed),
-      position,
-    )
   }
 }
 
@@ -315,9 +287,6 @@ proof fn tail_is_corrected<T: Ordered + Owned>(was: Tree<T>, now: Tree<T>, posit
     identical(now.tallies, was.tallies)
   claim now.is_valid()
 
-  ranking.sizes(now.ranks)
-  ranking.sizes(was.ranks)
-  prove now.ranks.grouped() == was.ranks.grouped()
   tallies.tail_is_ignored(
     now.tallies,
     was.course(:forward),
@@ -360,15 +329,11 @@ proof fn group_is_corrected<T: Ordered + Owned>(
       .plus(Steps { searches: 4 * (ranks.top() - 1), lookups: 10 * (ranks.top() - 1) })
   claim Steps {}.are_within(correction.repair_steps(:backward, ranks.top()))
 
-  ranking.sizes(ranks)
   ranking.sizes(was.ranks)
   prove ranks.grouped() == was.ranks.grouped()
-  prove correction.change(was.course(:forward), now.course(:forward)).is_sound()
-  prove correction.change(was.course(:backward), now.course(:backward)).is_sound()
   prove every level in correction.changed_level + 1..ranks.top() {
     tallies.keeps_its_value(ranks, was.values(), level, spans.ancestor(position, 0, level))
   } by {
-    ranking.item_is_within(ranks, level, position)
     ranking.entry_is_highest(was.ranks, level, spans.ancestor(position, 0, level))
   }
 
@@ -388,7 +353,6 @@ proof fn tail_is_extended<T: Ordered + Owned>(was: Tree<T>, now: Tree<T>, value:
 
   claim now.tallies.are_valid(now.ranks, now.weights)
 
-  ranking.sizes(was.ranks)
   tallies.tail_is_ignored(
     now.tallies,
     was.course(:forward),
@@ -417,7 +381,6 @@ pub proof fn matches_scan<T: Ordered + Owned>(tree: Tree<T>, first: Int, directi
   claim every n in 0..records.size { course.is_nth(near(first, direction), n, records[n]) }
   claim records.size <= tree.ranks.size
 
-  ranking.sizes(tree.ranks)
   totals.totals_match_scan(course, tree.all_weights(), first)
 }
 
@@ -474,12 +437,6 @@ proof fn none_before<T: Ordered + Owned>(
 
   claim course.total(start, stop) == course.total(start, cut)
 
-  prove every position in 0..course.values.size {
-    if is_within(position, cut, stop) { not course.has_record(start, position) }
-  } by {
-    prove not is_in(records, position - group * width)
-  }
-
   totals.no_records(course, start, cut, stop)
 }
 
@@ -500,9 +457,7 @@ proof fn record_is_listed<T: Ordered + Owned>(
     course.total(start, far(position, direction)).count == n + 1
 
   matches_scan(tree, first, direction)
-  totals.one_item(course, start, position)
   totals.end_has_most(course, start, far(position, direction))
-  totals.count_decides(course, start, n, course.scanned(first)[n], near(position, direction))
   totals.count_decides(course, start, n, course.scanned(first)[n], far(position, direction))
 }
 
@@ -513,8 +468,6 @@ pub proof fn sizes_agree<T: Ordered + Owned>(tree: Tree<T>) {
   claim descents(tree.ranks.top()) <= descents(tree.ranks.size.bit_width().ceil_div(5))
 
   ranking.sizes(tree.ranks)
-  ranking.height(tree.ranks)
-  steps.descents_grow(tree.ranks.top(), tree.ranks.size.bit_width().ceil_div(5))
 }
 
 proof fn shorter_is_lower<T: Ordered + Owned>(tree: Tree<T>, size: Size) {
@@ -525,6 +478,4 @@ proof fn shorter_is_lower<T: Ordered + Owned>(tree: Tree<T>, size: Size) {
   claim steps.for_new_group(tree.ranks.top()).are_within(steps.for_new_group(height))
 
   ranking.height(tree.ranks)
-  prove tree.ranks.size.bit_width() <= size.bit_width()
-  steps.descents_grow(tree.ranks.top(), height)
 }
