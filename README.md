@@ -34,15 +34,15 @@ A value that only equals the best so far is a record if `ties` is `:counted`, an
 | Call | What it does | Steps |
 |-|-|-|
 | `Series<T>.new(ties)` | Makes an empty series. | 1 |
-| `Series.of(values, ties)` | Makes a series whose weights are all 1. | n |
-| `push(value, weight)` | Appends an item. | 1 on average, and log² n at most |
+| `Series.of(values, ties)` | Makes a series whose weights are all 1. | What appending them would take |
+| `push(value, weight)` | Appends an item. | 1, but log² n for every 32nd |
 | `set(position, value)` | Corrects a value, and keeps its weight. | log² n |
 | `set_weight(position, weight)` | Corrects a weight. | log² n |
 | `size()`, `ties()`, `get(position)`, `get_weight(position)` | Read the series back. The last two return none if there's no such position. | 1, but log n for a `get` of a rare high value |
 | `count(start)` | Counts the records, of which the item at `start` is the first. | log² n |
 | `total_weight(start)` | Adds up their weights. Weights are Ints, and the total is an exact i128. | log² n |
 | `nth(start, k)` | Returns the position of record k, counting from 0, or none. | log² n |
-| `records(start)` | Lists the positions of all of them. | log n for each |
+| `records(start)` | Lists the positions of all of them. | log² n, and log n for each |
 | `next_record(start)` | Returns the position of the first item that beats this one, or none. | log n |
 | `reign(start)` | Says for how many positions this item stays the best, counting its own. | log n |
 
@@ -74,29 +74,56 @@ The first build that uses a new type of value takes about 15 seconds longer, whi
 proves guards for it. Later builds reuse that work.
 
 ## What's proved
-These hold for series of Int, F64 and Text, under both tie policies. They're about calls that
-return, since it's only tested that none panics.
-- A value is refused exactly when it's a NaN, and a refused append or correction changes nothing.
-- Correcting a weight changes that weight and no other, and no value. Correcting a value changes no
-  weight. Neither of those, nor an append, changes the tie policy.
-- `count`, `total_weight`, `nth`, `next_record` and `reign` can't loop forever.
-- The scan that answers are tested against (scan.stet) finds exactly the items that beat everything
-  before them.
-
-## What's only tested
-The first five are `tested claim`s in record_highs.stet. The tests also compare each answer with a
-plain scan, on series of many shapes as they're corrected, and test/mixed.stet does so from every
-start of a million items.
+These hold for series of Int, F64 and Text, under both tie policies, after any appends and
+corrections. The claims are in record_highs.stet.
 - `count`, `total_weight`, `nth`, `records` and `next_record` give exactly what a scan that keeps the
   best value so far would, in both directions.
+- That scan (scan.stet) finds exactly the items that beat everything before them.
 - Nothing within an item's reign beats it, and the reign ends at an item that does, or at the end.
-- `of` and `push` store the items that they're given, and `set` changes only the value that it names.
-- Given a position that it accepts, no append, correction or query panics, so no total overflows.
-- If the length has b bits, and h is b / 5 rounded up, then an append or a correction searches at most
-  32h(h + 1) groups of 32 entries, a count or a total h(h + 3) / 2, `nth` h(h + 5) / 2, and a reign, a
-  next record or each listed record 2h.
-- That appends, corrections and `records` end.
-- Other types of value. Tuples are compared with a plain scan, as Ints, floats and texts are too.
-- Which positions `can_start` accepts.
-- That a call's time follows its searches. test/large.stet runs a million items through the calls.
-  The average cost of an append is only measured, by the benchmarks.
+- `of` and `push` store the items that they're given, and `get`, `get_weight` and `size` read them
+  back. `set` changes only the value that it names, and `set_weight` only the weight. None of them
+  changes the tie policy.
+- A value is refused exactly when it's a NaN, and a refused append or correction changes nothing.
+- `can_start` accepts the position of any item, the one just past the end that the scan is heading
+  for, and no other.
+- Given a position that it accepts, no append, correction or query panics or loops forever, and nor
+  does `of`. So no total overflows. Running out of memory isn't covered.
+- No call takes more of the steps below than its limit.
+
+### Limits on steps
+steps.stet counts the calls of the functions that reach a series' values, weights and tallies. A
+*search* compares up to 32 neighbors with one value. A *tally read* gets one stored count and total.
+A *lookup* is a single comparison, finding one value, or reading or changing what's kept for one
+group of 32.
+
+If the length has b bits, then h is b / 5 rounded up, and d is h(h - 1) / 2. With 10,000 items both
+are 3, and with a million, h is 4 and d is 6.
+
+| Call | Searches | Tally reads | Lookups |
+|-|-|-|-|
+| `push` | 0 | 0 | 2 |
+| Each 32nd `push`, on top of that | 32d + 3h + 29 | 32(d + h) | 359h |
+| `of`, for each 32 items | 32d + 3h + 29 | 32(d + h) | 359h, and 32 more in all |
+| `set` | 33d + 6h | 33(d + h) | 373h + 32 |
+| `set_weight` | 4h | 0 | 10h + 2 |
+| `get`, `get_weight` | 0 | 0 | 1 |
+| `count`, `total_weight` | d + 2h | d + 1 | 4h + 66 |
+| `nth` | d + 3h | d | 5h + 64 |
+| `next_record`, `reign` | 2h | 0 | h + 33 |
+| `records` | A count's, and 2h for each record | A count's | A count's, and h + 64 for each record |
+
+So with 10,000 items, a correction makes at most 117 searches, and appends average at most 5.
+
+## What's only tested
+- That a call's time follows the steps that are counted. The limits wouldn't notice a loop that makes
+  none of those calls, and leave out the copying when a list outgrows its memory. test/growth.stet
+  checks that no call takes 30 times as long on a series that's 1,024 times as long. It doesn't time
+  `of`, or a long list of records, but test/large.stet lists a million.
+- Other types of value. Short series of tuples are compared with a plain scan. test/importer.sh
+  releases a separate program that does the same with 34,000 `[F64; 2]`s and 4,000 `List<List<F64>>`s.
+- That a NaN is refused when it's inside another value.
+- That the vector instructions do what the source says. test/mixed.stet compares the built code with
+  a plain scan, from every start of a million Ints or floats, and of 34,000 texts.
+
+## What's checked at run time
+- That a position exists, or that a scan can start there. A call panics if not.
