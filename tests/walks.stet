@@ -1,5 +1,5 @@
 // Corrects and extends series that are too long for an unoptimized test, and then checks the
-// answers from every start. test/mixed.stet and test/importer.sh run this on their types of value.
+// answers from every start. mixed.stet and test/importer.sh run this on their types of value.
 //
 // The expected answers are worked out from Ints, and `value_of` has to keep those in order.
 import random

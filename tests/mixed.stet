@@ -1,7 +1,7 @@
 // Compares long series of Ints, floats and texts with a scan, from every start.
 import random
 import record_highs { Ties }
-import ../tests/walks
+import ./walks
 
 fn main() {
   walks.check_walks([1 << 10, 1 << 15, 100_000], n => n)
