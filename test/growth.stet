@@ -7,7 +7,7 @@
 import record_highs { Direction, Series, Ties }
 
 const short = 2_000
-const long = short * 1024
+const long = short * 1024 + 16  // Both end in a tail of 16 items that aren't in a group yet.
 const allowed_ratio = 30
 
 type Call =
@@ -25,7 +25,10 @@ type Call =
 
 type Shape = rising | falling | valley | flat
 
-data TooSlow { call: Call, shape: Shape, ties: Ties, short_time: Duration, long_time: Duration }
+// Calls take different paths in these places. Each is timed apart, so that a slow one stands out.
+type Place = group_starts | inside_groups | first_group | last_group | tail
+
+data TooSlow { trial: Text, short_time: Duration, long_time: Duration }
 
 fn value_at(shape: Shape, position: Int, size: Int) -> Int {
   match shape {
@@ -33,6 +36,18 @@ fn value_at(shape: Shape, position: Int, size: Int) -> Int {
     :falling => -position
     :valley => (position - size / 2).abs()
     :flat => 0
+  }
+}
+
+// One of eight positions in a place.
+fn position_in(place: Place, number: Int, size: Int) -> Int {
+  group_start = (number * 2 + 1) * size / 16 / 32 * 32
+  match place {
+    :group_starts => group_start
+    :inside_groups => group_start + 77
+    :first_group => number * 4
+    :last_group => size / 32 * 32 - 1 - number * 4
+    :tail => size - 1 - number * 2
   }
 }
 
@@ -73,6 +88,7 @@ fn best_time(
   edit series: Series<Int>,
   call: Call,
   shape: Shape,
+  place: Place,
   size: Int,
   edit checksum: Int,
 ) -> Duration {
@@ -80,7 +96,7 @@ fn best_time(
   for _ in 0..10 {
     start = Clock.monotonic()
     for index in 0..256 {
-      position = if call == :push { series.size() } else { (index / 2 % 8 * 2 + 1) * size / 16 }
+      position = if call == :push { series.size() } else { position_in(place, index / 2 % 8, size) }
       checksum = checksum +% make_call(
         edit series,
         call,
@@ -96,6 +112,11 @@ fn best_time(
   best
 }
 
+fn compare(trial: Str, short_time: Duration, long_time: Duration, ratio: Int) {
+  Console.print("{trial}: {short_time}, then {long_time}")
+  if long_time > (short_time + 1us) * ratio { fail TooSlow { trial, short_time, long_time } }
+}
+
 fn main() {
   var checksum = 0
   for shape in Shape.all {
@@ -105,11 +126,13 @@ fn main() {
 
       // Appends go last, since they change the length.
       for call in reverse Call.all {
-        short_time = best_time(edit few, call, shape, short, edit checksum)
-        long_time = best_time(edit many, call, shape, long, edit checksum)
-        Console.print("{call} on {shape}, ties {ties}: {short_time}, then {long_time}")
-        if long_time > (short_time + 1us) * allowed_ratio {
-          fail TooSlow { call, shape, ties, short_time, long_time }
+        for place in Place.all {
+          short_time = best_time(edit few, call, shape, place, short, edit checksum)
+          long_time = best_time(edit many, call, shape, place, long, edit checksum)
+          compare("{call} at {place} of {shape}, ties {ties}", short_time, long_time, allowed_ratio)
+
+          // An append has no choice of place.
+          if call == :push { break }
         }
       }
     }
