@@ -117,8 +117,8 @@ So with 10,000 items, a correction makes at most 117 searches, and appends avera
 ## What's only tested
 - That a call's time follows the steps that are counted. The limits wouldn't notice a loop that makes
   none of those calls, and leave out the copying when a list outgrows its memory. test/growth.stet
-  checks that no call takes 30 times as long on a series that's 1,024 times as long. It doesn't time
-  `of`, or a long list of records, but test/large.stet lists a million.
+  checks that no call takes 30 times as long on a series that's 1,024 times as long, at either end or
+  in between, and that `of` and a long list of records don't take 10 times as long for each item.
 - Other types of value. Short series of tuples are compared with a plain scan. test/importer.sh
   releases a separate program that does the same with 34,000 `[F64; 2]`s and 4,000 `List<List<F64>>`s.
 - That a NaN is refused when it's inside another value.

@@ -4,11 +4,16 @@
 // The long series has five levels where the short one has three, so a call should take about three
 // times as long there. Even one that only looked at each group would take hundreds of times as
 // long.
+//
+// `of` and a long list of records have to go through the items, so they're timed on the same number
+// of items in all: one long series, or 1,024 short ones. The long one should take up to three times
+// as long.
 import record_highs { Direction, Series, Ties }
 
 const short = 2_000
 const long = short * 1024 + 16  // Both end in a tail of 16 items that aren't in a group yet.
 const allowed_ratio = 30
+const allowed_ratio_per_item = 10
 
 type Call =
   | push
@@ -37,6 +42,10 @@ fn value_at(shape: Shape, position: Int, size: Int) -> Int {
     :valley => (position - size / 2).abs()
     :flat => 0
   }
+}
+
+fn series_of(shape: Shape, ties: Ties, size: Size) -> Series<Int> {
+  Series.of(List.filled_by(size, position => value_at(shape, position, size)), ties)
 }
 
 // One of eight positions in a place.
@@ -112,6 +121,36 @@ fn best_time(
   best
 }
 
+// The best times for making enough series of this size to have as many items as the long one, and
+// for listing the records from both ends of each.
+fn best_bulk_times(
+  shape: Shape,
+  ties: Ties,
+  size: Size,
+  edit checksum: Int,
+) -> (Duration, Duration) {
+  var making = 1h, listing = 1h
+  for _ in 0..3 {
+    var made = 0s, listed = 0s
+    for _ in 0..long / size {
+      start = Clock.monotonic()
+      series = series_of(shape, ties, size)
+      middle = Clock.monotonic()
+      checksum = checksum +% series.records(0).size +% series.records(size - 1, :backward).size
+      made += middle - start
+      listed += Clock.monotonic() - middle
+
+      // This keeps the series until the timing is over, so that freeing it isn't counted.
+      checksum = checksum +% series.size()
+    }
+
+    making = min(making, made)
+    listing = min(listing, listed)
+  }
+
+  (making, listing)
+}
+
 fn compare(trial: Str, short_time: Duration, long_time: Duration, ratio: Int) {
   Console.print("{trial}: {short_time}, then {long_time}")
   if long_time > (short_time + 1us) * ratio { fail TooSlow { trial, short_time, long_time } }
@@ -121,8 +160,17 @@ fn main() {
   var checksum = 0
   for shape in Shape.all {
     for ties in Ties.all {
-      var few = Series.of(List.filled_by(short, position => value_at(shape, position, short)), ties)
-      var many = Series.of(List.filled_by(long, position => value_at(shape, position, long)), ties)
+      (short_of, short_records) = best_bulk_times(shape, ties, short, edit checksum)
+      (long_of, long_records) = best_bulk_times(shape, ties, long, edit checksum)
+      compare("of {shape}, ties {ties}", short_of, long_of, allowed_ratio_per_item)
+      compare(
+        "all records of {shape}, ties {ties}",
+        short_records,
+        long_records,
+        allowed_ratio_per_item,
+      )
+
+      var few = series_of(shape, ties, short), many = series_of(shape, ties, long)
 
       // Appends go last, since they change the length.
       for call in reverse Call.all {
