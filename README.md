@@ -122,8 +122,8 @@ So with 10,000 items, a correction makes at most 117 searches, and appends avera
 - Other types of value. Short series of tuples are compared with a plain scan. test/importer.sh
   releases a separate program that does the same with 34,000 `[F64; 2]`s and 4,000 `List<List<F64>>`s.
 - That a NaN is refused when it's inside another value.
-- That the vector instructions do what the source says. test/mixed.sh compares an optimized build
-  with a plain scan, from every start of a million Ints or floats, and of 34,000 texts.
+- That the vector instructions do what the source says. test/mixed.sh compares optimized builds, with
+  and without AVX-512, with a scan from every start of a million Ints or floats, and of 34,000 texts.
 
 ## What's checked at run time
 - That a position exists, or that a scan can start there. A call panics if not.
