@@ -119,9 +119,10 @@ So with 10,000 items, a correction makes at most 117 searches, and appends avera
   none of those calls, and leave out the copying when a list outgrows its memory. test/growth.stet
   checks that no call takes 30 times as long on a series that's 1,024 times as long, at either end or
   in between, and that `of` and a long list of records don't take 10 times as long for each item.
-- Other types of value. Short series of tuples are compared with a plain scan. test/importer.sh
-  releases a separate program that does the same with 34,000 `[F64; 2]`s and 4,000 `List<List<F64>>`s.
-- That a NaN is refused when it's inside another value.
+- Other types of value. Series of Bools, other integers and tuples are compared with a plain scan.
+  test/importer.sh releases a separate program that does the same with 34,000 `[F64; 2]`s and 4,000
+  `List<List<F64>>`s.
+- That a NaN is refused when it's an F32, or inside another value.
 - That the vector instructions do what the source says. test/mixed.sh compares optimized builds, with
   and without AVX-512, with a scan from every start of a million Ints or floats, and of 34,000 texts.
 

@@ -181,3 +181,17 @@ test "floats and texts are ranked across groups, and the two zeros are never mix
   expect_keeps(ties, [-F64.infinity(), -1.5, -0.0, 0.0], (a, b) => a.bits() == b.bits())
   expect_keeps(ties, List.filled_by(300, n => "item {n}"), (a, b) => a == b)
 }
+
+// The claims aren't proved for these types.
+test "narrow, wide and compound values are ranked across groups" {
+  ties = each(Ties.all)
+  expect_keeps(ties, [false, true], (a, b) => a == b)
+  expect_keeps<u8>(ties, [0, 127, 128, 255], (a, b) => a == b)
+  expect_keeps<u64>(ties, [0, 1 << 63, u64.max_value()], (a, b) => a == b)
+  expect_keeps<i128>(ties, [-(1 << 64), -1, 0, 1 << 64], (a, b) => a == b)
+  expect_keeps<(F64, Text)>(
+    ties,
+    [(-0.0, "a"), (0.0, "a"), (0.0, ""), (-0.0, "b"), (-1.0, "c")],
+    (a, b) => a.0.bits() == b.0.bits() and a.1 == b.1,
+  )
+}
