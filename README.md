@@ -86,8 +86,10 @@ corrections. The claims are in record_highs.stet.
 - A value is refused exactly when it's a NaN, and a refused append or correction changes nothing.
 - `can_start` accepts the position of any item, the one just past the end that the scan is heading
   for, and no other.
-- Given a position that it accepts, no append, correction or query panics or loops forever, and nor
-  does `of`. So no total overflows. Running out of memory isn't covered.
+- Every call accepts the position of any item, and `count`, `total_weight`, `nth` and `records` accept
+  any start that `can_start` does. That claim is in proved.stet.
+- Given such a position, no correction or query panics or loops forever, and `of` and `push` never do.
+  So no total overflows. Running out of memory isn't covered.
 - No call takes more of the steps below than its limit.
 
 ### Limits on steps

@@ -3,34 +3,57 @@
 import ./record_highs { Direction, Series, Ties }
 import ./scan
 
+// Stands for any arguments, apart from the values.
+pub data Arguments { ties: Ties, direction: Direction, position: Int, n: Int, weight: Int }
+
+// A call's own claims only cover the positions that its `require` lets in. This shows that those
+// include every position that it should accept.
 fn call_everything<T: Ordered + Owned + Copy>(
+  edit series: Series<T>,
   values: List<T>,
   value: T,
-  ties: Ties,
-  direction: Direction,
+  arguments: Arguments,
 ) {
+  claim never panics
+
+  Arguments { ties, direction, position, n, weight } = arguments
+
   // This has the lemma proved for each type too.
   proof if values.size > 0 and every item in values { item == item } {
     scan.records_beat_all_before(values, ties, direction, 0, 0)
   }
 
-  var series = Series.of(values, ties)
-  series.push(value)
-  series.set(0, value)
-  series.set_weight(0, 1)
-  _ = (series.get(0), series.get_weight(0))
-  _ = (series.count(0, direction), series.total_weight(0, direction), series.nth(0, 1, direction))
-  _ = (series.reign(0, direction), series.records(0, direction))
+  _ = (series.get(position), series.get_weight(position))
+  is_item = 0 <= position < series.size()
+  past_end = if direction == :forward { series.size() } else { -1 }
+  if is_item or position == past_end {
+    _ = (series.count(position, direction), series.total_weight(position, direction))
+    _ = (series.nth(position, n, direction), series.records(position, direction))
+  }
+
+  if is_item {
+    _ = (series.next_record(position, direction), series.reign(position, direction))
+    series.set_weight(position, weight)
+    series.set(position, value)
+  }
+
+  series.push(value, weight)
+  _ = (Series<T>.new(ties), Series.of(values, ties))
 }
 
-pub fn with_ints(values: List<Int>, value: Int, ties: Ties, direction: Direction) {
-  call_everything(values, value, ties, direction)
+pub fn with_ints(edit series: Series<Int>, values: List<Int>, value: Int, arguments: Arguments) {
+  call_everything(edit series, values, value, arguments)
 }
 
-pub fn with_floats(values: List<F64>, value: F64, ties: Ties, direction: Direction) {
-  call_everything(values, value, ties, direction)
+pub fn with_floats(edit series: Series<F64>, values: List<F64>, value: F64, arguments: Arguments) {
+  call_everything(edit series, values, value, arguments)
 }
 
-pub fn with_texts(values: List<Text>, value: Text, ties: Ties, direction: Direction) {
-  call_everything(values, value, ties, direction)
+pub fn with_texts(
+  edit series: Series<Text>,
+  values: List<Text>,
+  value: Text,
+  arguments: Arguments,
+) {
+  call_everything(edit series, values, value, arguments)
 }
