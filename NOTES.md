@@ -9,6 +9,10 @@
   A float's total would depend on the order of the additions, and so wouldn't match a scan's.
 - Floats are an ordered type, but a NaN has no place in their order. Here a value that is or holds a
   NaN is refused.
+- Is "the square of the length's logarithm" a rate of growth, or an exact number of comparisons? Here
+  it's a rate. Values are compared 32 at a time, so with 10,000 items the limit for a correction is
+  several thousand single comparisons, where that square is about 180. That's fast for numbers, but
+  a binary tree would make fewer comparisons, which matters if each one is costly.
 
 ## Rules that must always hold
 1. Every answer is the one that I'd get by scanning from my starting position and keeping the best

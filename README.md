@@ -52,6 +52,8 @@ A value that only equals the best so far is a record if `ties` is `:counted`, an
   `nth` and `records` can also start one step past the end that they're heading for, and find nothing
   there. So `count(0)` and `count(size() - 1, :backward)` work on an empty series.
   `can_start(start, direction)` says whether those four accept a start.
+- A file that says `must not panic` can't use the package, since that line doesn't go by a package's
+  claims. Put `claim never panics` on your own function instead.
 
 ## Speed and memory
 An item takes about 8 bytes besides its value. A weight that doesn't fit in 32 bits adds 8 more to
@@ -90,13 +92,16 @@ corrections. The claims are in record_highs.stet.
   any start that `can_start` does. That claim is in proved.stet.
 - Given such a position, no correction or query panics or loops forever, and `of` and `push` never do.
   So no total overflows. Running out of memory isn't covered.
-- No call takes more of the steps below than its limit.
+- No call takes more of the counted steps below than its limit.
 
 ### Limits on steps
-steps.stet counts the calls of the functions that reach a series' values, weights and tallies. A
-*search* compares up to 32 neighbors with one value. A *tally read* gets one stored count and total.
-A *lookup* is a single comparison, finding one value, or reading or changing what's kept for one
-group of 32.
+A step is a call of one of the functions that steps.stet lists, which do most of the work. A *search*
+compares up to 32 neighbors with one value. A *tally read* gets one stored count and total. A *lookup*
+asks whether one value beats another, finds one value, or reads or changes one group's records,
+tallies or weights.
+
+Other work isn't counted. That includes the test for a NaN, `set`'s comparison of the old value with
+the new, the counts that `nth` reads on its way down, and looking at where a group's peak is.
 
 If the length has b bits, then h is b / 5 rounded up, and d is h(h - 1) / 2. With 10,000 items both
 are 3, and with a million, h is 4 and d is 6.

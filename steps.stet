@@ -1,7 +1,11 @@
 // Defines the steps that the claims put limits on. Nothing here is compiled.
 //
-// A step is a call of one of the functions that reach a series' values, weights or tallies, so a
-// loop that went through the series by any of them would break a limit. There are three kinds.
+// A step is a call of one of the functions that are named here, so a loop that went through the
+// series by any of them would break a limit. There are three kinds. A loop that used only fields or
+// other helpers, such as `Ranks.meets_peak`, wouldn't be noticed, and is left to test/growth.stet.
+//
+// `cost.steps()` would count every loop. But it also counts the bytes of the values that are
+// compared, so a helper that's used for Text can't claim a limit on it in terms of the length.
 
 part proofs/steps
 
