@@ -45,6 +45,19 @@ pub inline fn before(lane: Lane, direction: Direction) -> Mask {
   after(lane, opposite(direction))
 }
 
+// What a scan sees of a set of this group's lanes, if the last index that it sees is in this group
+// or a later one.
+pub inline fn up_to(mask: Mask, group: Size, last: Size, direction: Direction) -> Mask {
+  claim if not precedes(last / width, group, direction) {
+    every lane in 0..width {
+      is_in(result, lane)
+        == (is_in(mask, lane) and not precedes(last, group * width + lane, direction))
+    }
+  }
+
+  if group_of(last) == group { mask & ~after(lane_of(last), direction) } else { mask }
+}
+
 pub inline fn opposite(direction: Direction) -> Direction {
   if direction == :forward { :backward } else { :forward }
 }

@@ -8,14 +8,15 @@
 // A value can't be copied, so a peak is moved up, and its group's last value fills the gap. That
 // keeps each group's values side by side, where a few vector instructions can compare them all.
 
-part ranks/edits, ranks/ranking
+part ranks/edits, ranks/ranking, ranks/windows
 part proofs/ranks, proofs/reading, proofs/lifting, proofs/horizons, proofs/moving, proofs/growing
 
 import cpu/simd512
 import ./lanes { Lane, Mask, is_in, precedes, width }
 import ./proofs/spans { ancestor }
 import ./proofs/stretches {
-  far, has_no_nan, in_order, is_first_beater, is_highest, is_record, is_within, near, none_beats,
+  far, has_no_nan, in_order, is_first_beater, is_highest, is_last_record, is_record, is_within,
+  near, none_beats,
 }
 import ./record_highs { Direction, Ties }
 import ./scan

@@ -142,13 +142,27 @@ pub fn Series.set_weight(edit self, position: Int, weight: Int) {
 
 // Whether a scan can start here. That's at any item, or one step past the end that the scan is
 // heading for, where it sees nothing. So an empty series can be scanned from either side too.
-pub fn Series.can_start(self, start: Int, direction: Direction = :forward) -> Bool {
-  // Going that way, there are from none to all of the items left.
-  claim result == (0 <= scan.items_ahead(start, @size(), direction) <= @size())
+//
+// A scan stops just before its `end`, which can be anywhere from the start to that step past the
+// end.
+pub fn Series.can_start(
+  self,
+  start: Int,
+  direction: Direction = :forward,
+  end: Int? = none,
+) -> Bool {
+  // Going that way, there are from none to all of the items left, and it sees from none to all of
+  // those.
+  claim result
+    == (0
+      <= scan.items_until(start, end, @size(), direction)
+      <= scan.items_ahead(start, @size(), direction)
+      <= @size())
 
+  stop = end else @past_end(direction)
   match direction {
-    :forward => 0 <= start <= @size()
-    :backward => -1 <= start < @size()
+    :forward => 0 <= start <= stop <= @size()
+    :backward => -1 <= stop <= start < @size()
   }
 }
 
@@ -195,6 +209,19 @@ pub fn Series.nth(self, start: Int, n: Int, direction: Direction = :forward) -> 
   }
 }
 
+// The position of a scan's last record, or none if it has no records. Of equal highest values,
+// that's the first that it meets if ties are ignored, and the last if they're counted.
+pub fn Series.best(self, start: Int, direction: Direction = :forward, end: Int? = none) -> Int? {
+  require @can_start(start, direction, end)
+  claim result == @scanned_window(start, direction, end).last()
+  claim steps.for_best(@height()).suffice()
+  claim never panics
+  claim terminates
+
+  (first, last) = try @window(start, direction, end)
+  @tree.best(first, last, direction)
+}
+
 // The position of the first item beyond `start` that beats it, or none if nothing does.
 pub fn Series.next_record(self, start: Int, direction: Direction = :forward) -> Int? {
   require 0 <= start < @size()
@@ -228,8 +255,7 @@ pub fn Series.reign(self, start: Int, direction: Direction = :forward) -> Int {
   claim terminates
 
   proof scan.second_record(@values(), @ties(), direction, start)
-  past_end = if direction == :forward { @size() } else { -1 }
-  end = @next_record(start, direction) else past_end
+  end = @next_record(start, direction) else @past_end(direction)
   (end - start).abs()
 }
 
@@ -250,6 +276,19 @@ fn is_ordered<T: Ordered>(value: T) -> Bool { value == value }
 
 fn Series.has(self, position: Int) -> Bool { 0 <= position < @size() }
 
+fn Series.past_end(self, direction: Direction) -> Int {
+  if direction == :forward { @size() } else { -1 }
+}
+
+// The positions of a scan's first record and of the last item that it sees, or none if it has no
+// records.
+fn Series.window(self, start: Int, direction: Direction, end: Int?) -> (Size, Size)? {
+  proved require @can_start(start, direction, end)
+
+  stop = end else @past_end(direction)
+  if start == stop { none } else { (start, stop - direction.step) }
+}
+
 // The claims above are written in terms of these definitions, which are never compiled.
 
 pub spec fn Series.values(self) -> [T] { @tree.values() }
@@ -266,4 +305,15 @@ pub spec fn Series.height(self) -> Int { @levels().ceil_div(5) }
 // The positions of the records that a scan from `start` finds.
 pub spec fn Series.scanned(self, start: Int, direction: Direction) -> [Int] {
   scan.records(@values(), @ties(), direction, start)
+}
+
+// The same, for a scan that may have an end.
+pub spec fn Series.scanned_window(self, start: Int, direction: Direction, end: Int?) -> [Int] {
+  scan.window(
+    @values(),
+    @ties(),
+    direction,
+    start,
+    scan.items_until(start, end, @size(), direction),
+  )
 }

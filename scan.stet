@@ -18,6 +18,12 @@ pub spec fn items_ahead(position: Int, size: Int, direction: Direction) -> Int {
   if direction == :forward { size - position } else { position + 1 }
 }
 
+// The number of items that a scan meets from `start` on, if it stops just before `end`.
+pub spec fn items_until(start: Int, end: Int?, size: Int, direction: Direction) -> Int {
+  stop = end else return items_ahead(start, size, direction)
+  if direction == :forward { stop - start } else { start - stop }
+}
+
 // The positions of the records that a scan from `start` finds.
 pub spec fn records<T: Ordered>(
   values: [T],
@@ -29,6 +35,19 @@ pub spec fn records<T: Ordered>(
   next = advance(start, 1, direction)
   length = items_ahead(next, values.size, direction)
   [start] + records_over(first, values, ties, direction, next, length)
+}
+
+// The same, for a scan that stops after `length` items.
+pub spec fn window<T: Ordered>(
+  values: [T],
+  ties: Ties,
+  direction: Direction,
+  start: Int,
+  length: Int,
+) -> [Int] {
+  if length <= 0 { return [] }
+  first = values.get(start) else return []
+  [start] + records_over(first, values, ties, direction, advance(start, 1, direction), length - 1)
 }
 
 // The positions of the records among `length` items, for a scan that comes to the first of them

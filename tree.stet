@@ -918,6 +918,30 @@ internal simd fn Tree.next_record(self, start: Size, direction: Direction) -> In
   }
 }
 
+// The position of the last record of a scan that sees the items from `first` to `last`.
+internal simd fn Tree.best(self, first: Size, last: Size, direction: Direction) -> Size {
+  proved require @ranks.is_valid() and @has_window(first, last, direction)
+  claim stretches.is_last_record(
+    @values(),
+    @ranks.ties,
+    direction,
+    near(first, direction),
+    far(last, direction),
+    result,
+  )
+  claim steps.for_best(@ranks.top()).suffice()
+  claim never panics
+  claim terminates
+
+  simd512.enable()
+  @prefetch(first)
+  @prefetch(last)
+  match direction {
+    :forward => @ranks.best(first, last, :forward)
+    :backward => @ranks.best(first, last, :backward)
+  }
+}
+
 // Whether there are more than 32,768 items or so. Fewer are likely to be in the cache already.
 inline fn Tree.is_long(self) -> Bool { @ranks.top() > 3 }
 
@@ -1084,6 +1108,13 @@ pub spec fn Tree.values(self) -> [T] { @ranks.entries(0) }
 
 pub spec fn Tree.all_weights(self) -> [Int] {
   List.filled_by(@ranks.size, position => @weights.at(position))
+}
+
+// Whether a scan can see the items from `first` to `last`, which may be the same.
+pub inline spec fn Tree.has_window(self, first: Int, last: Int, direction: Direction) -> Bool {
+  0 <= first < @ranks.size
+    and 0 <= last < @ranks.size
+    and not lanes.precedes(last, first, direction)
 }
 
 pub spec fn Tree.is_valid(self) -> Bool {

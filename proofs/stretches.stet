@@ -60,6 +60,20 @@ pub spec fn is_record<T: Ordered>(
     and beats_all(values[position], values, ties, start, near(position, direction))
 }
 
+// Whether a scan from the cut `start` to the cut `end` has its last record at this position.
+pub spec fn is_last_record<T: Ordered>(
+  values: [T],
+  ties: Ties,
+  direction: Direction,
+  start: Int,
+  end: Int,
+  position: Int,
+) -> Bool {
+  is_record(values, ties, direction, start, position)
+    and in_order(far(position, direction), end, direction)
+    and none_beats(values[position], values, ties, far(position, direction), end)
+}
+
 // Whether `next` is the first position beyond this one, and before the cut `end`, that beats a bar.
 pub spec fn is_first_beater<T: Ordered>(
   next: Int?,

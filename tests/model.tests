@@ -17,6 +17,29 @@ pub fn scan<T: Ordered>(values: [T], ties: Ties, start: Int, direction: Directio
   records
 }
 
+// The same, for a scan that stops just before `end`.
+pub fn window<T: Ordered>(
+  values: [T],
+  ties: Ties,
+  start: Int,
+  direction: Direction,
+  end: Int?,
+) -> List<Int> {
+  var records = List<Int>(), best: read T? = none, position = start
+  while 0 <= position < values.size and position != end {
+    value = values[position]
+    if best is none
+        or (best is some(bar) and (value > bar or (value == bar and ties == :counted))) {
+      records.push(position)
+      best = value
+    }
+
+    position += if direction == :forward { 1 } else { -1 }
+  }
+
+  records
+}
+
 pub fn total_weight(weights: [Int], records: [Int]) -> i128 {
   var total: i128 = 0
   for position in records { total += weights[position] }
