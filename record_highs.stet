@@ -167,46 +167,50 @@ pub fn Series.can_start(
 }
 
 // The number of records that a scan from `start` finds. The item at `start` is the first.
-pub fn Series.count(self, start: Int, direction: Direction = :forward) -> Int {
-  require @can_start(start, direction)
-  claim result == @scanned(start, direction).size
-  claim steps.for_total(@height()).suffice()
+pub fn Series.count(self, start: Int, direction: Direction = :forward, end: Int? = none) -> Int {
+  require @can_start(start, direction, end)
+  claim result == @scanned_window(start, direction, end).size
+  claim steps.for_total(@height()).plus(@steps_for_end(end)).suffice()
   claim never panics
   claim terminates
 
-  proof sizes_agree(@tree)
-  proof if @has(start) { matches_scan(@tree, start, direction) }
-  if @has(start) { @tree.count(start, direction) } else { 0 }
+  (first, last) = @window(start, direction, end) else return 0
+  @tree.count_through(first, last, direction)
 }
 
 // The sum of the weights of the records that a scan from `start` finds.
-pub fn Series.total_weight(self, start: Int, direction: Direction = :forward) -> i128 {
-  require @can_start(start, direction)
-  claim result == scan.total_weight(@weights(), @scanned(start, direction))
-  claim steps.for_total(@height()).suffice()
+pub fn Series.total_weight(
+  self,
+  start: Int,
+  direction: Direction = :forward,
+  end: Int? = none,
+) -> i128 {
+  require @can_start(start, direction, end)
+  claim result == scan.total_weight(@weights(), @scanned_window(start, direction, end))
+  claim steps.for_total(@height()).plus(@steps_for_end(end)).suffice()
   claim never panics
   claim terminates
 
-  proof sizes_agree(@tree)
-  proof if @has(start) { matches_scan(@tree, start, direction) }
-  if @has(start) { @tree.total_weight(start, direction) } else { 0 }
+  (first, last) = @window(start, direction, end) else return 0
+  @tree.weight_through(first, last, direction)
 }
 
 // The position of a scan's record number `n`, counting from 0, or none if there's no such record.
-pub fn Series.nth(self, start: Int, n: Int, direction: Direction = :forward) -> Int? {
-  require @can_start(start, direction)
-  claim result == @scanned(start, direction).get(n)
+pub fn Series.nth(
+  self,
+  start: Int,
+  n: Int,
+  direction: Direction = :forward,
+  end: Int? = none,
+) -> Int? {
+  require @can_start(start, direction, end)
+  claim result == @scanned_window(start, direction, end).get(n)
   claim steps.for_nth(@height()).suffice()
   claim never panics
   claim terminates
 
-  proof sizes_agree(@tree)
-  proof if @has(start) { matches_scan(@tree, start, direction) }
-  if @has(start) and @has(n) {
-    @tree.nth(start, n, direction, proof_only(@scanned(start, direction).get(n)))
-  } else {
-    none
-  }
+  (first, last) = try @window(start, direction, end)
+  if @has(n) { @tree.nth_through(first, last, n, direction) } else { none }
 }
 
 // The position of a scan's last record, or none if it has no records. Of equal highest values,
@@ -261,15 +265,20 @@ pub fn Series.reign(self, start: Int, direction: Direction = :forward) -> Int {
 
 // The positions of all the records that a scan from `start` finds, in the order that it meets them.
 // It jumps from each to the next, so it doesn't visit the items between them.
-pub fn Series.records(self, start: Int, direction: Direction = :forward) -> List<Int> {
-  require @can_start(start, direction)
-  claim result == @scanned(start, direction)
-  claim steps.for_records(@height(), result.size).suffice()
+pub fn Series.records(
+  self,
+  start: Int,
+  direction: Direction = :forward,
+  end: Int? = none,
+) -> List<Int> {
+  require @can_start(start, direction, end)
+  claim result == @scanned_window(start, direction, end)
+  claim steps.for_records(@height(), result.size).plus(@steps_for_end(end)).suffice()
   claim never panics
   claim terminates
 
-  proof sizes_agree(@tree)
-  if @has(start) { @tree.records(start, direction) } else { [] }
+  (first, last) = @window(start, direction, end) else return []
+  @tree.records(first, last, direction)
 }
 
 fn is_ordered<T: Ordered>(value: T) -> Bool { value == value }
@@ -309,6 +318,8 @@ pub spec fn Series.scanned(self, start: Int, direction: Direction) -> [Int] {
 
 // The same, for a scan that may have an end.
 pub spec fn Series.scanned_window(self, start: Int, direction: Direction, end: Int?) -> [Int] {
+  claim if end is none { result == @scanned(start, direction) }
+
   scan.window(
     @values(),
     @ties(),
@@ -316,4 +327,9 @@ pub spec fn Series.scanned_window(self, start: Int, direction: Direction, end: I
     start,
     scan.items_until(start, end, @size(), direction),
   )
+}
+
+// What an end adds to the steps of a query that has to count or total its records.
+inline spec fn Series.steps_for_end(self, end: Int?) -> Steps {
+  if end is none { Steps {} } else { steps.for_end(@height()) }
 }

@@ -118,6 +118,11 @@ pub spec fn for_best(height: Int) -> Steps { Steps { lookups: 7 * height + 64 } 
 
 pub spec fn for_total(height: Int) -> Steps { for_records(height, 0) }
 
+// An end is allowed for by finding the window's last record, and taking off those after it.
+pub spec fn for_end(height: Int) -> Steps {
+  for_best(height).plus(for_total(height)).plus(Steps { lookups: 1 })
+}
+
 pub spec fn for_nth(height: Int) -> Steps {
   Steps {
     searches: descents(height) + 3 * height,

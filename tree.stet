@@ -8,10 +8,11 @@
 // Each call is a `simd fn`, so that the helpers which are inlined into it get vector instructions.
 // A query passes its direction on as a literal, which gives it a copy of the code for each.
 
+part tree/windows
 part proofs/tree
 
 import cpu/simd512
-import ./lanes { Mask, is_in, width }
+import ./lanes { Mask, is_in, is_past, width }
 import ./proofs/spans
 import ./proofs/stretches { far, in_order, is_first_beater, is_highest, is_within, near }
 import ./proofs/totals { Course, Total }
@@ -918,30 +919,6 @@ internal simd fn Tree.next_record(self, start: Size, direction: Direction) -> In
   }
 }
 
-// The position of the last record of a scan that sees the items from `first` to `last`.
-internal simd fn Tree.best(self, first: Size, last: Size, direction: Direction) -> Size {
-  proved require @ranks.is_valid() and @has_window(first, last, direction)
-  claim stretches.is_last_record(
-    @values(),
-    @ranks.ties,
-    direction,
-    near(first, direction),
-    far(last, direction),
-    result,
-  )
-  claim steps.for_best(@ranks.top()).suffice()
-  claim never panics
-  claim terminates
-
-  simd512.enable()
-  @prefetch(first)
-  @prefetch(last)
-  match direction {
-    :forward => @ranks.best(first, last, :forward)
-    :backward => @ranks.best(first, last, :backward)
-  }
-}
-
 // Whether there are more than 32,768 items or so. Fewer are likely to be in the cache already.
 inline fn Tree.is_long(self) -> Bool { @ranks.top() > 3 }
 
@@ -1011,13 +988,13 @@ inline fn Tree.record_after(
   next
 }
 
-internal simd fn Tree.records(self, first: Size, direction: Direction) -> List<Int> {
+internal simd fn Tree.records(self, first: Size, last: Size, direction: Direction) -> List<Int> {
   spec course = @course(direction)
   spec from = near(first, direction)
 
-  proved require @is_valid() and first < @ranks.size
-  claim result == course.scanned(first)
-  claim steps.for_records(@ranks.top(), result.size).suffice()
+  proved require @is_valid() and @has_window(first, last, direction)
+  claim result == course.scanned_through(first, last)
+  claim steps.for_records(@ranks.top(), result.size).plus(@steps_to_stop(last, direction)).suffice()
   claim never panics
   claim terminates
 
@@ -1025,16 +1002,19 @@ internal simd fn Tree.records(self, first: Size, direction: Direction) -> List<I
   proof ranking.sizes(@ranks)
   proof matches_scan(self, first, direction)
   var positions = List<Int>(), start = first
-  positions.reserve_exact(@count(first, direction))
+  positions.reserve_exact(@count_through(first, last, direction))
   loop {
-    invariant steps.for_records(@ranks.top(), positions.size).suffice()
+    invariant steps.for_records(@ranks.top(), positions.size)
+      .plus(@steps_to_stop(last, direction))
+      .suffice()
     invariant course.has_record(from, start)
       and @lists_up_to(positions, first, direction, near(start, direction))
     decreases scan.items_ahead(start, @ranks.size, direction)
 
     group = lanes.group_of(start)
     records = @ranks.items_from(start, direction)
-    @list_group(edit positions, group, records, direction, proof_only(first), proof_only(start))
+    seen = lanes.up_to(records, group, last, direction)
+    @list_group(edit positions, group, seen, direction, proof_only(first), proof_only(start))
     next = @record_after(group, records, direction, proof_only(start))
     proof totals.through_record(course, from, start, far(group, direction) * width)
     proof totals.through_record(
@@ -1044,6 +1024,7 @@ internal simd fn Tree.records(self, first: Size, direction: Direction) -> List<I
       if next is some(position) { near(position, direction) } else { course.end() },
     )
     start = next else return positions
+    if is_past(start, last, direction) { return positions }
   }
 }
 

@@ -251,6 +251,11 @@ pub inline spec fn Course.scanned<T: Ordered>(self, first: Int) -> [Int] {
   scan.records(@values, @ties, @direction, first)
 }
 
+// The same, if the last item that it sees is this one.
+pub inline spec fn Course.scanned_through<T: Ordered>(self, first: Int, last: Int) -> [Int] {
+  scan.window(@values, @ties, @direction, first, (last - first).abs() + 1)
+}
+
 // Whether a position has a scan's record number `n`.
 pub spec fn Course.is_nth<T: Ordered>(self, start: Int, n: Int, position: Int) -> Bool {
   @has_record(start, position) and @total(start, near(position, @direction)).count == n

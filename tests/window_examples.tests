@@ -9,12 +9,23 @@ fn series_a(ties: Ties = :ignored) -> Series<Int> {
 
 test "a scan stops just before its end" {
   series = series_a()
+  expect series.records(0, end: 5) == [0, 2, 4] and series.records(0, end: 6) == [0, 2, 4, 5]
+  expect series.count(0, end: 5) == 3 and series.total_weight(0, end: 5) == 90
+  expect series.nth(0, 2, end: 5) == 4 and series.nth(0, 3, end: 5) is none
   expect series.best(0, end: 5) == 4 and series.best(0) == 5
+}
+
+test "so does one that goes backward" {
+  series = series_a()
+  expect series.records(7, :backward, end: 5) == [7]
+  expect series.records(7, :backward, end: 4) == [7, 5]
+  expect series.total_weight(7, :backward, end: 4) == 140
 }
 
 test "an end that equals the start makes an empty window" {
   series = series_a()
-  expect series.best(3, end: 3) is none
+  expect series.count(3, end: 3) == 0 and series.total_weight(3, end: 3) == 0
+  expect series.best(3, end: 3) is none and series.nth(3, 0, end: 3) is none
 }
 
 test "the best of equal values is the first that's met, or the last if ties are counted" {
@@ -35,4 +46,5 @@ test "an empty series has an empty window from either side" {
   series = Series<Int>.new()
   expect series.can_start(0, end: 0) and series.can_start(-1, :backward, end: -1)
   expect series.best(0, end: 0) is none and series.best(-1, :backward, end: -1) is none
+  expect series.records(0, end: 0).is_empty() and series.records(-1, :backward, end: -1).is_empty()
 }

@@ -16,7 +16,13 @@ fn Trial.of(values: [T], ties: Ties) -> Trial<T> {
 
 fn Trial.expect_matches(self, start: Int, direction: Direction, end: Int?) {
   records = model.window(@values, @series.ties(), start, direction, end)
+  expect @series.records(start, direction, end) == records
+  expect @series.count(start, direction, end) == records.size
+  expect @series.total_weight(start, direction, end) == model.total_weight(@weights, records)
   expect @series.best(start, direction, end) == records.last()
+  for n in [-1, 0, records.size / 2, records.size - 1, records.size] {
+    expect @series.nth(start, n, direction, end) == records.get(n)
+  }
 }
 
 // Tries the window between two cuts in both directions. Cut k is just before position k.
