@@ -5,6 +5,7 @@
 
 pub module
 
+import ./lanes
 import ./scan
 import ./steps { Steps }
 import ./tree { Tree, matches_scan, sizes_agree }
@@ -23,6 +24,21 @@ pub data Unordered {}
 
 Unordered is Shown {
   fn text(self) -> Text { "a NaN can't be ranked among other values" }
+}
+
+// A value for a scan to begin with as its best so far. It's never a NaN, so a query that's given
+// one can't fail. It only borrows its value, which can be one of the series' own.
+pub type Level<T: Ordered> { value: read T }
+  claim @value == @value
+
+pub fn Level.of(value: T) -> Level<T> fails Unordered {
+  claim fails == (value != value)
+  claim if succeeds { identical(result.bar(), value) }
+  claim never panics
+  claim terminates
+
+  if not is_ordered(value) { fail Unordered {} }
+  Level { value }
 }
 
 pub type Series<T: Ordered + Owned> { tree: Tree<T> }
@@ -166,15 +182,22 @@ pub fn Series.can_start(
   }
 }
 
-// The number of records that a scan from `start` finds. The item at `start` is the first.
-pub fn Series.count(self, start: Int, direction: Direction = :forward, end: Int? = none) -> Int {
+// The number of records that a scan from `start` finds. Without a level, the item at `start` is the
+// first. With one, the first is the first item that beats it.
+pub fn Series.count(
+  self,
+  start: Int,
+  direction: Direction = :forward,
+  end: Int? = none,
+  level: Level<T>? = none,
+) -> Int {
   require @can_start(start, direction, end)
-  claim result == @scanned_window(start, direction, end).size
-  claim steps.for_total(@height()).plus(@steps_for_end(end)).suffice()
+  claim result == @scanned_window(start, direction, end, level).size
+  claim steps.for_total(@height()).plus(@steps_for_end(end)).plus(@steps_for_level(level)).suffice()
   claim never panics
   claim terminates
 
-  (first, last) = @window(start, direction, end) else return 0
+  (first, last) = @window(start, direction, end, level) else return 0
   @tree.count_through(first, last, direction)
 }
 
@@ -184,14 +207,15 @@ pub fn Series.total_weight(
   start: Int,
   direction: Direction = :forward,
   end: Int? = none,
+  level: Level<T>? = none,
 ) -> i128 {
   require @can_start(start, direction, end)
-  claim result == scan.total_weight(@weights(), @scanned_window(start, direction, end))
-  claim steps.for_total(@height()).plus(@steps_for_end(end)).suffice()
+  claim result == scan.total_weight(@weights(), @scanned_window(start, direction, end, level))
+  claim steps.for_total(@height()).plus(@steps_for_end(end)).plus(@steps_for_level(level)).suffice()
   claim never panics
   claim terminates
 
-  (first, last) = @window(start, direction, end) else return 0
+  (first, last) = @window(start, direction, end, level) else return 0
   @tree.weight_through(first, last, direction)
 }
 
@@ -202,27 +226,34 @@ pub fn Series.nth(
   n: Int,
   direction: Direction = :forward,
   end: Int? = none,
+  level: Level<T>? = none,
 ) -> Int? {
   require @can_start(start, direction, end)
-  claim result == @scanned_window(start, direction, end).get(n)
-  claim steps.for_nth(@height()).suffice()
+  claim result == @scanned_window(start, direction, end, level).get(n)
+  claim steps.for_nth(@height()).plus(@steps_for_level(level)).suffice()
   claim never panics
   claim terminates
 
-  (first, last) = try @window(start, direction, end)
+  (first, last) = try @window(start, direction, end, level)
   if @has(n) { @tree.nth_through(first, last, n, direction) } else { none }
 }
 
 // The position of a scan's last record, or none if it has no records. Of equal highest values,
 // that's the first that it meets if ties are ignored, and the last if they're counted.
-pub fn Series.best(self, start: Int, direction: Direction = :forward, end: Int? = none) -> Int? {
+pub fn Series.best(
+  self,
+  start: Int,
+  direction: Direction = :forward,
+  end: Int? = none,
+  level: Level<T>? = none,
+) -> Int? {
   require @can_start(start, direction, end)
-  claim result == @scanned_window(start, direction, end).last()
-  claim steps.for_best(@height()).suffice()
+  claim result == @scanned_window(start, direction, end, level).last()
+  claim steps.for_best(@height()).plus(@steps_for_level(level)).suffice()
   claim never panics
   claim terminates
 
-  (first, last) = try @window(start, direction, end)
+  (first, last) = try @window(start, direction, end, level)
   @tree.best(first, last, direction)
 }
 
@@ -270,14 +301,18 @@ pub fn Series.records(
   start: Int,
   direction: Direction = :forward,
   end: Int? = none,
+  level: Level<T>? = none,
 ) -> List<Int> {
   require @can_start(start, direction, end)
-  claim result == @scanned_window(start, direction, end)
-  claim steps.for_records(@height(), result.size).plus(@steps_for_end(end)).suffice()
+  claim result == @scanned_window(start, direction, end, level)
+  claim steps.for_records(@height(), result.size)
+    .plus(@steps_for_end(end))
+    .plus(@steps_for_level(level))
+    .suffice()
   claim never panics
   claim terminates
 
-  (first, last) = @window(start, direction, end) else return []
+  (first, last) = @window(start, direction, end, level) else return []
   @tree.records(first, last, direction)
 }
 
@@ -291,11 +326,21 @@ fn Series.past_end(self, direction: Direction) -> Int {
 
 // The positions of a scan's first record and of the last item that it sees, or none if it has no
 // records.
-fn Series.window(self, start: Int, direction: Direction, end: Int?) -> (Size, Size)? {
+fn Series.window(
+  self,
+  start: Int,
+  direction: Direction,
+  end: Int?,
+  level: Level<T>?,
+) -> (Size, Size)? {
   proved require @can_start(start, direction, end)
 
   stop = end else @past_end(direction)
-  if start == stop { none } else { (start, stop - direction.step) }
+  if start == stop { return none }
+  last = stop - direction.step
+  bar = level else return (start, last)
+  first = try @tree.first_over(start, bar.value, direction)
+  if lanes.is_past(first, last, direction) { none } else { (first, last) }
 }
 
 // The claims above are written in terms of these definitions, which are never compiled.
@@ -316,20 +361,32 @@ pub spec fn Series.scanned(self, start: Int, direction: Direction) -> [Int] {
   scan.records(@values(), @ties(), direction, start)
 }
 
-// The same, for a scan that may have an end.
-pub spec fn Series.scanned_window(self, start: Int, direction: Direction, end: Int?) -> [Int] {
-  claim if end is none { result == @scanned(start, direction) }
+// The same, for a scan that may have an end and a level.
+pub spec fn Series.scanned_window(
+  self,
+  start: Int,
+  direction: Direction,
+  end: Int?,
+  level: Level<T>?,
+) -> [Int] {
+  claim if end is none and level is none { result == @scanned(start, direction) }
 
-  scan.window(
-    @values(),
-    @ties(),
-    direction,
-    start,
-    scan.items_until(start, end, @size(), direction),
-  )
+  length = scan.items_until(start, end, @size(), direction)
+  if level is some(given) {
+    scan.records_over(given.bar(), @values(), @ties(), direction, start, length)
+  } else {
+    scan.window(@values(), @ties(), direction, start, length)
+  }
 }
+
+// The value that a scan with this level begins with as its best so far.
+pub spec fn Level.bar(self) -> T { @value }
 
 // What an end adds to the steps of a query that has to count or total its records.
 inline spec fn Series.steps_for_end(self, end: Int?) -> Steps {
   if end is none { Steps {} } else { steps.for_end(@height()) }
+}
+
+inline spec fn Series.steps_for_level(self, level: Level<T>?) -> Steps {
+  if level is none { Steps {} } else { steps.for_level(@height()) }
 }

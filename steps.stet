@@ -123,6 +123,11 @@ pub spec fn for_end(height: Int) -> Steps {
   for_best(height).plus(for_total(height)).plus(Steps { lookups: 1 })
 }
 
+// A level is allowed for by starting from the first item that beats it.
+pub spec fn for_level(height: Int) -> Steps {
+  Steps { searches: 2 * height + 1, lookups: 2 * height + 2 }
+}
+
 pub spec fn for_nth(height: Int) -> Steps {
   Steps {
     searches: descents(height) + 3 * height,

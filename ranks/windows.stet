@@ -1,5 +1,55 @@
-// Finds a window's last record, without going through the others.
+// Finds a window's first record and its last, without going through the others.
 part of ranks
+
+// The position of the first item from `start` on that beats a bar. Unlike `next_record`'s, this bar
+// can be any value, so the horizons say nothing about it.
+internal inline fn Ranks.first_over(self, start: Size, bar: T, direction: Direction) -> Size? {
+  spec from = near(start, direction)
+
+  proved require @is_valid() and start < @size
+  claim is_first_beater(
+    result,
+    bar,
+    @entries(0),
+    @ties,
+    direction,
+    from,
+    if direction == :forward { @size } else { 0 },
+  )
+  claim steps.for_level(@top()).suffice()
+  claim never panics
+  claim terminates
+
+  if start >= @tail_start() {
+    in_tail = @first_in_tail_over(lanes.lane_of(start), bar, direction)
+    if in_tail is not none or direction == :forward { return in_tail }
+    if @top() == 0 or not @beats(@highest(), bar) { return none }
+    return @first_beater(@top(), 0, bar, direction, proof_only(from))
+  }
+
+  if @beats(@value(0, start), bar) { return start }
+  var entry = start
+  for level in 0..@top() {
+    number = lanes.group_of(entry)
+    if @beats(@value(level + 1, number), bar)
+        and @next_beater(level, entry, bar, direction) is some(beater) {
+      if level == 0 { return beater }
+      return @first_beater(level, beater, bar, direction, proof_only(from))
+    }
+
+    entry = number
+  }
+
+  if direction == :forward { @first_in_tail_over(0, bar, :forward) } else { none }
+}
+
+// The position of the first item that beats a bar, from this lane of the tail to its edge.
+inline fn Ranks.first_in_tail_over(self, start: Lane, bar: T, direction: Direction) -> Size? {
+  values = @levels[0].values[..]
+  beaters = where_beats(values, values.size - lanes.lane_of(@size), bar, @ties)
+  ahead = beaters & ~lanes.before(start, direction)
+  if ahead == 0 { none } else { @tail_start() + lanes.first(ahead, direction) }
+}
 
 // An entry that may hold a window's last record.
 type Candidate<T> { level: Int, entry: Size, value: read T }

@@ -17,15 +17,16 @@ pub fn scan<T: Ordered>(values: [T], ties: Ties, start: Int, direction: Directio
   records
 }
 
-// The same, for a scan that stops just before `end`.
+// The same, for a scan that stops just before `end`, and begins with `level` as its best so far.
 pub fn window<T: Ordered>(
   values: [T],
   ties: Ties,
   start: Int,
   direction: Direction,
   end: Int?,
+  level: read T?,
 ) -> List<Int> {
-  var records = List<Int>(), best: read T? = none, position = start
+  var records = List<Int>(), best = level, position = start
   while 0 <= position < values.size and position != end {
     value = values[position]
     if best is none

@@ -1,5 +1,5 @@
 // The claims only cover a NaN that's a plain F64, so this tries the other places that one can be.
-import record_highs { Series, Ties, Unordered }
+import record_highs { Level, Series, Ties, Unordered }
 
 data Quote { day: Int, price: F64 }
 
@@ -10,6 +10,7 @@ type Celsius = distinct F64
 // The corrections are to a group's peak, to another of its items, and to the tail.
 fn expect_refuses<T: Ordered + Owned + Copy>(ties: Ties, good: T, bad: T) {
   expect Series.of([good, bad, good], ties) fails Unordered {}
+  expect Level.of(bad) fails Unordered {}
 
   var series = Series.of(List.filled(40, good), ties)
   expect series.push(bad) fails Unordered {}
@@ -19,6 +20,7 @@ fn expect_refuses<T: Ordered + Owned + Copy>(ties: Ties, good: T, bad: T) {
   }
 
   expect series.size() == 40 and series.count(0) == if ties == :counted { 40 } else { 1 }
+  expect series.count(0, level: Level.of(good)) == if ties == :counted { 40 } else { 0 }
 }
 
 // Where it can, an earlier part settles the order, so only the NaN itself shows what's wrong.

@@ -1,6 +1,6 @@
 // Compares the answers about windows with a scan's.
 import random
-import record_highs { Direction, Series, Ties }
+import record_highs { Direction, Level, Series, Ties }
 import ./model
 
 // A series, and the plain lists that it should agree with.
@@ -14,37 +14,45 @@ fn Trial.of(values: [T], ties: Ties) -> Trial<T> {
   Trial { series, values, weights }
 }
 
-fn Trial.expect_matches(self, start: Int, direction: Direction, end: Int?) {
-  records = model.window(@values, @series.ties(), start, direction, end)
-  expect @series.records(start, direction, end) == records
-  expect @series.count(start, direction, end) == records.size
-  expect @series.total_weight(start, direction, end) == model.total_weight(@weights, records)
-  expect @series.best(start, direction, end) == records.last()
+fn Trial.expect_matches(self, start: Int, direction: Direction, end: Int?, bar: read T?) {
+  records = model.window(@values, @series.ties(), start, direction, end, bar)
+  level = if bar is some(value) { Level.of(value) } else { none }
+  expect @series.records(start, direction, end, level) == records
+  expect @series.count(start, direction, end, level) == records.size
+  expect @series.total_weight(start, direction, end, level) == model.total_weight(@weights, records)
+  expect @series.best(start, direction, end, level) == records.last()
   for n in [-1, 0, records.size / 2, records.size - 1, records.size] {
-    expect @series.nth(start, n, direction, end) == records.get(n)
+    expect @series.nth(start, n, direction, end, level) == records.get(n)
   }
+}
+
+// Tries a scan with no level, and with each of these.
+fn Trial.expect_matches_over(self, start: Int, direction: Direction, end: Int?, levels: [T]) {
+  @expect_matches(start, direction, end, none)
+  for level in levels { @expect_matches(start, direction, end, level) }
 }
 
 // Tries the window between two cuts in both directions. Cut k is just before position k.
-fn Trial.expect_matches_between(self, low: Int, high: Int) {
-  @expect_matches(low, :forward, high)
-  @expect_matches(high - 1, :backward, low - 1)
+fn Trial.expect_matches_between(self, low: Int, high: Int, levels: [T]) {
+  @expect_matches_over(low, :forward, high, levels)
+  @expect_matches_over(high - 1, :backward, low - 1, levels)
 }
 
-fn Trial.expect_every_window_matches(self) {
+fn Trial.expect_every_window_matches(self, levels: [T]) {
   for low in 0..=@values.size {
-    for high in low..=@values.size { @expect_matches_between(low, high) }
-    @expect_matches(low, :forward, none)
-    @expect_matches(low - 1, :backward, none)
+    for high in low..=@values.size { @expect_matches_between(low, high, levels) }
+    @expect_matches_over(low, :forward, none, levels)
+    @expect_matches_over(low - 1, :backward, none, levels)
   }
 }
 
-test "every window of every series of up to five values out of three" {
+test "every window and level of every series of up to five values out of three" {
+  set_time_limit(120s)
   ties = each(Ties.all)
   for size in 0..=5 {
     for digits in 0..Int(3).pow(size) {
       values = List.filled_by(size, place => digits / Int(3).pow(place) % 3)
-      Trial.of(values, ties).expect_every_window_matches()
+      Trial.of(values, ties).expect_every_window_matches([-1, 0, 1, 2, 3])
     }
   }
 }
@@ -57,21 +65,31 @@ fn drifting(size: Size, slope: Int, edit rng: random.Rng) -> List<Int> {
 test "every window of three groups and a tail" {
   set_time_limit(120s)
   var rng = random.new(1)
-  Trial.of(drifting(100, each(-1, 0, 1), edit rng), each(Ties.all)).expect_every_window_matches()
+  values = drifting(100, each(-1, 0, 1), edit rng)
+  Trial.of(values, each(Ties.all)).expect_every_window_matches([values[50], values[98]])
 }
 
 test "windows that end at or beside the edges of groups, on three levels" {
   set_time_limit(120s)
   var rng = random.new(2)
   size = each(3104, 3110)
-  trial = Trial.of(drifting(size, each(-1, 0, 1), edit rng), each(Ties.all))
+  values = drifting(size, each(-1, 0, 1), edit rng)
+  trial = Trial.of(values, each(Ties.all))
   cuts = [0, 1, 32, 33, 992, 1023, 1024, 1025, 1056, 2047, 2048, 2080, 3071, 3072, 3103, 3104, size]
   for index, low in cuts {
-    for high in cuts[index..] { trial.expect_matches_between(low, high) }
+    for high in cuts[index..] {
+      trial.expect_matches_between(low, high, [values[rng.below(size)], values[size - 1]])
+    }
   }
 }
 
-test "any window of any texts" (values: List<Text>, ties: Ties, a: u8, b: u8) {
+test "any window of any texts, over any level" (
+  values: List<Text>,
+  ties: Ties,
+  a: u8,
+  b: u8,
+  level: Text,
+) {
   cuts = [Int(a) % (values.size + 1), Int(b) % (values.size + 1)].sorted()
-  Trial.of(values, ties).expect_matches_between(cuts[0], cuts[1])
+  Trial.of(values, ties).expect_matches_between(cuts[0], cuts[1], values + [level])
 }

@@ -4,6 +4,31 @@
 // record. Those are just what a scan from that record finds, so no tally has to know about ends.
 part of tree
 
+// The position of the first item from `start` on that beats a bar. From there on, a scan that began
+// with that bar finds what one that started there would.
+internal simd fn Tree.first_over(self, start: Size, bar: T, direction: Direction) -> Size? {
+  proved require @ranks.is_valid() and start < @ranks.size
+  claim is_first_beater(
+    result,
+    bar,
+    @values(),
+    @ranks.ties,
+    direction,
+    near(start, direction),
+    @course(direction).end(),
+  )
+  claim steps.for_level(@ranks.top()).suffice()
+  claim never panics
+  claim terminates
+
+  simd512.enable()
+  @prefetch(start)
+  match direction {
+    :forward => @ranks.first_over(start, bar, :forward)
+    :backward => @ranks.first_over(start, bar, :backward)
+  }
+}
+
 // The position of the last record of a scan that sees the items from `first` to `last`.
 internal simd fn Tree.best(self, first: Size, last: Size, direction: Direction) -> Size {
   proved require @ranks.is_valid() and @has_window(first, last, direction)
