@@ -8,7 +8,7 @@
 // `of` and a long list of records have to go through the items, so they're timed on the same number
 // of items in all: one long series, or 1,024 short ones. The long one should take up to three times
 // as long.
-import record_highs { Direction, Series, Ties }
+import record_highs { Direction, Level, Series, Ties }
 
 const short = 2_000
 const long = short * 1024 + 16  // Both end in a tail of 16 items that aren't in a group yet.
@@ -27,6 +27,11 @@ type Call =
   | next_record
   | reign
   | records
+  | best
+  | window_count
+  | window_total
+  | window_nth
+  | window_records
 
 type Shape = rising | falling | valley | flat
 
@@ -86,9 +91,33 @@ fn make_call(
     :records => if series.count(position, direction) <= 2 {
       return series.records(position, direction).size
     }
+    :best | :window_count | :window_total | :window_nth | :window_records => {
+      return ask_about_window(series, call, position, direction)
+    }
   }
 
   series.size()
+}
+
+// The window goes nine tenths of the way to the series' end, and its level is the value halfway
+// there.
+fn ask_about_window(series: Series<Int>, call: Call, start: Int, direction: Direction) -> Int {
+  ahead = if direction == :forward { series.size() - start } else { start + 1 }
+  end = start + direction.step * (ahead * 9 / 10)
+  middle = start + direction.step * (ahead / 2)
+  level = Level.of(series.get(middle) else panic("that position exists"))
+  match call {
+    :best => series.best(start, direction, end) else 0
+    :window_count => series.count(start, direction, end, level)
+    :window_total => Int.wrap(series.total_weight(start, direction, end, level))
+    :window_nth => series.nth(start, ahead / 4, direction, end, level) else 0
+
+    // This list is short, though there may be many records before it and after it.
+    else => {
+      short_end = series.nth(start, 2, direction, end, level) else end
+      series.records(start, direction, short_end, level).size
+    }
+  }
 }
 
 // The time that some calls take at a few positions, which stay in the cache. It's the best of

@@ -1,5 +1,5 @@
 // Runs a million items through each call. If any of them scanned, this would take many minutes.
-import record_highs { Direction, Series, Ties }
+import record_highs { Direction, Level, Series, Ties }
 
 const size = 1_000_003
 
@@ -55,7 +55,29 @@ fn check_staircase(direction: Direction, ties: Ties) {
   check("count", first, series.count(first, direction) == 1)
 }
 
+// Each of a million items has its position as its value.
+fn check_windows() {
+  var series = Series<Int>.new()
+  for position in 0..1_000_000 { series.push(position, Int.max_value()) }
+
+  level = Level.of(499_999)
+  weight = series.total_weight(1000, end: 900_000, level: level)
+  check("count", 1000, series.count(1000, end: 900_000, level: level) == 400_000)
+  check("total_weight", 1000, weight == 3_689_348_814_741_910_322_800_000)
+  check("nth", 1000, series.nth(1000, 0, end: 900_000, level: level) == 500_000)
+  check("nth", 1000, series.nth(1000, 400_000, end: 900_000, level: level) is none)
+  check("best", 1000, series.best(1000, end: 900_000, level: level) == 899_999)
+  check("records", 1000, series.records(1000, end: 1003) == [1000, 1001, 1002])
+
+  // A list mustn't go through the records after its end, or those below its level.
+  for start in 0..500_000 by 4 {
+    check("records", start, series.records(start, end: start + 3) == [start, start + 1, start + 2])
+    check("records", start, series.records(start, end: 500_001, level: level) == [500_000])
+  }
+}
+
 fn main() {
+  check_windows()
   for direction in Direction.all {
     for ties in Ties.all { check_staircase(direction, ties) }
   }

@@ -1,6 +1,6 @@
 // Compares long series of many shapes with a scan, as they're corrected and as they grow.
 import random
-import record_highs { Direction, Series, Ties }
+import record_highs { Direction, Level, Series, Ties }
 import ./model
 
 // The slopes are gentle, so that they have ties.
@@ -106,7 +106,40 @@ fn Trial.expect_matches_from(edit self, start: Int) {
     for n in [@rng.below(records.size), records.size - 1, records.size] {
       expect @series.nth(start, n, direction) == records.get(n)
     }
+
+    @expect_window_matches(start, direction)
   }
+}
+
+// A level close to one of the values, or now and then none.
+fn Trial.pick_level(edit self) -> Int? {
+  if @rng.below(3) == 0 { none } else { @values[@pick_position()] + @rng.below(3) - 1 }
+}
+
+fn Trial.records_over(self, start: Int, direction: Direction, end: Int, bar: Int?) -> List<Int> {
+  @series.records(start, direction, end, if bar is some(value) { Level.of(value) } else { none })
+}
+
+fn Trial.expect_window_matches(edit self, start: Int, direction: Direction) {
+  ahead = if direction == :forward { @values.size - start } else { start + 1 }
+  length = @rng.below(ahead + 1)
+  end = start + direction.step * length
+  bar = @pick_level()
+  level = if bar is some(value) { Level.of(value) } else { none }
+  records = model.window(@values, @series.ties(), start, direction, end, bar)
+  expect @series.records(start, direction, end, level) == records
+  expect @series.count(start, direction, end, level) == records.size
+  expect @series.total_weight(start, direction, end, level) == model.total_weight(@weights, records)
+  expect @series.best(start, direction, end, level) == records.last()
+  for n in [@rng.below(records.size + 1), records.size - 1, records.size] {
+    expect @series.nth(start, n, direction, end, level) == records.get(n)
+  }
+
+  // Cut in two, it has the same records.
+  cut = start + direction.step * @rng.below(length + 1)
+  best_so_far = @series.best(start, direction, cut, level).map(best => @values[best]) else bar
+  expect @records_over(start, direction, cut, bar) + @records_over(cut, direction, end, best_so_far)
+    == records
 }
 
 fn Trial.run(edit self, changes: Int) {
@@ -168,6 +201,10 @@ fn expect_keeps<T: Ordered + Owned + Copy>(ties: Ties, choices: [T], is_same: fn
       records = model.scan(values, ties, position, direction)
       expect series.records(position, direction) == records
       expect series.count(position, direction) == records.size
+
+      end = if direction == :forward { (position + values.size) / 2 } else { position / 2 }
+      expect series.records(position, direction, end, Level.of(choices[first]))
+        == model.window(values, ties, position, direction, end, choices[first])
     }
   }
 

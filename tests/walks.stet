@@ -3,7 +3,7 @@
 //
 // The expected answers are worked out from Ints, and `value_of` has to keep those in order.
 import random
-import record_highs { Direction, Series, Ties }
+import record_highs { Direction, Level, Series, Ties }
 
 pub data Mismatch { call: Text, size: Int, start: Int }
 
@@ -49,6 +49,61 @@ fn check_every_start<T: Ordered + Owned>(
     ] {
       if not holds { fail Mismatch { call, size, start } }
     }
+
+    // The lengths are spread over every scale, and the level is the value of an item in reach.
+    if passed % 5 == 0 {
+      length = (passed * 7919 % (passed + 2)) >> (passed % 11)
+      bar = values[start + direction.step * (passed * 104_729 % (length + 1) / 2)]
+      check_window(
+        series,
+        values,
+        records,
+        start + direction.step * length,
+        direction,
+        bar,
+        value_of,
+      )
+    }
+  }
+}
+
+// Checks a window with a level. It has the records of the whole scan that come before its end and
+// beat its level. The scan's records are in reverse order, so the last is at its start.
+fn check_window<T: Ordered + Owned>(
+  series: Series<T>,
+  values: [Int],
+  records: [(Int, i128)],
+  end: Int,
+  direction: Direction,
+  bar: Int,
+  value_of: fn(Int) -> T,
+) {
+  start = records[records.size - 1].0
+  lowest = if series.ties() == :counted { bar } else { bar + 1 }
+  unseen = records.partition_point(record => (record.0 - end) * direction.step >= 0)
+  seen = records[unseen..]
+  found = seen[..seen.partition_point(record => values[record.0] >= lowest)]
+  weight_after = records.get(unseen - 1).map(record => record.1) else 0
+  weight = (found.last().map(record => record.1) else weight_after) - weight_after
+  n = found.size / 3
+  value = value_of(bar)
+  level = Level.of(value)
+  for (call, holds) in [
+    ("window count", series.count(start, direction, end, level) == found.size),
+    ("window total_weight", series.total_weight(start, direction, end, level) == weight),
+    ("best", series.best(start, direction, end, level) == found.first().map(record => record.0)),
+    (
+      "window nth",
+      series.nth(start, n, direction, end, level)
+        == found.get(found.size - 1 - n).map(record => record.0),
+    ),
+    (
+      "window records",
+      start % 499 != 0
+        or series.records(start, direction, end, level) == found.map(record => record.0).reversed(),
+    ),
+  ] {
+    if not holds { fail Mismatch { call, size: values.size, start } }
   }
 }
 
