@@ -62,11 +62,6 @@ pub inline fn opposite(direction: Direction) -> Direction {
   if direction == :forward { :backward } else { :forward }
 }
 
-// Whether a scan meets a position after the last one that it should see.
-pub fn is_past(position: Int, last: Int, direction: Direction) -> Bool {
-  if direction == :forward { position > last } else { position < last }
-}
-
 // The lane at which a scan enters a full group.
 pub inline fn entry(direction: Direction) -> Lane {
   if direction == :forward { 0 } else { width - 1 }

@@ -5,10 +5,9 @@
 
 pub module
 
-import ./lanes
 import ./scan
 import ./steps { Steps }
-import ./tree { Tree, matches_scan, sizes_agree }
+import ./tree { Tree, is_before, matches_scan, sizes_agree }
 
 // A scan goes :forward to the last item, or :backward to the first.
 pub table Direction | step: Int {
@@ -175,10 +174,9 @@ pub fn Series.can_start(
       <= scan.items_ahead(start, @size(), direction)
       <= @size())
 
-  stop = end else @past_end(direction)
   match direction {
-    :forward => 0 <= start <= stop <= @size()
-    :backward => -1 <= stop <= start < @size()
+    :forward => 0 <= start <= (end else @size()) <= @size()
+    :backward => -1 <= (end else -1) <= start < @size()
   }
 }
 
@@ -197,8 +195,8 @@ pub fn Series.count(
   claim never panics
   claim terminates
 
-  (first, last) = @window(start, direction, end, level) else return 0
-  @tree.count_through(first, last, direction)
+  first = @first_record(start, direction, end, level) else return 0
+  @tree.count_until(first, end, direction)
 }
 
 // The sum of the weights of the records that a scan from `start` finds.
@@ -215,8 +213,8 @@ pub fn Series.total_weight(
   claim never panics
   claim terminates
 
-  (first, last) = @window(start, direction, end, level) else return 0
-  @tree.weight_through(first, last, direction)
+  first = @first_record(start, direction, end, level) else return 0
+  @tree.weight_until(first, end, direction)
 }
 
 // The position of a scan's record number `n`, counting from 0, or none if there's no such record.
@@ -234,8 +232,8 @@ pub fn Series.nth(
   claim never panics
   claim terminates
 
-  (first, last) = try @window(start, direction, end, level)
-  if @has(n) { @tree.nth_through(first, last, n, direction) } else { none }
+  first = try @first_record(start, direction, end, level)
+  if @has(n) { @tree.nth_until(first, end, n, direction) } else { none }
 }
 
 // The position of a scan's last record, or none if it has no records. Of equal highest values,
@@ -253,8 +251,8 @@ pub fn Series.best(
   claim never panics
   claim terminates
 
-  (first, last) = try @window(start, direction, end, level)
-  @tree.best(first, last, direction)
+  first = try @first_record(start, direction, end, level)
+  @tree.best(first, end else @past_end(direction), direction)
 }
 
 // The position of the first item beyond `start` that beats it, or none if nothing does.
@@ -312,8 +310,9 @@ pub fn Series.records(
   claim never panics
   claim terminates
 
-  (first, last) = @window(start, direction, end, level) else return []
-  @tree.records(first, last, direction)
+  first = @first_record(start, direction, end, level) else return []
+  stop = end else return @tree.records(first, direction)
+  @tree.records_until(first, stop, direction)
 }
 
 fn is_ordered<T: Ordered>(value: T) -> Bool { value == value }
@@ -324,23 +323,25 @@ fn Series.past_end(self, direction: Direction) -> Int {
   if direction == :forward { @size() } else { -1 }
 }
 
-// The positions of a scan's first record and of the last item that it sees, or none if it has no
-// records.
-fn Series.window(
+// The position of a scan's first record, or none if it has no records. It's inline, so that a query
+// pays nothing for an end or a level that it wasn't given.
+inline fn Series.first_record(
   self,
   start: Int,
   direction: Direction,
   end: Int?,
   level: Level<T>?,
-) -> (Size, Size)? {
+) -> Size? {
   proved require @can_start(start, direction, end)
 
-  stop = end else @past_end(direction)
-  if start == stop { return none }
-  last = stop - direction.step
-  bar = level else return (start, last)
-  first = try @tree.first_over(start, bar.value, direction)
-  if lanes.is_past(first, last, direction) { none } else { (first, last) }
+  if not @has(start) { return none }
+  first = if level is some(given) {
+    try @tree.first_over(start, given.value, direction)
+  } else {
+    start
+  }
+
+  if is_before(first, end, direction) { first } else { none }
 }
 
 // The claims above are written in terms of these definitions, which are never compiled.
@@ -384,9 +385,9 @@ pub spec fn Level.bar(self) -> T { @value }
 
 // What an end adds to the steps of a query that has to count or total its records.
 inline spec fn Series.steps_for_end(self, end: Int?) -> Steps {
-  if end is none { Steps {} } else { steps.for_end(@height()) }
+  steps.for_end(@height()).only_if(end is not none)
 }
 
 inline spec fn Series.steps_for_level(self, level: Level<T>?) -> Steps {
-  if level is none { Steps {} } else { steps.for_level(@height()) }
+  steps.for_level(@height()).only_if(level is not none)
 }

@@ -39,6 +39,10 @@ pub inline spec fn Steps.times(self, count: Int) -> Steps {
   }
 }
 
+pub inline spec fn Steps.only_if(self, condition: Bool) -> Steps {
+  if condition { self } else { Steps {} }
+}
+
 pub inline spec fn Steps.are_within(self, limit: Steps) -> Bool {
   @searches <= limit.searches and @tally_reads <= limit.tally_reads and @lookups <= limit.lookups
 }

@@ -12,7 +12,7 @@ part tree/windows
 part proofs/tree
 
 import cpu/simd512
-import ./lanes { Mask, is_in, is_past, width }
+import ./lanes { Mask, is_in, width }
 import ./proofs/spans
 import ./proofs/stretches { far, in_order, is_first_beater, is_highest, is_within, near }
 import ./proofs/totals { Course, Total }
@@ -988,32 +988,46 @@ inline fn Tree.record_after(
   next
 }
 
-internal simd fn Tree.records(self, first: Size, last: Size, direction: Direction) -> List<Int> {
-  spec course = @course(direction)
-  spec from = near(first, direction)
-
-  proved require @is_valid() and @has_window(first, last, direction)
-  claim result == course.scanned_through(first, last)
-  claim steps.for_records(@ranks.top(), result.size).plus(@steps_to_stop(last, direction)).suffice()
+internal simd fn Tree.records(self, first: Size, direction: Direction) -> List<Int> {
+  proved require @is_valid() and first < @ranks.size
+  claim result == @course(direction).scanned(first)
+  claim steps.for_records(@ranks.top(), result.size).suffice()
   claim never panics
   claim terminates
 
   simd512.enable()
+  @list_records(first, none, direction)
+}
+
+inline fn Tree.list_records(self, first: Size, end: Int?, direction: Direction) -> List<Int> {
+  spec to_stop = steps.for_end(@ranks.top()).only_if(end is not none)
+  spec course = @course(direction)
+  spec from = near(first, direction)
+
+  proved require @is_valid() and @has_window(first, end, direction)
+  claim result == course.scanned_until(first, end)
+  claim steps.for_records(@ranks.top(), result.size).plus(to_stop).suffice()
+  claim never panics
+  claim terminates
+
   proof ranking.sizes(@ranks)
   proof matches_scan(self, first, direction)
   var positions = List<Int>(), start = first
-  positions.reserve_exact(@count_through(first, last, direction))
+  positions.reserve_exact(@count_until(first, end, direction))
   loop {
-    invariant steps.for_records(@ranks.top(), positions.size)
-      .plus(@steps_to_stop(last, direction))
-      .suffice()
+    invariant steps.for_records(@ranks.top(), positions.size).plus(to_stop).suffice()
     invariant course.has_record(from, start)
       and @lists_up_to(positions, first, direction, near(start, direction))
     decreases scan.items_ahead(start, @ranks.size, direction)
 
     group = lanes.group_of(start)
     records = @ranks.items_from(start, direction)
-    seen = lanes.up_to(records, group, last, direction)
+    seen = if end is some(stop) {
+      lanes.up_to(records, group, stop - direction.step, direction)
+    } else {
+      records
+    }
+
     @list_group(edit positions, group, seen, direction, proof_only(first), proof_only(start))
     next = @record_after(group, records, direction, proof_only(start))
     proof totals.through_record(course, from, start, far(group, direction) * width)
@@ -1024,7 +1038,7 @@ internal simd fn Tree.records(self, first: Size, last: Size, direction: Directio
       if next is some(position) { near(position, direction) } else { course.end() },
     )
     start = next else return positions
-    if is_past(start, last, direction) { return positions }
+    if not is_before(start, end, direction) { return positions }
   }
 }
 
@@ -1091,11 +1105,12 @@ pub spec fn Tree.all_weights(self) -> [Int] {
   List.filled_by(@ranks.size, position => @weights.at(position))
 }
 
-// Whether a scan can see the items from `first` to `last`, which may be the same.
-pub inline spec fn Tree.has_window(self, first: Int, last: Int, direction: Direction) -> Bool {
+// Whether a scan from `first` sees that item, and has no end or one that it can use.
+pub inline spec fn Tree.has_window(self, first: Int, end: Int?, direction: Direction) -> Bool {
   0 <= first < @ranks.size
-    and 0 <= last < @ranks.size
-    and not lanes.precedes(last, first, direction)
+    and if end is some(stop) {
+      lanes.precedes(first, stop, direction) and -1 <= stop <= @ranks.size
+    }
 }
 
 pub spec fn Tree.is_valid(self) -> Bool {

@@ -29,6 +29,11 @@ pub inline spec fn Course.end(self) -> Int {
   if @direction == :forward { @values.size } else { 0 }
 }
 
+// The cut at which a scan stops, if it may have been given an end.
+pub inline spec fn Course.stop(self, end: Int?) -> Int {
+  if end is some(position) { near(position, @direction) } else { @end() }
+}
+
 // The records that a scan from the cut `start` has found when it gets to the cut `end`.
 pub spec fn Course.total<T: Ordered>(self, start: Int, end: Int) -> Total {
   opaque
@@ -251,9 +256,15 @@ pub inline spec fn Course.scanned<T: Ordered>(self, first: Int) -> [Int] {
   scan.records(@values, @ties, @direction, first)
 }
 
-// The same, if the last item that it sees is this one.
-pub inline spec fn Course.scanned_through<T: Ordered>(self, first: Int, last: Int) -> [Int] {
-  scan.window(@values, @ties, @direction, first, (last - first).abs() + 1)
+// The same, for a scan that may have an end.
+pub inline spec fn Course.scanned_until<T: Ordered>(self, first: Int, end: Int?) -> [Int] {
+  scan.window(
+    @values,
+    @ties,
+    @direction,
+    first,
+    scan.items_until(first, end, @values.size, @direction),
+  )
 }
 
 // Whether a position has a scan's record number `n`.

@@ -10,14 +10,9 @@ pub inline spec fn Tree.found_from(self, first: Int, direction: Direction) -> To
   @course(direction).total(near(first, direction), @course(direction).end())
 }
 
-// Those that it finds if the last item that it sees is this one.
-pub inline spec fn Tree.found_through(self, first: Int, last: Int, direction: Direction) -> Total {
-  @course(direction).total(near(first, direction), far(last, direction))
-}
-
-// What it adds to a count or a total to stop after this item.
-pub inline spec fn Tree.steps_to_stop(self, last: Size, direction: Direction) -> Steps {
-  if @is_final(last, direction) { Steps {} } else { steps.for_end(@ranks.top()) }
+// Those that it finds before an end.
+pub inline spec fn Tree.found_until(self, first: Int, end: Int?, direction: Direction) -> Total {
+  @course(direction).total(near(first, direction), @course(direction).stop(end))
 }
 
 // The cut at which a scan leaves an entry.

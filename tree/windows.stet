@@ -1,7 +1,10 @@
-// Answers for a scan that sees only the items from `first` to `last`.
+// Answers for a scan that has an end or a level.
 //
-// Its records are those of a scan that goes on to the end, apart from the ones after its own last
-// record. Those are just what a scan from that record finds, so no tally has to know about ends.
+// Its records are those of a scan from its first record that goes as far as it can, apart from the
+// ones after its last record. Those are just what a scan from that record finds, so no tally has to
+// know about ends or levels.
+//
+// The functions that test for an end are inline, so that a query without one pays nothing for it.
 part of tree
 
 // The position of the first item from `start` on that beats a bar. From there on, a scan that began
@@ -29,15 +32,15 @@ internal simd fn Tree.first_over(self, start: Size, bar: T, direction: Direction
   }
 }
 
-// The position of the last record of a scan that sees the items from `first` to `last`.
-internal simd fn Tree.best(self, first: Size, last: Size, direction: Direction) -> Size {
-  proved require @ranks.is_valid() and @has_window(first, last, direction)
+// The position of the last record of a scan from `first` that stops just before `end`.
+internal simd fn Tree.best(self, first: Size, end: Int, direction: Direction) -> Size {
+  proved require @ranks.is_valid() and @has_window(first, end, direction)
   claim stretches.is_last_record(
     @values(),
     @ranks.ties,
     direction,
     near(first, direction),
-    far(last, direction),
+    near(end, direction),
     result,
   )
   claim steps.for_best(@ranks.top()).suffice()
@@ -45,6 +48,7 @@ internal simd fn Tree.best(self, first: Size, last: Size, direction: Direction) 
   claim terminates
 
   simd512.enable()
+  last = end - direction.step
   @prefetch(first)
   @prefetch(last)
   match direction {
@@ -53,42 +57,69 @@ internal simd fn Tree.best(self, first: Size, last: Size, direction: Direction) 
   }
 }
 
-internal fn Tree.count_through(self, first: Size, last: Size, direction: Direction) -> Int {
-  proved require @is_valid() and @has_window(first, last, direction)
-  claim result == @found_through(first, last, direction).count
-  claim steps.for_total(@ranks.top()).plus(@steps_to_stop(last, direction)).suffice()
+internal inline fn Tree.count_until(self, first: Size, end: Int?, direction: Direction) -> Int {
+  proved require @is_valid() and @has_window(first, end, direction)
+  claim result == @found_until(first, end, direction).count
+  claim steps.for_total(@ranks.top())
+    .plus(steps.for_end(@ranks.top()).only_if(end is not none))
+    .suffice()
   claim never panics
   claim terminates
 
-  if @is_final(last, direction) { return @count(first, direction) }
-  best = @best(first, last, direction)
+  stop = end else return @count(first, direction)
+  best = @best(first, stop, direction)
   @count(first, direction) - @count(best, direction) + 1
 }
 
-internal fn Tree.weight_through(self, first: Size, last: Size, direction: Direction) -> i128 {
-  proved require @is_valid() and @has_window(first, last, direction)
-  claim result == @found_through(first, last, direction).weight
-  claim steps.for_total(@ranks.top()).plus(@steps_to_stop(last, direction)).suffice()
+internal inline fn Tree.weight_until(self, first: Size, end: Int?, direction: Direction) -> i128 {
+  proved require @is_valid() and @has_window(first, end, direction)
+  claim result == @found_until(first, end, direction).weight
+  claim steps.for_total(@ranks.top())
+    .plus(steps.for_end(@ranks.top()).only_if(end is not none))
+    .suffice()
   claim never panics
   claim terminates
 
-  if @is_final(last, direction) { return @total_weight(first, direction) }
-  best = @best(first, last, direction)
+  stop = end else return @total_weight(first, direction)
+  best = @best(first, stop, direction)
   @total_weight(first, direction) - @total_weight(best, direction) + @weights.get(best)
 }
 
-internal fn Tree.nth_through(self, first: Size, last: Size, n: Size, direction: Direction) -> Int? {
-  proved require @is_valid() and @has_window(first, last, direction)
-  claim result == @course(direction).scanned_through(first, last).get(n)
+internal inline fn Tree.nth_until(
+  self,
+  first: Size,
+  end: Int?,
+  n: Size,
+  direction: Direction,
+) -> Int? {
+  proved require @is_valid() and @has_window(first, end, direction)
+  claim result == @course(direction).scanned_until(first, end).get(n)
   claim steps.for_nth(@ranks.top()).suffice()
   claim never panics
   claim terminates
 
   position = try @nth(first, n, direction, proof_only(@course(direction).scanned(first).get(n)))
-  if is_past(position, last, direction) { none } else { position }
+  if is_before(position, end, direction) { position } else { none }
 }
 
-// Whether this is the last item of the whole series, going that way.
-fn Tree.is_final(self, position: Size, direction: Direction) -> Bool {
-  position == if direction == :forward { @ranks.size - 1 } else { 0 }
+internal simd fn Tree.records_until(
+  self,
+  first: Size,
+  end: Int,
+  direction: Direction,
+) -> List<Int> {
+  proved require @is_valid() and @has_window(first, end, direction)
+  claim result == @course(direction).scanned_until(first, end)
+  claim steps.for_records(@ranks.top(), result.size).plus(steps.for_end(@ranks.top())).suffice()
+  claim never panics
+  claim terminates
+
+  simd512.enable()
+  @list_records(first, end, direction)
+}
+
+// Whether a scan gets to a position before it stops.
+internal inline fn is_before(position: Int, end: Int?, direction: Direction) -> Bool {
+  stop = end else return true
+  if direction == :forward { position < stop } else { position > stop }
 }
