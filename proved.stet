@@ -1,10 +1,17 @@
 // This file is only here for its proofs, and the package's users can't import it. Generic code is
 // proved for the types that the package calls it with, so this calls it with several.
-import ./record_highs { Direction, Series, Ties }
+import ./record_highs { Direction, Level, Series, Ties }
 import ./scan
 
 // Stands for any arguments, apart from the values.
-pub data Arguments { ties: Ties, direction: Direction, position: Int, n: Int, weight: Int }
+pub data Arguments {
+  ties: Ties,
+  direction: Direction,
+  position: Int,
+  end: Int,
+  n: Int,
+  weight: Int,
+}
 
 // A call's own claims only cover the positions that its `require` lets in. This shows that those
 // include every position that it should accept.
@@ -16,7 +23,7 @@ fn call_everything<T: Ordered + Owned + Copy>(
 ) {
   claim never panics
 
-  Arguments { ties, direction, position, n, weight } = arguments
+  Arguments { ties, direction, position, end, n, weight } = arguments
 
   // This has the lemma proved for each type too.
   proof if values.size > 0 and every item in values { item == item } {
@@ -27,8 +34,10 @@ fn call_everything<T: Ordered + Owned + Copy>(
   is_item = 0 <= position < series.size()
   past_end = if direction == :forward { series.size() } else { -1 }
   if is_item or position == past_end {
-    _ = (series.count(position, direction), series.total_weight(position, direction))
-    _ = (series.nth(position, n, direction), series.records(position, direction))
+    ask_everything(series, position, n, direction, none, value)
+    if min(position, past_end) <= end <= max(position, past_end) {
+      ask_everything(series, position, n, direction, end, value)
+    }
   }
 
   if is_item {
@@ -39,6 +48,26 @@ fn call_everything<T: Ordered + Owned + Copy>(
 
   series.push(value, weight)
   _ = (Series<T>.new(ties), Series.of(values, ties))
+}
+
+fn ask_everything<T: Ordered + Owned>(
+  series: Series<T>,
+  start: Int,
+  n: Int,
+  direction: Direction,
+  end: Int?,
+  bar: T,
+) {
+  proved require series.can_start(start, direction, end)
+  claim never panics
+
+  level = if bar == bar { Level.of(bar) } else { none }
+  _ = (
+    series.count(start, direction, end, level),
+    series.total_weight(start, direction, end, level),
+  )
+  _ = (series.nth(start, n, direction, end, level), series.records(start, direction, end, level))
+  _ = series.best(start, direction, end, level)
 }
 
 pub fn with_ints(edit series: Series<Int>, values: List<Int>, value: Int, arguments: Arguments) {

@@ -10,6 +10,7 @@
 
 part ranks/edits, ranks/ranking, ranks/windows
 part proofs/ranks, proofs/reading, proofs/lifting, proofs/horizons, proofs/moving, proofs/growing
+part proofs/candidates
 
 import cpu/simd512
 import ./lanes { Lane, Mask, is_in, precedes, width }

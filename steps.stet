@@ -118,7 +118,7 @@ pub spec fn for_next_record(height: Int) -> Steps {
   Steps { searches: 2 * height, lookups: height + 33 }
 }
 
-pub spec fn for_best(height: Int) -> Steps { Steps { lookups: 7 * height + 64 } }
+pub spec fn for_best(height: Int) -> Steps { Steps { lookups: 7 * height + 65 } }
 
 pub spec fn for_total(height: Int) -> Steps { for_records(height, 0) }
 
