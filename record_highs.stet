@@ -7,7 +7,7 @@ pub module
 
 import ./scan
 import ./steps { Steps }
-import ./tree { Tree, is_before, matches_scan, sizes_agree }
+import ./tree { Tree, best_is_last, is_before, matches_window, sizes_agree }
 
 // A scan goes :forward to the last item, or :backward to the first.
 pub table Direction | step: Int {
@@ -195,7 +195,9 @@ pub fn Series.count(
   claim never panics
   claim terminates
 
+  proof sizes_agree(@tree)
   first = @first_record(start, direction, end, level) else return 0
+  proof matches_window(@tree, first, end, direction)
   @tree.count_until(first, end, direction)
 }
 
@@ -213,7 +215,9 @@ pub fn Series.total_weight(
   claim never panics
   claim terminates
 
+  proof sizes_agree(@tree)
   first = @first_record(start, direction, end, level) else return 0
+  proof matches_window(@tree, first, end, direction)
   @tree.weight_until(first, end, direction)
 }
 
@@ -232,7 +236,9 @@ pub fn Series.nth(
   claim never panics
   claim terminates
 
+  proof sizes_agree(@tree)
   first = try @first_record(start, direction, end, level)
+  proof matches_window(@tree, first, end, direction)
   if @has(n) { @tree.nth_until(first, end, n, direction) } else { none }
 }
 
@@ -251,8 +257,11 @@ pub fn Series.best(
   claim never panics
   claim terminates
 
+  proof sizes_agree(@tree)
   first = try @first_record(start, direction, end, level)
-  @tree.best(first, end else @past_end(direction), direction)
+  best = @tree.best(first, end else @past_end(direction), direction)
+  proof best_is_last(@tree, first, end, direction, best)
+  best
 }
 
 // The position of the first item beyond `start` that beats it, or none if nothing does.
@@ -310,6 +319,7 @@ pub fn Series.records(
   claim never panics
   claim terminates
 
+  proof sizes_agree(@tree)
   first = @first_record(start, direction, end, level) else return []
   stop = end else return @tree.records(first, direction)
   @tree.records_until(first, stop, direction)
@@ -332,13 +342,37 @@ inline fn Series.first_record(
   end: Int?,
   level: Level<T>?,
 ) -> Size? {
-  proved require @can_start(start, direction, end)
+  spec records = @scanned_window(start, direction, end, level)
 
-  if not @has(start) { return none }
-  first = if level is some(given) {
-    try @tree.first_over(start, given.value, direction)
+  proved require @can_start(start, direction, end)
+  claim if result is some(first) {
+    @tree.has_window(first, end, direction)
+      and records == @tree.course(direction).scanned_until(first, end)
   } else {
-    start
+    records.is_empty()
+  }
+
+  claim @steps_for_level(level).suffice()
+  claim never panics
+  claim terminates
+
+  proof sizes_agree(@tree)
+  if not @has(start) { return none }
+  var first = start
+  if level is some(given) {
+    beater = @tree.first_over(start, given.value, direction)
+    proof {
+      length = scan.items_until(start, end, @size(), direction)
+      skipped = if beater is some(position) {
+        min((position - start).abs(), length)
+      } else {
+        length
+      }
+
+      scan.level_is_passed(given.value, @values(), @ties(), direction, start, length, skipped)
+    }
+
+    first = try beater
   }
 
   if is_before(first, end, direction) { first } else { none }

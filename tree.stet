@@ -996,6 +996,7 @@ internal simd fn Tree.records(self, first: Size, direction: Direction) -> List<I
   claim terminates
 
   simd512.enable()
+  proof ranking.sizes(@ranks)
   @list_records(first, none, direction)
 }
 
@@ -1011,12 +1012,13 @@ inline fn Tree.list_records(self, first: Size, end: Int?, direction: Direction) 
   claim terminates
 
   proof ranking.sizes(@ranks)
-  proof matches_scan(self, first, direction)
+  proof matches_window(self, first, end, direction)
   var positions = List<Int>(), start = first
   positions.reserve_exact(@count_until(first, end, direction))
   loop {
     invariant steps.for_records(@ranks.top(), positions.size).plus(to_stop).suffice()
     invariant course.has_record(from, start)
+      and is_before(start, end, direction)
       and @lists_up_to(positions, first, direction, near(start, direction))
     decreases scan.items_ahead(start, @ranks.size, direction)
 
@@ -1028,21 +1030,34 @@ inline fn Tree.list_records(self, first: Size, end: Int?, direction: Direction) 
       records
     }
 
-    @list_group(edit positions, group, seen, direction, proof_only(first), proof_only(start))
-    next = @record_after(group, records, direction, proof_only(start))
-    proof totals.through_record(course, from, start, far(group, direction) * width)
-    proof totals.through_record(
-      course,
-      from,
-      start,
-      if next is some(position) { near(position, direction) } else { course.end() },
+    spec group_end = far(group, direction) * width
+    spec ends_here = end is not none and in_order(course.stop(end), group_end, direction)
+    spec passed = if ends_here { course.stop(end) } else { group_end }
+    @list_group(
+      edit positions,
+      group,
+      seen,
+      direction,
+      proof_only(first),
+      proof_only(start),
+      proof_only(passed),
     )
+    next = @record_after(group, records, direction, proof_only(start))
+    spec reached = if next is some(position) { near(position, direction) } else { course.end() }
+    proof totals.through_record(course, from, start, group_end)
+    proof totals.through_record(course, from, start, reached)
+    proof if end is not none and not ends_here and in_order(course.stop(end), reached, direction) {
+      totals.count_only_grows(course, from, group_end, course.stop(end))
+      totals.count_only_grows(course, from, course.stop(end), reached)
+    }
+
     start = next else return positions
     if not is_before(start, end, direction) { return positions }
   }
 }
 
-// Adds the records in a group of items, for a scan from `first` that has a record there at `start`.
+// Adds the records in a group of items up to the cut `end`, for a scan from `first` that has a
+// record there at `start`.
 inline fn Tree.list_group(
   self,
   edit positions: List<Int>,
@@ -1051,16 +1066,18 @@ inline fn Tree.list_group(
   direction: Direction,
   first: ProofOnly<Int>,
   start: ProofOnly<Int>,
+  end: ProofOnly<Int>,
 ) {
   spec course = @course(direction)
   spec from = near(first, direction)
-  spec end = far(group, direction) * width
 
   proved require @ranks.is_valid()
     and 0 <= first < @ranks.size
     and course.has_record(from, start)
     and group == start / width
-  proved require @ranks.has_records(records, 0, direction, near(start, direction), group)
+  proved require in_order(far(start, direction), end, direction)
+    and in_order(end, far(group, direction) * width, direction)
+  proved require @has_records_left(records, start, direction, group, near(start, direction), end)
   proved require @lists_up_to(positions, first, direction, near(start, direction))
   claim @lists_up_to(positions, first, direction, end) and positions.size > old positions.size
   claim never panics
@@ -1074,7 +1091,7 @@ inline fn Tree.list_group(
     invariant @lists_up_to(positions, first, direction, passed)
       and in_order(near(start, direction), passed, direction)
       and in_order(passed, end, direction)
-    invariant @has_records_left(rest, first, direction, group, passed)
+    invariant @has_records_left(rest, first, direction, group, passed, end)
     invariant positions.size >= old positions.size + Int(rest != records)
     decreases rest
 
@@ -1086,6 +1103,7 @@ inline fn Tree.list_group(
       direction,
       group,
       passed,
+      end,
       near(group * width + lane, direction),
     )
     proof record_is_listed(self, first, direction, group * width + lane)
@@ -1094,7 +1112,7 @@ inline fn Tree.list_group(
     spec passed = far(group * width + lane, direction)
   }
 
-  proof none_before(self, rest, first, direction, group, passed, end)
+  proof none_before(self, rest, first, direction, group, passed, end, end)
 }
 
 // The rest is for claims, and is never compiled.

@@ -79,3 +79,68 @@ proof fn is_record_over<T: Ordered>(
     is_record_over(new_best, values, ties, direction, advance(position, 1, direction), candidate)
   }
 }
+
+// A scan that stops sooner finds the first of the same records.
+pub proof fn shorter_is_prefix<T: Ordered>(
+  best: T,
+  values: [T],
+  ties: Ties,
+  direction: Direction,
+  position: Int,
+  shorter: Int,
+  longer: Int,
+) {
+  require shorter <= longer
+  decreases shorter
+  claim records_over(best, values, ties, direction, position, shorter)
+    .is_prefix_of(records_over(best, values, ties, direction, position, longer))
+
+  if shorter > 0 and values.get(position) is some(value) {
+    new_best = if beats(value, best, ties) { value } else { best }
+    shorter_is_prefix(
+      new_best,
+      values,
+      ties,
+      direction,
+      advance(position, 1, direction),
+      shorter - 1,
+      longer - 1,
+    )
+  }
+}
+
+// A scan finds nothing until an item beats its level. From there on, it has no need of the level.
+pub proof fn level_is_passed<T: Ordered>(
+  level: T,
+  values: [T],
+  ties: Ties,
+  direction: Direction,
+  start: Int,
+  length: Int,
+  skipped: Int,
+) {
+  spec first = advance(start, skipped, direction)
+
+  require 0 <= skipped <= length <= items_ahead(start, values.size, direction) <= values.size
+  require every at in 0..values.size {
+    if is_among(at, start, skipped, direction) { not beats(values[at], level, ties) }
+  }
+
+  require skipped == length or beats(values[first], level, ties)
+  decreases skipped
+
+  claim records_over(level, values, ties, direction, start, length)
+    == window(values, ties, direction, first, length - skipped)
+
+  if skipped > 0 {
+    level_is_passed(
+      level,
+      values,
+      ties,
+      direction,
+      advance(start, 1, direction),
+      length - 1,
+      skipped - 1,
+    )
+  }
+}

@@ -278,19 +278,20 @@ proof fn rest_of_scan<T: Ordered>(
   start: Int,
   best: T,
   position: Int,
+  length: Int,
 ) {
   spec direction = course.direction
   spec from = near(position, direction)
-  spec length = scan.items_ahead(position, course.values.size, direction)
   spec rest = scan.records_over(best, course.values, course.ties, direction, position, length)
 
-  require has_no_nan(course.values), 0 <= length <= course.values.size
+  require has_no_nan(course.values),
+    0 <= length <= scan.items_ahead(position, course.values.size, direction) <= course.values.size
   require weights.size == course.values.size,
     every at in 0..weights.size { weights[at] == course.weights.at(at) }
   require in_order(start, from, direction), is_highest(best, course.values, start, from)
   decreases length
 
-  claim course.between(start, from, course.end())
+  claim course.between(start, from, scan.advance(from, length, direction))
     == Total { count: rest.size, weight: scan.total_weight(weights, rest) }
   claim every n in 0..rest.size {
     course.is_nth(start, course.total(start, from).count + n, rest[n])
@@ -305,20 +306,28 @@ proof fn rest_of_scan<T: Ordered>(
       start,
       if scan.beats(value, best, course.ties) { value } else { best },
       scan.advance(position, 1, direction),
+      length - 1,
     )
   }
 }
 
 // The totals are those of the records that scan.stet finds.
-pub proof fn totals_match_scan<T: Ordered>(course: Course<T>, weights: [Int], first: Int) {
+pub proof fn totals_match_scan<T: Ordered>(
+  course: Course<T>,
+  weights: [Int],
+  first: Int,
+  end: Int?,
+) {
   spec start = near(first, course.direction)
-  spec records = course.scanned(first)
+  spec records = course.scanned_until(first, end)
+  spec length = scan.items_until(first, end, course.values.size, course.direction)
 
   require has_no_nan(course.values), 0 <= first < course.values.size
+  require 0 < length <= scan.items_ahead(first, course.values.size, course.direction)
   require weights.size == course.values.size,
     every at in 0..weights.size { weights[at] == course.weights.at(at) }
 
-  claim course.total(start, course.end())
+  claim course.total(start, course.stop(end))
     == Total { count: records.size, weight: scan.total_weight(weights, records) }
   claim every n in 0..records.size { course.is_nth(start, n, records[n]) }
 
@@ -328,7 +337,28 @@ pub proof fn totals_match_scan<T: Ordered>(course: Course<T>, weights: [Int], fi
     start,
     course.values[first],
     scan.advance(first, 1, course.direction),
+    length - 1,
   )
+}
+
+// A scan that stops early finds its last record, and misses those that a scan from there finds
+// next.
+pub proof fn stops_after<T: Ordered>(course: Course<T>, start: Int, stop: Int, last: Int) {
+  spec direction = course.direction
+  spec own = Total { count: 1, weight: course.weights.at(last) }
+
+  require has_no_nan(course.values),
+    stretches.is_last_record(course.values, course.ties, direction, start, stop, last)
+
+  claim course.total(start, stop) == course.total(start, near(last, direction)).plus(own)
+  claim course.total(start, stop)
+    == course.total(start, course.end())
+      .minus(course.total(near(last, direction), course.end()))
+      .plus(own)
+
+  through_record(course, start, last, course.end())
+  one_item(course, start, last)
+  only_losers(course.values[last], course, start, far(last, direction), stop)
 }
 
 // A scan has passed its record number `n` exactly when it has found more than that many.

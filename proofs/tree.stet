@@ -386,7 +386,66 @@ pub proof fn matches_scan<T: Ordered + Owned>(tree: Tree<T>, first: Int, directi
   claim every n in 0..records.size { course.is_nth(near(first, direction), n, records[n]) }
   claim records.size <= tree.ranks.size
 
-  totals.totals_match_scan(course, tree.all_weights(), first)
+  prove course.scanned_until(first, none) == records
+  totals.totals_match_scan(course, tree.all_weights(), first, none)
+}
+
+// So are those of a window, whose records are the first of the whole scan's.
+pub proof fn matches_window<T: Ordered + Owned>(
+  tree: Tree<T>,
+  first: Int,
+  end: Int?,
+  direction: Direction,
+) {
+  spec course = tree.course(direction)
+  spec records = course.scanned_until(first, end)
+
+  require tree.ranks.is_valid(), tree.has_window(first, end, direction)
+
+  claim tree.found_until(first, end, direction)
+    == Total { count: records.size, weight: scan.total_weight(tree.all_weights(), records) }
+  claim records.is_prefix_of(course.scanned(first)), records.size <= tree.ranks.size
+
+  ranking.sizes(tree.ranks)
+  totals.totals_match_scan(course, tree.all_weights(), first, end)
+  scan.shorter_is_prefix(
+    course.values[first],
+    course.values,
+    course.ties,
+    direction,
+    scan.advance(first, 1, direction),
+    scan.items_until(first, end, tree.ranks.size, direction) - 1,
+    scan.items_ahead(first, tree.ranks.size, direction) - 1,
+  )
+}
+
+// A window's last record is the last in its list.
+pub proof fn best_is_last<T: Ordered + Owned>(
+  tree: Tree<T>,
+  first: Int,
+  end: Int?,
+  direction: Direction,
+  best: Int,
+) {
+  spec course = tree.course(direction)
+  spec start = near(first, direction)
+
+  require tree.ranks.is_valid(), tree.has_window(first, end, direction)
+  require stretches.is_last_record(
+    course.values,
+    course.ties,
+    direction,
+    start,
+    course.stop(end),
+    best,
+  )
+
+  claim course.scanned_until(first, end).last() == best
+
+  ranking.sizes(tree.ranks)
+  matches_window(tree, first, end, direction)
+  totals.stops_after(course, start, course.stop(end), best)
+  record_is_listed(tree, first, direction, best)
 }
 
 // Whether a list has the records that a scan from an item finds before a cut.
@@ -402,7 +461,7 @@ spec fn Tree.lists_up_to(
     and every n in 0..positions.size { course.scanned(first).get(n) == positions[n] }
 }
 
-// Whether a set has the records that a scan from an item finds in a group, from a cut on.
+// Whether a set has the records that a scan from an item finds in a group, between two cuts.
 spec fn Tree.has_records_left(
   self,
   records: Mask,
@@ -410,10 +469,12 @@ spec fn Tree.has_records_left(
   direction: Direction,
   group: Int,
   cut: Int,
+  end: Int,
 ) -> Bool {
   every lane in 0..width {
     is_in(records, lane)
       == (in_order(cut, near(group * width + lane, direction), direction)
+        and in_order(far(group * width + lane, direction), end, direction)
         and @course(direction).has_record(near(first, direction), group * width + lane))
   }
 }
@@ -426,16 +487,19 @@ proof fn none_before<T: Ordered + Owned>(
   direction: Direction,
   group: Int,
   cut: Int,
+  end: Int,
   stop: Int,
 ) {
   spec course = tree.course(direction)
   spec start = near(first, direction)
 
-  require tree.has_records_left(records, first, direction, group, cut),
-    group * width <= cut <= group * width + width
+  require tree.has_records_left(records, first, direction, group, cut, end),
+    in_order(cut, end, direction)
+  require group * width <= cut <= group * width + width,
+    group * width <= end <= group * width + width
   require stop
     == if records == 0 {
-      far(group, direction) * width
+      end
     } else {
       near(group * width + lanes.first(records, direction), direction)
     }

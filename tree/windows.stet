@@ -25,6 +25,7 @@ internal simd fn Tree.first_over(self, start: Size, bar: T, direction: Direction
   claim terminates
 
   simd512.enable()
+  proof ranking.sizes(@ranks)
   @prefetch(start)
   match direction {
     :forward => @ranks.first_over(start, bar, :forward)
@@ -48,6 +49,7 @@ internal simd fn Tree.best(self, first: Size, end: Int, direction: Direction) ->
   claim terminates
 
   simd512.enable()
+  proof ranking.sizes(@ranks)
   last = end - direction.step
   @prefetch(first)
   @prefetch(last)
@@ -68,6 +70,8 @@ internal inline fn Tree.count_until(self, first: Size, end: Int?, direction: Dir
 
   stop = end else return @count(first, direction)
   best = @best(first, stop, direction)
+  proof ranking.sizes(@ranks)
+  proof totals.stops_after(@course(direction), near(first, direction), near(stop, direction), best)
   @count(first, direction) - @count(best, direction) + 1
 }
 
@@ -82,6 +86,8 @@ internal inline fn Tree.weight_until(self, first: Size, end: Int?, direction: Di
 
   stop = end else return @total_weight(first, direction)
   best = @best(first, stop, direction)
+  proof ranking.sizes(@ranks)
+  proof totals.stops_after(@course(direction), near(first, direction), near(stop, direction), best)
   @total_weight(first, direction) - @total_weight(best, direction) + @weights.get(best)
 }
 
@@ -98,7 +104,12 @@ internal inline fn Tree.nth_until(
   claim never panics
   claim terminates
 
-  position = try @nth(first, n, direction, proof_only(@course(direction).scanned(first).get(n)))
+  spec course = @course(direction)
+  proof ranking.sizes(@ranks)
+  proof matches_scan(self, first, direction)
+  proof matches_window(self, first, end, direction)
+  position = try @nth(first, n, direction, proof_only(course.scanned(first).get(n)))
+  proof totals.count_decides(course, near(first, direction), n, position, course.stop(end))
   if is_before(position, end, direction) { position } else { none }
 }
 
