@@ -3,7 +3,7 @@
 import ./record_highs { Direction, Level, Series, Ties }
 import ./scan
 
-// Stands for any arguments, apart from the values.
+// Stands for any arguments, apart from the values and the level.
 pub data Arguments {
   ties: Ties,
   direction: Direction,
@@ -19,24 +19,28 @@ fn call_everything<T: Ordered + Owned + Copy>(
   edit series: Series<T>,
   values: List<T>,
   value: T,
+  level: Level<T>?,
   arguments: Arguments,
 ) {
   claim never panics
 
   Arguments { ties, direction, position, end, n, weight } = arguments
 
-  // This has the lemma proved for each type too.
+  // This has the lemmas proved for each type too.
   proof if values.size > 0 and every item in values { item == item } {
     scan.records_beat_all_before(values, ties, direction, 0, 0)
+    scan.window_records_beat_all_before(none, values, ties, direction, 0, 1, 0)
+    scan.last_record_is_highest(none, values, ties, direction, 0, 1, 0)
   }
 
   _ = (series.get(position), series.get_weight(position))
   is_item = 0 <= position < series.size()
   past_end = if direction == :forward { series.size() } else { -1 }
   if is_item or position == past_end {
-    ask_everything(series, position, n, direction, none, value)
+    ask_everything(series, position, n, direction, none, level)
     if min(position, past_end) <= end <= max(position, past_end) {
-      ask_everything(series, position, n, direction, end, value)
+      ask_everything(series, position, n, direction, end, level)
+      _ = records_in_two_parts(series, position, direction, end, none, level)
     }
   }
 
@@ -47,7 +51,7 @@ fn call_everything<T: Ordered + Owned + Copy>(
   }
 
   series.push(value, weight)
-  _ = (Series<T>.new(ties), Series.of(values, ties))
+  _ = (Series<T>.new(ties), Series.of(values, ties), Level.of(value))
 }
 
 fn ask_everything<T: Ordered + Owned>(
@@ -56,12 +60,11 @@ fn ask_everything<T: Ordered + Owned>(
   n: Int,
   direction: Direction,
   end: Int?,
-  bar: T,
+  level: Level<T>?,
 ) {
   proved require series.can_start(start, direction, end)
   claim never panics
 
-  level = if bar == bar { Level.of(bar) } else { none }
   _ = (
     series.count(start, direction, end, level),
     series.total_weight(start, direction, end, level),
@@ -70,19 +73,62 @@ fn ask_everything<T: Ordered + Owned>(
   _ = series.best(start, direction, end, level)
 }
 
-pub fn with_ints(edit series: Series<Int>, values: List<Int>, value: Int, arguments: Arguments) {
-  call_everything(edit series, values, value, arguments)
+// Cuts a window in two, and gives the second part the best so far as its level. Together, the parts
+// have exactly the whole window's records.
+fn records_in_two_parts<T: Ordered + Owned>(
+  series: Series<T>,
+  start: Int,
+  direction: Direction,
+  cut: Int,
+  end: Int?,
+  level: Level<T>?,
+) -> (List<Int>, List<Int>) {
+  require series.can_start(start, direction, cut) and series.can_start(cut, direction, end)
+  claim succeeds and result.0 + result.1 == series.scanned_window(start, direction, end, level)
+  claim never panics
+
+  proof scan.scan_is_cut(
+    if level is some(given) { given.bar() } else { none },
+    series.values(),
+    series.ties(),
+    direction,
+    start,
+    scan.items_until(start, end, series.size(), direction),
+    (cut - start).abs(),
+  )
+  early = series.records(start, direction, cut, level)
+  best = series.best(start, direction, cut, level)
+    else return (early, series.records(cut, direction, end, level))
+  best_so_far = Level.of(series.get(best) else panic("a record is an item"))
+  (early, series.records(cut, direction, end, best_so_far))
 }
 
-pub fn with_floats(edit series: Series<F64>, values: List<F64>, value: F64, arguments: Arguments) {
-  call_everything(edit series, values, value, arguments)
+pub fn with_ints(
+  edit series: Series<Int>,
+  values: List<Int>,
+  value: Int,
+  level: Level<Int>?,
+  arguments: Arguments,
+) {
+  call_everything(edit series, values, value, level, arguments)
+}
+
+pub fn with_floats(
+  edit series: Series<F64>,
+  values: List<F64>,
+  value: F64,
+  level: Level<F64>?,
+  arguments: Arguments,
+) {
+  call_everything(edit series, values, value, level, arguments)
 }
 
 pub fn with_texts(
   edit series: Series<Text>,
   values: List<Text>,
   value: Text,
+  level: Level<Text>?,
   arguments: Arguments,
 ) {
-  call_everything(edit series, values, value, arguments)
+  call_everything(edit series, values, value, level, arguments)
 }

@@ -84,6 +84,7 @@ pub fn Series.size(self) -> Size {
 // The value at a position, or none if there's no such position.
 pub fn Series.get(self, position: Int) -> read T? {
   claim identical(result, @values().get(position))
+  claim if result is some(value) { value == value }
   claim Steps { lookups: 1 }.suffice()
   claim never panics
   claim terminates
@@ -407,11 +408,14 @@ pub spec fn Series.scanned_window(
   claim if end is none and level is none { result == @scanned(start, direction) }
 
   length = scan.items_until(start, end, @size(), direction)
-  if level is some(given) {
-    scan.records_over(given.bar(), @values(), @ties(), direction, start, length)
-  } else {
-    scan.window(@values(), @ties(), direction, start, length)
-  }
+  scan.window_over(
+    if level is some(given) { given.bar() } else { none },
+    @values(),
+    @ties(),
+    direction,
+    start,
+    length,
+  )
 }
 
 // The value that a scan with this level begins with as its best so far.

@@ -50,6 +50,19 @@ pub spec fn window<T: Ordered>(
   [start] + records_over(first, values, ties, direction, advance(start, 1, direction), length - 1)
 }
 
+// The same, for a scan that may begin with a level as its best so far.
+pub spec fn window_over<T: Ordered>(
+  level: T?,
+  values: [T],
+  ties: Ties,
+  direction: Direction,
+  start: Int,
+  length: Int,
+) -> [Int] {
+  best = level else return window(values, ties, direction, start, length)
+  records_over(best, values, ties, direction, start, length)
+}
+
 // The positions of the records among `length` items, for a scan that comes to the first of them
 // with `best` as its best so far.
 pub spec fn records_over<T: Ordered>(
@@ -108,5 +121,99 @@ pub proof fn records_beat_all_before<T: Ordered>(
     })
 
   next = advance(start, 1, direction)
-  is_record_over(values[start], values, ties, direction, next, position)
+  length = items_ahead(next, values.size, direction)
+  is_record_over(values[start], values, ties, direction, next, length, position)
+}
+
+// Whether the items that a scan meets from `start` on include this many, and there's no NaN.
+pub spec fn can_scan<T: Ordered>(
+  level: T?,
+  values: [T],
+  direction: Direction,
+  start: Int,
+  length: Int,
+) -> Bool {
+  0 <= length <= items_ahead(start, values.size, direction) <= values.size
+    and (every value in values { value == value })
+    and if level is some(best) { best == best }
+}
+
+pub spec fn beats_level<T: Ordered>(value: T, level: T?, ties: Ties) -> Bool {
+  if level is some(best) { beats(value, best, ties) }
+}
+
+// A window's records are exactly those of its items that beat the level and all its earlier items.
+pub proof fn window_records_beat_all_before<T: Ordered>(
+  level: T?,
+  values: [T],
+  ties: Ties,
+  direction: Direction,
+  start: Int,
+  length: Int,
+  position: Int,
+) {
+  require can_scan(level, values, direction, start, length), 0 <= position < values.size
+  claim window_over(level, values, ties, direction, start, length).has(position)
+    == (is_among(position, start, length, direction)
+      and beats_level(values[position], level, ties)
+      and every earlier, value in values {
+        if is_among(earlier, start, (position - start).abs(), direction) {
+          beats(values[position], value, ties)
+        }
+      })
+
+  if level is some(best) {
+    is_record_over(best, values, ties, direction, start, length, position)
+  } else if length > 0 {
+    is_record_over(
+      values[start],
+      values,
+      ties,
+      direction,
+      advance(start, 1, direction),
+      length - 1,
+      position,
+    )
+  }
+}
+
+// Nothing in a window is higher than its last record. That's the first of the highest if ties are
+// ignored, and the last if they're counted. It has no record only if no item beats the level.
+pub proof fn last_record_is_highest<T: Ordered>(
+  level: T?,
+  values: [T],
+  ties: Ties,
+  direction: Direction,
+  start: Int,
+  length: Int,
+  position: Int,
+) {
+  require can_scan(level, values, direction, start, length),
+    is_among(position, start, length, direction)
+  claim if window_over(level, values, ties, direction, start, length).last() is some(last) {
+    is_nearer = (position - start).abs() < (last - start).abs()
+    values[position] < values[last]
+      or (values[position] == values[last]
+        and (position == last or is_nearer == (ties == :counted)))
+  } else {
+    not beats_level(values[position], level, ties)
+  }
+
+  if window_over(level, values, ties, direction, start, length).last() is some(last) {
+    window_records_beat_all_before(level, values, ties, direction, start, length, last)
+  }
+
+  if level is some(best) {
+    last_is_unbeaten(best, values, ties, direction, start, length, position)
+  } else if position != start {
+    last_is_unbeaten(
+      values[start],
+      values,
+      ties,
+      direction,
+      advance(start, 1, direction),
+      length - 1,
+      position,
+    )
+  }
 }

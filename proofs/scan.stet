@@ -57,12 +57,12 @@ proof fn is_record_over<T: Ordered>(
   ties: Ties,
   direction: Direction,
   position: Int,
+  length: Int,
   candidate: Int,
 ) {
-  spec length = items_ahead(position, values.size, direction)
-
   require best == best, every value in values { value == value }
-  require 0 <= length <= values.size, 0 <= candidate < values.size
+  require 0 <= length <= items_ahead(position, values.size, direction) <= values.size,
+    0 <= candidate < values.size
   decreases length
 
   claim records_over(best, values, ties, direction, position, length).has(candidate)
@@ -76,7 +76,15 @@ proof fn is_record_over<T: Ordered>(
 
   if length > 0 {
     new_best = if beats(values[position], best, ties) { values[position] } else { best }
-    is_record_over(new_best, values, ties, direction, advance(position, 1, direction), candidate)
+    is_record_over(
+      new_best,
+      values,
+      ties,
+      direction,
+      advance(position, 1, direction),
+      length - 1,
+      candidate,
+    )
   }
 }
 
@@ -141,6 +149,81 @@ pub proof fn level_is_passed<T: Ordered>(
       advance(start, 1, direction),
       length - 1,
       skipped - 1,
+    )
+  }
+}
+
+// No item after a scan's last record beats it, and if it has none, no item beats its first best.
+proof fn last_is_unbeaten<T: Ordered>(
+  best: T,
+  values: [T],
+  ties: Ties,
+  direction: Direction,
+  position: Int,
+  length: Int,
+  other: Int,
+) {
+  require length <= items_ahead(position, values.size, direction) <= values.size
+  require is_among(other, position, length, direction)
+  decreases length
+
+  claim if records_over(best, values, ties, direction, position, length).last() is some(last) {
+    (other - position).abs() <= (last - position).abs()
+      or not beats(values[other], values[last], ties)
+  } else {
+    not beats(values[other], best, ties)
+  }
+
+  if other != position {
+    new_best = if beats(values[position], best, ties) { values[position] } else { best }
+    last_is_unbeaten(
+      new_best,
+      values,
+      ties,
+      direction,
+      advance(position, 1, direction),
+      length - 1,
+      other,
+    )
+  }
+}
+
+// A scan can be cut after any number of items, and go on from there with its best so far.
+pub proof fn scan_is_cut<T: Ordered>(
+  level: T?,
+  values: [T],
+  ties: Ties,
+  direction: Direction,
+  start: Int,
+  length: Int,
+  passed: Int,
+) {
+  spec early = window_over(level, values, ties, direction, start, passed)
+  spec best_so_far = if early.last() is some(last) { values.get(last) } else { level }
+
+  require 0 <= passed <= length <= items_ahead(start, values.size, direction) <= values.size
+  decreases passed
+
+  claim window_over(level, values, ties, direction, start, length)
+    == early + window_over(
+      best_so_far,
+      values,
+      ties,
+      direction,
+      advance(start, passed, direction),
+      length - passed,
+    )
+
+  if passed > 0 {
+    next_level: T? = if beats_level(values[start], level, ties) { values[start] } else { level }
+    scan_is_cut(
+      next_level,
+      values,
+      ties,
+      direction,
+      advance(start, 1, direction),
+      length - 1,
+      passed - 1,
     )
   }
 }

@@ -532,7 +532,9 @@ proof fn record_is_listed<T: Ordered + Owned>(
 
 pub proof fn sizes_agree<T: Ordered + Owned>(tree: Tree<T>) {
   require tree.ranks.is_valid()
-  claim tree.ranks.is_stored(), tree.values().size == tree.ranks.size
+  claim tree.ranks.is_stored(),
+    tree.values().size == tree.ranks.size,
+    stretches.has_no_nan(tree.values())
   claim 0 <= tree.ranks.top() <= tree.ranks.size.bit_width().ceil_div(5)
   claim descents(tree.ranks.top()) <= descents(tree.ranks.size.bit_width().ceil_div(5))
 
