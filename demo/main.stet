@@ -1,5 +1,5 @@
 // A program that uses the package, first as an analyst would, and then to draw a skyline.
-import record_highs { Series }
+import record_highs { Level, Series }
 
 fn follow_prices() {
   // Each day's closing price, with the number of shares that were traded as its weight.
@@ -15,6 +15,22 @@ fn follow_prices() {
 
   prices.set(1, 34.0)
   Console.print("With day 1 corrected, the records are on days {prices.records(0)}")
+  report_period(prices, 2, 5)
+}
+
+// The highs of a period are all-time highs if they beat the best price before it.
+fn report_period(prices: Series<F64>, start: Int, end: Int) {
+  // If there's no day before the period, there's no level either.
+  level = if prices.best(0, end: start) is some(day) and prices.get(day) is some(old_peak) {
+    Level.of(old_peak)
+  } else {
+    none
+  }
+
+  Console.print("Days {start} to {end - 1} have highs on days {prices.records(start, end: end)}")
+  all_time = prices.records(start, end: end, level: level)
+  Console.print("The all-time highs among those are on days {all_time}")
+  Console.print("Shares traded at those: {prices.total_weight(start, end: end, level: level)}")
 }
 
 fn draw_skyline() {
