@@ -239,7 +239,6 @@ pub fn Series.nth(
 
   proof sizes_agree(@tree)
   first = try @first_record(start, direction, end, level)
-  proof matches_window(@tree, first, end, direction)
   if @has(n) { @tree.nth_until(first, end, n, direction) } else { none }
 }
 

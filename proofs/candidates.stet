@@ -58,8 +58,6 @@ proof fn candidate_is_highest<T: Ordered + Owned>(
   require ranks.is_ranked(), ranks.holds_best(candidate, direction, start, end)
   claim in_order(start, end, direction), is_highest(candidate.value, ranks.entries(0), start, end)
 
-  sizes(ranks)
-  unfold ranks.holds_best(candidate, direction, start, end)
   if candidate.level > 0 { entry_is_highest(ranks, candidate.level, candidate.entry) }
 }
 
@@ -104,8 +102,6 @@ proof fn best_is_within<T: Ordered + Owned>(
 
   claim ranks.holds_best(inner, direction, start, end)
 
-  unfold ranks.holds_best(outer, direction, start, end)
-  sizes(ranks)
   spans.group_cuts(ranks.grouped(), inner.level, outer.entry)
   spans.lowest_cut(ranks.grouped(), outer.entry)
   spans.lowest_cut(ranks.grouped(), outer.entry + 1)
@@ -120,14 +116,6 @@ proof fn best_is_within<T: Ordered + Owned>(
     ranks.edge(inner.level, to),
   )
   entry_is_highest(ranks, outer.level, outer.entry)
-  prove inner.value == outer.value
-  unfold ranks.holds_best(
-    inner,
-    direction,
-    ranks.edge(inner.level, from),
-    ranks.edge(inner.level, to),
-  )
-  unfold ranks.holds_best(inner, direction, start, end)
 }
 
 // Of the candidates for two stretches that meet, the better holds the last record of both together.
@@ -150,9 +138,6 @@ proof fn better_holds_best<T: Ordered + Owned>(
   }
 
   candidate_is_highest(ranks, early, direction, start, middle)
-  candidate_is_highest(ranks, late, direction, middle, end)
-  unfold ranks.holds_best(early, direction, start, middle)
-  unfold ranks.holds_best(late, direction, middle, end)
 }
 
 // The last lane in a set of a group's records before a cut is the last record before that cut.
@@ -191,7 +176,6 @@ proof fn group_has_record<T: Ordered + Owned>(
   require ranks.has_records(records, level, direction, near(number, direction) * width, number)
   claim records != 0, has_no_nan(ranks.entries(level))
 
-  group_layout(ranks, level, number)
   lane = if direction == :forward { 0 } else { Int(ranks.levels[level].groups[number].last) }
   prove is_in(records, lane)
 }

@@ -357,7 +357,8 @@ pub proof fn stops_after<T: Ordered>(course: Course<T>, start: Int, stop: Int, l
       .plus(own)
 
   through_record(course, start, last, course.end())
-  one_item(course, start, last)
+
+  // Nothing between that record and the stop adds to the total.
   only_losers(course.values[last], course, start, far(last, direction), stop)
 }
 

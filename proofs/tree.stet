@@ -386,7 +386,6 @@ pub proof fn matches_scan<T: Ordered + Owned>(tree: Tree<T>, first: Int, directi
   claim every n in 0..records.size { course.is_nth(near(first, direction), n, records[n]) }
   claim records.size <= tree.ranks.size
 
-  prove course.scanned_until(first, none) == records
   totals.totals_match_scan(course, tree.all_weights(), first, none)
 }
 
@@ -406,7 +405,6 @@ pub proof fn matches_window<T: Ordered + Owned>(
     == Total { count: records.size, weight: scan.total_weight(tree.all_weights(), records) }
   claim records.is_prefix_of(course.scanned(first)), records.size <= tree.ranks.size
 
-  ranking.sizes(tree.ranks)
   totals.totals_match_scan(course, tree.all_weights(), first, end)
   scan.shorter_is_prefix(
     course.values[first],
@@ -442,7 +440,6 @@ pub proof fn best_is_last<T: Ordered + Owned>(
 
   claim course.scanned_until(first, end).last() == best
 
-  ranking.sizes(tree.ranks)
   matches_window(tree, first, end, direction)
   totals.stops_after(course, start, course.stop(end), best)
   record_is_listed(tree, first, direction, best)

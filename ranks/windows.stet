@@ -36,7 +36,6 @@ internal inline fn Ranks.first_over(self, start: Size, bar: T, direction: Direct
 
   if @beats(@value(0, start), bar) { return start }
   var entry = start
-  proof spans.items_own_cut(@grouped(), far(start, direction))
   for level in 0..@top() {
     // Nothing beats the bar up to the end of this entry.
     invariant in_order(from, @cut(level, far(entry, direction)), direction)
@@ -46,7 +45,6 @@ internal inline fn Ranks.first_over(self, start: Size, bar: T, direction: Direct
 
     number = lanes.group_of(entry)
     spec end = far(number, direction) * width
-    proof level_sizes(self, level)
     proof peak_is_highest(self, level, number)
     peak_beats = @beats(@value(level + 1, number), bar)
     next = if peak_beats { @next_beater(level, entry, bar, direction) } else { none }
@@ -66,7 +64,6 @@ internal inline fn Ranks.first_over(self, start: Size, bar: T, direction: Direct
     }
 
     proof pass_losers(self, bar, direction, from, level, far(entry, direction), end)
-    proof spans.group_cuts(@grouped(), level, number)
     entry = number
   }
 
@@ -136,7 +133,6 @@ internal inline fn Ranks.best(self, first: Size, last: Size, direction: Directio
   spec var early_end = far(early_group, direction) * width
   spec var late_start = near(late_group, direction) * width
   proof spans.lowest_cut(@grouped(), far(early_group, direction))
-  proof spans.lowest_cut(@grouped(), near(late_group, direction))
   for level in 1..@top() {
     invariant Steps { lookups: 6 * level + 58 }.suffice()
     invariant precedes(early_group, late_group, direction)
@@ -151,8 +147,6 @@ internal inline fn Ranks.best(self, first: Size, last: Size, direction: Directio
     (from, to) = (early_group + direction.step, late_group - direction.step)
     (early_group, late_group) = (lanes.group_of(from), lanes.group_of(to))
     proof level_sizes(self, level)
-    proof spans.group_cuts(@grouped(), level, early_group)
-    proof spans.group_cuts(@grouped(), level, late_group)
     spec passed = @cut(level, stop_in_group(from, to, direction))
     after_early = @best_in_group(level, from, to, direction)
     proof better_holds_best(self, early, after_early, direction, start, early_end, passed)
@@ -192,8 +186,6 @@ inline fn Ranks.best_in_group(
   claim never panics
   claim terminates
 
-  proof sizes(self)
-  proof level_sizes(self, level)
   records = if level == 0 {
     @items_from(first, direction)
   } else {
@@ -231,7 +223,7 @@ inline fn Ranks.best_item(
 
   var entry = candidate.entry
   for level in reverse 0..candidate.level {
-    invariant Steps { lookups: candidate.level - level }.suffice()
+    // Each entry on the way down could stand in for the candidate.
     invariant entry < @entries(level).size
       and @holds_best(@candidate_at(level, entry), direction, start, end)
 

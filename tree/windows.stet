@@ -49,7 +49,6 @@ internal simd fn Tree.best(self, first: Size, end: Int, direction: Direction) ->
   claim terminates
 
   simd512.enable()
-  proof ranking.sizes(@ranks)
   last = end - direction.step
   @prefetch(first)
   @prefetch(last)
@@ -70,7 +69,6 @@ internal inline fn Tree.count_until(self, first: Size, end: Int?, direction: Dir
 
   stop = end else return @count(first, direction)
   best = @best(first, stop, direction)
-  proof ranking.sizes(@ranks)
   proof totals.stops_after(@course(direction), near(first, direction), near(stop, direction), best)
   @count(first, direction) - @count(best, direction) + 1
 }
