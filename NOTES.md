@@ -7,13 +7,13 @@ None.
 1. Every answer is the one that I'd get by scanning just my window, with my level as the first best
    so far, in either direction, after any appends and corrections. With no end, the window goes as
    far as it can, and with no level, its first item is a record.
-2. A value that only equals the best so far is a record if I asked for the series' ties to count, and
-   never otherwise. That goes for a level too.
+2. A value that only equals the best so far is a record if I asked for the series' ties to count,
+   and never otherwise. That goes for a level too.
 3. If I cut a window anywhere, and give the second part the best so far as its level, the two parts'
    records together are exactly the whole window's.
 4. An append or a correction changes the one item that I named, and a refused one changes nothing.
 5. A value or a level that is or holds a NaN is refused. A query without a level never fails.
 6. A total of weights is exact, however large the weights are.
-7. A correction, or a query with any end and level, takes steps bounded by the square of the length's
-   logarithm, whatever the values are. That's a rate of growth, and not an exact count. A list adds
-   only a logarithm for each record that it returns. No query scans the series.
+7. A correction, or a query with any end and level, takes steps bounded by the square of the
+   length's logarithm, whatever the values are. That's a rate of growth, and not an exact count. A
+   list adds only a logarithm for each record that it returns. No query scans the series.

@@ -2,7 +2,8 @@
 An updatable sequence that counts and indexes its *records*: the items that beat everything before
 them, as seen from any starting position in either direction. It answers "how many new highs came
 after this day?" and "which bars can be seen from this side?" without scanning, while you append and
-correct values of any ordered type.
+correct values of any ordered type. A query can be limited to a window, and to records above a
+level.
 
 Add it to a Stet project with `stet add DIR local/record_highs`, where DIR is this folder.
 
@@ -24,10 +25,28 @@ test "the records of a short series" {
 }
 ```
 
+An `end` makes a scan stop just before that position, and a `level` is its first best so far. So the
+all-time highs that fell within a period are the period's records above the best value before it.
+
+```stet
+import local/record_highs { Level, Series }
+
+test "the all-time highs from day 3 until day 7" {
+  prices = Series.of([3, 1, 4, 1, 5, 9, 2, 10])
+  expect prices.records(3, end: 7) == [3, 4, 5]  // The period's own highs are 1, 5 and 9.
+
+  peak_day = try prices.best(0, end: 3)          // This is none if there's no earlier day.
+  old_peak = Level.of(try prices.get(peak_day))
+  expect prices.records(3, end: 7, level: old_peak) == [4, 5]
+  expect prices.count(3, end: 7, level: old_peak) == 2
+}
+```
+
 demo/main.stet is a whole program, which follows a price and draws a skyline.
 
 ## Calls
-Positions count from 0. Each query takes a last argument of `:forward` (the default) or `:backward`.
+Positions count from 0. Each query also takes a direction, `:forward` (the default) or `:backward`.
+After that, `count`, `total_weight`, `nth`, `records` and `best` can take an `end` and a `level`.
 A value that only equals the best so far is a record if `ties` is `:counted`, and not if it's
 `:ignored` (the default).
 
@@ -39,19 +58,30 @@ A value that only equals the best so far is a record if `ties` is `:counted`, an
 | `set(position, value)` | Corrects a value, and keeps its weight. | log² n |
 | `set_weight(position, weight)` | Corrects a weight. | log² n |
 | `size()`, `ties()`, `get(position)`, `get_weight(position)` | Read the series back. The last two return none if there's no such position. | 1, but log n for a `get` of a rare high value |
-| `count(start)` | Counts the records, of which the item at `start` is the first. | log² n |
+| `count(start)` | Counts the records. Without a level, the item at `start` is the first. | log² n |
 | `total_weight(start)` | Adds up their weights. Weights are Ints, and the total is an exact i128. | log² n |
 | `nth(start, k)` | Returns the position of record k, counting from 0, or none. | log² n |
 | `records(start)` | Lists the positions of all of them. | log² n, and log n for each |
+| `best(start)` | Returns the position of the last of them, or none. | log n |
 | `next_record(start)` | Returns the position of the first item that beats this one, or none. | log n |
 | `reign(start)` | Says for how many positions this item stays the best, counting its own. | log n |
 
 - The series owns its values, so use Text and not Str.
-- `of`, `push` and `set` fail with `Unordered` if a value is or holds a NaN, and change nothing.
-- A position that doesn't exist is the caller's mistake, and panics. But `count`, `total_weight`,
-  `nth` and `records` can also start one step past the end that they're heading for, and find nothing
-  there. So `count(0)` and `count(size() - 1, :backward)` work on an empty series.
-  `can_start(start, direction)` says whether those four accept a start.
+- `of`, `push`, `set` and `Level.of` fail with `Unordered` if a value is or holds a NaN, and change
+  nothing. The queries themselves never fail.
+- A position that doesn't exist is the caller's mistake, and panics. But the five queries that take
+  an end can also start one step past the last item that way, and find nothing there. So `count(0)`
+  and `count(size() - 1, :backward)` work on an empty series.
+- An `end` can be from the start up to `size()`, or going backward, down to -1. The item there isn't
+  seen, so an end that equals the start makes an empty window. Any other end panics.
+  `can_start(start, direction, end)` says whether those five accept a start, and an end if you give
+  one.
+- A `level` is made by `Level.of(value)`, and serves any number of queries. It borrows its value, so
+  store the value if you need it for long. Where nothing else says the type, as when you give a
+  text's level a name, write `Level<Text>.of("grape")`. A level isn't an item, so it's never counted
+  or weighed.
+- Of equal highest values, `best` is the first that the scan meets if ties are ignored, and the last
+  if they're counted.
 - A file that says `must not panic` can't use the package, since that line doesn't go by a package's
   claims. Put `claim never panics` on your own function instead.
 
@@ -67,6 +97,10 @@ bench/main.stet times each call on several shapes. With Ints or floats, they mea
 | A reign or a next record | 0.03 µs | 0.1 µs |
 | A small correction | 0.1 µs | 0.4 µs |
 
+bench/windows.stet times ends and levels on 5,000,000 items. A count or a total takes about 2.4
+times as long with an end, and a level adds about 0.1 µs to any query. `best` takes about as long as
+a count. A query skips that work if it isn't given an end or a level.
+
 A correction that makes or removes the highest value of all takes 1 to 2 µs with a million items.
 Values are compared 32 at a time, which takes a few instructions for numbers, but is 32 separate
 comparisons for other types. With 100,000 texts, an append takes about 0.1 µs, a count up to 0.4 µs,
@@ -78,27 +112,34 @@ proves guards for it. Later builds reuse that work.
 ## What's proved
 These hold for series of Int, F64 and Text, under both tie policies, after any appends and
 corrections. The claims are in record_highs.stet.
-- `count`, `total_weight`, `nth`, `records` and `next_record` give exactly what a scan that keeps the
-  best value so far would, in both directions.
-- That scan (scan.stet) finds exactly the items that beat everything before them.
+- `count`, `total_weight`, `nth`, `records` and `best` give exactly what a scan of the window that
+  keeps the best value so far would, in both directions, with any end and level or without.
+  `next_record` gives the second record of a scan that has neither.
+- That scan (scan.stet) finds exactly the items in its window that beat the level and everything
+  before them there. Its last record is the window's highest value: the first such if ties are
+  ignored, and the last if they're counted. It has no record only if no item beats the level.
+- If you cut a window anywhere, and give the second part the best so far as its level, the two
+  parts' records together are exactly the whole window's. That claim is in proved.stet.
 - Nothing within an item's reign beats it, and the reign ends at an item that does, or at the end.
 - `of` and `push` store the items that they're given, and `get`, `get_weight` and `size` read them
   back. `set` changes only the value that it names, and `set_weight` only the weight. None of them
   changes the tie policy.
-- A value is refused exactly when it's a NaN, and a refused append or correction changes nothing.
-- `can_start` accepts the position of any item, the one just past the end that the scan is heading
-  for, and no other.
-- Every call accepts the position of any item, and `count`, `total_weight`, `nth` and `records` accept
-  any start that `can_start` does. That claim is in proved.stet.
-- Given such a position, no correction or query panics or loops forever, and `of` and `push` never do.
-  So no total overflows. Running out of memory isn't covered.
+- A value or a level is refused exactly when it's a NaN, and a refused append or correction changes
+  nothing.
+- `can_start` accepts the position of any item, the one just past the last item that way, and no
+  other start. It accepts an end from the start to that same place, and no other.
+- Every call accepts the position of any item, and `count`, `total_weight`, `nth`, `records` and
+  `best` accept any start and end that `can_start` does, with any level. That claim is in
+  proved.stet.
+- Given such a position, no correction or query panics or loops forever, and `of` and `push` never
+  do. So no total overflows. Running out of memory isn't covered.
 - No call takes more of the counted steps below than its limit.
 
 ### Limits on steps
-A step is a call of one of the functions that steps.stet lists, which do most of the work. A *search*
-compares up to 32 neighbors with one value. A *tally read* gets one stored count and total. A *lookup*
-asks whether one value beats another, finds one value, or reads or changes one group's records,
-tallies or weights.
+A step is a call of one of the functions that steps.stet lists, which do most of the work. A
+*search* compares up to 32 neighbors with one value. A *tally read* gets one stored count and total.
+A *lookup* asks whether one value beats another, finds one value, or reads or changes one group's
+records, tallies or weights.
 
 Other work isn't counted. That includes the test for a NaN, `set`'s comparison of the old value with
 the new, the counts that `nth` reads on its way down, and looking at where a group's peak is.
@@ -118,20 +159,25 @@ are 3, and with a million, h is 4 and d is 6.
 | `nth` | d + 3h | d | 5h + 64 |
 | `next_record`, `reign` | 2h | 0 | h + 33 |
 | `records` | A count's, and 2h for each record | A count's | A count's, and h + 64 for each record |
+| `best` | 0 | 0 | 7h + 65 |
+| An end, on top of `count`, `total_weight` or `records` | d + 2h | d + 1 | 11h + 132 |
+| A level, on top of any query | 2h + 1 | 0 | 2h + 2 |
 
 So with 10,000 items, a correction makes at most 117 searches, and appends average at most 5.
 
 ## What's only tested
-- That a call's time follows the steps that are counted. The limits wouldn't notice a loop that makes
-  none of those calls, and leave out the copying when a list outgrows its memory. test/growth.stet
-  checks that no call takes 30 times as long on a series that's 1,024 times as long, at either end or
-  in between, and that `of` and a long list of records don't take 10 times as long for each item.
+- That a call's time follows the steps that are counted. The limits wouldn't notice a loop that
+  makes none of those calls, and leave out the copying when a list outgrows its memory.
+  test/growth.stet checks that no call takes 30 times as long on a series that's 1,024 times as
+  long, at either end or in between, with or without an end and a level, and that `of` and a long
+  list of records don't take 10 times as long for each item.
 - Other types of value. Series of Bools, other integers and tuples are compared with a plain scan.
   test/importer.sh releases a separate program that does the same with 34,000 `[F64; 2]`s and 4,000
   `List<List<F64>>`s.
 - That a NaN is refused when it's an F32, or inside another value.
-- That the vector instructions do what the source says. test/mixed.sh compares optimized builds, with
-  and without AVX-512, with a scan from every start of a million Ints or floats, and of 34,000 texts.
+- That the vector instructions do what the source says. test/mixed.sh compares optimized builds,
+  with and without AVX-512, with a scan from every start of a million Ints or floats, and of 34,000
+  texts. From every fifth start, it tries a window with a level too.
 
 ## What's checked at run time
-- That a position exists, or that a scan can start there. A call panics if not.
+- That a position exists, or that a scan can start and end there. A call panics if not.
