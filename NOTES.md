@@ -1,7 +1,9 @@
 # Notes
 
 ## Open questions about the spec
-None.
+- What should a batch do if one of its values is a NaN? The ticket doesn't say. A loop of appends
+  would keep the items before it, but rule 4 says that a refused append changes nothing. So the
+  whole batch is refused, and the caller can mend it and send it again without doubling any item.
 
 ## Rules that must always hold
 1. Every answer is the one that I'd get by scanning just my window, with my level as the first best
@@ -11,9 +13,14 @@ None.
    and never otherwise. That goes for a level too.
 3. If I cut a window anywhere, and give the second part the best so far as its level, the two parts'
    records together are exactly the whole window's.
-4. An append or a correction changes the one item that I named, and a refused one changes nothing.
-5. A value or a level that is or holds a NaN is refused. A query without a level never fails.
+4. An append or a correction changes only the items that I named, and a refused one changes nothing.
+   That goes for a batch too, which goes in whole or not at all.
+5. A value or a level that is or holds a NaN is refused, and so is a batch that has such a value. A
+   query without a level never fails.
 6. A total of weights is exact, however large the weights are.
 7. A correction, or a query with any end and level, takes steps bounded by the square of the
    length's logarithm, whatever the values are. That's a rate of growth, and not an exact count. A
    list adds only a logarithm for each record that it returns. No query scans the series.
+8. Once a batch is in, every answer is what I'd get had I appended its items one at a time, in the
+   order given.
+9. A batch costs about what its single appends would, so a small batch onto a long series is quick.
