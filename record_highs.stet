@@ -124,6 +124,14 @@ pub fn Series.push(edit self, take value: T, weight: Int = 1) fails Unordered {
   proof sizes_agree(@tree)
 }
 
+// Appends these values in order, each with a weight of 1. If one is refused, none of them goes in.
+pub fn Series.push_all(edit self, take values: List<T>) fails Unordered {
+  if not values.all(is_ordered) { fail Unordered {} }
+
+  // Reserving just this batch's room would have each small batch copy the whole series.
+  for value in take values { @tree.push(value, 1) }
+}
+
 // Corrects the value at a position, and keeps its weight.
 pub fn Series.set(edit self, position: Int, take value: T) fails Unordered {
   require 0 <= position < @size()
