@@ -132,6 +132,12 @@ pub fn Series.push_all(edit self, take values: List<T>) fails Unordered {
   for value in take values { @tree.push(value, 1) }
 }
 
+// The same, for items that each have a value and a weight.
+pub fn Series.push_all_weighted(edit self, take items: List<(T, Int)>) fails Unordered {
+  if not items.all(item => is_ordered(item.0)) { fail Unordered {} }
+  for (value, weight) in take items { @tree.push(value, weight) }
+}
+
 // Corrects the value at a position, and keeps its weight.
 pub fn Series.set(edit self, position: Int, take value: T) fails Unordered {
   require 0 <= position < @size()

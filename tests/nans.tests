@@ -15,6 +15,7 @@ fn expect_refuses<T: Ordered + Owned + Copy>(ties: Ties, good: T, bad: T) {
   var series = Series.of(List.filled(40, good), ties)
   expect series.push(bad) fails Unordered {}
   expect series.push_all([good, bad, good]) fails Unordered {}
+  expect series.push_all_weighted([(good, 2), (good, 3), (bad, 4)]) fails Unordered {}
   for position in [0, 1, 39] {
     expect series.set(position, bad) fails Unordered {}
     expect series.get(position) == good
