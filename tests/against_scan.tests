@@ -97,6 +97,43 @@ test "after each of any appends and corrections" (steps: List<Step>, ties: Ties)
   }
 }
 
+// A batch may start and stop anywhere in a group of 32, and fill none of them, one or two.
+test "a batch gives the answers that single appends do, wherever it starts and stops" {
+  ties = each(Ties.all)
+  before = each(0, 1, 31, 32, 33)
+  length = each(0, 1, 2, 30, 31, 32, 33, 65)
+  is_weighted = each(false, true)
+  var rng = random.new(3)
+  values = List.filled_by(before + length, position => position / 2 + rng.below(6))
+  weights = List.filled_by(values.size, n => if n < before or is_weighted { n * n - 9 } else { 1 })
+
+  var singly = Series<Int>.new(ties), batched = Series<Int>.new(ties)
+  for position, value in values { singly.push(value, weights[position]) }
+  for position in 0..before { batched.push(values[position], weights[position]) }
+  if is_weighted {
+    batched.push_all_weighted(
+      List.filled_by(length, n => (values[before + n], weights[before + n]))
+    )
+  } else {
+    batched.push_all(values[before..])
+  }
+
+  expect batched.ties() == ties
+  expect_matches(singly, values, weights)
+  expect_matches(batched, values, weights)
+}
+
+test "any batches of texts" (first: List<(Text, Int)>, second: List<Text>, ties: Ties) {
+  var series = Series<Text>.new(ties)
+  series.push_all_weighted(first)
+  series.push_all(second)
+  expect_matches(
+    series,
+    first.map(item => item.0) + second,
+    first.map(item => item.1) + List.filled(second.size, 1),
+  )
+}
+
 test "a long series that's corrected as it grows" {
   var series = Series<Int>.new(each(Ties.all)), values = List<Int>(), weights = List<Int>()
   var rng = random.new(2)

@@ -68,3 +68,10 @@ test "a batch with a NaN anywhere in it changes nothing" {
   expect series.push_all_weighted(values.map(value => (value, 5))) fails Unordered {}
   expect series.size() == 2 and series.records(0) == [0, 1]
 }
+
+test "a batch's weights can be as large or as small as an Int" {
+  weight = each(Int.min_value(), Int.max_value())
+  var series = Series.of([-1])
+  series.push_all_weighted(List.filled_by(100, value => (value, weight)))
+  expect series.total_weight(0) == i128(weight) * 100 + 1
+}

@@ -59,6 +59,25 @@ fn Trial.push(edit self) {
   @weights.push(weight)
 }
 
+// Appends this many items in one batch, with their own weights or without.
+fn Trial.push_batch(edit self, length: Int) {
+  is_weighted = @rng.below(2) == 0
+  var items = List<(Int, Int)>()
+  for _ in 0..length {
+    value = @next_value()
+    weight = if is_weighted { @next_weight() } else { 1 }
+    items.push((value, weight))
+    @values.push(value)
+    @weights.push(weight)
+  }
+
+  if is_weighted {
+    @series.push_all_weighted(items)
+  } else {
+    @series.push_all(items.map(item => item.0))
+  }
+}
+
 fn Trial.set(edit self, position: Int, value: Int) {
   @series.set(position, value)
   @values[position] = value
@@ -170,6 +189,17 @@ test "any shape and length, made from a list" (shape: Shape, ties: Ties, size: L
   trial.run(5)
 }
 
+test "any shape and length, with batches" (shape: Shape, ties: Ties, size: Length, seed: u32) {
+  set_time_limit(120s)
+  var trial = Trial.new(shape, ties, size / 8 + 1, seed)
+  trial.planned_size = size
+  for longest in [3, 40, size, 40] {
+    trial.push_batch(trial.rng.below(longest + 1))
+    expect trial.series.size() == trial.values.size and trial.series.ties() == ties
+    trial.run(2)
+  }
+}
+
 test "every shape, as it grows past a power of two" {
   set_time_limit(120s)
   var trial = Trial.new(each(Shape.all), each(Ties.all), each(20, 1000, 2000), 1)
@@ -187,10 +217,22 @@ fn append_and_correct<T: Ordered + Owned>(
   series.set(position, second)
 }
 
+fn append_batches<T: Ordered + Owned>(
+  edit series: Series<T>,
+  take values: List<T>,
+  take items: List<(T, Int)>,
+) {
+  series.push_all(values)
+  series.push_all_weighted(items)
+}
+
 fn expect_keeps<T: Ordered + Owned + Copy>(ties: Ties, choices: [T], is_same: fn(T, T) -> Bool) {
   var rng = random.new(3)
   var values = List.filled_by(1000, _ => choices[rng.below(choices.size)])
   var series = Series.of(values, ties)
+  batch = List.filled_by(70, _ => choices[rng.below(choices.size)])
+  append_batches(edit series, batch[..35], batch[35..].map(value => (value, 2)))
+  values.extend(batch)
   for _ in 0..100 {
     (position, first, second) =
       (rng.below(values.size), rng.below(choices.size), rng.below(choices.size))

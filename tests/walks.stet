@@ -119,13 +119,23 @@ pub fn check_walk<T: Ordered + Owned>(
   var series = Series<T>.new(ties), values = List<Int>(), weights = List<Int>(), value = 0
   for round in 0..3 {
     // The first round stops just short of the size, and the last goes past it.
+    var batch = List<(T, Int)>()
     while values.size < size + (round - 1) * size / 20 {
       drift = if values.size < size / 2 { drifts.0 } else { drifts.1 }
       value += (rng.below(30) + drift).floor_div(10) - 1
       values.push(value)
       weights.push(rng.below(1 << 31))
-      series.push(value_of(value), weights[weights.size - 1])
+
+      // Of each 200 items, the first half go in singly, and the rest as a batch.
+      if (values.size - 1) % 200 < 100 {
+        series.push(value_of(value), weights[weights.size - 1])
+      } else {
+        batch.push((value_of(value), weights[weights.size - 1]))
+        if values.size % 200 == 0 { series.push_all_weighted(replace(edit batch, [])) }
+      }
     }
+
+    series.push_all_weighted(batch)
 
     for _ in 0..round * 3000 {
       // A record from some way off is likelier to matter than any other item is.
