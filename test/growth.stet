@@ -8,12 +8,15 @@
 // `of` and a long list of records have to go through the items, so they're timed on the same number
 // of items in all: one long series, or 1,024 short ones. The long one should take up to three times
 // as long.
+//
+// Batches are timed against single appends of the same items, on the long series.
 import record_highs { Direction, Level, Series, Ties }
 
 const short = 2_000
 const long = short * 1024 + 16  // Both end in a tail of 16 items that aren't in a group yet.
 const allowed_ratio = 30
 const allowed_ratio_per_item = 10
+const allowed_ratio_to_appends = 4
 
 type Call =
   | push
@@ -180,6 +183,49 @@ fn best_bulk_times(
   (making, listing)
 }
 
+type Appending = singly | as_values | as_items
+
+// The best time for appending 8,192 items, which come this many at a time. Making their lists isn't
+// counted.
+fn best_append_time(
+  edit series: Series<Int>,
+  way: Appending,
+  shape: Shape,
+  length: Int,
+) -> Duration {
+  var best = 1h
+  for _ in 0..10 {
+    values = List.filled_by(8192 / length, batch => {
+      List.filled_by(length, n => value_at(shape, series.size() + batch * length + n, long))
+    })
+
+    items = values.map(batch => batch.map(value => (value, 2)))
+    start = Clock.monotonic()
+    match way {
+      :singly => for batch in take values {
+        for value in batch { series.push(value) }
+      }
+      :as_values => for batch in take values { series.push_all(batch) }
+      :as_items => for batch in take items { series.push_all_weighted(batch) }
+    }
+
+    best = min(best, Clock.monotonic() - start)
+  }
+
+  best
+}
+
+fn compare_batches(edit series: Series<Int>, shape: Shape) {
+  for length in [1, 2, 64, 8192] {
+    single_time = best_append_time(edit series, :singly, shape, length)
+    for way in [Appending.as_values, Appending.as_items] {
+      batch_time = best_append_time(edit series, way, shape, length)
+      trial = "appends, and batches of {length} {way} of {shape}, ties {series.ties()}"
+      compare(trial, single_time, batch_time, allowed_ratio_to_appends)
+    }
+  }
+}
+
 fn compare(trial: Str, short_time: Duration, long_time: Duration, ratio: Int) {
   Console.print("{trial}: {short_time}, then {long_time}")
   if long_time > (short_time + 1us) * ratio { fail TooSlow { trial, short_time, long_time } }
@@ -212,6 +258,8 @@ fn main() {
           if call == :push { break }
         }
       }
+
+      compare_batches(edit many, shape)
     }
   }
 

@@ -76,7 +76,22 @@ fn check_windows() {
   }
 }
 
+// One batch of a million items starts inside a group, and many tiny ones follow it.
+fn check_batches() {
+  var series = Series.of(List.filled_by(31, position => position))
+  series.push_all_weighted(List.filled_by(1_000_000, n => (31 + n, Int.max_value())))
+  check("count", 0, series.count(0) == 1_000_031)
+  check("total_weight", 0, series.total_weight(0) == 9_223_372_036_854_775_807_000_031)
+
+  began = Clock.monotonic()
+  for _ in 0..100_000 { series.push_all([0, 0]) }
+  check("push_all's time", 0, Clock.monotonic() - began < 1s)
+  check("size", 0, series.size() == 1_200_031)
+  check("count", 0, series.count(0) == 1_000_031)
+}
+
 fn main() {
+  check_batches()
   check_windows()
   for direction in Direction.all {
     for ties in Ties.all { check_staircase(direction, ties) }
