@@ -51,6 +51,8 @@ fn call_everything<T: Ordered + Owned + Copy>(
   }
 
   series.push(value, weight)
+  series.push_all(values)
+  series.push_all_weighted([(value, weight)])
   _ = (Series<T>.new(ties), Series.of(values, ties), Level.of(value))
 }
 

@@ -126,16 +126,58 @@ pub fn Series.push(edit self, take value: T, weight: Int = 1) fails Unordered {
 
 // Appends these values in order, each with a weight of 1. If one is refused, none of them goes in.
 pub fn Series.push_all(edit self, take values: List<T>) fails Unordered {
+  claim fails == (old values).any(value => value != value)
+  claim if fails { identical(self, old self) }
+  claim if succeeds {
+    identical(@values(), old @values() + old values)
+      and @weights() == old @weights() + (old values).map(_ => 1)
+  }
+
+  claim @ties() == old @ties()
+  claim steps.for_appends(@height(), old @size(), @size()).suffice()
+  claim never panics
+  claim terminates
+
   if not values.all(is_ordered) { fail Unordered {} }
 
   // Reserving just this batch's room would have each small batch copy the whole series.
-  for value in take values { @tree.push(value, 1) }
+  for done, value in take values {
+    invariant @tree.is_valid() and @ties() == old @ties() and @size() == old @size() + done
+    invariant identical(@values(), old @values() + (old values)[..done])
+    invariant @weights() == old @weights() + (old values)[..done].map(_ => 1)
+    invariant steps.for_appends(@height(), old @size(), @size()).suffice()
+
+    @tree.push(value, 1)
+    proof sizes_agree(@tree)
+    proof steps.one_more_append(old @size(), @size() - 1, @tree.ranks.top())
+  }
 }
 
 // The same, for items that each have a value and a weight.
 pub fn Series.push_all_weighted(edit self, take items: List<(T, Int)>) fails Unordered {
+  claim fails == (old items).any(item => item.0 != item.0)
+  claim if fails { identical(self, old self) }
+  claim if succeeds {
+    identical(@values(), old @values() + (old items).map(item => item.0))
+      and @weights() == old @weights() + (old items).map(item => item.1)
+  }
+
+  claim @ties() == old @ties()
+  claim steps.for_appends(@height(), old @size(), @size()).suffice()
+  claim never panics
+  claim terminates
+
   if not items.all(item => is_ordered(item.0)) { fail Unordered {} }
-  for (value, weight) in take items { @tree.push(value, weight) }
+  for done, (value, weight) in take items {
+    invariant @tree.is_valid() and @ties() == old @ties() and @size() == old @size() + done
+    invariant identical(@values(), old @values() + (old items)[..done].map(item => item.0))
+    invariant @weights() == old @weights() + (old items)[..done].map(item => item.1)
+    invariant steps.for_appends(@height(), old @size(), @size()).suffice()
+
+    @tree.push(value, weight)
+    proof sizes_agree(@tree)
+    proof steps.one_more_append(old @size(), @size() - 1, @tree.ranks.top())
+  }
 }
 
 // Corrects the value at a position, and keeps its weight.

@@ -102,6 +102,13 @@ pub spec fn for_new_group(height: Int) -> Steps {
   }
 }
 
+// A batch may take what single appends would, to bring the length from one size to the other.
+pub spec fn for_appends(height: Int, old_size: Int, size: Int) -> Steps {
+  for_new_group(height)
+    .times(size / 32 - old_size / 32)
+    .plus(Steps { lookups: 2 * (size - old_size) })
+}
+
 pub spec fn for_correction(height: Int) -> Steps {
   Steps {
     searches: 33 * descents(height) + 6 * height,

@@ -23,3 +23,15 @@ pub proof fn recounts_on_level(entries: Int, level: Int, top: Int) {
     == recounts_below(entries, level).plus(recounts(entries, level))
   claim recounts_below(entries, level + 1).are_within(recounts_below(entries, top))
 }
+
+// A batch's limit grows by at least what its next append may take, with this many levels after it.
+pub proof fn one_more_append(old_size: Size, size: Size, top: Int) {
+  spec height = (size + 1).bit_width().ceil_div(5)
+
+  require old_size <= size, 0 <= top <= height
+
+  claim for_appends(size.bit_width().ceil_div(5), old_size, size)
+    .plus(Steps { lookups: 2 })
+    .plus(for_new_group(top).only_if((size + 1) % 32 == 0))
+    .are_within(for_appends(height, old_size, size + 1))
+}
