@@ -51,8 +51,7 @@ fn call_everything<T: Ordered + Owned + Copy>(
   }
 
   series.push(value, weight)
-  series.push_all(values)
-  series.push_all_weighted([(value, weight)])
+  _ = append_both_ways(series, values, [(value, weight)])
   _ = (Series<T>.new(ties), Series.of(values, ties), Level.of(value))
 }
 
@@ -103,6 +102,45 @@ fn records_in_two_parts<T: Ordered + Owned>(
     else return (early, series.records(cut, direction, end, level))
   best_so_far = Level.of(series.get(best) else panic("a record is an item"))
   (early, series.records(cut, direction, end, best_so_far))
+}
+
+// Appends a batch of each kind to one copy of a series, and the same items singly to another. The
+// two then have the same items and tie policy, and each query's claims fix its answer by those.
+fn append_both_ways<T: Ordered + Owned + Copy>(
+  series: Series<T>,
+  values: List<T>,
+  items: List<(T, Int)>,
+) -> (Series<T>, Series<T>) {
+  claim fails == (values.any(value => value != value) or items.any(item => item.0 != item.0))
+  claim if succeeds {
+    identical(result.0.values(), result.1.values())
+      and result.0.weights() == result.1.weights()
+      and result.0.ties() == result.1.ties()
+  }
+
+  claim never panics
+
+  var batched = series, singly = series
+  batched.push_all(values)
+  for done, value in values {
+    invariant singly.ties() == series.ties()
+    invariant identical(singly.values(), series.values() + values[..done])
+    invariant singly.weights() == series.weights() + values[..done].map(_ => 1)
+
+    singly.push(value)
+  }
+
+  spec halfway = singly
+  batched.push_all_weighted(items)
+  for done, (value, weight) in items {
+    invariant singly.ties() == series.ties()
+    invariant identical(singly.values(), halfway.values() + items[..done].map(item => item.0))
+    invariant singly.weights() == halfway.weights() + items[..done].map(item => item.1)
+
+    singly.push(value, weight)
+  }
+
+  (batched, singly)
 }
 
 pub fn with_ints(
