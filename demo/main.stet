@@ -5,7 +5,7 @@ fn follow_prices() {
   // Each day's closing price, with the number of shares that were traded as its weight.
   days = [(31.5, 900), (30.0, 400), (33.25, 1200), (32.0, 700), (36.0, 2500), (35.5, 800)]
   var prices = Series<F64>.new()
-  for (price, shares) in days { prices.push(price, shares) }
+  prices.push_all_weighted(days)
 
   // A day is the first record of its own scan, so it's left out of the highs that came after it.
   Console.print("New highs after day 0: {prices.count(0) - 1}")
