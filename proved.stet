@@ -123,7 +123,6 @@ fn append_both_ways<T: Ordered + Owned + Copy>(
   var batched = series, singly = series
   batched.push_all(values)
   for done, value in values {
-    invariant singly.ties() == series.ties()
     invariant identical(singly.values(), series.values() + values[..done])
     invariant singly.weights() == series.weights() + values[..done].map(_ => 1)
 
@@ -133,7 +132,6 @@ fn append_both_ways<T: Ordered + Owned + Copy>(
   spec halfway = singly
   batched.push_all_weighted(items)
   for done, (value, weight) in items {
-    invariant singly.ties() == series.ties()
     invariant identical(singly.values(), halfway.values() + items[..done].map(item => item.0))
     invariant singly.weights() == halfway.weights() + items[..done].map(item => item.1)
 
