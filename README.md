@@ -25,6 +25,20 @@ test "the records of a short series" {
 }
 ```
 
+A whole batch can be appended in one call, with weights or without.
+
+```stet
+import local/record_highs { Series }
+
+test "a day's prices and volumes, and then two more prices" {
+  var prices = Series<F64>.new()
+  prices.push_all_weighted([(31.5, 900), (30.0, 400), (33.25, 1200)])
+  prices.push_all([32.0, 36.0])
+  expect prices.records(0) == [0, 2, 4]
+  expect prices.total_weight(0) == 900 + 1200 + 1
+}
+```
+
 An `end` makes a scan stop just before that position, and a `level` is its first best so far. So the
 all-time highs that fell within a period are the period's records above the best value before it.
 
@@ -55,6 +69,8 @@ A value that only equals the best so far is a record if `ties` is `:counted`, an
 | `Series<T>.new(ties)` | Makes an empty series. | 1 |
 | `Series.of(values, ties)` | Makes a series whose weights are all 1. | What appending them would take |
 | `push(value, weight)` | Appends an item. | 1, but log² n for every 32nd |
+| `push_all(values)` | Appends a list of values in order, each with a weight of 1. | What appending them singly would take |
+| `push_all_weighted(items)` | Appends a list of `(value, weight)` pairs in order. | What appending them singly would take |
 | `set(position, value)` | Corrects a value, and keeps its weight. | log² n |
 | `set_weight(position, weight)` | Corrects a weight. | log² n |
 | `size()`, `ties()`, `get(position)`, `get_weight(position)` | Read the series back. The last two return none if there's no such position. | 1, but log n for a `get` of a rare high value |
@@ -67,8 +83,9 @@ A value that only equals the best so far is a record if `ties` is `:counted`, an
 | `reign(start)` | Says for how many positions this item stays the best, counting its own. | log n |
 
 - The series owns its values, so use Text and not Str.
-- `of`, `push`, `set` and `Level.of` fail with `Unordered` if a value is or holds a NaN, and change
-  nothing. The queries themselves never fail.
+- `of`, the three appends, `set` and `Level.of` fail with `Unordered` if a value is or holds a NaN,
+  and change nothing. So a batch with one NaN adds none of its items. The queries themselves never
+  fail.
 - A position that doesn't exist is the caller's mistake, and panics. But the five queries that take
   an end can also start one step past the last item that way, and find nothing there. So `count(0)`
   and `count(size() - 1, :backward)` work on an empty series.
@@ -97,6 +114,8 @@ bench/main.stet times each call on several shapes. With Ints or floats, they mea
 | A reign or a next record | 0.03 µs | 0.1 µs |
 | A small correction | 0.1 µs | 0.4 µs |
 
+A batch takes about as long as its single appends, besides the time that it takes to make its list.
+
 bench/windows.stet times ends and levels on 5,000,000 items. A count or a total takes about 2.4
 times as long with an end, and a level adds about 0.1 µs to any query. `best` takes about as long as
 a count. A query skips that work if it isn't given an end or a level.
@@ -124,15 +143,18 @@ corrections. The claims are in record_highs.stet.
 - `of` and `push` store the items that they're given, and `get`, `get_weight` and `size` read them
   back. `set` changes only the value that it names, and `set_weight` only the weight. None of them
   changes the tie policy.
-- A value or a level is refused exactly when it's a NaN, and a refused append or correction changes
-  nothing.
+- A batch goes on the end in the order given, and keeps the earlier items and the tie policy. It
+  leaves the same values and weights as its single appends would, and so the same answers. The claim
+  that compares the two is in proved.stet.
+- A value or a level is refused exactly when it's a NaN, and a batch exactly when it has one. A
+  refused append, batch or correction changes nothing.
 - `can_start` accepts the position of any item, the one just past the last item that way, and no
   other start. It accepts an end from the start to that same place, and no other.
 - Every call accepts the position of any item, and `count`, `total_weight`, `nth`, `records` and
   `best` accept any start and end that `can_start` does, with any level. That claim is in
   proved.stet.
-- Given such a position, no correction or query panics or loops forever, and `of` and `push` never
-  do. So no total overflows. Running out of memory isn't covered.
+- Given such a position, no correction or query panics or loops forever, and `of` and the three
+  appends never do. So no total overflows. Running out of memory isn't covered.
 - No call takes more of the counted steps below than its limit.
 
 ### Limits on steps
@@ -145,12 +167,14 @@ Other work isn't counted. That includes the test for a NaN, `set`'s comparison o
 the new, the counts that `nth` reads on its way down, and looking at where a group's peak is.
 
 If the length has b bits, then h is b / 5 rounded up, and d is h(h - 1) / 2. With 10,000 items both
-are 3, and with a million, h is 4 and d is 6.
+are 3, and with a million, h is 4 and d is 6. An append or a batch goes by the length after it.
 
 | Call | Searches | Tally reads | Lookups |
 |-|-|-|-|
 | `push` | 0 | 0 | 2 |
 | Each 32nd `push`, on top of that | 32d + 3h + 29 | 32(d + h) | 359h |
+| `push_all`, `push_all_weighted`, for each item | 0 | 0 | 2 |
+| Each time that a batch brings the length to a multiple of 32, on top of that | 32d + 3h + 29 | 32(d + h) | 359h |
 | `of`, for each 32 items | 32d + 3h + 29 | 32(d + h) | 359h, and 32 more in all |
 | `set` | 33d + 6h | 33(d + h) | 373h + 32 |
 | `set_weight` | 4h | 0 | 10h + 2 |
@@ -170,7 +194,8 @@ So with 10,000 items, a correction makes at most 117 searches, and appends avera
   makes none of those calls, and leave out the copying when a list outgrows its memory.
   test/growth.stet checks that no call takes 30 times as long on a series that's 1,024 times as
   long, at either end or in between, with or without an end and a level, and that `of` and a long
-  list of records don't take 10 times as long for each item.
+  list of records don't take 10 times as long for each item. It also checks that batches of 1 to
+  8,192 Ints onto the long series don't take 4 times as long as their single appends.
 - Other types of value. Series of Bools, other integers and tuples are compared with a plain scan.
   test/importer.sh releases a separate program that does the same with 34,000 `[F64; 2]`s and 4,000
   `List<List<F64>>`s.
