@@ -130,41 +130,54 @@ proves guards for it. Later builds reuse that work.
 
 ## What's proved
 These hold for series of Int, F64 and Text, under both tie policies, after any appends and
-corrections. The claims are in record_highs.stet.
-- `count`, `total_weight`, `nth`, `records` and `best` give exactly what a scan of the window that
-  keeps the best value so far would, in both directions, with any end and level or without.
-  `next_record` gives the second record of a scan that has neither.
-- That scan (scan.stet) finds exactly the items in its window that beat the level and everything
-  before them there. Its last record is the window's highest value: the first such if ties are
-  ignored, and the last if they're counted. It has no record only if no item beats the level.
+corrections. The claims are in record_highs.stet, scan.stet and proved.stet.
+
+**Answers**
+- `count`, `total_weight`, `nth`, `records` and `best` give exactly what a scan that keeps the best
+  value so far would. That holds in both directions, with or without an end and a level.
+  `next_record` gives the second record of a scan with no end or level.
+- An item is a record exactly when it beats all the items before it in the window, and the level if
+  there is one.
+- `best` is where the window's highest value is: the first such place that the scan meets if ties
+  are ignored, and the last if they're counted. It's none only if the window is empty, or nothing in
+  it beats the level.
 - If you cut a window anywhere, and give the second part the best so far as its level, the two
-  parts' records together are exactly the whole window's. That claim is in proved.stet.
+  parts' records together are exactly the whole window's.
 - Nothing within an item's reign beats it, and the reign ends at an item that does, or at the end.
+
+**Changes**
 - `of` and `push` store the items that they're given, and `get`, `get_weight` and `size` read them
   back. `set` changes only the value that it names, and `set_weight` only the weight. None of them
   changes the tie policy.
 - A batch goes on the end in the order given, and keeps the earlier items and the tie policy. It
-  leaves the same values and weights as its single appends would, and so the same answers. The claim
-  that compares the two is in proved.stet.
+  leaves the same values and weights as its single appends would, and so the same answers.
 - A value or a level is refused exactly when it's a NaN, and a batch exactly when it has one. A
   refused append, batch or correction changes nothing.
-- `can_start` accepts the position of any item, the one just past the last item that way, and no
-  other start. It accepts an end from the start to that same place, and no other.
-- Every call accepts the position of any item, and `count`, `total_weight`, `nth`, `records` and
-  `best` accept any start and end that `can_start` does, with any level. That claim is in
-  proved.stet.
-- Given such a position, no correction or query panics or loops forever, and `of` and the three
-  appends never do. So no total overflows. Running out of memory isn't covered.
-- No call takes more of the counted steps below than its limit.
+
+**Positions and panics**
+- `can_start` accepts a start at any item, or one step past the last item in that direction. It
+  accepts an end anywhere from the start to that step past the last item. It accepts nothing else.
+- `count`, `total_weight`, `nth`, `records` and `best` never panic or loop forever on a start and an
+  end that `can_start` accepts, with any level. So no total overflows.
+- Nor do `set`, `set_weight`, `next_record` and `reign` on the position of any item, or `of`, the
+  three appends, `get` and `get_weight` on anything.
+- Running out of memory isn't covered.
+
+**Cost**
+- A correction or a query stays within a number of counted steps that grows at most as the square of
+  the length's logarithm. `records` also takes some for each record that it lists.
+- A batch stays within the limits for its single appends.
+- The exact limits are below. They count only some of the work, so actual time is only tested.
 
 ### Limits on steps
 A step is a call of one of the functions that steps.stet lists, which do most of the work. A
 *search* compares up to 32 neighbors with one value. A *tally read* gets one stored count and total.
-A *lookup* asks whether one value beats another, finds one value, or reads or changes one group's
-records, tallies or weights.
+A *lookup* asks whether one value beats another, finds one value, or reads or changes the records,
+tallies or weights of one group of 32 neighbors.
 
 Other work isn't counted. That includes the test for a NaN, `set`'s comparison of the old value with
-the new, the counts that `nth` reads on its way down, and looking at where a group's peak is.
+the new, the counts that `nth` reads on its way down, and reading where a group's highest value is.
+Comparing long texts counts the same as comparing short ones, though it can take longer.
 
 If the length has b bits, then h is b / 5 rounded up, and d is h(h - 1) / 2. With 10,000 items both
 are 3, and with a million, h is 4 and d is 6. An append or a batch goes by the length after it.
