@@ -11,18 +11,19 @@ optimized builds.
   32,768, and for Ints, 1,048,576.
 - **21 types of value** in those runs. They included the extreme Ints, both zeros, subnormal floats,
   infinities, texts with NULs and long shared beginnings, u64, i128, F32, `()`, Decimals, records,
-  lists, Boxes and 4 KB arrays. Nine of them were run again without AVX-512.
+  lists, Boxes and 4 KB arrays (those only to about 1,400 items). Nine of the types were run again
+  without AVX-512.
 - **A NaN at each place in batches of 1 to 130 items,** as an F64 or an F32, or inside a list, a
-  tuple or a Frozen. Every call refused it, and the series kept its length and its count. Six million
-  refused batches that held texts leaked no memory.
+  tuple or a Frozen. Every call refused it, and the series kept its length and its count. Six
+  million refused batches that held texts leaked no memory.
 - **Shared values:** a copy of a series, and a level taken from it, while the original changes; its
   own values as a batch or a correction; and the same list appended twice.
 - **Positions and ends just out of range, and at an Int's limits.** Each panicked or gave none, as
   README.md says.
-- **Time and memory,** on six shapes of up to 34 million Ints. The slowest corrections averaged under
-  6 µs, and a batch took at most 1.6 times as long as its single appends. The ticket's case 6 gave
-  its answers, and its 100,000 batches took 4 ms. An Int item took about 16 bytes, or 24 with a wide
-  weight.
+- **Time and memory,** on six shapes of up to 34 million Ints. The slowest corrections averaged
+  under 6 µs, and a batch took at most 1.6 times as long as its single appends. The ticket's case 6
+  gave its answers, and its 100,000 batches took 4 ms. An Int item took about 16 bytes, or 24 with a
+  wide weight.
 - **The README's examples, the demo, and an importer's own `claim never panics`.** All work. An
   importer also builds for wasm32 and aarch64, but those builds weren't run.
 - **Whether the claims that `stet prove` calls "weak" are.** In a scratch copy, each of these failed
