@@ -40,3 +40,43 @@ None of these is a bug.
   a deadline for each append.
 - **Appends are slowest when every value is equal and ties are counted.** They took 0.06 µs each at
   a million Ints, and 0.1 µs at 34 million, where README.md's table has 0.01 µs for prices.
+
+## 2027-01-09, at 89e286d (a second look at the same code)
+**No bug was found.** This review went where the one above didn't.
+
+### What was tried
+- **JavaScript and Wasm.** The package's tests pass with `stet test --js` and `--wasm`, which skips
+  the two about panics. An importer there matched a new scan on Ints around 2^53, u64s around 2^63,
+  and texts that UTF-16 would order differently. A million items gave known answers, and mixed calls
+  on them took at most about twice as long as on a thousand.
+- **21 more types of value,** with 188,000 answers each against that scan, with and without AVX-512.
+  They included i8 to u32 over their whole ranges, Chars, ranged Ints, Durations, Moments, Dates,
+  padded and empty records, arrays and lists of signed bytes, and both zeros inside tuples.
+- **Larger sizes,** against the same scan: 35 million i32s, which is one more level of groups than
+  was compared before, and 1,100 values of 256 KB each.
+- **Shapes built to make corrections slow,** with an item flipped between highest and lowest at the
+  edges of groups. At a million items, the worst took about 20 µs for Ints, and 90 µs for short
+  texts.
+- **Callers that might copy a whole series by accident:** one in a record or a Map, and a level or a
+  value held over a change. None did. Three million rounds of corrections to texts leaked no memory.
+- **Several callers.** Reads from four cores agree with one core's. A Python wrapper gave right
+  answers on four threads with 256 KB stacks, each with its own series. A task with a CPU limit
+  can't change a series that it captures, so it can't leave half a batch there.
+- **Shipping.** `stet publish` passes. So does the release of an importer that claims `never panics`
+  for series of Decimals and of `(F64, Text)`, which the package isn't proved for.
+
+Builds for aarch64 still haven't been run.
+
+### For the owner to decide
+None of these is a bug.
+- **Importers have to prove the package's claims again.** `stet publish` prints `malformed-claim`
+  errors for `proved require` lines that use the proofs folder, and says that programs "will have to
+  prove the claims that they rely on". The importer above took two minutes for its first release.
+- **A level made from one of a text series' own values copies it,** though README.md says that a
+  level borrows. So a function that returns `Level.of(try s.get(day))` for a `Series<Text>` doesn't
+  compile (`borrow-escapes`), and nor does it for Lists. It does for floats and tuples, or if the
+  function is generic.
+- **Many series take more than README.md's 8 bytes an item.** With thousands of them, a series of
+  one Int took 370 bytes, and those of 252 to 2,520 took 11 to 20 bytes an item besides the value.
+- **The first append to a copy of a series pauses.** It took 26 ms at a million texts, and the next
+  took 1 µs.
