@@ -90,7 +90,20 @@ fn check_batches() {
   check("count", 0, series.count(0) == 1_000_031)
 }
 
+// Each text has over a million bytes, and the first three settle its order.
+fn check_long_texts() {
+  series = Series<Text>.of(List.filled_by(40, n => n.zero_pad(3) + "x".repeat(1_000_000)))
+  began = Clock.monotonic()
+  for round in 0..100_000 {
+    level = Level<Text>.of(series.get(round % 10) else panic("that position exists"))
+    check("count", 20, series.count(20, level: level) == 20)
+  }
+
+  check("a level's time", 20, Clock.monotonic() - began < 1s)
+}
+
 fn main() {
+  check_long_texts()
   check_batches()
   check_windows()
   for direction in Direction.all {
