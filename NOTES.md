@@ -24,3 +24,8 @@
 8. Once a batch is in, every answer is what I'd get had I appended its items one at a time, in the
    order given.
 9. A batch costs about what its single appends would, so a small batch onto a long series is quick.
+10. A level that I take from a position gives exactly the answers that a level of that item's value
+    gives. Taking it is no slower for a long text or list than for a short one, and an ordinary
+    function can return it. Where there's no such position, there's no level, and no panic.
+11. A level that I make from a text or a list that `get` returned keeps its value when I correct the
+    series.

@@ -45,14 +45,16 @@ all-time highs that fell within a period are the period's records above the best
 ```stet
 import local/record_highs { Level, Series }
 
+// This is none if there's no earlier day. It works just the same for texts, lists or any other type.
+fn best_before(prices: Series<Int>, day: Int) -> Level<Int>? {
+  prices.get_level(try prices.best(0, end: day))
+}
+
 test "the all-time highs from day 3 until day 7" {
   prices = Series.of([3, 1, 4, 1, 5, 9, 2, 10])
   expect prices.records(3, end: 7) == [3, 4, 5]  // The period's own highs are 1, 5 and 9.
-
-  peak_day = try prices.best(0, end: 3)          // This is none if there's no earlier day.
-  old_peak = Level.of(try prices.get(peak_day))
-  expect prices.records(3, end: 7, level: old_peak) == [4, 5]
-  expect prices.count(3, end: 7, level: old_peak) == 2
+  expect prices.records(3, end: 7, level: best_before(prices, 3)) == [4, 5]
+  expect prices.count(3, end: 7, level: Level.of(8)) == 1
 }
 ```
 
@@ -74,6 +76,7 @@ A value that only equals the best so far is a record if `ties` is `:counted`, an
 | `set(position, value)` | Corrects a value, and keeps its weight. | log² n |
 | `set_weight(position, weight)` | Corrects a weight. | log² n |
 | `size()`, `ties()`, `get(position)`, `get_weight(position)` | Read the series back. The last two return none if there's no such position. | 1, but log n for a `get` of a rare high value |
+| `get_level(position)` | Returns that item's value as a level, or none if there's no such position. | A `get`'s, however long the value is |
 | `count(start)` | Counts the records. Without a level, the item at `start` is the first. | log² n |
 | `total_weight(start)` | Adds up their weights. Weights are Ints, and the total is an exact i128. | log² n |
 | `nth(start, k)` | Returns the position of record k, counting from 0, or none. | log² n |
@@ -93,14 +96,29 @@ A value that only equals the best so far is a record if `ties` is `:counted`, an
   seen, so an end that equals the start makes an empty window. Any other end panics.
   `can_start(start, direction, end)` says whether those five accept a start, and an end if you give
   one.
-- A `level` is made by `Level.of(value)`, and serves any number of queries. It borrows its value, so
-  store the value if you need it for long. Where nothing else says the type, as when you give a
-  text's level a name, write `Level<Text>.of("grape")`. A level isn't an item, so it's never counted
-  or weighed.
+- A `level` is made by `get_level(position)` or `Level.of(value)`, and serves any number of queries.
+  Where nothing else says the type, as when you give a text's level a name, write
+  `Level<Text>.of("grape")`. A level isn't an item, so it's never counted or weighed.
 - Of equal highest values, `best` is the first that the scan meets if ties are ignored, and the last
   if they're counted.
 - A file that says `must not panic` can't use the package, since that line doesn't go by a package's
   claims. Put `claim never panics` on your own function instead.
+
+### When a level borrows, and when it copies
+A level is always a copy if its value has no text, list, array, Box or other container in it, as
+with a number or a tuple of numbers. You can return such a level or keep it, whatever happens to the
+original. For all other values, it depends on how you make the level:
+
+| Made by | The level | So |
+|-|-|-|
+| `series.get_level(position)` | Borrows from the series. | A function that's given the series can return it. The series can't change while you use it. |
+| `Level.of(value)`, where `value` has the level's own type, such as Text | Borrows that value. | A function that's given the value can return it. The value can't change while you use it. |
+| `Level.of(value)`, where `value` is a Str or a slice, for a level of a Text or a List | Has a copy, which takes longer for a longer value. | The original can change. The copy lasts until the end of the block, so you can't return the level. |
+
+`get` returns a Str from a series of texts, and a slice from a series of lists. So
+`Level<Text>.of(try series.get(2))` copies, and is the way to keep a level while you correct the
+series. For other types, and in a function that's generic in the type, it borrows from the series.
+`Level.of` may also read the whole value to look for a NaN, which `get_level` never does.
 
 ## Speed and memory
 An item takes about 8 bytes besides its value. A weight that doesn't fit in 32 bits adds 8 more to
@@ -143,6 +161,8 @@ corrections. The claims are in record_highs.stet, scan.stet and proved.stet.
   it beats the level.
 - If you cut a window anywhere, and give the second part the best so far as its level, the two
   parts' records together are exactly the whole window's.
+- `get_level` gives a level of exactly the value at that position, and so the same answers as
+  `Level.of` that value. It's none exactly when there's no such position.
 - Nothing within an item's reign beats it, and the reign ends at an item that does, or at the end.
 
 **Changes**
@@ -160,13 +180,15 @@ corrections. The claims are in record_highs.stet, scan.stet and proved.stet.
 - `count`, `total_weight`, `nth`, `records` and `best` never panic or loop forever on a start and an
   end that `can_start` accepts, with any level. So no total overflows.
 - Nor do `set`, `set_weight`, `next_record` and `reign` on the position of any item, or `of`, the
-  three appends, `get` and `get_weight` on anything.
+  three appends, `get`, `get_weight` and `get_level` on anything.
 - Running out of memory isn't covered.
 
 **Cost**
 - A correction or a query stays within a number of counted steps that grows at most as the square of
   the length's logarithm. `records` also takes some for each record that it lists.
 - A batch stays within the limits for its single appends.
+- `get_level` allocates nothing. For Text and `List<F64>`, all of its work, with any bytes that it
+  copies or compares, has a limit that depends only on the series' length.
 - The exact limits are below. They count only some of the work, so actual time is only tested.
 
 ### Limits on steps
@@ -191,7 +213,7 @@ are 3, and with a million, h is 4 and d is 6. An append or a batch goes by the l
 | `of`, for each 32 items | 32d + 3h + 29 | 32(d + h) | 359h, and 32 more in all |
 | `set` | 33d + 6h | 33(d + h) | 373h + 32 |
 | `set_weight` | 4h | 0 | 10h + 2 |
-| `get`, `get_weight` | 0 | 0 | 1 |
+| `get`, `get_weight`, `get_level` | 0 | 0 | 1 |
 | `count`, `total_weight` | d + 2h | d + 1 | 4h + 66 |
 | `nth` | d + 3h | d | 5h + 64 |
 | `next_record`, `reign` | 2h | 0 | h + 33 |
@@ -212,6 +234,8 @@ So with 10,000 items, a correction makes at most 117 searches, and appends avera
 - Other types of value. Series of Bools, other integers and tuples are compared with a plain scan.
   test/importer.sh releases a separate program that does the same with 34,000 `[F64; 2]`s and 4,000
   `List<List<F64>>`s.
+- That an ordinary function can return `get_level`'s level for other kinds of value. It's tried with
+  arrays, records, distinct texts and Boxes.
 - That a NaN is refused when it's an F32, or inside another value.
 - That the vector instructions do what the source says. test/mixed.sh compares optimized builds,
   with and without AVX-512, with a scan from every start of a million Ints or floats, and of 34,000

@@ -34,7 +34,7 @@ fn call_everything<T: Ordered + Owned + Copy>(
     scan.last_record_is_highest(none, values, ties, direction, 0, 1, 0)
   }
 
-  _ = (series.get(position), series.get_weight(position))
+  _ = (series.get(position), series.get_weight(position), series.get_level(position))
   is_item = 0 <= position < series.size()
   past_end = if direction == :forward { series.size() } else { -1 }
   if is_item or position == past_end {
@@ -147,14 +147,14 @@ fn append_both_ways<T: Ordered + Owned + Copy>(
 pub fn level_of_text(series: Series<Text>, position: Int) -> Level<Text>? {
   claim cost.steps() <= series.height() + 1
 
-  Level<Text>.of(try series.get(position))
+  series.get_level(position)
 }
 
 // The same, for a list whose items would take a while to test for NaNs.
 pub fn level_of_list(series: Series<List<F64>>, position: Int) -> Level<List<F64>>? {
   claim cost.steps() <= series.height() + 1
 
-  Level<List<F64>>.of(try series.get(position))
+  series.get_level(position)
 }
 
 pub fn with_ints(

@@ -26,10 +26,12 @@ Unordered is Shown {
 }
 
 // A value for a scan to begin with as its best so far. It's never a NaN, so a query that's given
-// one can't fail. It only borrows its value, which can be one of the series' own.
+// one can't fail. It borrows its value, apart from a small plain one such as a number.
 pub type Level<T: Ordered> { value: read T }
   claim @value == @value
 
+// A Str or a slice, such as `Series.get` returns, is first copied to make a Text or a List, which
+// lasts until the end of the caller's block. `Series.get_level` doesn't do that.
 pub fn Level.of(value: T) -> Level<T> fails Unordered {
   claim fails == (value != value)
   claim if succeeds { identical(result.bar(), value) }
@@ -102,6 +104,20 @@ pub fn Series.get_weight(self, position: Int) -> Int? {
 
   proof sizes_agree(@tree)
   if @has(position) { @tree.weights.get(position) } else { none }
+}
+
+// The value at a position as a level, or none if there's no such position. It takes no longer for a
+// long text or list, which it borrows from the series.
+pub fn Series.get_level(self, position: Int) -> Level<T>? {
+  claim (result is not none) == (0 <= position < @size())
+  claim if result is some(level) { identical(level.bar(), @values()[position]) }
+  claim Steps { lookups: 1 }.suffice()
+  claim never allocates
+  claim never panics
+  claim terminates
+
+  // A stored value has already been tested for NaNs, and `Level.of` would read all of it again.
+  Level { value: try @get(position) }
 }
 
 // Appends an item.

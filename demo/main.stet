@@ -18,15 +18,14 @@ fn follow_prices() {
   report_period(prices, 2, 5)
 }
 
+// If there's no earlier day, there's no level either.
+fn best_before(prices: Series<F64>, day: Int) -> Level<F64>? {
+  prices.get_level(try prices.best(0, end: day))
+}
+
 // The highs of a period are all-time highs if they beat the best price before it.
 fn report_period(prices: Series<F64>, start: Int, end: Int) {
-  // If there's no day before the period, there's no level either.
-  level = if prices.best(0, end: start) is some(day) and prices.get(day) is some(old_peak) {
-    Level.of(old_peak)
-  } else {
-    none
-  }
-
+  level = best_before(prices, start)
   Console.print("Days {start} to {end - 1} have highs on days {prices.records(start, end: end)}")
   all_time = prices.records(start, end: end, level: level)
   Console.print("The all-time highs among those are on days {all_time}")

@@ -24,6 +24,7 @@ type Call =
   | spike
   | set_weight
   | get
+  | get_level
   | count
   | total_weight
   | nth
@@ -84,6 +85,8 @@ fn make_call(
     }
     :set_weight => series.set_weight(position, series.size() + Int(direction))
     :get => return (series.get(position) else 0) + (series.get_weight(position) else 0)
+    :get_level =>
+      return series.best(position, end: position + 1, level: series.get_level(position)) else 0
     :count => return series.count(position, direction)
     :total_weight => return Int.wrap(series.total_weight(position, direction))
     :nth => return series.nth(position, series.count(position, direction) / 2, direction) else 0

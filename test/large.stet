@@ -95,7 +95,7 @@ fn check_long_texts() {
   series = Series<Text>.of(List.filled_by(40, n => n.zero_pad(3) + "x".repeat(1_000_000)))
   began = Clock.monotonic()
   for round in 0..100_000 {
-    level = Level<Text>.of(series.get(round % 10) else panic("that position exists"))
+    level = series.get_level(round % 10) else panic("that position exists")
     check("count", 20, series.count(20, level: level) == 20)
   }
 

@@ -12,32 +12,28 @@ type Ticker = distinct Text
 
 // These aren't generic, so each only compiles if its level borrows from the series, or holds a
 // plain value. A level that was made from a copy couldn't be returned.
-fn float_level(series: Series<F64>, position: Int) -> Level<F64>? {
-  Level<F64>.of(try series.get(position))
-}
+fn float_level(series: Series<F64>, position: Int) -> Level<F64>? { series.get_level(position) }
 
-fn text_level(series: Series<Text>, position: Int) -> Level<Text>? {
-  Level<Text>.of(try series.get(position))
-}
+fn text_level(series: Series<Text>, position: Int) -> Level<Text>? { series.get_level(position) }
 
 fn list_level(series: Series<List<F64>>, position: Int) -> Level<List<F64>>? {
-  Level<List<F64>>.of(try series.get(position))
+  series.get_level(position)
 }
 
 fn array_level(series: Series<[Int; 2]>, position: Int) -> Level<[Int; 2]>? {
-  Level<[Int; 2]>.of(try series.get(position))
+  series.get_level(position)
 }
 
 fn listing_level(series: Series<Listing>, position: Int) -> Level<Listing>? {
-  Level<Listing>.of(try series.get(position))
+  series.get_level(position)
 }
 
 fn ticker_level(series: Series<Ticker>, position: Int) -> Level<Ticker>? {
-  Level<Ticker>.of(try series.get(position))
+  series.get_level(position)
 }
 
 fn box_level(series: Series<Box<Text>>, position: Int) -> Level<Box<Text>>? {
-  Level<Box<Text>>.of(try series.get(position))
+  series.get_level(position)
 }
 
 // The series has values on three levels and in its tail, and the corrections move some between
