@@ -4,18 +4,32 @@ import record_highs { Series, Unordered }
 import runtime
 import tasks
 
+// A copy has no spare room, so that way has just doubled all of its lists, at every length.
+type Way = singly | whole | topped_up | copied | wide_weights
+
 data TooLarge { trial: Text, bytes: Int, limit: Int }
 
 // README.md's figure, for values that each take this many bytes in a list.
-fn limit(size: Int, value_bytes: Int) -> Int { size * (8 + value_bytes) }
+fn limit(way: Way, size: Int, value_bytes: Int) -> Int {
+  size * (8 + value_bytes + if way == :wide_weights { 8 } else { 0 })
+}
 
-fn bytes_left() -> Int { runtime.read(:memory_left) else panic("main sets a limit") }
+fn filled<T: Ordered + Owned + Copy>(way: Way, size: Size, value: T) -> Series<T> {
+  var series = match way {
+    :singly | :wide_weights => Series<T>.new()
+    :whole => Series.of(List.filled(size, value))
+    :topped_up => Series.of(List.filled(size * 9 / 10, value))
+    :copied => copy Series.of(List.filled(max(size - 33, 0), value))
+  }
 
-fn filled(size: Size) -> Series<Int> {
-  var series = Series<Int>.new()
-  for position in 0..size { series.push(position) }
+  while series.size() < size {
+    series.push(value, if way == :wide_weights { 1 << 40 } else { 1 })
+  }
+
   series
 }
+
+fn bytes_left() -> Int { runtime.read(:memory_left) else panic("main sets a limit") }
 
 // The runtime counts memory in steps of about 1 KB, so this takes the mean of many series.
 fn bytes_each<T: Ordered + Owned>(size: Size, make: fn() -> Series<T> fails Unordered) -> Int {
@@ -27,14 +41,38 @@ fn bytes_each<T: Ordered + Owned>(size: Size, make: fn() -> Series<T> fails Unor
   used / all.count(series => series.size() == size)
 }
 
+// Tries each length up to 100, and then goes up by a twentieth at a time.
+fn measure<T: Ordered + Owned + Copy>(kind: Str, value: T, value_bytes: Int) {
+  for way in Way.all {
+    var size: Size = 0, least = Int.max_value(), most = 0
+    while size < 200_000 {
+      bytes = bytes_each(size, () => filled(way, size, value))
+      allowed = limit(way, size, value_bytes)
+      if bytes > allowed {
+        fail TooLarge { trial: "{size} {kind}, {way}", bytes, limit: allowed }
+      }
+
+      if size >= 1000 {
+        (least, most) = (min(least, bytes / size), max(most, bytes.ceil_div(size)))
+      }
+
+      size += if size < 100 { 1 } else { size / 20 }
+    }
+
+    range = "{least - value_bytes} to {most - value_bytes}"
+    Console.print("{kind}, {way}: from 1,000 items on, {range} bytes each besides the value")
+  }
+}
+
 fn main() {
   tasks.isolated(limits: tasks.Limits { memory: 1 << 34 }, () => {
-    for size in [1, 252, 2520] {
-      bytes = bytes_each(Size(size), () => filled(Size(size)))
-      Console.print("{size} Ints: {bytes} bytes")
-      if bytes > limit(size, 8) {
-        fail TooLarge { trial: "{size} Ints", bytes, limit: limit(size, 8) }
-      }
+    for size in [Size(0), 1, 252, 2520] {
+      Console.print("{size} Ints: {bytes_each(size, () => filled(:singly, size, 0))} bytes")
     }
+
+    measure("Ints", 0, 8)
+    measure("bytes", u8(0), 1)
+    measure<Text>("empty texts", "", 24)
+    measure("arrays of five floats", [0.0; 5], 40)
   })
 }
