@@ -120,10 +120,28 @@ original. For all other values, it depends on how you make the level:
 series. For other types, and in a function that's generic in the type, it borrows from the series.
 `Level.of` may also read the whole value to look for a NaN, which `get_level` never does.
 
-## Speed and memory
-An item takes about 8 bytes besides its value. A weight that doesn't fit in 32 bits adds 8 more to
-each of the 32 items around it. bench/prices.stet times a mix of calls on prices, and
-bench/main.stet times each call on several shapes. With Ints or floats, they measured about:
+## Memory
+**To size a machine, allow 1 KB for each series, and 32 bytes for each Int or float in it.** That
+includes the values and all spare room, however the series was filled.
+
+| What | Bytes |
+|-|-|
+| A series, however short | About 200 if it's empty, and 400 with one Int. Up to 1,000 besides its items |
+| An item, besides a value that's an Int or a float | 8 to 24 |
+| An item, besides any other value | From 8, up to 16 and the size of one more value |
+| A weight that doesn't fit in 32 bits | 8 more for each of the 32 items around it |
+
+A series keeps its items in lists that double their room when they're full, so an item takes the
+most just after that. With single appends, 252 Ints take about 5 KB in all, and 2,520 take 68 KB.
+`Series.of` leaves little spare room, so a long series of Ints that it makes takes 9 to 12 bytes an
+item besides the value, until you add more than a sixteenth to it.
+
+A Text's or a List's size here is 24 bytes, and what it holds is extra. While a list doubles, it
+also holds its old room, so for a moment that one series can take up to half as much again.
+
+## Speed
+bench/prices.stet times a mix of calls on prices, and bench/main.stet times each call on several
+shapes. With Ints or floats, they measured about:
 
 | | 10,000 items | 5,000,000 items |
 |-|-|-|
@@ -237,6 +255,8 @@ So with 10,000 items, a correction makes at most 117 searches, and appends avera
 - That an ordinary function can return `get_level`'s level for other kinds of value. It's tried with
   arrays, records, distinct texts and Boxes.
 - That a NaN is refused when it's an F32, or inside another value.
+- The memory that a series takes. bench/memory.stet is run by hand, and holds four types of value to
+  the limits above, at lengths of up to 3,000,000.
 - That the vector instructions do what the source says. test/mixed.sh compares optimized builds,
   with and without AVX-512, with a scan from every start of a million Ints or floats, and of 34,000
   texts. From every fifth start, it tries a window with a level too.

@@ -9,9 +9,9 @@ type Way = singly | whole | topped_up | copied | wide_weights
 
 data TooLarge { trial: Text, bytes: Int, limit: Int }
 
-// README.md's figure, for values that each take this many bytes in a list.
+// README.md's limit, for values that each take this many bytes in a list.
 fn limit(way: Way, size: Int, value_bytes: Int) -> Int {
-  size * (8 + value_bytes + if way == :wide_weights { 8 } else { 0 })
+  1000 + size * (16 + 2 * value_bytes + if way == :wide_weights { 8 } else { 0 })
 }
 
 fn filled<T: Ordered + Owned + Copy>(way: Way, size: Size, value: T) -> Series<T> {
@@ -31,21 +31,21 @@ fn filled<T: Ordered + Owned + Copy>(way: Way, size: Size, value: T) -> Series<T
 
 fn bytes_left() -> Int { runtime.read(:memory_left) else panic("main sets a limit") }
 
-// The runtime counts memory in steps of about 1 KB, so this takes the mean of many series.
+// The runtime counts memory in coarse steps, so this takes the mean of many series.
 fn bytes_each<T: Ordered + Owned>(size: Size, make: fn() -> Series<T> fails Unordered) -> Int {
   before = bytes_left()
-  all = List.filled_by(max(1, 50_000 / (size + 50)), _ => make())
+  all = List.filled_by(max(1, 1_000_000 / (size + 50)), _ => make())
   used = before - bytes_left()
 
   // This keeps the series until they've been measured.
   used / all.count(series => series.size() == size)
 }
 
-// Tries each length up to 100, and then goes up by a twentieth at a time.
+// Tries each length up to 100, and then goes up by a tenth at a time.
 fn measure<T: Ordered + Owned + Copy>(kind: Str, value: T, value_bytes: Int) {
   for way in Way.all {
     var size: Size = 0, least = Int.max_value(), most = 0
-    while size < 200_000 {
+    while size < 3_000_000 {
       bytes = bytes_each(size, () => filled(way, size, value))
       allowed = limit(way, size, value_bytes)
       if bytes > allowed {
@@ -56,7 +56,7 @@ fn measure<T: Ordered + Owned + Copy>(kind: Str, value: T, value_bytes: Int) {
         (least, most) = (min(least, bytes / size), max(most, bytes.ceil_div(size)))
       }
 
-      size += if size < 100 { 1 } else { size / 20 }
+      size += if size < 100 { 1 } else { size / 10 }
     }
 
     range = "{least - value_bytes} to {most - value_bytes}"
