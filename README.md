@@ -140,8 +140,9 @@ A Text's or a List's size here is 24 bytes, and what it holds is extra. While a 
 also holds its old room, so for a moment that one series can take up to half as much again.
 
 ## Speed
-bench/prices.stet times a mix of calls on prices, and bench/main.stet times each call on several
-shapes. With Ints or floats, they measured about:
+These times are averages over many calls on prices, as Ints or floats, and one call can take far
+longer. bench/prices.stet times a mix of calls on prices, and bench/main.stet times each call on
+several shapes.
 
 | | 10,000 items | 5,000,000 items |
 |-|-|-|
@@ -149,6 +150,17 @@ shapes. With Ints or floats, they measured about:
 | A count or a total | 0.04 µs | 0.2 µs |
 | A reign or a next record | 0.03 µs | 0.1 µs |
 | A small correction | 0.1 µs | 0.4 µs |
+
+**An append or a batch can pause,** for a time that grows with the length, when it moves one of the
+series' lists to more room. bench/appends.stet times that.
+- It happens a few times for each doubling of the length. The longest pause took under 1 ms on the
+  way to a million Ints, and 5 to 20 ms at 8.4 million.
+- A copy of a series has no spare room, so it pauses within its first 32 appends, usually at the
+  first. That took 2 to 20 ms at a million Ints or texts, and about 25 ms at 10 million Ints.
+
+**The slowest shape for appends** is one where all values are equal and ties are counted. They then
+average about 0.03 µs at 10,000 Ints, 0.05 to 0.08 µs at a million and 0.1 µs at 10 million, or 0.5
+µs at a million short texts. The other shapes that were timed take up to 0.03 µs with Ints.
 
 A batch takes about as long as its single appends, besides the time that it takes to make its list.
 
