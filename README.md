@@ -89,6 +89,8 @@ A value that only equals the best so far is a record if `ties` is `:counted`, an
 - `of`, the three appends, `set` and `Level.of` fail with `Unordered` if a value is or holds a NaN,
   and change nothing. So a batch with one NaN adds none of its items. The queries themselves never
   fail.
+- `Unordered` doesn't say which item it was. `batch.find_where(value => value != value)` gives its
+  place in the batch, counting from 0, for any type of value. For a weighted batch, test `item.0`.
 - A position that doesn't exist is the caller's mistake, and panics. But the five queries that take
   an end can also start one step past the last item that way, and find nothing there. So `count(0)`
   and `count(size() - 1, :backward)` work on an empty series.

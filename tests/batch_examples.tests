@@ -69,6 +69,14 @@ test "a batch with a NaN anywhere in it changes nothing" {
   expect series.size() == 2 and series.records(0) == [0, 1]
 }
 
+test "README.md's way finds the item that a batch was refused for" {
+  var series = Series.of([1.0, 2.0])
+  batch: List<F64> = [3.0, F64.nan(), 4.0]
+  expect series.push_all(batch) fails Unordered {}
+  expect series.size() == 2
+  expect batch.find_where(value => value != value) == 1
+}
+
 test "a batch's weights can be as large or as small as an Int" {
   weight = each(Int.min_value(), Int.max_value())
   var series = Series.of([-1])

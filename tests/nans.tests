@@ -11,6 +11,7 @@ type Celsius = distinct F64
 fn expect_refuses<T: Ordered + Owned + Copy>(ties: Ties, good: T, bad: T) {
   expect Series.of([good, bad, good], ties) fails Unordered {}
   expect Level.of(bad) fails Unordered {}
+  expect [good, bad, good].find_where(value => value != value) == 1  // README.md's way to find it.
 
   var series = Series.of(List.filled(40, good), ties)
   expect series.push(bad) fails Unordered {}
