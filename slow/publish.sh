@@ -1,6 +1,8 @@
 #!/bin/sh
 # Publishes the package to a scratch folder. That passes even if it prints errors, so this reads what
-# it printed. It takes several minutes, so run it by hand, from the package's folder.
+# it printed. Then it releases a program whose own claims rely on the package's, first as an ordinary
+# importer and then as one that trusts it. It takes several minutes, so run it by hand, from the
+# package's folder.
 set -eu
 
 work=$(mktemp -d)
@@ -14,3 +16,56 @@ fi
 
 grep -q 'Programs that trust record_highs will assume its claims' "$work/log"
 grep -q '^publish: passed' "$work/log"
+
+stet new "$work/app" tool empty
+cd "$work/app"
+stet add "$work"/published/*.tar local/record_highs
+cat > src/main.stet <<'END'
+import local/record_highs { Direction, Level, Series }
+
+fn call_everything<T: Ordered + Owned + Copy>(
+  edit series: Series<T>,
+  value: T,
+  start: Int,
+  end: Int,
+  direction: Direction,
+) {
+  claim if succeeds { series.size() == old series.size() + 3 }
+  claim never panics
+  claim terminates
+
+  _ = (series.get(start), series.get_weight(start), Level.of(value), Series.of([value]))
+  if series.can_start(start, direction, end) {
+    level = series.get_level(start)
+    _ = (series.count(start, direction, end, level), series.best(start, direction, end, level))
+    _ = series.total_weight(start, direction, end, level)
+    _ = (series.nth(start, 1, direction, end, level), series.records(start, direction, end, level))
+  }
+
+  if 0 <= start < series.size() {
+    _ = (series.next_record(start, direction), series.reign(start, direction))
+    series.set_weight(start, 2)
+    series.set(start, value)
+  }
+
+  series.push(value)
+  series.push_all([value])
+  series.push_all_weighted([(value, 2)])
+}
+
+fn main() {
+  var prices = Series<F64>.new(), quotes = Series<(F64, Text)>.new()
+  call_everything(edit prices, 1.5, 0, 0, :forward)
+  call_everything(edit quotes, (1.5, "fig"), 0, 0, :forward)
+}
+END
+
+stet release
+
+# A program that trusts the package is given its claims in place of their proofs, so its own proofs
+# can fail where an ordinary importer's pass.
+sed 's|^package local/record_highs .*|& trusted|' package.stet > "$work/package.stet"
+mv "$work/package.stet" package.stet
+stet release 2>&1 | tee "$work/log"
+grep -q '^Assumed  *the claims of local/record_highs' "$work/log"
+grep -q '^release: passed' "$work/log"
