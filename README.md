@@ -269,7 +269,7 @@ So with 10,000 items, a correction makes at most 117 searches, and appends avera
 - That an ordinary function can return `get_level`'s level for other kinds of value. It's tried with
   arrays, records, distinct texts and Boxes.
 - That a NaN is refused when it's an F32, or inside another value.
-- The memory that a series takes. bench/memory.stet is run by hand, and holds four types of value to
+- The memory that a series takes. slow/memory.sh is run by hand, and holds four types of value to
   the limits above, at lengths of up to 3,000,000.
 - That the vector instructions do what the source says. test/mixed.sh compares optimized builds,
   with and without AVX-512, with a scan from every start of a million Ints or floats, and of 34,000

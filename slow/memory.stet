@@ -1,8 +1,7 @@
 // Measures the memory that series hold, spare room included, and fails if one holds more than
-// README.md says. Run it by hand, with `stet build`, after a change to how anything is stored.
+// README.md says. memory.sh runs this on its types of value.
 import record_highs { Series, Unordered }
 import runtime
-import tasks
 
 // A copy has no spare room, so that way has just doubled all of its lists, at every length.
 type Way = singly | whole | topped_up | copied | wide_weights
@@ -42,7 +41,7 @@ fn bytes_each<T: Ordered + Owned>(size: Size, make: fn() -> Series<T> fails Unor
 }
 
 // Tries each length up to 100, and then goes up by a tenth at a time.
-fn measure<T: Ordered + Owned + Copy>(kind: Str, value: T, value_bytes: Int) {
+pub fn measure<T: Ordered + Owned + Copy>(kind: Str, value: T, value_bytes: Int) {
   for way in Way.all {
     var size: Size = 0, least = Int.max_value(), most = 0
     while size < 3_000_000 {
@@ -64,15 +63,8 @@ fn measure<T: Ordered + Owned + Copy>(kind: Str, value: T, value_bytes: Int) {
   }
 }
 
-fn main() {
-  tasks.isolated(limits: tasks.Limits { memory: 1 << 34 }, () => {
-    for size in [Size(0), 1, 252, 2520] {
-      Console.print("{size} Ints: {bytes_each(size, () => filled(:singly, size, 0))} bytes")
-    }
-
-    measure("Ints", 0, 8)
-    measure("bytes", u8(0), 1)
-    measure<Text>("empty texts", "", 24)
-    measure("arrays of five floats", [0.0; 5], 40)
-  })
+pub fn show_short_series() {
+  for size in [Size(0), 1, 252, 2520] {
+    Console.print("{size} Ints: {bytes_each(size, () => filled(:singly, size, 0))} bytes")
+  }
 }
