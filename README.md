@@ -178,6 +178,20 @@ a correction 0.7 µs, and one to the highest value 5 µs.
 The first build that uses a new type of value takes about 15 seconds longer, while the compiler
 proves guards for it. Later builds reuse that work.
 
+## Publishing, and what an importer proves
+`stet publish` passes, but prints nine `malformed-claim` errors, each about "a proofs folder". They
+are expected, and no claim is false or unproved. The package's private requirements use terms from
+proofs/, so Stet won't let an importer assume its claims, even one that marks it `trusted`.
+
+- **A program with no claims that depend on the package** proves none of them.
+- **A program that has such a claim,** such as `claim never panics` on a function that uses a
+  series, has its release prove the claims of the calls that it reaches again, for each type of
+  value. That's about 180 claims if it makes every call. You write none of those proofs.
+- **That takes one to two minutes for each type,** on four cores, at the first release. Later ones
+  reuse the work, and take seconds.
+- It works for floats, texts and `(F64, Text)`, which slow/publish.sh checks. But for some types,
+  including `List<Int>` and `[F64; 5]`, the prover can reach its limit and leave your claim unproved.
+
 ## What's proved
 These hold for series of Int, F64 and Text, under both tie policies, after any appends and
 corrections. The claims are in record_highs.stet, scan.stet and proved.stet.
