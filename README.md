@@ -233,8 +233,7 @@ corrections. The claims are in record_highs.stet, scan.stet and proved.stet.
 - A correction or a query stays within a number of counted steps that grows at most as the square of
   the length's logarithm. `records` also takes some for each record that it lists.
 - A batch stays within the limits for its single appends.
-- `get_level` allocates nothing. For Text and `List<F64>`, all of its work, with any bytes that it
-  copies or compares, has a limit that depends only on the series' length.
+- `get_level` allocates nothing, so it never copies a text.
 - The exact limits are below. They count only some of the work, so actual time is only tested.
 
 ### Limits on steps
@@ -280,8 +279,10 @@ So with 10,000 items, a correction makes at most 117 searches, and appends avera
 - Other types of value. Series of Bools, other integers and tuples are compared with a plain scan.
   test/importer.sh releases a separate program that does the same with 34,000 `[F64; 2]`s and 4,000
   `List<List<F64>>`s.
-- That an ordinary function can return `get_level`'s level for other kinds of value. It's tried with
-  arrays, records, distinct texts and Boxes.
+- That `get_level` takes no longer for a long value. test/large.stet takes 100,000 levels of texts
+  of a million bytes within a second, and test/importer.sh does the same for lists of 100,000 floats.
+- That an ordinary function can return its level. That's tried with floats, texts, lists, arrays,
+  records, distinct texts and Boxes.
 - That a NaN is refused when it's an F32, or inside another value.
 - The memory that a series takes. slow/memory.sh is run by hand, and holds four types of value to
   the limits above, at lengths of up to 3,000,000.

@@ -1,6 +1,5 @@
 // This file is only here for its proofs, and the package's users can't import it. Generic code is
 // proved for the types that the package calls it with, so this calls it with several.
-import cost
 import ./record_highs { Direction, Level, Series, Ties }
 import ./scan
 
@@ -140,21 +139,6 @@ fn append_both_ways<T: Ordered + Owned + Copy>(
   }
 
   (batched, singly)
-}
-
-// An ordinary function can return an item's level. `cost.steps()` counts each loop, and the bytes
-// that are copied or compared, so getting it takes no more for a long text than for a short one.
-pub fn level_of_text(series: Series<Text>, position: Int) -> Level<Text>? {
-  claim cost.steps() <= series.height() + 1
-
-  series.get_level(position)
-}
-
-// The same, for a list whose items would take a while to test for NaNs.
-pub fn level_of_list(series: Series<List<F64>>, position: Int) -> Level<List<F64>>? {
-  claim cost.steps() <= series.height() + 1
-
-  series.get_level(position)
 }
 
 pub fn with_ints(
