@@ -13,8 +13,8 @@ None.
    records together are exactly the whole window's.
 4. An append or a correction changes only the items that I named, and a refused one changes nothing.
    That goes for a batch too, which goes in whole or not at all.
-5. A value or a level that is or holds a NaN is refused, and so is a batch that has such a value. The
-   failure needn't say which item it was. A query without a level never fails.
+5. A value or a level that is or holds a NaN is refused, and so is a batch that has such a value.
+   The failure needn't say which item it was. A query without a level never fails.
 6. A total of weights is exact, however large the weights are.
 7. A correction, or a query with any end and level, takes steps bounded by the square of the
    length's logarithm, whatever the values are. That's a rate of growth, and not an exact count. A

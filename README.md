@@ -45,7 +45,7 @@ all-time highs that fell within a period are the period's records above the best
 ```stet
 import local/record_highs { Level, Series }
 
-// This is none if there's no earlier day. It works just the same for texts, lists or any other type.
+// This is none if there's no earlier day. It works the same for texts, lists or any other type.
 fn best_before(prices: Series<Int>, day: Int) -> Level<Int>? {
   prices.get_level(try prices.best(0, end: day))
 }
@@ -190,7 +190,8 @@ proofs/, so Stet won't let an importer assume its claims, even one that marks it
 - **That takes one to two minutes for each type,** on four cores, at the first release. Later ones
   reuse the work, and take seconds.
 - It works for floats, texts and `(F64, Text)`, which slow/publish.sh checks. But for some types,
-  including `List<Int>` and `[F64; 5]`, the prover can reach its limit and leave your claim unproved.
+  including `List<Int>` and `[F64; 5]`, the prover can reach its limit and leave your claim
+  unproved.
 
 ## What's proved
 These hold for series of Int, F64 and Text, under both tie policies, after any appends and
@@ -280,7 +281,8 @@ So with 10,000 items, a correction makes at most 117 searches, and appends avera
   test/importer.sh releases a separate program that does the same with 34,000 `[F64; 2]`s and 4,000
   `List<List<F64>>`s.
 - That `get_level` takes no longer for a long value. test/large.stet takes 100,000 levels of texts
-  of a million bytes within a second, and test/importer.sh does the same for lists of 100,000 floats.
+  of a million bytes within a second, and test/importer.sh does the same for lists of 100,000
+  floats.
 - That an ordinary function can return its level. That's tried with floats, texts, lists, arrays,
   records, distinct texts and Boxes.
 - That a NaN is refused when it's an F32, or inside another value.
